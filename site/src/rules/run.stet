@@ -1,0 +1,132 @@
+// One balloon's flight. A sighting has no time of its own: it's filed under a number, and sighting
+// number n belongs to n intervals after the release, whenever it was typed.
+import json { Json }
+import ./angles { Bearing, Elevation }
+
+// The schedule has an end, so that a run that's left open doesn't call for sightings all day.
+pub const longest_schedule = 90
+
+pub type Interval = Int where 10 <= it <= 120   // In seconds.
+pub type ClimbRate = Int where 30 <= it <= 400  // In meters a minute.
+pub type ScheduleLength = Int where 1 <= it <= longest_schedule
+pub type Correction = Int where -180 <= it <= 180  // In whole degrees, clockwise.
+
+// What's settled before the release. `circle_at_north` is what the theodolite read when it was
+// pointed north.
+pub data Plan is Json {
+  interval: Interval,
+  climb_rate: ClimbRate,
+  circle_at_north: Bearing = 0,
+  length: ScheduleLength = longest_schedule,
+}
+
+pub fn Plan.seconds_at(self, number: Int) -> Int { number * @interval }
+
+// In meters above the theodolite.
+pub fn Plan.height_at(self, number: Int) -> F64 { F64(@seconds_at(number) * @climb_rate) / 60.0 }
+
+pub type Reference = magnetic | geographic
+pub Reference is Json
+
+// Which north the directions are counted from, and how far they've been turned since the release.
+pub data North is Json { reference: Reference = :magnetic, correction: Correction = 0 }
+
+// The angles as they were read. `is_confirmed` says that she was asked about them, and kept them.
+pub data Sighting is Json { bearing: Bearing, elevation: Elevation, is_confirmed: Bool = false }
+
+// `sightings` begins with number 1, and has none for each that was missed.
+pub type Run {
+  pub readonly plan: Plan,
+  pub readonly released_at: Moment,
+  pub readonly ended_at: Moment? = none,
+  pub readonly sightings: List<Sighting?> = [],
+  pub readonly north: North,
+}
+  claim @sightings.size <= @plan.length
+
+pub Run is Json
+
+pub fn Run.new(plan: Plan, released_at: Moment, north: North = North {}) -> Run {
+  Run { plan, released_at, north }
+}
+
+pub fn Run.sighting(self, number: Int) -> Sighting? {
+  if 1 <= number <= @sightings.size { @sightings[number - 1] } else { none }
+}
+
+// The first sighting after those that have been typed or missed.
+pub fn Run.next_number(self) -> Int { @sightings.size + 1 }
+
+pub fn Run.moment_of(self, number: Int) -> Moment {
+  @released_at + Duration.from_seconds(@plan.seconds_at(number))
+}
+
+// How many sightings have been called for. Those already in the run count even if the device's
+// clock has since been put back.
+pub fn Run.called(self, now: Moment) -> Int {
+  claim @sightings.size <= result <= @plan.length
+
+  flown = min(now, @ended_at else now) - @released_at
+  (flown.micros() / (@plan.interval * 1_000_000)).clamp(@sightings.size, @plan.length)
+}
+
+// Whether there's another sighting to count down to.
+pub fn Run.is_counting(self, now: Moment) -> Bool {
+  @ended_at is none and @called(now) < @plan.length
+}
+
+// Files a sighting under its number, or with none marks it as missed. Any that it skips over are
+// left as gaps. Returns false if that sighting hasn't been called for.
+pub fn Run.record(edit self, number: Int, sighting: Sighting?, now: Moment) -> Bool {
+  claim result == (1 <= number <= old @called(now))
+  claim if result { @sighting(number) == sighting } else { identical(self, old self) }
+  claim if result { @sightings.size == max(number, old @sightings.size) }
+  claim every other: Int {
+    other == number or @sighting(other) == (old self).sighting(other)
+  }
+
+  claim identical(self, Run { ..old self, sightings: @sightings })
+
+  // No new sighting is ever filed under a moment that's still to come.
+  claim if @sightings.size > old @sightings.size { @moment_of(@sightings.size) <= now }
+
+  if not (1 <= number <= @called(now)) { return false }
+  if number > @sightings.size { @sightings.grow_by(number - @sightings.size, none) }
+  @sightings[number - 1] = sighting
+  true
+}
+
+// A sighting that's taken on time is also taken at any later time, and gives the very same run.
+pub proof fn lateness_changes_nothing(
+  run: Run,
+  number: Int,
+  sighting: Sighting?,
+  on_time: Moment,
+  late: Moment,
+) {
+  require on_time <= late and 1 <= number <= run.called(on_time)
+  claim identical(recorded(run, number, sighting, late), recorded(run, number, sighting, on_time))
+}
+
+spec fn recorded(run: Run, number: Int, sighting: Sighting?, now: Moment) -> Run {
+  var after = run
+  _ = after.record(number, sighting, now)
+  after
+}
+
+// Stops the countdown. Sightings that were called for can still be typed.
+pub fn Run.finish(edit self, now: Moment) {
+  claim @called(now) == old @called(now)
+  claim identical(self, Run { ..old self, ended_at: @ended_at })
+
+  if @ended_at is none { @ended_at = now }
+}
+
+// The balloon has gone on climbing meanwhile, so the schedule still counts from the release.
+pub fn Run.resume(edit self) {
+  claim identical(self, Run { ..old self, ended_at: none })
+
+  @ended_at = none
+}
+
+pub fn Run.with_north(self, north: North) -> Run { Run { ..self, north } }
