@@ -1,0 +1,14 @@
+// Runs for the other tests to work with. Their balloon climbs 60 m in each 30 s interval.
+import ./angles { Bearing, Elevation }
+import ./run { Plan, Run, Sighting }
+
+pub const release = Moment.from_seconds(1_800_000_000)
+pub const usual_plan = Plan { interval: 30, climb_rate: 120 }
+
+pub fn seen(bearing: Bearing, elevation: Elevation) -> Sighting? { Sighting { bearing, elevation } }
+
+pub fn run_with(sightings: [Sighting?], plan: Plan = usual_plan) -> Run {
+  var flown = Run(plan, release)
+  for i, sighting in sightings { _ = flown.record(i + 1, sighting, release + 24h) }
+  flown
+}

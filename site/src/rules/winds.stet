@@ -1,0 +1,97 @@
+// The arithmetic of a single theodolite. The assumed climb gives the balloon's height, its
+// elevation then gives its distance, and the wind is how far it drifts between two sightings.
+//
+// All of that is done on the theodolite's own circle. North comes in only as a last, exact turn of
+// each direction, which is why correcting it can't change anything else.
+import ./angles { Bearing, turned }
+import ./run { North, Plan, Run, Sighting }
+import ./spans { Span, spans_of }
+import ./vector { Vector }
+
+// Below this many meters a second, which is about half a knot, a wind has no useful direction.
+const calm_speed = 0.26
+
+// The air that the balloon climbed through in one span. Heights are in meters, and `speed` is in
+// meters a second. `bearing` and `distance` are those of the ground below the balloon at the top.
+pub data Layer {
+  key span: Span,
+  bottom: F64,
+  top: F64,
+  speed: F64,
+  toward: Bearing,
+  bearing: Bearing,
+  distance: F64,
+}
+
+pub fn Layer.blows_from(self) -> Bearing { angles.opposite(@toward) }
+
+pub fn Layer.is_calm(self) -> Bool { @speed < calm_speed }
+
+// Where the balloon was over the ground. The span's bottom may be the release, at the theodolite.
+pub fn position_on_circle(run: Run, number: Int) -> Vector {
+  if number == 0 { return Vector {} }
+  sighting = run.sighting(number) else panic("a span ends at a sighting")
+  distance = run.plan.height_at(number) / angles.to_radians(sighting.elevation).tan()
+  Vector.toward(sighting.bearing, distance)
+}
+
+// What the theodolite would read if the balloon were over this position.
+pub fn sighting_over(plan: Plan, number: Int, position: Vector) -> Sighting {
+  elevation = angles.from_radians(plan.height_at(number).atan2(position.length()))
+  Sighting { bearing: position.bearing(), elevation: elevation.clamp(1, 900) }
+}
+
+// The drift is divided by the span's whole time, so across a gap this is the average wind.
+pub fn wind_on_circle(run: Run, span: Span) -> Vector {
+  drift = position_on_circle(run, span.to).minus(position_on_circle(run, span.from))
+  drift.times(1.0 / F64(run.plan.seconds_at(span.to - span.from)))
+}
+
+pub fn from_north(run: Run, on_circle: Bearing) -> Bearing {
+  turned(on_circle, run.north.correction * 10 - run.plan.circle_at_north)
+}
+
+fn layer_of(run: Run, span: Span) -> Layer {
+  (wind, position) = (wind_on_circle(run, span), position_on_circle(run, span.to))
+  Layer {
+    span,
+    bottom: run.plan.height_at(span.from),
+    top: run.plan.height_at(span.to),
+    speed: wind.length(),
+    toward: from_north(run, wind.bearing()),
+    bearing: from_north(run, position.bearing()),
+    distance: position.length(),
+  }
+}
+
+// From the ground up.
+pub fn layers_of(run: Run) -> List<Layer> {
+  claim result.map(layer => layer.span) == spans_of(run)
+
+  spans_of(run).map(span => layer_of(run, span))
+}
+
+// Correcting north turns every direction by the same angle, and changes nothing else in a layer.
+pub proof fn correcting_north_only_turns(run: Run, north: North) {
+  spec turn = (north.correction - run.north.correction) * 10
+
+  claim if layers_of(run) returns before and layers_of(run.with_north(north)) returns after {
+    after.size == before.size and every i, layer in before { is_turned(layer, after[i], turn) }
+  }
+}
+
+spec fn is_turned(before: Layer, after: Layer, turn: Int) -> Bool {
+  after.toward == (before.toward + turn).floor_mod(3600)
+    and after.bearing == (before.bearing + turn).floor_mod(3600)
+    and identical(after, Layer { ..before, toward: after.toward, bearing: after.bearing })
+}
+
+// That still holds of the whole degrees that are shown, both for "toward" and for "from".
+pub proof fn rounded_directions_turn_equally(bearing: Bearing, degrees: Int) {
+  require -360 <= degrees <= 360
+
+  spec after = turned(bearing, degrees * 10)
+
+  claim angles.whole_degrees(after) == (angles.whole_degrees(bearing) + degrees).floor_mod(360)
+  claim angles.opposite(after) == turned(angles.opposite(bearing), degrees * 10)
+}
