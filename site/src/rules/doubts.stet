@@ -1,0 +1,70 @@
+// Picks out the sightings that imply an unlikely wind. A doubt never changes or drops a sighting,
+// since a sharp change at dawn may be real, and is just what pilots need to hear about.
+import ./angles
+import ./run { Run, Sighting }
+import ./spans { Span }
+import ./winds { Layer, layers_of, position_on_circle, sighting_over, wind_on_circle }
+
+// These are in meters a second.
+const fastest_at_surface = 10.0
+const fastest_aloft = 25.0
+const usual_change = 3.0
+const change_per_meter_climbed = 0.01
+
+// How far off a careful reading may still be, in tenths of a degree.
+const reading_error = 1
+
+// A jump has the layer that it jumps from, and what she'd have read if that layer's wind had held.
+pub type Reason = too_fast | jump(below: Layer, expected: Sighting)
+
+// The sighting in doubt is the one at the top of `layer`.
+pub data Doubt { layer: Layer, reason: Reason }
+
+pub fn Doubt.number(self) -> Int { @layer.span.to }
+
+pub fn doubts_of(run: Run) -> List<Doubt> {
+  layers = layers_of(run)
+  var doubts = List<Doubt>()
+  for i, layer in layers {
+    if reason_to_doubt(run, layer, layers.get(i - 1)) is some(reason) {
+      doubts.push(Doubt { layer, reason })
+    }
+  }
+
+  doubts
+}
+
+// The doubts that she hasn't answered by keeping the sighting.
+pub fn open_doubts_of(run: Run) -> List<Doubt> {
+  doubts_of(run).filter(doubt => run.sighting(doubt.number())?.is_confirmed == false)
+}
+
+fn reason_to_doubt(run: Run, layer: Layer, layer_below: Layer?) -> Reason? {
+  if layer_below is some(below) and is_jump(run, below.span, layer.span) {
+    return :jump(below, expected_sighting(run, below.span, layer.span))
+  }
+
+  fastest = if layer_below is none { fastest_at_surface } else { fastest_aloft }
+  if layer.speed > fastest { :too_fast } else { none }
+}
+
+fn is_jump(run: Run, below: Span, span: Span) -> Bool {
+  change = wind_on_circle(run, span).minus(wind_on_circle(run, below)).length()
+  between_middles = run.plan.height_at(span.to - below.from) / 2.0
+  change > usual_change + change_per_meter_climbed * between_middles + blur(run, span)
+}
+
+// How much of a change in the wind could come from reading errors alone, which grow quickly as the
+// balloon gets low and far. It goes by the span's bottom, so that a mistyped elevation can't excuse
+// itself.
+fn blur(run: Run, span: Span) -> F64 {
+  bottom = run.sighting(span.from) else return 0.0
+  sine = angles.to_radians(bottom.elevation).sin()
+  meters = run.plan.height_at(span.from) * angles.to_radians(reading_error) / (sine * sine)
+  2.0 * meters / F64(run.plan.seconds_at(span.to - span.from))
+}
+
+fn expected_sighting(run: Run, below: Span, span: Span) -> Sighting {
+  drift = wind_on_circle(run, below).times(F64(run.plan.seconds_at(span.to - span.from)))
+  sighting_over(run.plan, span.to, position_on_circle(run, span.from).plus(drift))
+}

@@ -1,0 +1,57 @@
+import ./angles { Bearing }
+import ./flights { release, run_with, seen }
+import ./run { North }
+
+// At this elevation the balloon is twice as far out as it's high, in a wind of 4 m/s.
+const steady = seen(1230, 266)
+
+fn doubted(run: Run) -> List<Int> { doubts_of(run).map(doubt => doubt.number()) }
+
+test "a steady wind raises no doubt, whatever is missed" (missed: List<Bool>, bearing: Bearing) {
+  sightings = missed.map(is_missed => if is_missed { none } else { seen(bearing, 266) })
+  expect doubted(run_with(sightings)) == []
+}
+
+test "a balloon that drifts across north hasn't jumped" {
+  expect doubted(run_with([seen(3570, 266), seen(3595, 266), seen(20, 266)])) == []
+}
+
+test "the usual slips are doubted, with the angles that were expected" {
+  slip = each(seen(2130, 266), seen(123, 266), seen(1230, 166), seen(1230, 626), seen(1230, 26))
+  doubts = doubts_of(run_with([steady, steady, none, slip]))
+  expect doubts.size == 1 and doubts[0].number() == 4
+  expect doubts[0].reason is :jump(_, Sighting { bearing: 1230, elevation: 266, .. })
+}
+
+test "a change of 3.5 m/s passes, and one of 3.8 is doubted" {
+  expect doubted(run_with([steady, seen(1230, 192)])) == []
+  expect doubted(run_with([steady, seen(1230, 187)])) == [2]
+}
+
+test "a first sighting is doubted above 10 m/s" {
+  expect doubted(run_with([seen(0, 114)])) == []
+  expect doubted(run_with([seen(0, 112)])) == [1]
+}
+
+test "a gale is doubted even if it's steady" {
+  expect doubted(run_with([seen(0, 47), seen(0, 47)])) == [1]
+  expect doubted(run_with([seen(0, 45), seen(0, 45)])) == [1, 2]
+}
+
+test "a tenth of a degree isn't a jump when the balloon is low and far" {
+  var sightings = List.filled(80, seen(0, 70))
+  sightings.push(seen(0, 71))
+  expect not doubted(run_with(sightings)).has(81)
+}
+
+test "a sighting that's kept is still in doubt, but isn't asked about again" {
+  var run = run_with([steady, seen(2130, 266)])
+  expect open_doubts_of(run).size == 1
+  expect run.record(2, Sighting { bearing: 2130, elevation: 266, is_confirmed: true }, release + 1m)
+  expect open_doubts_of(run).is_empty() and doubted(run) == [2]
+}
+
+test "correcting north changes no doubt" (sightings: List<Sighting?>, north: North) {
+  run = run_with(sightings)
+  expect doubted(run.with_north(north)) == doubted(run)
+}
