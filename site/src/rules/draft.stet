@@ -1,0 +1,67 @@
+// A sighting that's being typed on the keypad.
+import ./angles { Bearing, Elevation, full_circle }
+import ./run { Sighting }
+
+pub table Field | label: Str  | whole_digits: Int {
+  bearing       | "Bearing"   | 3
+  elevation     | "Elevation" | 2
+}
+
+pub type Digit = Int where 0 <= it <= 9
+pub type Key = digit(Digit) | point | erase
+
+pub data Draft { bearing: Text = "", elevation: Text = "", field: Field = :bearing }
+
+// What stops a draft from being a sighting.
+pub data Problem { field: Field, advice: Text }
+
+pub fn Draft.typed(self, field: Field) -> Str {
+  if field is :bearing { @bearing } else { @elevation }
+}
+
+pub fn Draft.is_empty(self) -> Bool { @bearing.is_empty() and @elevation.is_empty() }
+
+pub fn Draft.press(edit self, key: Key) {
+  if key is :erase and @elevation.is_empty() { @field = :bearing }
+  text = after_key(@typed(@field), key, @field)
+  if @field is :bearing { @bearing = text } else { @elevation = text }
+}
+
+// The point puts itself in once the whole degrees are full, which saves a gloved press.
+fn after_key(text: Str, key: Key, field: Field) -> Text {
+  (whole, tenths) = text.cut('.')
+  match key {
+    :erase => text.first_bytes(max(text.size - 1, 0))
+    :point if text.is_empty() => "0."
+    :point if tenths is none => "{text}."
+    :digit(digit) if tenths is none and whole.size < field.whole_digits => "{text}{digit}"
+    :digit(digit) if (tenths else "").is_empty() => "{whole}.{digit}"
+    else => text
+  }
+}
+
+fn to_tenths(text: Str) -> Int? {
+  (whole, tenths) = text.cut('.')
+  (try whole.parse_digits(10)) * 10 + (tenths?.parse_digits(10) else 0)
+}
+
+// When a sighting is being corrected, a field that's left blank keeps what it had.
+pub fn Draft.read_bearing(self, earlier: Sighting?) -> Bearing {
+  tenths = to_tenths(@bearing)
+    else earlier?.bearing
+    else fail Problem { field: :bearing, advice: "Type the bearing first." }
+  if tenths == full_circle { return 0 }
+  Bearing.of(tenths) else fail Problem { field: :bearing, advice: "A bearing is 0° to 360°." }
+}
+
+fn Draft.read_elevation(self, earlier: Sighting?) -> Elevation {
+  tenths = to_tenths(@elevation)
+    else earlier?.elevation
+    else fail Problem { field: :elevation, advice: "Type the elevation too." }
+  Elevation.of(tenths)
+    else fail Problem { field: :elevation, advice: "An elevation is 0.1° to 90°." }
+}
+
+pub fn Draft.read(self, earlier: Sighting?) -> Sighting {
+  Sighting { bearing: @read_bearing(earlier), elevation: @read_elevation(earlier) }
+}
