@@ -1,0 +1,41 @@
+// How times, angles and measures are written.
+import json { Json }
+import ./angles { Bearing, whole_degrees }
+
+pub table Units | label: Str | length_unit: Str | meters: F64 | speed_unit: Str
+    | meters_an_hour: F64 {
+  aviation   | "ft · kt"  | "ft" | 0.3048 | "kt"   | 1852.0
+  metric     | "m · km/h" | "m"  | 1.0    | "km/h" | 1000.0
+  scientific | "m · m/s"  | "m"  | 1.0    | "m/s"  | 3600.0
+}
+
+pub Units is Json
+
+pub fn Units.length_figure(self, meters: F64) -> Text {
+  (meters / @meters).round().to_int_clamped().with_commas()
+}
+
+pub fn Units.length(self, meters: F64) -> Text { "{@length_figure(meters)} {@length_unit}" }
+
+pub fn Units.band(self, bottom: F64, top: F64) -> Text { "{@length_figure(bottom)}–{@length(top)}" }
+
+// A whole meter a second is too coarse for a dawn breeze, so that unit gets a decimal.
+pub fn Units.speed(self, meters_a_second: F64) -> Text {
+  figure = meters_a_second * 3600.0 / @meters_an_hour
+  "{figure.to_fixed(if self is :scientific { 1 } else { 0 })} {@speed_unit}"
+}
+
+pub fn clock(seconds: Int) -> Text { "{seconds / 60}:{(seconds % 60).zero_pad(2)}" }
+
+pub fn degrees(tenths: Int) -> Text { "{tenths / 10}.{tenths % 10}" }
+
+// Pilots write a direction with three digits, and north as 360.
+pub fn direction(bearing: Bearing) -> Text {
+  whole = whole_degrees(bearing)
+  "{(if whole == 0 { 360 } else { whole }).zero_pad(3)}°"
+}
+
+expect Units.aviation.band(60.0, 600.0) == "197–1,969 ft"
+expect Units.all.map(units => units.speed(10.0)) == ["19 kt", "36 km/h", "10.0 m/s"]
+expect clock(5) == "0:05" and clock(630) == "10:30"
+expect direction(3) == "360°" and direction(3597) == "360°" and direction(454) == "045°"

@@ -1,0 +1,37 @@
+// The logbook, which is saved at every change so that a reload loses no sighting, and the time.
+import storage
+import ../rules/logbook { Logbook }
+import ../rules/run { North, Plan, Run }
+
+// This is long enough to put the device down and lift the balloon clear.
+const release_countdown = 5s
+
+live saved = storage.slot("logbook", Logbook {})
+
+pub live open = @saved.value.open_flight()
+pub live open_id = @open?.id
+pub var now = Clock.now()
+
+// The time is read afresh at each whole second of the run, so a late timer can't make it drift.
+task keep_time {
+  restart on @open
+
+  loop {
+    @now = Clock.now()
+    run = @open?.run else return
+    if not run.is_counting(@now) { return }
+    await sleep(1s - (@now - run.released_at).ms().floor_mod(1000) * 1ms)
+  }
+}
+
+pub fn release(plan: Plan, north: North) {
+  run = Run(plan, Clock.now() + release_countdown, north: north)
+  @saved.change(logbook => logbook.begin(run))
+}
+
+pub fn change_run(id: Int, change: pure fn(edit Run, Moment)) {
+  moment = Clock.now()
+  @saved.change(logbook => logbook.change_run(id, run => change(edit run, moment)))
+}
+
+pub fn remove(id: Int) { @saved.change(logbook => logbook.remove(id)) }

@@ -1,0 +1,4 @@
+.run { display: grid; grid-template-columns: minmax(0, 1fr); gap: 0.75rem; max-width: 96rem; margin: auto; padding: 0.75rem }
+header { display: flex; align-items: center; gap: 0.4rem }
+h1 { flex: 1; font-size: 1.5rem; white-space: nowrap }
+select { width: auto }

@@ -1,0 +1,25 @@
+// A run that's open, under the controls that apply to all of it.
+import ../rules/logbook { Flight }
+import ../rules/wording { Units }
+import ../state/flights
+import ../state/preferences
+import ./countdown { Countdown }
+
+pub view RunScreen(flight: Flight) {
+  <div class="run">
+    <header>
+      <h1>"Wind run"</h1>
+      <UnitsChoice/>
+      if flights.now < flight.run.released_at and flight.run.sightings.is_empty() {
+        <button on.click={flights.remove(flight.id)}>"Not yet"</button>
+      }
+    </header>
+    <Countdown run={flight.run}/>
+  </div>
+}
+
+view UnitsChoice() {
+  <select aria-label="Units" value={preferences.units} on.change={preferences.choose_units(value)}>
+    for units in Units.all { <option value={units.name}>{units.label}</option> }
+  </select>
+}
