@@ -33,3 +33,6 @@ body { font-variant-numeric: tabular-nums }
 
 /* Every control is large enough for a glove, and a quick second press doesn't zoom the page. */
 button, select { min-height: 3rem; touch-action: manipulation }
+
+/* A toast at the bottom would cover the keys. */
+.toasts { --toasts-inset: 0.5rem 0.5rem auto auto }

@@ -1,9 +1,11 @@
+import widgets/toasts
 import ./rules/run { North, Plan }
 import ./state/flights
+import ./views/keypad
 import ./views/run_screen { RunScreen }
 
 view Page() {
-  <main class="dark">
+  <main class="dark" on.keydown={keypad.hear(event)}>
     if flights.open is some(flight) {
       <RunScreen key={flight.id} flight={flight}/>
     } else {
@@ -11,5 +13,6 @@ view Page() {
         "Count down to release"
       </button>
     }
+    <toasts.ToastList/>
   </main>
 }

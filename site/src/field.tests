@@ -1,5 +1,5 @@
 // The steps that the page tests share.
-import test_tabs { BrowserTab, open_tab, wait }
+import test_tabs { BrowserTab, css, open_tab, wait }
 
 // Returns a tab at the moment of release, whose balloon climbs 60 m in each 30 s interval.
 pub fn released() -> BrowserTab {
@@ -9,3 +9,29 @@ pub fn released() -> BrowserTab {
   wait(5s)
   tab
 }
+
+pub fn press_keys(tab: BrowserTab, keys: Str) {
+  for key in keys.chars { tab.click(css(".keys button", text: "{key}")) }
+}
+
+pub fn enter(tab: BrowserTab, bearing: Str, elevation: Str) {
+  press_keys(tab, bearing)
+  tab.click("Next")
+  press_keys(tab, elevation)
+  tab.click("Save")
+}
+
+// Waits for the next call, and types these angles.
+pub fn sight(tab: BrowserTab, bearing: Str, elevation: Str) {
+  wait(30s)
+  enter(tab, bearing, elevation)
+}
+
+pub fn miss(tab: BrowserTab) {
+  wait(30s)
+  tab.click("Missed")
+}
+
+pub fn schedule(tab: BrowserTab) -> List<Text> { tab.texts(css(".schedule button")) }
+
+pub fn readouts(tab: BrowserTab) -> List<Text> { tab.texts(css(".readout b")) }

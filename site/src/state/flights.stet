@@ -1,7 +1,7 @@
 // The logbook, which is saved at every change so that a reload loses no sighting, and the time.
 import storage
 import ../rules/logbook { Logbook }
-import ../rules/run { North, Plan, Run }
+import ../rules/run { North, Plan, Run, Sighting }
 
 // This is long enough to put the device down and lift the balloon clear.
 const release_countdown = 5s
@@ -29,7 +29,11 @@ pub fn release(plan: Plan, north: North) {
   @saved.change(logbook => logbook.begin(run))
 }
 
-pub fn change_run(id: Int, change: pure fn(edit Run, Moment)) {
+pub fn record(id: Int, number: Int, sighting: Sighting?) {
+  change_run(id, (edit run, moment) => _ = run.record(number, sighting, moment))
+}
+
+fn change_run(id: Int, change: pure fn(edit Run, Moment)) {
   moment = Clock.now()
   @saved.change(logbook => logbook.change_run(id, run => change(edit run, moment)))
 }

@@ -3,7 +3,7 @@ import ../rules/logbook { Flight }
 import ../rules/wording { Units }
 import ../state/flights
 import ../state/preferences
-import ./countdown { Countdown }
+import ./tracking { Tracking }
 
 pub view RunScreen(flight: Flight) {
   <div class="run">
@@ -14,7 +14,7 @@ pub view RunScreen(flight: Flight) {
         <button on.click={flights.remove(flight.id)}>"Not yet"</button>
       }
     </header>
-    <Countdown run={flight.run}/>
+    <Tracking flight={flight}/>
   </div>
 }
 

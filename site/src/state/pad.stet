@@ -1,0 +1,79 @@
+// Which sighting the keypad is on, and what's been typed. The clock never moves the keypad: it
+// stays on a sighting until she saves it, marks it missed or picks another.
+import widgets/toasts
+import ../rules/draft { Draft, Field, Key }
+import ../rules/run { Sighting }
+import ../rules/wording { clock }
+import ./flights
+
+// Each sighting has its own draft, so half-typed angles can't end up under another moment.
+var drafts = Map<Int, Draft>()
+var picked: Int? = none
+pub var advice: Text? = none
+
+pub live number = @picked else flights.open?.run.next_number() else 1
+pub live typing = @drafts.get(@number) else Draft {}
+pub live earlier = flights.open?.run.sighting(@number)
+pub live is_ready = @number <= (flights.open?.run.called(flights.now) else 0)
+
+task start_afresh {
+  restart on flights.open_id
+
+  @drafts = Map()
+  @picked = none
+  @advice = none
+}
+
+pub fn pick(chosen: Int) {
+  @picked = chosen
+  @advice = none
+}
+
+pub fn choose_field(field: Field) {
+  @drafts.get_or_insert(@number, Draft {}).field = field
+  @advice = none
+}
+
+pub fn press(key: Key) {
+  if not @is_ready { return }
+
+  // Once she's begun, not even a save from another tab moves the keypad on.
+  pick(@number)
+  @drafts.get_or_insert(@number, Draft {}).press(key)
+}
+
+// Goes from the bearing to the elevation, and from there saves the sighting.
+pub fn enter() {
+  {
+    if @typing.field is :bearing {
+      _ = @typing.read_bearing(@earlier)
+      choose_field(:elevation)
+    } else {
+      settle(@typing.read(@earlier))
+    }
+  } catch problem {
+    choose_field(problem.field)
+    @advice = problem.advice
+  }
+}
+
+pub action mark_missed() {
+  overlap if running
+
+  flight = flights.open else return
+  (struck_number, struck) = (@number, @earlier)
+  settle(none)
+  if struck is none { return }
+  time = clock(flight.run.plan.seconds_at(struck_number))
+  if await toasts.show_with_button("{time} is now a gap.", "Undo") {
+    flights.record(flight.id, struck_number, struck)
+  }
+}
+
+fn settle(sighting: Sighting?) {
+  settled = @number
+  flights.record(flights.open_id else return, settled, sighting)
+  _ = @drafts.swap_remove(settled)
+  @picked = none
+  @advice = none
+}

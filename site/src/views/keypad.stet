@@ -1,0 +1,66 @@
+// The two angles, and keys that are big enough for gloves.
+import icons { Icon }
+import widgets/shortcuts { Command }
+import ../rules/draft { Digit, Field, Key }
+import ../rules/wording { degrees }
+import ../state/pad
+
+const digits: List<Digit> = [7, 8, 9, 4, 5, 6, 1, 2, 3, 0]
+
+const commands = digits.map(n => Command { id: Key.digit(n), label: "{n}", keys: "{n}" }) + [
+  Command { id: Key.point, label: "Point", keys: "." },
+  Command { id: Key.point, label: "Point", keys: "," },
+  Command { id: Key.erase, label: "Erase", keys: "backspace" },
+]
+
+var listener = shortcuts.Listener()
+
+// A keyboard works the keypad too. Typing takes the focus to the big key, so Enter presses that
+// and not whichever button was clicked last.
+pub fn hear(event: KeyEvent) {
+  if not pad.is_ready { return }
+  pad.press(@listener.press(event, commands) else return)
+  Window.focus("enter-key")
+}
+
+pub view Keypad(time: Str) {
+  <fieldset disabled={not pad.is_ready} aria-label="Angles at {time}">
+    <div class="fields">
+      for field in Field.all { <Readout field={field} time={time}/> }
+    </div>
+    <div class="keys">
+      for digit in digits {
+        <button class.zero={digit == 0} on.click={pad.press(:digit(digit))}>{digit}</button>
+      }
+      <button aria-label="Point" on.click={pad.press(:point)}>"."</button>
+      <button class="erase" aria-label="Erase" on.click={pad.press(:erase)}>
+        <Icon name={icons.delete}/>
+      </button>
+      <button class="missed" on.click={pad.mark_missed()}>"Missed"</button>
+      <button id="enter-key" class="enter primary" on.click={pad.enter()}>
+        if pad.typing.field is :bearing { "Next" } else { "Save" }
+      </button>
+    </div>
+  </fieldset>
+}
+
+// A sighting that's being corrected shows its saved angle faintly, until that's typed over.
+view Readout(field: Field, time: Str) {
+  <button
+    class="readout plain"
+    aria-pressed={pad.is_ready and pad.typing.field == field}
+    on.click={pad.choose_field(field)}
+  >
+    <small>"{field.label} at {time}"</small>
+    typed = pad.typing.typed(field)
+    if not typed.is_empty() {
+      <b>"{typed}°"</b>
+    } else if pad.earlier is some(saved) {
+      <b class="faint">
+        "{degrees(if field is :bearing { saved.bearing } else { saved.elevation })}°"
+      </b>
+    } else {
+      <b class="faint">"–"</b>
+    }
+  </button>
+}

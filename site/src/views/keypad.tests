@@ -1,0 +1,102 @@
+import test_tabs { css, open_tab, wait }
+import ../field { enter, miss, press_keys, readouts, released, schedule, sight }
+
+with test_tabs
+
+test "the keys wait for the call" {
+  tab = released()
+  wait(29s)
+  tab.press("7")
+  expect tab.is_disabled("Missed") and readouts(tab) == ["–", "–"]
+  wait(1s)
+  expect tab.is_enabled("Missed") and schedule(tab) == ["0:30 to type", "1:00 next"]
+}
+
+test "a sighting that's typed across two more calls keeps its own moment" {
+  tab = released()
+  wait(55s)
+  press_keys(tab, "12")
+  wait(40s)
+  expect tab.is_visible("Still on 0:30")
+  enter(tab, "34", "45")
+  expect schedule(tab) == ["0:30 seen", "1:00 to type", "1:30 to type", "2:00 next"]
+  tab.reload()
+  tab.click("0:30 seen")
+  expect readouts(tab) == ["123.4°", "45.0°"]
+}
+
+test "going on to a later sighting leaves a gap, whose half-typed angle stays with it" {
+  tab = released()
+  wait(60s)
+  press_keys(tab, "8")
+  tab.click("1:00 to type")
+  expect readouts(tab) == ["–", "–"]
+  enter(tab, "90", "45")
+  expect schedule(tab) == ["0:30 missed", "1:00 seen", "1:30 next"]
+  tab.click("0:30 missed")
+  expect readouts(tab) == ["8°", "–"]
+  enter(tab, "9", "45")
+  expect schedule(tab) == ["0:30 seen", "1:00 seen", "1:30 next"]
+}
+
+test "an impossible angle isn't saved, and can be erased" {
+  tab = released()
+  sight(tab, "90", "95")
+  expect tab.is_visible("An elevation is 0.1° to 90°.")
+  expect schedule(tab) == ["0:30 to type", "1:00 next"]
+  tab.click("Erase")
+  expect readouts(tab) == ["90°", "9°"] and not tab.is_visible("An elevation is 0.1° to 90°.")
+}
+
+test "pressing Save twice doesn't spend the next sighting" {
+  tab = released()
+  wait(30s)
+  sight(tab, "90", "45")
+  tab.click(css("#enter-key"))
+  expect schedule(tab) == ["0:30 seen", "1:00 to type", "1:30 next"]
+}
+
+test "one angle can be corrected alone" {
+  tab = released()
+  sight(tab, "90", "45")
+  miss(tab)
+  tab.click("0:30 seen")
+  tab.click(css(".readout:last-child"))
+  press_keys(tab, "44.5")
+  tab.click("Save")
+  tab.click("0:30 seen")
+  expect readouts(tab) == ["90.0°", "44.5°"]
+}
+
+test "striking out a sighting can be undone" {
+  tab = released()
+  sight(tab, "90", "45")
+  tab.click("0:30 seen")
+  tab.click("Missed")
+  expect schedule(tab) == ["0:30 missed", "1:00 next"]
+  tab.click("Undo")
+  tab.click("0:30 seen")
+  expect readouts(tab) == ["90.0°", "45.0°"]
+}
+
+test "a keyboard works the keys" {
+  tab = released()
+  wait(30s)
+  tab.click("0:30 to type")
+  for key in ["9", "1", "backspace", "0", ",", "5", "enter", "4", "5", "enter"] { tab.press(key) }
+  tab.click("0:30 seen")
+  expect readouts(tab) == ["90.5°", "45.0°"]
+}
+
+test "a save from a second tab doesn't move angles that are half typed in the first" {
+  tab = released()
+  other = open_tab("/")
+  wait(60s)
+  press_keys(tab, "9")
+  enter(other, "90", "45")
+  enter(other, "92", "44")
+  enter(tab, "1", "45")
+  other.click("0:30 seen")
+  tab.click("1:00 seen")
+  expect readouts(other) == ["91.0°", "45.0°"] and readouts(tab) == ["92.0°", "44.0°"]
+}

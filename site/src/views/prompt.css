@@ -1,0 +1,4 @@
+.prompt { display: grid; align-content: center; gap: 0.15rem; padding: 0.6rem 0.9rem; border-radius: var(--radius); background: var(--card); line-height: 1.3 }
+strong { font: 600 1.35rem/1.2 var(--font-heading) }
+span { color: var(--muted-foreground) }
+.advice { color: var(--sun) }

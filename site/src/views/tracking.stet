@@ -1,0 +1,19 @@
+// The screen that she works from while the balloon is up.
+import ../rules/logbook { Flight }
+import ../rules/wording { clock }
+import ../state/pad
+import ./countdown { Countdown }
+import ./keypad { Keypad }
+import ./prompt { Prompt }
+import ./schedule { Schedule }
+
+pub view Tracking(flight: Flight) {
+  <div class="tracking">
+    <div class="console">
+      <Countdown run={flight.run}/>
+      <div class="message" role="status"><Prompt run={flight.run}/></div>
+      <Schedule run={flight.run}/>
+      <Keypad time={clock(flight.run.plan.seconds_at(pad.number))}/>
+    </div>
+  </div>
+}
