@@ -30,6 +30,8 @@
 }
 
 body { font-variant-numeric: tabular-nums }
+h1, h2, h3 { font-family: var(--font-heading); letter-spacing: 0 }
+h1, h2, h3, p { margin: 0 }
 
 /* Every control is large enough for a glove, and a quick second press doesn't zoom the page. */
 button, select { min-height: 3rem; touch-action: manipulation }

@@ -35,3 +35,19 @@ pub fn miss(tab: BrowserTab) {
 pub fn schedule(tab: BrowserTab) -> List<Text> { tab.texts(css(".schedule button")) }
 
 pub fn readouts(tab: BrowserTab) -> List<Text> { tab.texts(css(".readout b")) }
+
+// The wind in each layer, from the top down.
+pub fn winds(tab: BrowserTab) -> List<Text> { tab.texts(css(".profile .wind")) }
+
+// The balloon is 60 m east at 0:30, is missed at 1:00, and is 180 m southeast at 1:30.
+pub fn flown_with_gap() -> BrowserTab {
+  tab = released()
+  sight(tab, "90", "45")
+  miss(tab)
+  sight(tab, "135", "45")
+  tab
+}
+
+pub fn attributes(tab: BrowserTab, selector: Str, names: [Str]) -> List<Text> {
+  names.map(name => tab.attribute(css(selector), name) else "")
+}

@@ -25,6 +25,8 @@ pub data Layer {
 
 pub fn Layer.blows_from(self) -> Bearing { angles.opposite(@toward) }
 
+pub fn Layer.position(self) -> Vector { Vector.toward(@bearing, @distance) }
+
 pub fn Layer.is_calm(self) -> Bool { @speed < calm_speed }
 
 // Where the balloon was over the ground. The span's bottom may be the release, at the theodolite.

@@ -1,6 +1,9 @@
 // How times, angles and measures are written.
 import json { Json }
 import ./angles { Bearing, whole_degrees }
+import ./run { Plan }
+import ./spans { Span }
+import ./winds { Layer }
 
 pub table Units | label: Str | length_unit: Str | meters: F64 | speed_unit: Str
     | meters_an_hour: F64 {
@@ -33,6 +36,20 @@ pub fn degrees(tenths: Int) -> Text { "{tenths / 10}.{tenths % 10}" }
 pub fn direction(bearing: Bearing) -> Text {
   whole = whole_degrees(bearing)
   "{(if whole == 0 { 360 } else { whole }).zero_pad(3)}°"
+}
+
+pub fn Units.wind(self, layer: Layer) -> Text {
+  if layer.is_calm() { "calm" } else { "{direction(layer.blows_from())} at {@speed(layer.speed)}" }
+}
+
+// The label of a wind that's averaged across a gap.
+pub fn gap_note(plan: Plan, span: Span) -> Text? {
+  claim (result is not none) == (span.to - span.from > 1)
+
+  if not span.is_averaged() { return none }
+  (first, last) = (clock(plan.seconds_at(span.from + 1)), clock(plan.seconds_at(span.to - 1)))
+  times = if span.missed_count() == 1 { first } else { "{first}–{last}" }
+  "Averaged: {times} missed"
 }
 
 expect Units.aviation.band(60.0, 600.0) == "197–1,969 ft"

@@ -1,7 +1,7 @@
 fieldset { display: grid; grid-template-rows: auto 1fr; gap: 0.5rem; min-width: 0; margin: 0; padding: 0; border: 0 }
 .fields { display: grid; grid-template-columns: 1fr 1fr; gap: 0.5rem }
 
-.readout { display: grid; padding: 0.35rem 0.8rem; border: 2px solid var(--border); border-radius: var(--radius); background: #070c1c; text-align: start }
+.readout { display: grid; justify-content: stretch; gap: 0; padding: 0.35rem 0.8rem; border: 2px solid var(--border); border-radius: var(--radius); background: #070c1c; text-align: start }
 .readout[aria-pressed="true"] { border-color: var(--sun) }
 .readout small { color: var(--muted-foreground) }
 .readout b { font-size: 2.1rem; line-height: 1.1 }

@@ -3,3 +3,13 @@
 
 /* The message has a fixed height, so that the keys never move under a finger. */
 .message { display: grid; height: 8.5rem; overflow-y: auto }
+
+@media (width >= 44rem) {
+  .tracking { grid-template-columns: 23rem minmax(0, 1fr) }
+  .console { grid-row: span 2; align-self: start }
+}
+
+@media (width >= 68rem) {
+  .tracking { grid-template: minmax(0, 1fr) / 24rem minmax(0, 1fr) 22rem; height: clamp(40rem, 100dvh - 5.25rem, 56rem) }
+  .console { grid-row: auto; align-self: stretch }
+}

@@ -3,9 +3,11 @@ import ../rules/logbook { Flight }
 import ../rules/wording { clock }
 import ../state/pad
 import ./countdown { Countdown }
+import ./ground_track { GroundTrack }
 import ./keypad { Keypad }
 import ./prompt { Prompt }
 import ./schedule { Schedule }
+import ./wind_profile { WindProfile }
 
 pub view Tracking(flight: Flight) {
   <div class="tracking">
@@ -15,5 +17,7 @@ pub view Tracking(flight: Flight) {
       <Schedule run={flight.run}/>
       <Keypad time={clock(flight.run.plan.seconds_at(pad.number))}/>
     </div>
+    <GroundTrack run={flight.run}/>
+    <WindProfile run={flight.run}/>
   </div>
 }

@@ -1,0 +1,13 @@
+.track { width: 100%; height: 100%; background: radial-gradient(closest-corner, light-dark(#fff, #1b2850), light-dark(#fff, #101933)) }
+.rings { fill: none; stroke: var(--border); stroke-width: 0.7 }
+.leg { stroke: currentColor; stroke-width: 2.5; stroke-linecap: round }
+.averaged { stroke-width: 2; stroke-dasharray: 1 5 }
+.fix { fill: currentColor }
+.launch { fill: var(--foreground) }
+.balloon { fill: var(--balloon); stroke: var(--foreground); stroke-width: 1.5 }
+.north { fill: var(--muted-foreground) }
+text { fill: var(--muted-foreground); font-size: 13px; dominant-baseline: central }
+
+@media (width >= 68rem) {
+  text { font-size: 10.5px }
+}
