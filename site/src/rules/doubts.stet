@@ -14,8 +14,8 @@ const change_per_meter_climbed = 0.01
 // How far off a careful reading may still be, in tenths of a degree.
 const reading_error = 1
 
-// A jump has the layer that it jumps from, and what she'd have read if that layer's wind had held.
-pub type Reason = too_fast | jump(below: Layer, expected: Sighting)
+// A jump has what she'd have read if the wind below had held.
+pub type Reason = too_fast | jump(expected: Sighting)
 
 // The sighting in doubt is the one at the top of `layer`.
 pub data Doubt { layer: Layer, reason: Reason }
@@ -41,7 +41,7 @@ pub fn open_doubts_of(run: Run) -> List<Doubt> {
 
 fn reason_to_doubt(run: Run, layer: Layer, layer_below: Layer?) -> Reason? {
   if layer_below is some(below) and is_jump(run, below.span, layer.span) {
-    return :jump(below, expected_sighting(run, below.span, layer.span))
+    return :jump(expected_sighting(run, below.span, layer.span))
   }
 
   fastest = if layer_below is none { fastest_at_surface } else { fastest_aloft }

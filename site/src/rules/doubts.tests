@@ -20,7 +20,7 @@ test "the usual slips are doubted, with the angles that were expected" {
   slip = each(seen(2130, 266), seen(123, 266), seen(1230, 166), seen(1230, 626), seen(1230, 26))
   doubts = doubts_of(run_with([steady, steady, none, slip]))
   expect doubts.size == 1 and doubts[0].number() == 4
-  expect doubts[0].reason is :jump(_, Sighting { bearing: 1230, elevation: 266, .. })
+  expect doubts[0].reason is :jump(Sighting { bearing: 1230, elevation: 266, .. })
 }
 
 test "a change of 3.5 m/s passes, and one of 3.8 is doubted" {

@@ -1,7 +1,8 @@
 // How times, angles and measures are written.
 import json { Json }
 import ./angles { Bearing, whole_degrees }
-import ./run { Plan }
+import ./doubts { Doubt }
+import ./run { Plan, Run, Sighting }
 import ./spans { Span }
 import ./winds { Layer }
 
@@ -32,6 +33,10 @@ pub fn clock(seconds: Int) -> Text { "{seconds / 60}:{(seconds % 60).zero_pad(2)
 
 pub fn degrees(tenths: Int) -> Text { "{tenths / 10}.{tenths % 10}" }
 
+pub fn reading(sighting: Sighting) -> Text {
+  "{degrees(sighting.bearing)}°, {degrees(sighting.elevation)}°"
+}
+
 // Pilots write a direction with three digits, and north as 360.
 pub fn direction(bearing: Bearing) -> Text {
   whole = whole_degrees(bearing)
@@ -50,6 +55,16 @@ pub fn gap_note(plan: Plan, span: Span) -> Text? {
   (first, last) = (clock(plan.seconds_at(span.from + 1)), clock(plan.seconds_at(span.to - 1)))
   times = if span.missed_count() == 1 { first } else { "{first}–{last}" }
   "Averaged: {times} missed"
+}
+
+pub fn doubt_note(run: Run, doubts: [Doubt], number: Int) -> Text? {
+  if not doubts.any(doubt => doubt.number() == number) { return none }
+  if (try run.sighting(number)).is_confirmed { "Unusual, but checked" } else { "In doubt" }
+}
+
+// Whatever has to be said beside a layer's wind, wherever that's shown.
+pub fn layer_notes(run: Run, doubts: [Doubt], span: Span) -> List<Text> {
+  [gap_note(run.plan, span), doubt_note(run, doubts, span.to)].filter_map(note => note)
 }
 
 expect Units.aviation.band(60.0, 600.0) == "197–1,969 ft"

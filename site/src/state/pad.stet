@@ -1,6 +1,7 @@
 // Which sighting the keypad is on, and what's been typed. The clock never moves the keypad: it
 // stays on a sighting until she saves it, marks it missed or picks another.
 import widgets/toasts
+import ../rules/doubts { open_doubts_of }
 import ../rules/draft { Draft, Field, Key }
 import ../rules/run { Sighting }
 import ../rules/wording { clock }
@@ -9,6 +10,7 @@ import ./flights
 // Each sighting has its own draft, so half-typed angles can't end up under another moment.
 var drafts = Map<Int, Draft>()
 var picked: Int? = none
+var last_settled = 0
 pub var advice: Text? = none
 
 pub live number = @picked else flights.open?.run.next_number() else 1
@@ -16,10 +18,21 @@ pub live typing = @drafts.get(@number) else Draft {}
 pub live earlier = flights.open?.run.sighting(@number)
 pub live is_ready = @number <= (flights.open?.run.called(flights.now) else 0)
 
+pub live open_doubts = flights.open.map(flight => open_doubts_of(flight.run)) else []
+
+// One bad sighting can put the next two in doubt as well, so the one that she's just saved is asked
+// about first. The question steps aside while she's typing.
+pub live question = if @picked is none {
+  @open_doubts.first_where(doubt => doubt.number() >= @last_settled) else @open_doubts.first()
+} else {
+  none
+}
+
 task start_afresh {
   restart on flights.open_id
 
   @drafts = Map()
+  @last_settled = 0
   @picked = none
   @advice = none
 }
@@ -30,8 +43,8 @@ pub fn pick(chosen: Int) {
 }
 
 pub fn choose_field(field: Field) {
+  pick(@number)
   @drafts.get_or_insert(@number, Draft {}).field = field
-  @advice = none
 }
 
 pub fn press(key: Key) {
@@ -70,10 +83,17 @@ pub action mark_missed() {
   }
 }
 
+pub fn keep(doubted: Int) {
+  flight = flights.open else return
+  sighting = flight.run.sighting(doubted) else return
+  flights.record(flight.id, doubted, Sighting { ..sighting, is_confirmed: true })
+}
+
 fn settle(sighting: Sighting?) {
   settled = @number
   flights.record(flights.open_id else return, settled, sighting)
   _ = @drafts.swap_remove(settled)
+  @last_settled = settled
   @picked = none
   @advice = none
 }

@@ -2,3 +2,4 @@
 strong { font: 600 1.35rem/1.2 var(--font-heading) }
 span { color: var(--muted-foreground) }
 .advice { color: var(--sun) }
+.latest { margin-top: 0.3rem; padding-top: 0.4rem; border-top: 1px solid var(--border) }

@@ -1,8 +1,11 @@
 // A sentence or two on what the keypad is waiting for.
 import ../rules/run { Run }
-import ../rules/wording { clock }
+import ../rules/doubts { doubts_of }
+import ../rules/winds { layers_of }
+import ../rules/wording { clock, layer_notes }
 import ../state/flights
 import ../state/pad
+import ../state/preferences
 
 pub view Prompt(run: Run) {
   live time = clock(run.plan.seconds_at(pad.number))
@@ -29,8 +32,21 @@ pub view Prompt(run: Run) {
     } else if run.is_counting(flights.now) {
       <strong>"Keep it on the crosshairs"</strong>
       <span>"At zero, stop turning and read both circles."</span>
+      <LatestWind run={run}/>
     } else {
       <strong>"Nothing left to type"</strong>
     }
   </div>
+}
+
+// On a phone the drawings are below the keys, so the newest layer is repeated here.
+view LatestWind(run: Run) {
+  layer = layers_of(run).last() else return
+  units = preferences.units
+
+  <p class="latest">
+    "{units.band(layer.bottom, layer.top)}: "
+    <b>{units.wind(layer)}</b>
+    for note in layer_notes(run, doubts_of(run), layer.span) { " · {note}" }
+  </p>
 }

@@ -6,6 +6,7 @@ button { display: grid; place-content: center; gap: 0; width: 4.1rem; min-height
 small { font-size: 0.78rem; color: inherit; opacity: 0.85 }
 
 .is-seen { background: var(--muted) }
+.is-doubted { background: var(--doubt); color: var(--night) }
 .is-missed { border: 2px dashed var(--gap-color); color: var(--gap-color) }
 .is-waiting { background: rgb(255 184 92 / 0.16); color: var(--sun) }
 .is-coming { border-color: var(--border); color: var(--muted-foreground) }

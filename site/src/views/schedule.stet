@@ -6,6 +6,7 @@ import ../state/pad
 
 table Standing | label: Str {
   seen         | "seen"
+  doubted      | "in doubt"
   missed       | "missed"
   waiting      | "to type"
   coming       | "next"
@@ -14,6 +15,7 @@ table Standing | label: Str {
 fn standing_of(run: Run, number: Int, called: Int) -> Standing {
   if number > called { return :coming }
   if number >= run.next_number() { return :waiting }
+  if pad.open_doubts.any(doubt => doubt.number() == number) { return :doubted }
   if run.sighting(number) is none { :missed } else { :seen }
 }
 

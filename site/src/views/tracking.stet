@@ -6,6 +6,7 @@ import ./countdown { Countdown }
 import ./ground_track { GroundTrack }
 import ./keypad { Keypad }
 import ./prompt { Prompt }
+import ./question { Question }
 import ./schedule { Schedule }
 import ./wind_profile { WindProfile }
 
@@ -13,7 +14,13 @@ pub view Tracking(flight: Flight) {
   <div class="tracking">
     <div class="console">
       <Countdown run={flight.run}/>
-      <div class="message" role="status"><Prompt run={flight.run}/></div>
+      <div class="message" role="status">
+        if pad.question is some(doubt) {
+          <Question run={flight.run} doubt={doubt}/>
+        } else {
+          <Prompt run={flight.run}/>
+        }
+      </div>
       <Schedule run={flight.run}/>
       <Keypad time={clock(flight.run.plan.seconds_at(pad.number))}/>
     </div>

@@ -1,7 +1,8 @@
 // The layers stacked as they are in the sky, each as thick as the air that it stands for.
+import ../rules/doubts { doubts_of }
 import ../rules/run { Run }
 import ../rules/winds { Layer, layers_of }
-import ../rules/wording { gap_note }
+import ../rules/wording { layer_notes }
 import ../state/preferences
 import ./chart { Chart, hue_of }
 
@@ -10,6 +11,7 @@ const least_full_speed = 5.0
 
 pub view WindProfile(run: Run) {
   live layers = layers_of(run)
+  live doubts = doubts_of(run)
   live full_speed = max(@layers.map(layer => layer.speed).max() else 0.0, least_full_speed)
 
   <Chart title="Wind by layer" note="Direction it blows from">
@@ -27,7 +29,7 @@ pub view WindProfile(run: Run) {
             <WindArrow layer={layer}/>
             <div>
               <b class="wind">{preferences.units.wind(layer)}</b>
-              if gap_note(run.plan, layer.span) is some(note) { <small>{note}</small> }
+              for note in layer_notes(run, @doubts, layer.span) { <small>{note}</small> }
             </div>
             <span class="bar" style.width="{(100.0 * layer.speed / @full_speed).round()}%"></span>
           </li>

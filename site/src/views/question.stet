@@ -1,0 +1,26 @@
+// Asks about a sighting as soon as it's saved. The countdown and the keys carry on meanwhile, so
+// the question never costs her the next sighting.
+import ../rules/doubts { Doubt }
+import ../rules/run { Run }
+import ../rules/wording { clock, reading }
+import ../state/pad
+import ../state/preferences
+
+pub view Question(run: Run, doubt: Doubt) {
+  sighting = run.sighting(doubt.number()) else return
+  wind = preferences.units.wind(doubt.layer)
+
+  <div class="question">
+    <strong>"Was {clock(run.plan.seconds_at(doubt.number()))} really {reading(sighting)}?"</strong>
+    <p>
+      match doubt.reason {
+        :too_fast => "That makes the wind {wind}, which is unusually strong. Check the elevation."
+        :jump(expected) => {
+          "The wind would jump to {wind}. Had it held steady, you'd have read {reading(expected)}."
+        }
+      }
+    </p>
+    <button on.click={pad.pick(doubt.number())}>"Retype it"</button>
+    <button on.click={pad.keep(doubt.number())}>"Yes, keep it"</button>
+  </div>
+}

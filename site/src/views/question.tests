@@ -1,0 +1,52 @@
+import test_tabs { BrowserTab, css }
+import ../field { enter, released, schedule, sight, winds }
+
+with test_tabs
+
+fn asked(tab: BrowserTab) -> List<Text> { tab.texts(css(".question strong, .question p")) }
+
+// The second bearing has two digits swapped, which puts it a right angle from the first.
+fn with_slip() -> BrowserTab {
+  tab = released()
+  sight(tab, "123", "45")
+  sight(tab, "213", "45")
+  tab
+}
+
+test "a slip is questioned at once, and retyping it settles the question" {
+  tab = with_slip()
+  expect asked(tab) == [
+    "Was 1:00 really 213.0°, 45.0°?",
+    "The wind would jump to 060° at 4.5 m/s. Had it held steady, you'd have read 123.0°, 45.0°.",
+  ]
+  expect schedule(tab) == ["0:30 seen", "1:00 in doubt", "1:30 next"]
+  expect tab.texts(css(".profile small")) == ["In doubt"]
+  tab.click("Retype it")
+  enter(tab, "123", "")
+  expect asked(tab) == [] and winds(tab) == ["303° at 2.0 m/s", "303° at 2.0 m/s"]
+}
+
+test "a sighting that she stands by is kept as it is, and not asked about again" {
+  tab = with_slip()
+  tab.click("Yes, keep it")
+  tab.reload()
+  expect asked(tab) == [] and winds(tab) == ["060° at 4.5 m/s", "303° at 2.0 m/s"]
+  expect tab.texts(css(".profile small")) == ["Unusual, but checked"]
+}
+
+test "a question can wait, and striking out the slip clears the doubt that it cast on the next" {
+  tab = with_slip()
+  sight(tab, "123", "45")
+  expect schedule(tab) == ["0:30 seen", "1:00 in doubt", "1:30 in doubt", "2:00 next"]
+  expect asked(tab)[0] == "Was 1:30 really 123.0°, 45.0°?"
+  tab.click("1:00 in doubt")
+  tab.click("Missed")
+  expect asked(tab) == [] and tab.texts(css(".profile small")) == ["Averaged: 1:00 missed"]
+}
+
+test "a first elevation with its point misplaced is questioned" {
+  tab = released()
+  sight(tab, "90", "4.5")
+  expect asked(tab)[1]
+    == "That makes the wind 270° at 25.4 m/s, which is unusually strong. Check the elevation."
+}
