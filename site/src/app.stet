@@ -1,8 +1,11 @@
 import widgets/toasts
 import ./rules/run { North, Plan }
 import ./state/flights
+import ./state/speaker { Chimes, Speaker }
 import ./views/keypad
 import ./views/run_screen { RunScreen }
+
+with Speaker = Chimes {}
 
 view Page() {
   <main class="dark" on.keydown={keypad.hear(event)}>

@@ -1,5 +1,15 @@
 // The steps that the page tests share.
 import test_tabs { BrowserTab, css, open_tab, wait }
+import ./rules/cues { Cue }
+import ./state/speaker { Speaker }
+
+// With this for a speaker, a test runs in the simulated browser, which is much quicker.
+pub data Silence {}
+
+pub Silence is Speaker {
+  fn wake(self) {}
+  fn play(self, _cue: Cue) {}
+}
 
 // Returns a tab at the moment of release, whose balloon climbs 60 m in each 30 s interval.
 pub fn released() -> BrowserTab {

@@ -2,6 +2,7 @@
 import storage
 import ../rules/logbook { Logbook }
 import ../rules/run { North, Plan, Run, Sighting }
+import ./speaker
 
 // This is long enough to put the device down and lift the balloon clear.
 const release_countdown = 5s
@@ -25,6 +26,7 @@ task keep_time {
 }
 
 pub fn release(plan: Plan, north: North) {
+  speaker.wake()
   run = Run(plan, Clock.now() + release_countdown, north: north)
   @saved.change(logbook => logbook.begin(run))
 }

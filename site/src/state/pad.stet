@@ -6,6 +6,7 @@ import ../rules/draft { Draft, Field, Key }
 import ../rules/run { Sighting }
 import ../rules/wording { clock }
 import ./flights
+import ./speaker
 
 // Each sighting has its own draft, so half-typed angles can't end up under another moment.
 var drafts = Map<Int, Draft>()
@@ -38,6 +39,7 @@ task start_afresh {
 }
 
 pub fn pick(chosen: Int) {
+  speaker.wake()
   @picked = chosen
   @advice = none
 }

@@ -1,7 +1,8 @@
 import test_tabs { BrowserTab, css, open_tab, wait }
-import ../field { released }
+import ../field { Silence, released }
+import ../state/speaker { Speaker }
 
-with test_tabs
+with test_tabs, Speaker = Silence {}
 
 fn shown(tab: BrowserTab) -> List<Text> { tab.texts(css(".coming > *, [role=timer]")) }
 

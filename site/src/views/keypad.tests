@@ -1,7 +1,8 @@
 import test_tabs { css, open_tab, wait }
-import ../field { enter, miss, press_keys, readouts, released, schedule, sight }
+import ../field { Silence, enter, miss, press_keys, readouts, released, schedule, sight }
+import ../state/speaker { Speaker }
 
-with test_tabs
+with test_tabs, Speaker = Silence {}
 
 test "the keys wait for the call" {
   tab = released()

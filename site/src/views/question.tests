@@ -1,7 +1,8 @@
 import test_tabs { BrowserTab, css }
-import ../field { enter, released, schedule, sight, winds }
+import ../field { Silence, enter, released, schedule, sight, winds }
+import ../state/speaker { Speaker }
 
-with test_tabs
+with test_tabs, Speaker = Silence {}
 
 fn asked(tab: BrowserTab) -> List<Text> { tab.texts(css(".question strong, .question p")) }
 

@@ -2,3 +2,5 @@
 header { display: flex; align-items: center; gap: 0.4rem }
 h1 { flex: 1; font-size: 1.5rem; white-space: nowrap }
 select { width: auto }
+.tool { min-width: 3rem; padding-inline: 0.7rem }
+.silent { border-color: var(--doubt); color: var(--doubt) }

@@ -1,7 +1,8 @@
 import test_tabs { css, wait }
-import ../field { attributes, enter, flown_with_gap, miss, released, winds }
+import ../field { Silence, attributes, enter, flown_with_gap, miss, released, winds }
+import ../state/speaker { Speaker }
 
-with test_tabs
+with test_tabs, Speaker = Silence {}
 
 test "nothing is drawn until something has been seen" {
   tab = released()
