@@ -13,6 +13,7 @@
   --sun: #ffb85c;
   --sky: #9cc3ff;
   --balloon: #f0483e;
+  --dawn: linear-gradient(#141f4a, #3b3f7d 45%, #a35f86 75%, #f7a96b);
   --gap-color: light-dark(#565f7c, #b4bcd8);
   --doubt: light-dark(#7a5a00, #ffe27a);
 

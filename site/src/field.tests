@@ -11,10 +11,19 @@ pub Silence is Speaker {
   fn play(self, _cue: Cue) {}
 }
 
+// Goes from the guide's first step to the countdown, with a climb of 120 m a minute.
+pub fn hurry_through_guide(tab: BrowserTab) {
+  tab.click("3 Lift")
+  if not tab.is_visible("120 m/min") { tab.click("Assumed climb −1") }
+  tab.click("The lift is right")
+  tab.click("Count down to release")
+}
+
 // Returns a tab at the moment of release, whose balloon climbs 60 m in each 30 s interval.
 pub fn released() -> BrowserTab {
   tab = open_tab("/")
-  tab.click("Count down to release")
+  tab.click("Start a wind run")
+  hurry_through_guide(tab)
   tab.type("Units", "m · m/s")
   wait(5s)
   tab

@@ -2,7 +2,7 @@
 import json { Json }
 import ./angles { Bearing, whole_degrees }
 import ./doubts { Doubt }
-import ./run { Plan, Run, Sighting }
+import ./run { Plan, Reference, Run, Sighting }
 import ./spans { Span }
 import ./winds { Layer }
 
@@ -35,6 +35,11 @@ pub fn degrees(tenths: Int) -> Text { "{tenths / 10}.{tenths % 10}" }
 
 pub fn reading(sighting: Sighting) -> Text {
   "{degrees(sighting.bearing)}°, {degrees(sighting.elevation)}°"
+}
+
+pub table north_name(reference: Reference) -> Str {
+  :magnetic   => "magnetic north"
+  :geographic => "true north"
 }
 
 // Pilots write a direction with three digits, and north as 360.

@@ -1,5 +1,5 @@
 import test_tabs { BrowserTab, css, open_tab, wait }
-import ../field { Silence, released }
+import ../field { Silence, hurry_through_guide, released }
 import ../state/speaker { Speaker }
 
 with test_tabs, Speaker = Silence {}
@@ -8,7 +8,8 @@ fn shown(tab: BrowserTab) -> List<Text> { tab.texts(css(".coming > *, [role=time
 
 test "the release is counted down, and can be called off" {
   tab = open_tab("/")
-  tab.click("Count down to release")
+  tab.click("Start a wind run")
+  hurry_through_guide(tab)
   wait(2s)
   expect shown(tab) == ["Hold it up", "Let go at zero.", "3"]
   tab.click("Not yet")

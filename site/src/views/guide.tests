@@ -1,0 +1,41 @@
+import test_tabs { css, open_tab, wait }
+import ../field { Silence, enter, winds }
+import ../state/speaker { Speaker }
+
+with test_tabs, Speaker = Silence {}
+
+test "what's set in each step goes into the winds" {
+  tab = open_tab("/")
+  tab.click("Start a wind run")
+  tab.click("It's level")
+  for nudge in ["−10", "−10", "+0.1"] { tab.click("The circle reads {nudge}") }
+  tab.click("North reads 340.1°")
+  tab.click("Pilot, 30 g")
+  tab.click("Free lift +10")
+  expect tab.texts(css("output")) == ["135 g", "178 m/min"]
+  tab.click("The lift is right")
+  tab.click("20 s")
+  expect tab.texts(css(".outlook"))
+    == ["Climbing 584 ft a minute, the balloon gives you a wind for every 195 ft."]
+  tab.click("Count down to release")
+  wait(25s)
+  enter(tab, "70.1", "45")
+  expect winds(tab) == ["270° at 6 kt"] and tab.texts(css(".profile .height")) == ["195 ft"]
+}
+
+test "calling off the release, and going back, lose nothing" {
+  tab = open_tab("/")
+  tab.click("Start a wind run")
+  tab.click(leveling[0])
+  tab.click("3 Lift")
+  tab.click("Assumed climb +10")
+  tab.click("The lift is right")
+  tab.click("Count down to release")
+  tab.click("Not yet")
+  tab.click("Back")
+  expect tab.texts(css("output")) == ["20 g", "131 m/min"]
+  for _ in 0..2 { tab.click("Back") }
+  expect tab.is_checked(leveling[0])
+  tab.click("Back")
+  expect tab.is_visible("Start a wind run")
+}
