@@ -31,6 +31,10 @@ pub Reference is Json
 // Which north the directions are counted from, and how far they've been turned since the release.
 pub data North is Json { reference: Reference = :magnetic, correction: Correction = 0 }
 
+pub fn North.turned_by(self, degrees: Int) -> North {
+  North { ..self, correction: (@correction + degrees + 179).floor_mod(360) - 179 }
+}
+
 // The angles as they were read. `is_confirmed` says that she was asked about them, and kept them.
 pub data Sighting is Json { bearing: Bearing, elevation: Elevation, is_confirmed: Bool = false }
 

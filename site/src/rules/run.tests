@@ -51,3 +51,8 @@ test "a run is saved with its gaps" {
   expect run.record(3, east, release + 90s)
   expect json.try_decode<Run>(json.encode(run)) == run
 }
+
+test "a correction goes on round the circle" {
+  north = North { correction: 170 }
+  expect [10, 20, -170].map(degrees => north.turned_by(degrees).correction) == [180, -170, 0]
+}

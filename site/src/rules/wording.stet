@@ -33,6 +33,10 @@ pub fn clock(seconds: Int) -> Text { "{seconds / 60}:{(seconds % 60).zero_pad(2)
 
 pub fn degrees(tenths: Int) -> Text { "{tenths / 10}.{tenths % 10}" }
 
+pub fn signed_degrees(whole: Int) -> Text {
+  if whole > 0 { "+{whole}°" } else if whole < 0 { "−{-whole}°" } else { "0°" }
+}
+
 pub fn reading(sighting: Sighting) -> Text {
   "{degrees(sighting.bearing)}°, {degrees(sighting.elevation)}°"
 }

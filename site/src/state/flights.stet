@@ -35,6 +35,10 @@ pub fn record(id: Int, number: Int, sighting: Sighting?) {
   change_run(id, (edit run, moment) => _ = run.record(number, sighting, moment))
 }
 
+pub fn correct_north(id: Int, north: North) {
+  change_run(id, (edit run, _) => run = run.with_north(north))
+}
+
 fn change_run(id: Int, change: pure fn(edit Run, Moment)) {
   moment = Clock.now()
   @saved.change(logbook => logbook.change_run(id, run => change(edit run, moment)))

@@ -5,19 +5,29 @@ import ../rules/wording { Units }
 import ../state/flights
 import ../state/pacing
 import ../state/preferences
+import ./north_dialog { NorthDialog }
 import ./tracking { Tracking }
 
 pub view RunScreen(flight: Flight) {
+  var is_correcting_north = false
+
   <div class="run">
     <header>
       <h1>"Wind run"</h1>
       <UnitsChoice/>
       <TonesSwitch/>
+      <button class="tool" aria-label="Correct north" on.click={@is_correcting_north = true}>
+        <Icon name={icons.compass}/>
+        <span class="wide-only">"Correct north"</span>
+      </button>
       if flights.now < flight.run.released_at and flight.run.sightings.is_empty() {
         <button on.click={flights.remove(flight.id)}>"Not yet"</button>
       }
     </header>
     <Tracking flight={flight}/>
+    if @is_correcting_north {
+      <NorthDialog flight={flight} on.close={@is_correcting_north = false}/>
+    }
   </div>
 }
 

@@ -1,0 +1,41 @@
+// Corrects north, during a run or long after it. Each press takes effect at once.
+import widgets/dialog
+import ../rules/logbook { Flight }
+import ../rules/run { North, Reference }
+import ../rules/winds { layers_of }
+import ../rules/wording { north_name, signed_degrees }
+import ../state/flights
+import ../state/preferences
+import ./controls { Choice, Stepper }
+
+pub view NorthDialog(flight: Flight, on.close) {
+  live north = flight.run.north
+
+  <dialog.Dialog aria-label="Correcting north" on.close={on.close()}>
+    <div class="stack">
+      <h2>"Correct north"</h2>
+      <p class="muted">
+        "Every direction turns by the same angle, and no speed or height changes. If a landmark "
+        "that should be at 100° came out at 96°, add 4. To go from magnetic to true north, add an "
+        "east declination or take off a west one."
+      </p>
+      <Stepper
+        label="Turn clockwise by"
+        shown={signed_degrees(@north.correction)}
+        on.add={flights.correct_north(flight.id, @north.turned_by(value))}
+      />
+      <Choice
+        label="Label the directions as from"
+        options={Reference.all}
+        chosen={@north.reference}
+        on.choose={flights.correct_north(flight.id, North { ..@north, reference: value })}
+      >
+        view name(reference) { {north_name(reference)} }
+      </Choice>
+      if layers_of(flight.run).first() is some(lowest) {
+        <p>"The lowest wind is now {preferences.units.wind(lowest)}."</p>
+      }
+      <button class="primary" autofocus on.click={on.close()}>"Done"</button>
+    </div>
+  </dialog.Dialog>
+}

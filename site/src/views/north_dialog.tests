@@ -1,0 +1,29 @@
+import test_tabs { css }
+import ../field { Silence, attributes, flown_with_gap, readouts, sight, winds }
+import ../state/speaker { Speaker }
+
+with test_tabs, Speaker = Silence {}
+
+test "correcting north turns the winds and the track, and nothing else" {
+  tab = flown_with_gap()
+  tab.click("Correct north")
+  for _ in 0..9 { tab.click("Turn clockwise by +10") }
+  expect tab.texts(css("output")) == ["+90°"]
+  expect tab.is_visible("The lowest wind is now 360° at 2.0 m/s.")
+  tab.click("Done")
+  tab.reload()
+  expect winds(tab) == ["062° at 2.4 m/s", "360° at 2.0 m/s"]
+  expect tab.texts(css(".profile .height")) == ["180 m", "60 m"]
+  expect attributes(tab, ".leg.averaged", ["x1", "y1", "x2", "y2"]) == ["358", "191", "42", "358"]
+  tab.click("0:30 seen")
+  expect readouts(tab) == ["90.0°", "45.0°"]
+}
+
+test "a sighting that comes after a correction is turned with the rest" {
+  tab = flown_with_gap()
+  tab.click("Correct north")
+  tab.click("Turn clockwise by −1")
+  tab.press("escape")
+  sight(tab, "135", "45")
+  expect winds(tab) == ["314° at 2.0 m/s", "331° at 2.4 m/s", "269° at 2.0 m/s"]
+}
