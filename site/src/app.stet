@@ -1,5 +1,4 @@
 import widgets/toasts
-import ./rules/run { North }
 import ./state/flights
 import ./state/preferences
 import ./state/speaker { Chimes, Speaker }
@@ -11,12 +10,14 @@ with Speaker = Chimes {}
 
 var progress: Progress? = none
 
-fn prepare() { @progress = Progress { setup: preferences.last_setup } }
+fn prepare(is_practice: Bool) {
+  @progress = Progress { setup: preferences.last_setup, is_practice }
+}
 
 fn release() {
-  setup = @progress?.setup else return
-  preferences.remember(setup)
-  flights.release(setup.plan(), North { reference: setup.reference })
+  ready = @progress else return
+  if not ready.is_practice { preferences.remember(ready.setup) }
+  flights.release(ready.setup, ready.is_practice)
 }
 
 view Page() {
@@ -26,7 +27,8 @@ view Page() {
     } else if @progress is some(progress) {
       <Guide progress={edit progress} on.leave={@progress = none} on.release={release()}/>
     } else {
-      <button on.click={prepare()}>"Start a wind run"</button>
+      <button on.click={prepare(false)}>"Start a wind run"</button>
+      <button on.click={prepare(true)}>"Try a practice flight"</button>
     }
     <toasts.ToastList/>
   </main>

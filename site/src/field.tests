@@ -70,3 +70,15 @@ pub fn flown_with_gap() -> BrowserTab {
 pub fn attributes(tab: BrowserTab, selector: Str, names: [Str]) -> List<Text> {
   names.map(name => tab.attribute(css(selector), name) else "")
 }
+
+pub fn practicing() -> BrowserTab {
+  tab = open_tab("/")
+  tab.click("Try a practice flight")
+  hurry_through_guide(tab)
+  tab
+}
+
+pub fn take_practice_angles(tab: BrowserTab) {
+  tab.click("Type it for me")
+  tab.click("Save")
+}

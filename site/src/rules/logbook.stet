@@ -2,7 +2,9 @@
 import json { Json }
 import ./run { Run }
 
-pub data Flight is Json { key id: Int, run: Run }
+pub data Flight is Json { key id: Int, run: Run, practice_seed: Int? = none }
+
+pub fn Flight.is_practice(self) -> Bool { @practice_seed is not none }
 
 // The newest flight comes first.
 pub data Logbook is Json { flights: List<Flight> = [], open_id: Int? = none, next_id: Int = 1 }
@@ -11,8 +13,8 @@ pub fn Logbook.open_flight(self) -> Flight? {
   @flights.first_where(flight => flight.id == @open_id)
 }
 
-pub fn Logbook.begin(edit self, run: Run) {
-  @flights.insert(0, Flight { id: @next_id, run })
+pub fn Logbook.begin(edit self, run: Run, practice_seed: Int?) {
+  @flights.insert(0, Flight { id: @next_id, run, practice_seed })
   @open_id = @next_id
   @next_id += 1
 }

@@ -134,3 +134,9 @@ pub fn Run.resume(edit self) {
 }
 
 pub fn Run.with_north(self, north: North) -> Run { Run { ..self, north } }
+
+// Moves the release back, so that the next sighting is called now. Only a made-up balloon can be
+// hurried like this.
+pub fn Run.hurry(edit self, now: Moment) {
+  @released_at = now - Duration.from_seconds(@plan.seconds_at(@called(now) + 1))
+}

@@ -1,7 +1,9 @@
 // The logbook, which is saved at every change so that a reload loses no sighting, and the time.
 import storage
 import ../rules/logbook { Logbook }
+import ../rules/practice
 import ../rules/run { North, Plan, Run, Sighting }
+import ../rules/setup { Setup }
 import ./speaker
 
 // This is long enough to put the device down and lift the balloon clear.
@@ -25,10 +27,12 @@ task keep_time {
   }
 }
 
-pub fn release(plan: Plan, north: North) {
+pub fn release(setup: Setup, is_practice: Bool) {
   speaker.wake()
-  run = Run(plan, Clock.now() + release_countdown, north: north)
-  @saved.change(logbook => logbook.begin(run))
+  plan = if is_practice { Plan { ..setup.plan(), length: practice.length } } else { setup.plan() }
+  seed = if is_practice { some(Random.below(1_000_000)) } else { none }
+  run = Run(plan, Clock.now() + release_countdown, north: North { reference: setup.reference })
+  @saved.change(logbook => logbook.begin(run, seed))
 }
 
 pub fn record(id: Int, number: Int, sighting: Sighting?) {
@@ -38,6 +42,8 @@ pub fn record(id: Int, number: Int, sighting: Sighting?) {
 pub fn correct_north(id: Int, north: North) {
   change_run(id, (edit run, _) => run = run.with_north(north))
 }
+
+pub fn skip_wait(id: Int) { change_run(id, (edit run, moment) => run.hurry(moment)) }
 
 fn change_run(id: Int, change: pure fn(edit Run, Moment)) {
   moment = Clock.now()

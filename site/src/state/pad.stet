@@ -4,7 +4,7 @@ import widgets/toasts
 import ../rules/doubts { open_doubts_of }
 import ../rules/draft { Draft, Field, Key }
 import ../rules/run { Sighting }
-import ../rules/wording { clock }
+import ../rules/wording { clock, degrees }
 import ./flights
 import ./speaker
 
@@ -55,6 +55,15 @@ pub fn press(key: Key) {
   // Once she's begun, not even a save from another tab moves the keypad on.
   pick(@number)
   @drafts.get_or_insert(@number, Draft {}).press(key)
+}
+
+pub fn fill(sighting: Sighting) {
+  pick(@number)
+  @drafts[@number] = Draft {
+    bearing: degrees(sighting.bearing),
+    elevation: degrees(sighting.elevation),
+    field: :elevation,
+  }
 }
 
 // Goes from the bearing to the elevation, and from there saves the sighting.

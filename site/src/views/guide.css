@@ -9,6 +9,7 @@ nav button[aria-current="true"] { border-color: var(--sun); background: none; co
 .step { display: flex; flex-direction: column; gap: 0.9rem }
 h1 { font-size: clamp(1.9rem, 4vw, 2.6rem); outline: none }
 p { color: var(--muted-foreground) }
+.practice { color: var(--sky) }
 .outlook { color: var(--foreground) }
 .caution { color: var(--doubt) }
 label { display: flex; align-items: center; gap: 0.9rem; min-height: 4.2rem; padding: 0.7rem 0.9rem; border-radius: var(--radius); background: var(--card); font-weight: 400; cursor: pointer }

@@ -27,7 +27,12 @@ const circle_nudges: List<Nudge> = [
 ]
 
 // How far she has got. The page keeps this, so that calling off a release loses none of it.
-pub data Progress { setup: Setup, step: Step = :level, leveled: [Bool; 3] = [false; 3] }
+pub data Progress {
+  setup: Setup,
+  is_practice: Bool,
+  step: Step = :level,
+  leveled: [Bool; 3] = [false; 3],
+}
 
 pub view Guide(edit progress: Progress, on.leave, on.release) {
   live step = @progress.step
@@ -47,6 +52,9 @@ pub view Guide(edit progress: Progress, on.leave, on.release) {
     </nav>
     <div class="sketch"><Sketch progress={@progress}/></div>
     <div class="step">
+      if @progress.is_practice {
+        <p class="practice">"This is practice, so you need no gear. Just press on through."</p>
+      }
       <h1 id="step-title" tabindex="-1" autofocus>{@step.title}</h1>
       match @step {
         :level => <Level leveled={edit @progress.leveled}/>

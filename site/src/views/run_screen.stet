@@ -13,7 +13,9 @@ pub view RunScreen(flight: Flight) {
 
   <div class="run">
     <header>
-      <h1>"Wind run"</h1>
+      <h1>
+        if flight.is_practice() { "Practice" } else { "Wind run" }
+      </h1>
       <UnitsChoice/>
       <TonesSwitch/>
       <button class="tool" aria-label="Correct north" on.click={@is_correcting_north = true}>

@@ -18,7 +18,7 @@ pub view Tracking(flight: Flight) {
         if pad.question is some(doubt) {
           <Question run={flight.run} doubt={doubt}/>
         } else {
-          <Prompt run={flight.run}/>
+          <Prompt flight={flight}/>
         }
       </div>
       <Schedule run={flight.run}/>
