@@ -27,6 +27,13 @@ pub fn Layer.blows_from(self) -> Bearing { angles.opposite(@toward) }
 
 pub fn Layer.position(self) -> Vector { Vector.toward(@bearing, @distance) }
 
+// The size of the difference between two winds, in which a turn counts as well as a gain in speed.
+// It goes by the angle between them, so that north can't change even its rounding.
+pub fn Layer.shear_to(self, other: Layer) -> F64 {
+  relative = Vector.toward(turned(other.toward, -@toward), other.speed)
+  relative.minus(Vector { north: @speed }).length()
+}
+
 pub fn Layer.is_calm(self) -> Bool { @speed < calm_speed }
 
 // Where the balloon was over the ground. The span's bottom may be the release, at the theodolite.

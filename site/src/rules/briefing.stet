@@ -1,0 +1,106 @@
+// The closing summary for pilots, in words. The screen and the copied text are both made from this,
+// so they can't disagree. It reports winds, and leaves whether to fly to the pilot.
+import fields { Fields }
+import ./angles
+import ./doubts { doubts_of }
+import ./run { Run }
+import ./steering { narrowest_arc }
+import ./winds { Layer, layers_of }
+import ./wording { Units, direction, layer_notes, north_name, signed_degrees }
+
+pub data Row { layer: Layer, band: Text, from: Text, toward: Text, speed: Text, notes: List<Text> }
+pub Row is Fields
+
+// A finding carries the notes of the layers that it rests on.
+pub data Finding { key title: Text, figure: Text, detail: Text, notes: List<Text> }
+
+// The rows go from the top down, as the layers lie in the sky.
+pub data Briefing { findings: List<Finding>, rows: List<Row>, basis: Text }
+
+// There's none until the balloon has been seen.
+pub fn briefing_of(run: Run, units: Units) -> Briefing? {
+  doubts = doubts_of(run)
+  rows = layers_of(run).map(layer => row_of(layer, layer_notes(run, doubts, layer.span), units))
+  findings = [
+    rows.first().map(row => one_layer("Lowest layer", row, units)),
+    rows.max_by(row => row.layer.speed).map(row => one_layer("Strongest", row, units)),
+    steering(rows),
+    largest_shear(rows, units),
+  ]
+
+  Briefing {
+    findings: findings.filter_map(finding => finding),
+    basis: basis(run, (try rows.last()).layer.top, units),
+    rows: rows.reversed(),
+  }
+}
+
+fn row_of(layer: Layer, take notes: List<Text>, units: Units) -> Row {
+  band = units.band(layer.bottom, layer.top)
+  if layer.is_calm() {
+    return Row { layer, band, from: "–", toward: "–", speed: "calm", notes }
+  }
+
+  (from, toward) = (direction(layer.blows_from()), direction(layer.toward))
+  Row { layer, band, from, toward, speed: units.speed(layer.speed), notes }
+}
+
+fn one_layer(title: Str, row: Row, units: Units) -> Finding {
+  Finding { title, figure: units.wind(row.layer), detail: row.band, notes: row.notes }
+}
+
+fn steering(rows: [Row]) -> Finding? {
+  moving = rows.filter(row => not row.layer.is_calm())
+  if moving.size < 2 { return none }
+  arc = try narrowest_arc(moving.map(row => row.layer.toward))
+  left = try moving.first_where(row => row.layer.toward == arc.left)
+  right = try moving.last_where(row => row.layer.toward == arc.right())
+  spread = (angles.whole_degrees(arc.right()) - angles.whole_degrees(arc.left)).floor_mod(360)
+  Finding {
+    title: "Steering",
+    figure: "{spread}° of spread",
+    detail: "Leftmost toward {left.toward} at {left.band}, "
+      + "rightmost toward {right.toward} at {right.band}",
+    notes: notes_of(left, right),
+  }
+}
+
+fn largest_shear(rows: [Row], units: Units) -> Finding? {
+  changes =
+    List.filled_by(max(rows.size - 1, 0), i => (i, rows[i].layer.shear_to(rows[i + 1].layer)))
+  (below, change) = try changes.max_by(((_, size)) => size)
+  Finding {
+    title: "Largest shear",
+    figure: units.speed(change),
+    detail: "Between the layers that meet at {units.length(rows[below].layer.top)}",
+    notes: notes_of(rows[below], rows[below + 1]),
+  }
+}
+
+fn notes_of(one: Row, other: Row) -> List<Text> {
+  one.notes + other.notes.filter(note => not one.notes.has(note))
+}
+
+fn basis(run: Run, top: F64, units: Units) -> Text {
+  turn = run.north.correction
+  corrected = if turn == 0 { "" } else { ", corrected by {signed_degrees(turn)}" }
+  "Directions are from {north_name(run.north.reference)}{corrected}. "
+    + "Heights are above the launch point, and assume a climb of "
+    + "{units.length(F64(run.plan.climb_rate))} a minute. Rising or sinking air would put them, "
+    + "and the winds, out. Nothing was measured above {units.length(top)}."
+}
+
+// For a message to the pilots.
+pub fn Briefing.as_text(self, heading: Str) -> Text {
+  findings = @findings.map(it => with_notes("{it.title}: {it.figure}. {it.detail}", it.notes))
+  layers = @rows.map(row => {
+    wind = if row.layer.is_calm() { "" } else { " from {row.from}, toward {row.toward}" }
+    with_notes("{row.band}: {row.speed}{wind}", row.notes)
+  })
+
+  "{heading}\n\n{findings.join("\n")}\n\n{layers.join("\n")}\n\n{@basis}"
+}
+
+fn with_notes(line: Str, notes: [Text]) -> Text {
+  if notes.is_empty() { line } else { "{line} ({notes.join("; ")})" }
+}

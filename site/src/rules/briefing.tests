@@ -1,0 +1,45 @@
+import ./flights { run_with, seen }
+import ./run { North, Sighting }
+
+fn text_of(run: Run) -> Text { briefing_of(run, :scientific)?.as_text("Winds") else "" }
+
+test "the briefing for a flight that was worked out by hand" {
+  // The winds, as (east, north), are (2, 0), then (1.12, -2.12), and then (-0.24, -2.69).
+  run = run_with([seen(900, 450), none, seen(1350, 450), seen(1500, 450), none])
+  expect text_of(run.with_north(North { reference: :geographic, correction: -100 })).lines() == [
+    "Winds",
+    "",
+    "Lowest layer: 170° at 2.0 m/s. 0–60 m",
+    "Strongest: 265° at 2.7 m/s. 180–240 m",
+    "Steering: 95° of spread. Leftmost toward 350° at 0–60 m, rightmost toward 085° at 180–240 m",
+    "Largest shear: 2.3 m/s. Between the layers that meet at 60 m (Averaged: 1:00 missed)",
+    "",
+    "180–240 m: 2.7 m/s from 265°, toward 085°",
+    "60–180 m: 2.4 m/s from 232°, toward 052° (Averaged: 1:00 missed)",
+    "0–60 m: 2.0 m/s from 170°, toward 350°",
+    "",
+    "Directions are from true north, corrected by −100°. Heights are above the launch point, and "
+      + "assume a climb of 120 m a minute. Rising or sinking air would put them, and the winds, "
+      + "out. Nothing was measured above 240 m.",
+  ]
+}
+
+test "there's no briefing if nothing was seen" { expect text_of(run_with([none])) == "" }
+
+test "calm air has no direction, and offers no steering" {
+  text = text_of(run_with([seen(0, 900), seen(900, 634)]))
+  expect text.contains("\n0–60 m: calm\n") and not text.contains("Steering")
+}
+
+test "a finding says so when it rests on a gap or a doubt" {
+  text = text_of(run_with([none, none, seen(0, 45)]))
+  expect text.contains(
+    "Strongest: 180° at 25.4 m/s. 0–180 m (Averaged: 0:30–1:00 missed; In doubt)"
+  )
+}
+
+test "correcting north doesn't move the shear" (sightings: List<Sighting?>, north: North) {
+  run = run_with(sightings)
+  before = text_of(run).lines().filter(line => line.starts_with("Largest shear"))
+  expect before.all(line => text_of(run.with_north(north)).contains(line))
+}
