@@ -20,10 +20,15 @@ fn release() {
   flights.release(ready.setup, ready.is_practice)
 }
 
+fn go_home() {
+  @progress = none
+  flights.close()
+}
+
 view Page() {
   <main class="dark" on.keydown={keypad.hear(event)}>
     if flights.open is some(flight) {
-      <RunScreen key={flight.id} flight={flight}/>
+      <RunScreen key={flight.id} flight={flight} on.close={go_home()}/>
     } else if @progress is some(progress) {
       <Guide progress={edit progress} on.leave={@progress = none} on.release={release()}/>
     } else {

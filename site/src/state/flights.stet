@@ -43,11 +43,20 @@ pub fn correct_north(id: Int, north: North) {
   change_run(id, (edit run, _) => run = run.with_north(north))
 }
 
+pub fn finish(id: Int) { change_run(id, (edit run, moment) => run.finish(moment)) }
+
+pub fn resume(id: Int) {
+  speaker.wake()
+  change_run(id, (edit run, _) => run.resume())
+}
+
 pub fn skip_wait(id: Int) { change_run(id, (edit run, moment) => run.hurry(moment)) }
 
 fn change_run(id: Int, change: pure fn(edit Run, Moment)) {
   moment = Clock.now()
   @saved.change(logbook => logbook.change_run(id, run => change(edit run, moment)))
 }
+
+pub fn close() { @saved.change(logbook => logbook.open_id = none) }
 
 pub fn remove(id: Int) { @saved.change(logbook => logbook.remove(id)) }

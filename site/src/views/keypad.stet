@@ -1,5 +1,6 @@
 // The two angles, and keys that are big enough for gloves.
 import icons { Icon }
+import page
 import widgets/shortcuts { Command }
 import ../rules/draft { Digit, Field, Key }
 import ../rules/wording { degrees }
@@ -18,7 +19,7 @@ var listener = shortcuts.Listener()
 // A keyboard works the keypad too. Typing takes the focus to the big key, so Enter presses that
 // and not whichever button was clicked last.
 pub fn hear(event: KeyEvent) {
-  if not pad.is_ready { return }
+  if not (pad.is_ready and page.exists("#enter-key")) { return }
   pad.press(@listener.press(event, commands) else return)
   Window.focus("enter-key")
 }

@@ -73,6 +73,10 @@ view MadeUpAngles(run: Run, seed: Int, time: Str) {
 view Waiting(flight: Flight) {
   if not flight.run.is_counting(flights.now) {
     <strong>"Nothing left to type"</strong>
+    if flight.run.ended_at is none {
+      <button on.click={flights.finish(flight.id)}>"See the briefing"</button>
+    }
+    return
   } else if flight.is_practice() {
     <button on.click={flights.skip_wait(flight.id)}>"Skip the wait"</button>
   } else {

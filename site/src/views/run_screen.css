@@ -4,3 +4,15 @@ h1 { flex: 1; font-size: 1.5rem; white-space: nowrap }
 select { width: auto }
 .tool { min-width: 3rem; padding-inline: 0.7rem }
 .silent { border-color: var(--doubt); color: var(--doubt) }
+.tabs, .panel { margin: 0; padding: 0 }
+.reminder { margin-bottom: 0.75rem; color: var(--doubt) }
+
+@media (width < 30rem) {
+  header { gap: 0.3rem }
+  h1 { font-size: 1.1rem; line-height: 1; white-space: normal }
+  select, .tool { font-size: 0.9rem }
+}
+
+@media print {
+  header, .tabs, .reminder { display: none }
+}

@@ -1,36 +1,90 @@
 // A run that's open, under the controls that apply to all of it.
 import icons { Icon }
+import widgets/tabs
 import ../rules/logbook { Flight }
 import ../rules/wording { Units }
 import ../state/flights
 import ../state/pacing
 import ../state/preferences
+import ./briefing_sheet { BriefingSheet }
 import ./north_dialog { NorthDialog }
 import ./tracking { Tracking }
 
-pub view RunScreen(flight: Flight) {
+table Tab  | label: Str {
+  briefing | "Briefing"
+  keypad   | "Keypad"
+}
+
+pub view RunScreen(flight: Flight, on.close) {
   var is_correcting_north = false
+  live is_finished = flight.run.ended_at is not none
 
   <div class="run">
     <header>
+      if @is_finished {
+        <button class="tool" aria-label="All runs" on.click={on.close()}>
+          <Icon name={icons.arrow_left}/>
+        </button>
+      }
       <h1>
         if flight.is_practice() { "Practice" } else { "Wind run" }
       </h1>
       <UnitsChoice/>
-      <TonesSwitch/>
+      if not @is_finished { <TonesSwitch/> }
       <button class="tool" aria-label="Correct north" on.click={@is_correcting_north = true}>
         <Icon name={icons.compass}/>
         <span class="wide-only">"Correct north"</span>
       </button>
-      if flights.now < flight.run.released_at and flight.run.sightings.is_empty() {
-        <button on.click={flights.remove(flight.id)}>"Not yet"</button>
-      }
+      <StopOrResume flight={flight}/>
     </header>
-    <Tracking flight={flight}/>
+    if @is_finished { <Results flight={flight}/> } else { <Tracking flight={flight}/> }
     if @is_correcting_north {
       <NorthDialog flight={flight} on.close={@is_correcting_north = false}/>
     }
   </div>
+}
+
+// Finishing loses nothing and can be taken back, so it needs no "Are you sure?".
+view StopOrResume(flight: Flight) {
+  run = flight.run
+
+  if flights.now < run.released_at and run.sightings.is_empty() {
+    <button class="tool" on.click={flights.remove(flight.id)}>"Not yet"</button>
+  } else if run.ended_at is none {
+    <button class="tool" on.click={flights.finish(flight.id)}>"Finish"</button>
+  } else if flights.now < run.moment_of(run.plan.length) {
+    <button class="tool" on.click={flights.resume(flight.id)}>"Resume"</button>
+  }
+}
+
+view Results(flight: Flight) {
+  var selected = Tab.briefing
+  live untyped = flight.run.called(flights.now) - flight.run.sightings.size
+
+  <tabs.Tabs
+    id="results"
+    class="tabs"
+    aria-label="Results"
+    items={Tab.all}
+    selected={@selected}
+    on.select={@selected = value}
+  >
+    view label(tab) { {tab.label} }
+  </tabs.Tabs>
+  <tabs.Panel id="results" class="panel">
+    match @selected {
+      :briefing => {
+        if @untyped > 0 {
+          <p class="reminder">
+            "{@untyped.with_noun("sighting was", "sightings were")} called but not typed. "
+            "You can still add any that you read, under Keypad."
+          </p>
+        }
+        <BriefingSheet flight={flight}/>
+      }
+      :keypad => <Tracking flight={flight}/>
+    }
+  </tabs.Panel>
 }
 
 view UnitsChoice() {

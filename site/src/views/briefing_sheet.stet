@@ -1,0 +1,92 @@
+// The sheet that she reads out, prints or sends to the pilots.
+import icons { Icon }
+import locale
+import extra/data_table
+import widgets/toasts
+import ../rules/briefing { Finding, Row, briefing_of }
+import ../rules/logbook { Flight }
+import ../state/preferences
+import ./chart { hue_of }
+import ./ground_track { GroundTrack }
+import ./wind_profile { WindArrow }
+
+const columns = [
+  data_table.column("band", "Height", sortable: false, cell_class: "wrap"),
+  data_table.column("from", "From", sortable: false, numeric: true),
+  data_table.column("speed", "Speed", sortable: false, numeric: true),
+  data_table.column("toward", "Toward", sortable: false, numeric: true),
+]
+
+action copy_text(text: Text) {
+  skip if running
+
+  if await Clipboard.write(text) {
+    toasts.show("The briefing is copied.", kind: :success)
+  } else {
+    toasts.show("This browser wouldn't copy it.", kind: :error)
+  }
+}
+
+pub view BriefingSheet(flight: Flight) {
+  title = if flight.is_practice() { "Practice winds, not for flight" } else { "Winds for pilots" }
+  released = "Balloon released {locale.date_time(flight.run.released_at)}"
+
+  if briefing_of(flight.run, preferences.units) is some(briefing) {
+    <div class="briefing">
+      <article class="paper light">
+        <header>
+          <hgroup><h2>{title}</h2><p>{released}</p></hgroup>
+          <button on.click={copy_text(briefing.as_text("{title}\n{released}"))}>
+            <Icon name={icons.clipboard_copy}/>
+            "Copy"
+          </button>
+          <button on.click={Window.print()}><Icon name={icons.printer}/>"Print"</button>
+        </header>
+        <Findings findings={briefing.findings}/>
+        <Layers rows={briefing.rows}/>
+        <p class="basis">{briefing.basis}</p>
+      </article>
+      <div class="drawings"><GroundTrack run={flight.run}/></div>
+    </div>
+  } else {
+    <p class="empty">"There are no winds to report, since no sighting has been typed."</p>
+  }
+}
+
+view Findings(findings: List<Finding>) {
+  <dl class="findings">
+    for finding in findings {
+      <div>
+        <dt>{finding.title}</dt>
+        <dd class="figure">{finding.figure}</dd>
+        <dd>{finding.detail}</dd>
+        for note in finding.notes { <dd class="note">{note}</dd> }
+      </div>
+    }
+  </dl>
+}
+
+view Layers(rows: List<Row>) {
+  live table = data_table.table(rows, row => "{row.layer.span.to}", columns, is_paged: false)
+  live layers = rows.reversed().map(row => row.layer)
+
+  <data_table.Table table={@table} label="Wind in each layer" cards={false}>
+    view cell(row, field) {
+      match field {
+        "band" => {
+          <span class="band">{row.band}</span>
+          for note in row.notes { <small class="note">" {note}"</small> }
+        }
+        "toward" => {
+          <span class="heading">
+            {row.toward}
+            <span class="token" style.color="hsl({hue_of(row.layer, @layers)} 80% 72%)">
+              <WindArrow layer={row.layer}/>
+            </span>
+          </span>
+        }
+        else => <b>{@table.cell_text(row, field)}</b>
+      }
+    }
+  </data_table.Table>
+}
