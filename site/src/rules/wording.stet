@@ -6,27 +6,39 @@ import ./run { Plan, Reference, Run, Sighting }
 import ./spans { Span }
 import ./winds { Layer }
 
-pub table Units | label: Str | length_unit: Str | meters: F64 | speed_unit: Str
-    | meters_an_hour: F64 {
-  aviation   | "ft · kt"  | "ft" | 0.3048 | "kt"   | 1852.0
-  metric     | "m · km/h" | "m"  | 1.0    | "km/h" | 1000.0
-  scientific | "m · m/s"  | "m"  | 1.0    | "m/s"  | 3600.0
+// A unit of speed has the meters that it covers in an hour.
+pub table Measure   | symbol: Str | meters: F64 {
+  foot              | "ft"        | 0.3048
+  meter             | "m"         | 1.0
+  nautical_mile     | "NM"        | 1852.0
+  kilometer         | "km"        | 1000.0
+  knot              | "kt"        | 1852.0
+  kilometer_an_hour | "km/h"      | 1000.0
+  meter_a_second    | "m/s"       | 3600.0
+}
+
+pub table Units | height: Measure | range: Measure | pace: Measure {
+  aviation      | :foot           | :nautical_mile | :knot
+  metric        | :meter          | :kilometer     | :kilometer_an_hour
+  scientific    | :meter          | :kilometer     | :meter_a_second
 }
 
 pub Units is Json
 
+pub fn Units.label(self) -> Text { "{@height.symbol} · {@pace.symbol}" }
+
 pub fn Units.length_figure(self, meters: F64) -> Text {
-  (meters / @meters).round().to_int_clamped().with_commas()
+  (meters / @height.meters).round().to_int_clamped().with_commas()
 }
 
-pub fn Units.length(self, meters: F64) -> Text { "{@length_figure(meters)} {@length_unit}" }
+pub fn Units.length(self, meters: F64) -> Text { "{@length_figure(meters)} {@height.symbol}" }
 
 pub fn Units.band(self, bottom: F64, top: F64) -> Text { "{@length_figure(bottom)}–{@length(top)}" }
 
 // A whole meter a second is too coarse for a dawn breeze, so that unit gets a decimal.
 pub fn Units.speed(self, meters_a_second: F64) -> Text {
-  figure = meters_a_second * 3600.0 / @meters_an_hour
-  "{figure.to_fixed(if self is :scientific { 1 } else { 0 })} {@speed_unit}"
+  figure = meters_a_second * 3600.0 / @pace.meters
+  "{figure.to_fixed(if @pace is :meter_a_second { 1 } else { 0 })} {@pace.symbol}"
 }
 
 pub fn clock(seconds: Int) -> Text { "{seconds / 60}:{(seconds % 60).zero_pad(2)}" }

@@ -7,6 +7,7 @@ import ../rules/briefing { Finding, Row, briefing_of }
 import ../rules/logbook { Flight }
 import ../state/preferences
 import ./chart { hue_of }
+import ./drift_fan { DriftFan }
 import ./ground_track { GroundTrack }
 import ./wind_profile { WindArrow }
 
@@ -46,7 +47,10 @@ pub view BriefingSheet(flight: Flight) {
         <Layers rows={briefing.rows}/>
         <p class="basis">{briefing.basis}</p>
       </article>
-      <div class="drawings"><GroundTrack run={flight.run}/></div>
+      <div class="drawings">
+        <DriftFan run={flight.run}/>
+        <GroundTrack run={flight.run} can_zoom={true}/>
+      </div>
     </div>
   } else {
     <p class="empty">"There are no winds to report, since no sighting has been typed."</p>

@@ -89,7 +89,7 @@ view Results(flight: Flight) {
 
 view UnitsChoice() {
   <select aria-label="Units" value={preferences.units} on.change={preferences.choose_units(value)}>
-    for units in Units.all { <option value={units.name}>{units.label}</option> }
+    for units in Units.all { <option value={units.name}>{units.label()}</option> }
   </select>
 }
 

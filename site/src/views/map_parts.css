@@ -1,4 +1,4 @@
-.track { width: 100%; height: 100%; background: radial-gradient(closest-corner, light-dark(#fff, #1b2850), light-dark(#fff, #101933)) }
+.map { width: 100%; height: 100%; background: radial-gradient(closest-corner, light-dark(#fff, #1b2850), light-dark(#fff, #101933)) }
 .rings { fill: none; stroke: var(--border); stroke-width: 0.7 }
 .leg { stroke: currentColor; stroke-width: 2.5; stroke-linecap: round }
 .averaged { stroke-width: 2; stroke-dasharray: 1 5 }
@@ -8,6 +8,7 @@
 .north { fill: var(--muted-foreground) }
 text { fill: var(--muted-foreground); font-size: 13px; dominant-baseline: central }
 
+/* Beside the keypad the map is drawn large, and its text would grow with it. */
 @media (width >= 68rem) {
-  text { font-size: 10.5px }
+  :global(.tracking) text { font-size: 10.5px }
 }
