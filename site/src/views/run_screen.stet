@@ -7,11 +7,13 @@ import ../state/flights
 import ../state/pacing
 import ../state/preferences
 import ./briefing_sheet { BriefingSheet }
+import ./field_table { FieldTable }
 import ./north_dialog { NorthDialog }
 import ./tracking { Tracking }
 
 table Tab  | label: Str {
   briefing | "Briefing"
+  sheet    | "Field sheet"
   keypad   | "Keypad"
 }
 
@@ -82,6 +84,7 @@ view Results(flight: Flight) {
         }
         <BriefingSheet flight={flight}/>
       }
+      :sheet => <FieldTable flight={flight}/>
       :keypad => <Tracking flight={flight}/>
     }
   </tabs.Panel>

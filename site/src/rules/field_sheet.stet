@@ -1,0 +1,57 @@
+// The run as it would be on a paper form, so that someone can check the arithmetic.
+import csv
+import fields { Fields }
+import ./doubts { Doubt, doubts_of }
+import ./run { Run }
+import ./winds { Layer, layers_of }
+import ./wording { Units, clock, degrees, layer_notes, north_name, signed_degrees }
+
+pub data Line {
+  time: Text,
+  height: Text,
+  bearing: Text = "",
+  elevation: Text = "",
+  distance: Text = "",
+  wind: Text = "",
+  note: Text,
+}
+
+pub Line is Fields
+
+// There's a line for every scheduled moment, including those that were missed.
+pub fn lines_of(run: Run, units: Units) -> List<Line> {
+  (layers, doubts) = (layers_of(run), doubts_of(run))
+  List.filled_by(run.sightings.size, i => line_of(run, i + 1, layers, doubts, units))
+}
+
+fn line_of(run: Run, number: Int, layers: [Layer], doubts: [Doubt], units: Units) -> Line {
+  (time, height) = (clock(run.plan.seconds_at(number)), units.length(run.plan.height_at(number)))
+  sighting = run.sighting(number) else return Line { time, height, note: "Missed" }
+  layer = layers.first_where(it => it.span.to == number) else panic("each sighting tops a layer")
+  Line {
+    time,
+    height,
+    bearing: "{degrees(sighting.bearing)}°",
+    elevation: "{degrees(sighting.elevation)}°",
+    distance: units.length(layer.distance),
+    wind: units.wind(layer),
+    note: layer_notes(run, doubts, layer.span).join("; "),
+  }
+}
+
+pub fn footnote(run: Run) -> Text {
+  "Bearings are as they were read, on a circle that had north at "
+    + "{degrees(run.plan.circle_at_north)}°. Winds are counted from "
+    + "{north_name(run.north.reference)}, corrected by {signed_degrees(run.north.correction)}."
+}
+
+pub fn as_csv(run: Run, units: Units) -> Text {
+  var sheet = csv.Writer.for_people(',')
+  sheet.write_row(["Time", "Height", "Bearing", "Elevation", "Distance", "Wind", "Note"])
+  for it in lines_of(run, units) {
+    sheet.write_row([it.time, it.height, it.bearing, it.elevation, it.distance, it.wind, it.note])
+  }
+
+  sheet.write_row(["", "", "", "", "", "", footnote(run)])
+  sheet.take_text()
+}
