@@ -27,7 +27,7 @@ pub fn lines_of(run: Run, units: Units) -> List<Line> {
 fn line_of(run: Run, number: Int, layers: [Layer], doubts: [Doubt], units: Units) -> Line {
   (time, height) = (clock(run.plan.seconds_at(number)), units.length(run.plan.height_at(number)))
   sighting = run.sighting(number) else return Line { time, height, note: "Missed" }
-  layer = layers.first_where(it => it.span.to == number) else panic("each sighting tops a layer")
+  layer = layer_below(number, layers)
   Line {
     time,
     height,
@@ -45,13 +45,40 @@ pub fn footnote(run: Run) -> Text {
     + "{north_name(run.north.reference)}, corrected by {signed_degrees(run.north.correction)}."
 }
 
-pub fn as_csv(run: Run, units: Units) -> Text {
+const csv_headings: List<Text> = [
+  "Seconds", "Height (m)", "Bearing", "Elevation", "Distance (m)", "Wind from", "Speed (m/s)",
+  "Note",
+]
+
+// The cells are bare numbers, for a spreadsheet to work on. Excel needs the byte-order mark to read
+// the notes.
+pub fn as_csv(run: Run) -> Text {
+  layers = layers_of(run)
   var sheet = csv.Writer.for_people(',')
-  sheet.write_row(["Time", "Height", "Bearing", "Elevation", "Distance", "Wind", "Note"])
-  for it in lines_of(run, units) {
-    sheet.write_row([it.time, it.height, it.bearing, it.elevation, it.distance, it.wind, it.note])
+  sheet.write_row(csv_headings)
+  for i, line in lines_of(run, :scientific) {
+    sheet.write_row(figures_at(run, i + 1, layers) + [line.note])
   }
 
-  sheet.write_row(["", "", "", "", "", "", footnote(run)])
-  sheet.take_text()
+  sheet.write_row(["", "", "", "", "", "", "", footnote(run)])
+  "\u{feff}{sheet.take_text()}"
+}
+
+fn figures_at(run: Run, number: Int, layers: [Layer]) -> List<Text> {
+  (seconds, height) = ("{run.plan.seconds_at(number)}", run.plan.height_at(number).to_fixed(0))
+  sighting = run.sighting(number) else return [seconds, height, "", "", "", "", ""]
+  layer = layer_below(number, layers)
+  [
+    seconds,
+    height,
+    degrees(sighting.bearing),
+    degrees(sighting.elevation),
+    layer.distance.to_fixed(0),
+    if layer.is_calm() { "" } else { degrees(layer.blows_from()) },
+    layer.speed.to_fixed(2),
+  ]
+}
+
+fn layer_below(number: Int, layers: [Layer]) -> Layer {
+  layers.first_where(layer => layer.span.to == number) else panic("each sighting tops a layer")
 }

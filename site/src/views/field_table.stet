@@ -17,7 +17,7 @@ const columns = [
 
 fn download(flight: Flight) {
   name = "{if flight.is_practice() { "practice" } else { "wind-run" }}-{flight.id}.csv"
-  Files.download(File([as_csv(flight.run, preferences.units)], name))
+  Files.download(File([as_csv(flight.run)], name))
 }
 
 pub view FieldTable(flight: Flight) {

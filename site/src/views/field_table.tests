@@ -17,5 +17,10 @@ test "the sheet and its download have a line for each moment" with test_tabs, Sp
   expect tab.texts(css("tbody td")).join(",") == lines.join(",")
   tab.click("Download CSV")
   expect tab.downloads()[0].name == "wind-run-1.csv"
-  expect tab.downloads()[0].text().contains(lines.join("\r\n"))
+  expect tab.downloads()[0].text().lines()[1..5] == [
+    "30,60,90.0,45.0,60,270.0,2.00,",
+    "60,120,,,,,,Missed",
+    "90,180,135.0,45.0,180,332.1,2.40,Averaged: 1:00 missed",
+    "120,240,135.0,40.0,286,315.0,3.53,",
+  ]
 }
