@@ -3,6 +3,7 @@ import ./state/flights
 import ./state/preferences
 import ./state/speaker { Chimes, Speaker }
 import ./views/guide { Guide, Progress }
+import ./views/home { Home }
 import ./views/keypad
 import ./views/run_screen { RunScreen }
 
@@ -32,8 +33,7 @@ view Page() {
     } else if @progress is some(progress) {
       <Guide progress={edit progress} on.leave={@progress = none} on.release={release()}/>
     } else {
-      <button on.click={prepare(false)}>"Start a wind run"</button>
-      <button on.click={prepare(true)}>"Try a practice flight"</button>
+      <Home on.start={prepare(is_practice: false)} on.practice={prepare(is_practice: true)}/>
     }
     <toasts.ToastList/>
   </main>

@@ -6,6 +6,10 @@ pub data Flight is Json { key id: Int, run: Run, practice_seed: Int? = none }
 
 pub fn Flight.is_practice(self) -> Bool { @practice_seed is not none }
 
+pub fn Flight.title(self) -> Str {
+  if @is_practice() { "Practice" } else { "Wind run" }
+}
+
 // The newest flight comes first.
 pub data Logbook is Json { flights: List<Flight> = [], open_id: Int? = none, next_id: Int = 1 }
 
@@ -28,4 +32,10 @@ pub fn Logbook.change_run(edit self, id: Int, change: fn(edit Run)) {
 pub fn Logbook.remove(edit self, id: Int) {
   @flights.retain(flight => flight.id != id)
   if @open_id == id { @open_id = none }
+}
+
+pub fn Logbook.restore(edit self, flight: Flight) {
+  @remove(flight.id)
+  @flights.push(flight)
+  @flights.sort_by(other => -other.id)
 }

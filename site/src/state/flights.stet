@@ -1,6 +1,7 @@
 // The logbook, which is saved at every change so that a reload loses no sighting, and the time.
 import storage
-import ../rules/logbook { Logbook }
+import widgets/toasts
+import ../rules/logbook { Flight, Logbook }
 import ../rules/practice
 import ../rules/run { North, Plan, Run, Sighting }
 import ../rules/setup { Setup }
@@ -11,6 +12,7 @@ const release_countdown = 5s
 
 live saved = storage.slot("logbook", Logbook {})
 
+pub live all = @saved.value.flights
 pub live open = @saved.value.open_flight()
 pub live open_id = @open?.id
 pub var now = Clock.now()
@@ -57,6 +59,17 @@ fn change_run(id: Int, change: pure fn(edit Run, Moment)) {
   @saved.change(logbook => logbook.change_run(id, run => change(edit run, moment)))
 }
 
+pub fn reopen(id: Int) { @saved.change(logbook => logbook.open_id = id) }
+
 pub fn close() { @saved.change(logbook => logbook.open_id = none) }
 
 pub fn remove(id: Int) { @saved.change(logbook => logbook.remove(id)) }
+
+pub action delete(flight: Flight) {
+  overlap if running
+
+  remove(flight.id)
+  if await toasts.show_with_button("The run is deleted.", "Undo") {
+    @saved.change(logbook => logbook.restore(flight))
+  }
+}

@@ -1,0 +1,41 @@
+import test_tabs { BrowserTab, css, open_tab }
+import ../field { Silence, flown_with_gap, hurry_through_guide }
+import ../state/speaker { Speaker }
+
+with test_tabs, Speaker = Silence {}
+
+fn listed(tab: BrowserTab) -> List<Text> { tab.texts(css(".runs small")) }
+
+fn finish_and_leave(tab: BrowserTab) {
+  tab.click("Finish")
+  tab.click("All runs")
+}
+
+test "earlier runs are kept, newest first, and a deleted one can be put back" {
+  set_time_limit(120s)
+  tab = flown_with_gap()
+  finish_and_leave(tab)
+  tab.click("Try a practice flight")
+  hurry_through_guide(tab)
+  tab.click("Skip the wait")
+  finish_and_leave(tab)
+  tab.click(css("li:last-child .delete"))
+  expect listed(tab) == ["No sightings"]
+  tab.click("Undo")
+  tab.reload()
+  expect listed(tab) == ["No sightings", "2 layers, up to 180 m"]
+  tab.click(css("li:last-child .open"))
+  expect tab.texts(css(".figure"))[0] == "270° at 2.0 m/s"
+}
+
+test "a real run's setup is offered next time, and a practice flight's isn't" {
+  (start, lift) = each(("Start a wind run", "30 g"), ("Try a practice flight", "20 g"))
+  tab = open_tab("/")
+  for step in [start, "3 Lift", "Free lift +10", "The lift is right"] { tab.click(step) }
+  tab.click("Count down to release")
+  tab.click("Not yet")
+  tab.reload()
+  tab.click("Start a wind run")
+  tab.click("3 Lift")
+  expect tab.texts(css("output"))[0] == lift
+}
