@@ -22,8 +22,8 @@ pub fn briefing_of(run: Run, units: Units) -> Briefing? {
   doubts = doubts_of(run)
   rows = layers_of(run).map(layer => row_of(layer, layer_notes(run, doubts, layer.span), units))
   findings = [
-    rows.first().map(row => one_layer("Lowest layer", row, units)),
-    rows.max_by(row => row.layer.speed).map(row => one_layer("Strongest", row, units)),
+    some(one_layer("Lowest layer", try rows.first(), units)),
+    some(one_layer("Strongest", try rows.max_by(row => row.layer.speed), units)),
     steering(rows),
     largest_shear(rows, units),
   ]

@@ -133,7 +133,7 @@ pub fn Run.resume(edit self) {
   @ended_at = none
 }
 
-pub fn Run.with_north(self, north: North) -> Run { Run { ..self, north } }
+pub fn Run.with_north(take self, north: North) -> Run { Run { ..self, north } }
 
 // Moves the release back, so that the next sighting is called now. Only a made-up balloon can be
 // hurried like this.

@@ -1,5 +1,5 @@
 .briefing, .drawings { display: grid; grid-template-columns: minmax(0, 1fr); align-items: start; gap: 0.75rem }
-.paper { display: grid; grid-template-columns: minmax(0, 1fr); gap: 1.25rem; padding: clamp(0.75rem, 3vw, 2rem); border-radius: var(--radius); background: #fbf6ec; color: #141a30 }
+.paper { display: grid; grid-template-columns: minmax(0, 1fr); gap: 1.25rem; padding: clamp(0.75rem, 3vw, 2rem); border-radius: var(--radius); background: var(--background); color: #141a30 }
 
 header { display: flex; flex-wrap: wrap; align-items: center; gap: 0.5rem }
 hgroup { flex: 1 1 18rem }
@@ -12,17 +12,23 @@ dt { font-weight: 600 }
 .figure { font-size: clamp(1.2rem, 3vw, 1.8rem); font-weight: 700; color: inherit }
 .note { display: block; font-size: 0.85rem; font-style: italic; color: #8a4b00 }
 
+.paper :global(:is(th, td)) { padding-inline: 0.25rem }
+.paper :global(.wrap) { min-width: 0 }
 .band { white-space: nowrap }
 .heading { display: inline-flex; align-items: center; gap: 0.4rem }
 .token { display: inline-flex; padding: 0.1rem; border-radius: 50%; background: var(--night); print-color-adjust: exact }
 .basis { font-size: 0.9rem; color: var(--muted-foreground) }
+
+@media screen {
+  .paper { --background: #fbf6ec; --muted: #efe6d3; --accent: var(--muted); --secondary: var(--muted) }
+}
 
 @media screen and (width >= 60rem) {
   .briefing { grid-template-columns: minmax(0, 1fr) minmax(22rem, 0.55fr) }
 }
 
 @media print {
-  button { display: none }
+  .briefing :global(button) { display: none }
   .paper { padding: 0; background: none }
   .drawings { grid-template-columns: 1fr 1fr }
 }

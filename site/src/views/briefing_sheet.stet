@@ -5,6 +5,7 @@ import extra/data_table
 import widgets/toasts
 import ../rules/briefing { Finding, Row, briefing_of }
 import ../rules/logbook { Flight }
+import ../rules/run { longest_schedule }
 import ../state/preferences
 import ./chart { hue_of }
 import ./drift_fan { DriftFan }
@@ -17,6 +18,9 @@ const columns = [
   data_table.column("speed", "Speed", sortable: false, numeric: true),
   data_table.column("toward", "Toward", sortable: false, numeric: true),
 ]
+
+// One page holds even the longest run, and its columns then take just the room that they need.
+pub const whole_run = data_table.Query { page_size: longest_schedule }
 
 action copy_text(text: Text) {
   skip if running
@@ -71,7 +75,7 @@ view Findings(findings: List<Finding>) {
 }
 
 view Layers(rows: List<Row>) {
-  live table = data_table.table(rows, row => "{row.layer.span.to}", columns, is_paged: false)
+  live table = data_table.table(rows, row => "{row.layer.span.to}", columns, whole_run)
   live layers = rows.reversed().map(row => row.layer)
 
   <data_table.Table table={@table} label="Wind in each layer" cards={false}>

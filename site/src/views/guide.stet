@@ -53,7 +53,7 @@ pub view Guide(edit progress: Progress, on.leave, on.release) {
     <div class="sketch"><Sketch progress={@progress}/></div>
     <div class="step">
       if @progress.is_practice {
-        <p class="practice">"This is practice, so you need no gear. Just press on through."</p>
+        <p class="practice">"This is practice, so you need no gear."</p>
       }
       <h1 id="step-title" tabindex="-1" autofocus>{@step.title}</h1>
       match @step {
@@ -144,6 +144,7 @@ view CheckLift(edit setup: Setup) {
 }
 
 view LetGo(edit setup: Setup) {
+  <p class="caution">"Never follow the balloon near the sun. Mark that sighting as missed."</p>
   <p>
     "Three rising notes lead up to a long one. Let go on the first long note, and read your angles "
     "on each one after it. A low double note says that there are eight seconds to go."
@@ -161,5 +162,4 @@ view LetGo(edit setup: Setup) {
     "a wind for every {preferences.units.length(@setup.plan().height_at(1))}."
   </p>
   <p>"Stand beside the theodolite, and check that the sky is clear of aircraft."</p>
-  <p class="caution">"Never follow the balloon near the sun. Mark that sighting as missed."</p>
 }

@@ -15,3 +15,8 @@ fieldset { display: grid; grid-template-rows: auto 1fr; gap: 0.5rem; min-width: 
 .erase { grid-area: 1 / 4 }
 .keys button.missed { grid-area: 2 / 4; border: 2px dashed var(--gap-color); background: none; box-shadow: none; font-size: 1.05rem }
 .keys button.enter { grid-area: 3 / 4 / span 2; font-size: 1.35rem }
+
+@media (height < 45rem) {
+  .keys { grid-template-rows: repeat(4, minmax(3.5rem, 1fr)); gap: 0.35rem }
+  .readout b { font-size: 1.7rem }
+}

@@ -35,7 +35,7 @@ pub view NorthDialog(flight: Flight, on.close) {
       if layers_of(flight.run).first() is some(lowest) {
         <p>"The lowest wind is now {preferences.units.wind(lowest)}."</p>
       }
-      <button class="primary" autofocus on.click={on.close()}>"Done"</button>
+      <button class="primary" style.width="100%" autofocus on.click={on.close()}>"Done"</button>
     </div>
   </dialog.Dialog>
 }

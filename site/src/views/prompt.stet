@@ -78,6 +78,9 @@ view Waiting(flight: Flight) {
     }
     return
   } else if flight.is_practice() {
+    if flight.run.sightings.is_empty() {
+      <span>"At each long note, made-up angles will appear here for you to type."</span>
+    }
     <button on.click={flights.skip_wait(flight.id)}>"Skip the wait"</button>
   } else {
     <strong>"Keep it on the crosshairs"</strong>

@@ -2,3 +2,4 @@
 strong, p { grid-column: span 2 }
 strong { font: 600 1.2rem/1.2 var(--font-heading); color: var(--doubt) }
 p { font-size: 0.9rem; line-height: 1.3 }
+button { border: 1px solid var(--muted-foreground); background: var(--night) }

@@ -1,6 +1,6 @@
 .run { display: grid; grid-template-columns: minmax(0, 1fr); gap: 0.75rem; max-width: 96rem; margin: auto; padding: 0.75rem }
 header { display: flex; align-items: center; gap: 0.4rem }
-h1 { flex: 1; font-size: 1.5rem; white-space: nowrap }
+h1 { flex: 1; padding-inline-start: 0.25rem; outline: none; font-size: 1.5rem; white-space: nowrap }
 select { width: auto }
 .tool { min-width: 3rem; padding-inline: 0.7rem }
 .silent { border-color: var(--doubt); color: var(--doubt) }

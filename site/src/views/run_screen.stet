@@ -28,7 +28,7 @@ pub view RunScreen(flight: Flight, on.close) {
           <Icon name={icons.arrow_left}/>
         </button>
       }
-      <h1>{flight.title()}</h1>
+      <h1 tabindex="-1" autofocus>{flight.title()}</h1>
       <UnitsChoice/>
       if not @is_finished { <TonesSwitch/> }
       <button class="tool" aria-label="Correct north" on.click={@is_correcting_north = true}>

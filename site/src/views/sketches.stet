@@ -84,7 +84,7 @@ pub view LaunchField() {
     <circle class="sun" cx="330" cy="560" r="62"/>
     <path
       class="far-hills"
-      d="M-2000 600V540Q-1100 470-600 535T0 520Q170 495 330 545T800 510Q1300 450 2600 560V600z"
+      d="M-2000 600V540Q-1100 470-600 530-300 560 0 522 170 500 330 535T800 515Q1300 450 2600 560V600z"
     />
     <g transform="translate(585 574) scale(0.75)"><HotAirBalloon/></g>
     <g transform="translate(478 566) scale(1.15)"><HotAirBalloon/></g>
