@@ -3,8 +3,9 @@
 import widgets/toasts
 import ../rules/doubts { open_doubts_of }
 import ../rules/draft { Draft, Field, Key }
+import ../rules/logbook { Flight }
 import ../rules/run { Sighting }
-import ../rules/wording { clock, degrees }
+import ../rules/wording { clock, degrees, reading }
 import ./flights
 import ./speaker
 
@@ -14,6 +15,7 @@ var picked: Int? = none
 var last_settled = 0
 pub var advice: Text? = none
 
+live ended_at = flights.open?.run.ended_at
 pub live number = @picked else flights.open?.run.next_number() else 1
 pub live typing = @drafts.get(@number) else Draft {}
 pub live earlier = flights.open?.run.sighting(@number)
@@ -34,8 +36,14 @@ task start_afresh {
 
   @drafts = Map()
   @last_settled = 0
-  @picked = none
-  @advice = none
+  return_to_next()
+}
+
+// She may have picked the coming sighting, which now won't be called.
+task follow_finish {
+  restart on @ended_at
+
+  return_to_next()
 }
 
 pub fn pick(chosen: Int) {
@@ -81,18 +89,7 @@ pub fn enter() {
   }
 }
 
-pub action mark_missed() {
-  overlap if running
-
-  flight = flights.open else return
-  (struck_number, struck) = (@number, @earlier)
-  settle(none)
-  if struck is none { return }
-  time = clock(flight.run.plan.seconds_at(struck_number))
-  if await toasts.show_with_button("{time} is now a gap.", "Undo") {
-    flights.record(flight.id, struck_number, struck)
-  }
-}
+pub fn mark_missed() { settle(none) }
 
 pub fn keep(doubted: Int) {
   flight = flights.open else return
@@ -101,10 +98,34 @@ pub fn keep(doubted: Int) {
 }
 
 fn settle(sighting: Sighting?) {
+  flight = flights.open else return
   settled = @number
-  flights.record(flights.open_id else return, settled, sighting)
+  if @earlier is not none and @earlier.map(reading) != sighting.map(reading) {
+    offer_undo(flight, settled, sighting)
+  }
+
+  flights.record(flight.id, settled, sighting)
   _ = @drafts.swap_remove(settled)
   @last_settled = settled
+  return_to_next()
+}
+
+// With her eye on the sky, she may type a new sighting over an old one that she'd picked.
+action offer_undo(before: Flight, replaced: Int, sighting: Sighting?) {
+  overlap if running
+
+  time = clock(before.run.plan.seconds_at(replaced))
+  if await toasts.show_with_button("{time} is now {sighting.map(reading) else "a gap"}.", "Undo") {
+    flights.record(before.id, replaced, before.run.sighting(replaced))
+  }
+}
+
+pub fn leave_unchanged() {
+  _ = @drafts.swap_remove(@number)
+  return_to_next()
+}
+
+fn return_to_next() {
   @picked = none
   @advice = none
 }

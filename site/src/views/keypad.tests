@@ -80,6 +80,21 @@ test "striking out a sighting can be undone" {
   expect readouts(tab) == ["90.0°", "45.0°"]
 }
 
+test "a correction can be abandoned, and one that's typed by mistake can be undone" {
+  tab = released()
+  sight(tab, "90", "45")
+  tab.click("0:30 seen")
+  sight(tab, "95", "44")
+  expect tab.is_visible("0:30 is now 95.0°, 44.0°.")
+  tab.click("Undo")
+  tab.click("0:30 seen")
+  press_keys(tab, "1")
+  tab.click("Leave it as it is")
+  expect tab.is_visible("Read the angles for 1:00")
+  tab.click("0:30 seen")
+  expect readouts(tab) == ["90.0°", "45.0°"]
+}
+
 test "a keyboard works the keys" {
   tab = released()
   wait(30s)

@@ -30,7 +30,8 @@ view AnglesWanted(run: Run, time: Str) {
     <strong class="advice">{advice}</strong>
   } else if pad.earlier is not none {
     <strong>"Correcting {time}"</strong>
-    <span>"Type over either angle, as it was at {time}. The other stays as it is."</span>
+    <span>"Type over either angle, as it was at {time}."</span>
+    <button on.click={pad.leave_unchanged()}>"Leave it as it is"</button>
   } else if pad.number < run.next_number() {
     <strong>"{time} was missed"</strong>
     <span>"If you noted its angles, type them now. Otherwise press Missed."</span>

@@ -28,6 +28,7 @@ test "a sighting that's half typed at the finish can be completed an hour later"
   tab = released()
   wait(40s)
   press_keys(tab, "9")
+  tab.click("1:00 next")
   tab.click("Finish")
   expect tab.has_text(css(".reminder"), "1 sighting was called but not typed.")
   expect tab.is_visible("There are no winds to report, since no sighting has been typed.")
