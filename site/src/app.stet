@@ -1,3 +1,4 @@
+import site
 import widgets/toasts
 import ./state/flights
 import ./state/preferences
@@ -6,6 +7,9 @@ import ./views/guide { Guide, Progress }
 import ./views/home { Home }
 import ./views/keypad
 import ./views/run_screen { RunScreen }
+
+// A launch field often has no signal, so the page keeps a copy of itself.
+const config = site.Config { base: "./", offline: site.Offline { files: ["icon.svg"] } }
 
 with Speaker = Chimes {}
 
