@@ -70,6 +70,11 @@ pub fn Run.moment_of(self, number: Int) -> Moment {
 pub fn Run.called(self, now: Moment) -> Int {
   claim @sightings.size <= result <= @plan.length
 
+  // A sighting is called as soon as its moment has come, unless the run was finished before then.
+  claim result == @plan.length
+    or @released_at.micros() + (result + 1) * @plan.interval * 1_000_000
+      > min(now, @ended_at else now).micros()
+
   flown = min(now, @ended_at else now) - @released_at
   (flown.micros() / (@plan.interval * 1_000_000)).clamp(@sightings.size, @plan.length)
 }

@@ -85,6 +85,8 @@ pub fn doubt_note(run: Run, doubts: [Doubt], number: Int) -> Text? {
 
 // Whatever has to be said beside a layer's wind, wherever that's shown.
 pub fn layer_notes(run: Run, doubts: [Doubt], span: Span) -> List<Text> {
+  claim if gap_note(run.plan, span) is some(note) { result.has(note) }
+
   [gap_note(run.plan, span), doubt_note(run, doubts, span.to)].filter_map(note => note)
 }
 
