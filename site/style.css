@@ -37,5 +37,7 @@ h1, h2, h3, p { margin: 0 }
 /* Every control is large enough for a glove, and a quick second press doesn't zoom the page. */
 button, select { min-height: 3rem; touch-action: manipulation }
 
-/* A toast at the bottom would cover the keys. */
-.toasts { --toasts-inset: 0.5rem 0.5rem auto auto }
+/* On a phone, a toast at the bottom would cover the keys. */
+@media (width < 50rem) {
+  .toasts { --toasts-inset: 0 0 auto auto }
+}

@@ -100,7 +100,11 @@ pub fn keep(doubted: Int) {
 fn settle(sighting: Sighting?) {
   flight = flights.open else return
   settled = @number
-  if @earlier is not none and @earlier.map(reading) != sighting.map(reading) {
+  was_doubted = @open_doubts.any(doubt => doubt.number() == settled)
+  is_requested_retype = was_doubted and sighting is not none
+  if not is_requested_retype
+      and @earlier is not none
+      and @earlier.map(reading) != sighting.map(reading) {
     offer_undo(flight, settled, sighting)
   }
 

@@ -13,7 +13,7 @@ const columns = [
   data_table.column("elevation", "Elevation", sortable: false, numeric: true),
   data_table.column("distance", "Distance", sortable: false, numeric: true),
   data_table.column("wind", "Wind", sortable: false, numeric: true),
-  data_table.column("note", "Note", sortable: false),
+  data_table.column("note", "Note", sortable: false, cell_class: "wrap"),
 ]
 
 fn download(flight: Flight) {
@@ -29,7 +29,6 @@ pub view FieldTable(flight: Flight) {
     <data_table.Table
       table={@table}
       label="Field sheet"
-      class="pin-first"
       cards={false}
       empty="No sighting has been typed."
     />
