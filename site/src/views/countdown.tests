@@ -12,6 +12,7 @@ test "the release is counted down, and can be called off" {
   hurry_through_guide(tab)
   wait(2s)
   expect shown(tab) == ["Hold it up", "Let go at zero.", "3"]
+  expect tab.attribute(css(".ring"), "stroke-dashoffset") == "0.4"
   tab.click("Not yet")
   wait(10s)
   expect tab.is_visible("Count down to release")

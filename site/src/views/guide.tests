@@ -1,5 +1,5 @@
 import test_tabs { css, open_tab, wait }
-import ../field { Silence, enter, winds }
+import ../field { Silence, enter, hurry_through_guide, winds }
 import ../state/speaker { Speaker }
 
 with test_tabs, Speaker = Silence {}
@@ -38,4 +38,20 @@ test "calling off the release, and going back, lose nothing" {
   expect tab.is_checked(leveling[0])
   tab.click("Back")
   expect tab.is_visible("Start a wind run")
+}
+
+test "the field sheet says which north was sighted, and where" {
+  tab = open_tab("/")
+  for step in ["Start a wind run", "2 North", "true north", "The circle reads +10"] {
+    tab.click(step)
+  }
+
+  hurry_through_guide(tab)
+  wait(5s)
+  tab.click("Finish")
+  tab.click("Field sheet")
+  expect tab.has_text(
+    css("main"),
+    "north at 10.0°. Winds are counted from true north, corrected by 0°.",
+  )
 }

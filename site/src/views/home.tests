@@ -1,5 +1,5 @@
 import test_tabs { BrowserTab, css, open_tab }
-import ../field { Silence, flown_with_gap, hurry_through_guide }
+import ../field { Silence, flown_with_gap, hurry_through_guide, practicing, readouts }
 import ../state/speaker { Speaker }
 
 with test_tabs, Speaker = Silence {}
@@ -38,4 +38,14 @@ test "a real run's setup is offered next time, and a practice flight's isn't" {
   tab.click("Start a wind run")
   tab.click("3 Lift")
   expect tab.texts(css("output"))[0] == lift
+}
+
+test "angles that were left half typed in one run don't turn up in the next" {
+  tab = practicing()
+  tab.click("Skip the wait")
+  tab.click("Type it for me")
+  finish_and_leave(tab)
+  tab.click("Start a wind run")
+  hurry_through_guide(tab)
+  expect readouts(tab) == ["–", "–"]
 }

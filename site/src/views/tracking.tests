@@ -19,6 +19,7 @@ test "the profile has each layer's wind, and labels the one across a gap" {
   expect tab.texts(css(".profile small")) == ["Averaged: 1:00 missed"]
   expect attributes(tab, ".profile .averaged path", ["transform"]) == ["rotate(152.1)"]
   expect attributes(tab, ".profile .averaged .bar", ["style"])[0].contains("48%")
+  expect attributes(tab, ".profile .averaged", ["style"])[0].contains("span 2")
   expect tab.texts(css(".latest")) == ["60–180 m: 332° at 2.4 m/s · Averaged: 1:00 missed"]
   tab.type("Units", "ft · kt")
   expect winds(tab) == ["332° at 5 kt", "270° at 4 kt"]
