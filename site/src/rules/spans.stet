@@ -24,6 +24,8 @@ pub fn spans_of(run: Run) -> List<Span> {
   var spans = List<Span>(), from = 0
   for to in 1..=run.sightings.size {
     invariant from == top_of(spans) and 0 <= from < to
+
+    // Everything since the last span has been missed.
     invariant every number in (from + 1)..to { run.sighting(number) is none }
 
     if run.sighting(to) is none { continue }
