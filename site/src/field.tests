@@ -1,6 +1,9 @@
 // The steps that the page tests share.
+import json
 import test_tabs { BrowserTab, css, open_tab, wait }
 import ./rules/cues { Cue }
+import ./rules/logbook { Logbook }
+import ./rules/run { Run }
 import ./state/speaker { Speaker }
 
 // With this for a speaker, a test runs in the simulated browser, which is much quicker.
@@ -26,6 +29,16 @@ pub fn released() -> BrowserTab {
   hurry_through_guide(tab)
   tab.type("Units", "m · m/s")
   wait(5s)
+  tab
+}
+
+// Returns a tab that has this run open, for one that would take too long to type.
+pub fn showing(flown: Run) -> BrowserTab {
+  var book = Logbook {}
+  book.begin(flown, none)
+  tab = open_tab("/")
+  tab.store(:local, "logbook", json.encode(book))
+  tab.type("Units", "m · m/s")
   tab
 }
 

@@ -39,11 +39,12 @@ pub fn round_step(least: F64) -> F64 {
   power * ([1.0, 2.0, 5.0].first_where(multiple => multiple * power >= least) else 10.0)
 }
 
-// The positions of the spots that have room for a label. The last one always has.
-pub fn with_room(spots: [Spot], room: F64) -> List<Int> {
+// The positions of the spots that have room for a label. Those in `favored` get it first, and
+// otherwise the later ones do.
+pub fn with_room(spots: [Spot], room: F64, favored: [Int] = []) -> List<Int> {
   var chosen = List<Int>()
-  for i, spot in reverse spots {
-    if chosen.all(other => spot.distance_to(spots[other]) >= room) { chosen.push(i) }
+  for i in reverse List.filled_by(spots.size, at => at).sorted_by(at => favored.has(at)) {
+    if chosen.all(other => spots[i].distance_to(spots[other]) >= room) { chosen.push(i) }
   }
 
   chosen
@@ -51,6 +52,7 @@ pub fn with_room(spots: [Spot], room: F64) -> List<Int> {
 
 expect [1.0, 17.0, 200.0, 201.0, 501.0].map(round_step) == [1.0, 20.0, 200.0, 500.0, 1000.0]
 expect with_room([0.0, 30.0, 50.0].map(x => Spot { x, y: 0.0 }), 40.0) == [2, 0]
+expect with_room([0.0, 30.0, 50.0, 70.0].map(x => Spot { x, y: 0.0 }), 40.0, favored: [2]) == [2, 0]
 
 test "every place is inside the margins" (meters: List<(i16, i16)>) {
   places = meters.map(((east, north)) => Vector { east: F64(east), north: F64(north) })

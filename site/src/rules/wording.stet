@@ -78,6 +78,16 @@ pub fn gap_note(plan: Plan, span: Span) -> Text? {
   "Averaged: {times} missed"
 }
 
+// The heights that a map's key lists as averaged.
+pub fn averaged_bands(layers: [Layer], units: Units) -> List<Text> {
+  claim result.size == layers.count(layer => layer.span.is_averaged())
+  claim every layer in layers {
+    if layer.span.to - layer.span.from > 1 { result.has(units.band(layer.bottom, layer.top)) }
+  }
+
+  layers.filter(layer => layer.span.is_averaged()).map(layer => units.band(layer.bottom, layer.top))
+}
+
 pub fn doubt_note(run: Run, doubts: [Doubt], number: Int) -> Text? {
   if not doubts.any(doubt => doubt.number() == number) { return none }
   if (try run.sighting(number)).is_confirmed { "Unusual, but checked" } else { "In doubt" }

@@ -5,7 +5,7 @@ import ../rules/vector { Vector }
 import ../rules/winds { layers_of }
 import ../state/preferences
 import ./chart { Chart, hue_of }
-import ./map_parts { Leg, LegLabel, RingMap }
+import ./map_parts { GapKey, Leg, LegLabel, RingMap }
 
 const flight_seconds = 30.0 * 60.0
 const least_extent = 5000.0  // In meters.
@@ -17,7 +17,8 @@ pub view DriftFan(run: Run) {
   live frame = Frame.around(@ends, least_extent)
   live launch = @frame.spot(Vector {})
   live spots = @ends.map(end => @frame.spot(end))
-  live labeled = with_room(@spots, label_room)
+  live averaged = List.filled_by(@layers.size, i => i).filter(i => @layers[i].span.is_averaged())
+  live labeled = with_room(@spots, label_room, favored: @averaged)
   live units = preferences.units
   live ring_step = round_step(max(@frame.extent / 5.0 / @units.range.meters, 1.0))
 
@@ -46,5 +47,6 @@ pub view DriftFan(run: Run) {
         <LegLabel from={@launch} to={@spots[i]} placing={:past_end} text={text}/>
       }
     </RingMap>
+    <GapKey layers={@layers}/>
   </Chart>
 }

@@ -1,8 +1,11 @@
 import test_tabs { css }
-import ../field { Silence, attributes, flown_with_gap }
+import ../field { Silence, attributes, flown_with_gap, miss, released, showing, sight }
+import ../rules/flights { run_with, seen }
 import ../state/speaker { Speaker }
 
-test "each spoke is half an hour of its layer's wind" with test_tabs, Speaker = Silence {} {
+with test_tabs, Speaker = Silence {}
+
+test "each spoke is half an hour of its layer's wind" {
   // One layer leads 3,600 m east, and the other 4,319 m toward 152.1°. 316 units are 5 km.
   tab = flown_with_gap()
   tab.click("Finish")
@@ -15,4 +18,36 @@ test "each spoke is half an hour of its layer's wind" with test_tabs, Speaker = 
   tab.type("Units", "ft · kt")
   expect tab.is_visible("Heights in ft · rings every 1 NM")
   expect attributes(tab, ".fan .rings circle:first-child", ["r"]) == ["117"]
+}
+
+test "an averaged spoke keeps its label beside a higher one that ends near it" {
+  tab = released()
+  sight(tab, "90", "45")
+  miss(tab)
+  sight(tab, "95", "45")
+  sight(tab, "97", "45")
+  tab.click("Finish")
+  tab.type("Units", "ft · kt")
+  expect tab.texts(css(".fan .label")).has("394 avg")
+  expect tab.texts(css(".fan + .gap-key span")) == ["197–591 ft"]
+}
+
+test "both maps name every averaged layer, even if 45 of them lie in one place" {
+  set_time_limit(120s)
+  elevation = each(450, 900)
+  sightings = List.filled_by(90, i => if i % 2 == 0 { none } else { seen(900, elevation) })
+  tab = showing(run_with(sightings))
+  tab.resize(375, 740)
+  tab.click("Finish")
+  bands = List.filled_by(45, i => "{(i * 120).with_commas()}–{(i * 120 + 120).with_commas()} m")
+  expect tab.texts(css(".gap-key span")) == bands + bands
+  expect tab.texts(css(".fan .label")) == ["5,340 avg"]
+
+  // A figure hides whatever runs past its edges.
+  figures = tab.bounding_boxes(css(".drawings figure"))
+  for i, band in tab.bounding_boxes(css(".gap-key span")) {
+    figure = figures[i / 45]
+    expect band.x + band.width <= figure.x + figure.width
+    expect band.y + band.height <= figure.y + figure.height
+  }
 }

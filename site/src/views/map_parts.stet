@@ -1,6 +1,9 @@
 // The pieces of a drawing of the ground.
 import math { pi }
 import ../rules/map_frame { Spot, side }
+import ../rules/winds { Layer }
+import ../rules/wording { averaged_bands }
+import ../state/preferences
 
 // The rings run on past the square, to fill a box of any shape.
 pub view RingMap(label: Str, center: Spot, ring_step: F64, children: view(), ...svg) {
@@ -25,6 +28,21 @@ pub view Leg(from: Spot, to: Spot, hue: Int, is_averaged: Bool) {
     <line class="leg" class.averaged={is_averaged} x1={from.x} y1={from.y} x2={to.x} y2={to.y}/>
     <circle class="fix" cx={to.x} cy={to.y} r="3.5"/>
   </g>
+}
+
+// Labels on a map can crowd each other out, so this names every averaged layer below it.
+pub view GapKey(layers: [Layer]) {
+  bands = averaged_bands(layers, preferences.units)
+
+  if bands.is_empty() { return }
+
+  <p class="gap-key">
+    "Dotted lines are averaged across a gap: "
+    for i, band in bands key i {
+      if i > 0 { " · " }
+      <span>{band}</span>
+    }
+  </p>
 }
 
 pub view BalloonMark(at: Spot) { <circle class="balloon" cx={at.x} cy={at.y} r="6"/> }

@@ -33,6 +33,7 @@ test "the track is to scale with north up, and has no dot for a missed sighting"
   expect attributes(tab, ".leg:not(.averaged)", ends) == ["42", "42", "191", "42"]
   expect attributes(tab, ".leg.averaged", ends) == ["191", "42", "358", "358"]
   expect tab.texts(css(".track .label")) == ["0:30", "gap, averaged", "1:30"]
+  expect tab.texts(css(".gap-key")) == ["Dotted lines are averaged across a gap: 60–180 m"]
   expect tab.count(css(".fix")) == 2
   expect tab.is_visible("North is up · rings every 50 m")
   expect attributes(tab, ".rings circle:first-child", ["cx", "cy", "r"]) == ["42", "42", "124.1"]
@@ -53,5 +54,5 @@ test "filling a gap splits its layer, and takes the label away" {
   tab.click("1:00 missed")
   enter(tab, "120", "45")
   expect winds(tab) == ["341° at 2.4 m/s", "324° at 2.5 m/s", "270° at 2.0 m/s"]
-  expect tab.count(css(".averaged, .profile small")) == 0
+  expect tab.count(css(".averaged, .profile small, .gap-key")) == 0
 }
