@@ -6,7 +6,7 @@ import ./doubts { doubts_of }
 import ./run { Run }
 import ./steering { narrowest_arc }
 import ./winds { Layer, layers_of }
-import ./wording { Units, direction, layer_notes, north_name, signed_degrees }
+import ./wording { Units, direction, layer_notes, north_name, signed_degrees, with_notes }
 
 pub data Row { layer: Layer, band: Text, from: Text, toward: Text, speed: Text, notes: List<Text> }
 pub Row is Fields
@@ -99,8 +99,4 @@ pub fn Briefing.as_text(self, heading: Str) -> Text {
   })
 
   "{heading}\n\n{findings.join("\n")}\n\n{layers.join("\n")}\n\n{@basis}"
-}
-
-fn with_notes(line: Str, notes: [Text]) -> Text {
-  if notes.is_empty() { line } else { "{line} ({notes.join("; ")})" }
 }

@@ -100,6 +100,10 @@ pub fn layer_notes(run: Run, doubts: [Doubt], span: Span) -> List<Text> {
   [gap_note(run.plan, span), doubt_note(run, doubts, span.to)].filter_map(note => note)
 }
 
+pub fn with_notes(line: Str, notes: [Text]) -> Text {
+  if notes.is_empty() { line } else { "{line} ({notes.join("; ")})" }
+}
+
 expect Units.aviation.band(60.0, 600.0) == "197–1,969 ft"
 expect Units.all.map(units => units.speed(10.0)) == ["19 kt", "36 km/h", "10.0 m/s"]
 expect clock(5) == "0:05" and clock(630) == "10:30"

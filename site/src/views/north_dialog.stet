@@ -1,9 +1,10 @@
 // Corrects north, during a run or long after it. Each press takes effect at once.
 import widgets/dialog
+import ../rules/doubts { doubts_of }
 import ../rules/logbook { Flight }
 import ../rules/run { North, Reference }
 import ../rules/winds { layers_of }
-import ../rules/wording { north_name, signed_degrees }
+import ../rules/wording { layer_notes, north_name, signed_degrees, with_notes }
 import ../state/flights
 import ../state/preferences
 import ./controls { Choice, Stepper }
@@ -33,7 +34,8 @@ pub view NorthDialog(flight: Flight, on.close) {
         view name(reference) { {north_name(reference)} }
       </Choice>
       if layers_of(flight.run).first() is some(lowest) {
-        <p>"The lowest wind is now {preferences.units.wind(lowest)}."</p>
+        notes = layer_notes(flight.run, doubts_of(flight.run), lowest.span)
+        <p>"The lowest wind is now {with_notes(preferences.units.wind(lowest), notes)}."</p>
       }
       <button class="primary" style.width="100%" autofocus on.click={on.close()}>"Done"</button>
     </div>

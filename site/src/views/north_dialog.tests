@@ -1,5 +1,5 @@
 import test_tabs { css }
-import ../field { Silence, attributes, flown_with_gap, readouts, sight, winds }
+import ../field { Silence, attributes, flown_with_gap, miss, readouts, released, sight, winds }
 import ../state/speaker { Speaker }
 
 with test_tabs, Speaker = Silence {}
@@ -26,4 +26,14 @@ test "a sighting that comes after a correction is turned with the rest" {
   tab.press("escape")
   sight(tab, "135", "45")
   expect winds(tab) == ["314° at 2.0 m/s", "331° at 2.4 m/s", "269° at 2.0 m/s"]
+}
+
+test "the wind that's quoted says so if it's averaged or in doubt" {
+  tab = released()
+  miss(tab)
+  sight(tab, "90", "4.5")
+  tab.click("Correct north")
+  expect tab.is_visible(
+    "The lowest wind is now 270° at 25.4 m/s (Averaged: 0:30 missed; In doubt)."
+  )
 }

@@ -9,14 +9,15 @@ import ../state/preferences
 pub view Question(run: Run, doubt: Doubt) {
   sighting = run.sighting(doubt.number()) else return
   wind = preferences.units.wind(doubt.layer)
+  noun = if doubt.layer.span.is_averaged() { "averaged wind" } else { "wind" }
 
   <div class="question">
     <strong>"Was {clock(run.plan.seconds_at(doubt.number()))} really {reading(sighting)}?"</strong>
     <p>
       match doubt.reason {
-        :too_fast => "That makes the wind {wind}, which is unusually strong. Check the elevation."
+        :too_fast => "That makes the {noun} {wind}, which is unusually strong. Check the elevation."
         :jump(expected) => {
-          "The wind would jump to {wind}. Had it held steady, you'd have read {reading(expected)}."
+          "The {noun} would jump to {wind}. Had it held steady, you'd have read {reading(expected)}."
         }
       }
     </p>

@@ -1,5 +1,5 @@
 import test_tabs { BrowserTab, css }
-import ../field { Silence, enter, released, schedule, sight, winds }
+import ../field { Silence, enter, miss, released, schedule, sight, winds }
 import ../state/speaker { Speaker }
 
 with test_tabs, Speaker = Silence {}
@@ -51,4 +51,16 @@ test "a first elevation with its point misplaced is questioned" {
   sight(tab, "90", "4.5")
   expect asked(tab)[1]
     == "That makes the wind 270° at 25.4 m/s, which is unusually strong. Check the elevation."
+}
+
+test "a question about a wind across a gap says that it's averaged, and still fits a phone" {
+  set_time_limit(120s)
+  tab = released()
+  tab.resize(375, 740)
+  sight(tab, "123", "45")
+  miss(tab)
+  sight(tab, "303", "45")
+  expect asked(tab)[1].starts_with("The averaged wind would jump to 123° at 4.0 m/s. ")
+  (room, question) = (tab.bounding_box(css(".message")), tab.bounding_box(css(".question")))
+  expect question.height <= room.height
 }
