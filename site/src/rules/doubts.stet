@@ -1,7 +1,7 @@
 // Picks out the sightings that imply an unlikely wind. A doubt never changes or drops a sighting,
 // since a sharp change at dawn may be real, and is just what pilots need to hear about.
 import ./angles
-import ./run { Run, Sighting }
+import ./run { Footing, Run, Sighting }
 import ./spans { Span }
 import ./winds { Layer, layers_of, position_on_circle, sighting_over, wind_on_circle }
 
@@ -18,16 +18,23 @@ const reading_error = 1
 pub type Reason = too_fast | jump(expected: Sighting)
 
 // The sighting in doubt is the one at the top of `layer`.
-pub data Doubt { layer: Layer, reason: Reason }
+pub data Doubt { layer: Layer, reason: Reason, sighting: Sighting, footing: Footing }
 
 pub fn Doubt.number(self) -> Int { @layer.span.to }
+
+// Whether she has stood by this very wind.
+pub fn Doubt.is_checked(self) -> Bool { @sighting.kept_over == @footing }
+
+// What's saved when she stands by it.
+pub fn Doubt.kept(self) -> Sighting { Sighting { ..@sighting, kept_over: @footing } }
 
 pub fn doubts_of(run: Run) -> List<Doubt> {
   layers = layers_of(run)
   var doubts = List<Doubt>()
   for i, layer in layers {
     if reason_to_doubt(run, layer, layers.get(i - 1)) is some(reason) {
-      doubts.push(Doubt { layer, reason })
+      sighting = run.sighting(layer.span.to) else panic("a span ends at a sighting")
+      doubts.push(Doubt { layer, reason, sighting, footing: footing_of(run, layer.span) })
     }
   }
 
@@ -36,7 +43,12 @@ pub fn doubts_of(run: Run) -> List<Doubt> {
 
 // The doubts that she hasn't answered by keeping the sighting.
 pub fn open_doubts_of(run: Run) -> List<Doubt> {
-  doubts_of(run).filter(doubt => run.sighting(doubt.number())?.is_confirmed == false)
+  doubts_of(run).filter(doubt => not doubt.is_checked())
+}
+
+fn footing_of(run: Run, span: Span) -> Footing {
+  below = run.sighting(span.from) else return :release
+  :seen(span.from, below.bearing, below.elevation)
 }
 
 fn reason_to_doubt(run: Run, layer: Layer, layer_below: Layer?) -> Reason? {

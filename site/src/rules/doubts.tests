@@ -47,11 +47,27 @@ test "a tenth of a degree isn't a jump when the balloon is low and far" {
 test "a sighting that's kept is still in doubt, but isn't asked about again" {
   var run = run_with([steady, seen(2130, 266)])
   expect open_doubts_of(run).size == 1
-  expect run.record(2, Sighting { bearing: 2130, elevation: 266, is_confirmed: true }, release + 1m)
+  expect run.record(2, doubts_of(run)[0].kept(), release + 1m)
   expect open_doubts_of(run).is_empty() and doubted(run) == [2]
 }
 
 test "correcting north changes no doubt" (sightings: List<Sighting?>, north: North) {
   run = run_with(sightings)
   expect doubted(run.with_north(north)) == doubted(run)
+}
+
+test "a kept sighting is asked about again only if the one that it's measured from changes" {
+  (number, sighting, is_asked) = each<(Int, Sighting?, Bool)>(
+    (1, seen(1240, 266), false),
+    (2, steady, false),
+    (2, seen(1231, 266), true),
+    (2, seen(1230, 267), true),
+    (2, none, true),
+    (3, steady, true),
+    (5, steady, false),
+  )
+  var run = run_with([steady, steady, none, seen(2130, 266)])
+  expect run.record(4, doubts_of(run)[0].kept(), release + 1h)
+  expect run.record(number, sighting, release + 1h)
+  expect open_doubts_of(run).any(doubt => doubt.number() == 4) == is_asked
 }

@@ -29,7 +29,7 @@ test "a blank or impossible angle is a problem with its own field" {
 }
 
 test "a correction keeps the angle that isn't retyped, but not an earlier confirmation" {
-  earlier = Sighting { bearing: 100, elevation: 200, is_confirmed: true }
+  earlier = Sighting { bearing: 100, elevation: 200, kept_over: :release }
   expect typed(" 30").read(earlier) == Sighting { bearing: 100, elevation: 300 }
   expect typed("30").read(earlier) == Sighting { bearing: 300, elevation: 200 }
 }

@@ -35,8 +35,16 @@ pub fn North.turned_by(self, degrees: Int) -> North {
   North { ..self, correction: (@correction + degrees + 179).floor_mod(360) - 179 }
 }
 
-// The angles as they were read. `is_confirmed` says that she was asked about them, and kept them.
-pub data Sighting is Json { bearing: Bearing, elevation: Elevation, is_confirmed: Bool = false }
+// What a sighting's wind is measured from, which is the last time that the balloon was seen.
+pub type Footing = release | seen(number: Int, bearing: Bearing, elevation: Elevation)
+pub Footing is Json
+
+// The angles as they were read. If she was asked about them and kept them, `kept_over` is the
+// footing that they had then. On any other they give a wind that she hasn't checked.
+pub data Sighting { bearing: Bearing, elevation: Elevation, kept_over: Footing? = none }
+
+// Earlier versions saved that a sighting was kept, but not for which wind, so she's asked again.
+pub Sighting is Json { removed = ["is_confirmed"] }
 
 // `sightings` begins with number 1, and has none for each that was missed.
 pub type Run {

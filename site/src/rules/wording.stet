@@ -88,16 +88,16 @@ pub fn averaged_bands(layers: [Layer], units: Units) -> List<Text> {
   layers.filter(layer => layer.span.is_averaged()).map(layer => units.band(layer.bottom, layer.top))
 }
 
-pub fn doubt_note(run: Run, doubts: [Doubt], number: Int) -> Text? {
-  if not doubts.any(doubt => doubt.number() == number) { return none }
-  if (try run.sighting(number)).is_confirmed { "Unusual, but checked" } else { "In doubt" }
+pub fn doubt_note(doubts: [Doubt], number: Int) -> Text? {
+  doubt = try doubts.first_where(it => it.number() == number)
+  if doubt.is_checked() { "Unusual, but checked" } else { "In doubt" }
 }
 
 // Whatever has to be said beside a layer's wind, wherever that's shown.
 pub fn layer_notes(run: Run, doubts: [Doubt], span: Span) -> List<Text> {
   claim if gap_note(run.plan, span) is some(note) { result.has(note) }
 
-  [gap_note(run.plan, span), doubt_note(run, doubts, span.to)].filter_map(note => note)
+  [gap_note(run.plan, span), doubt_note(doubts, span.to)].filter_map(note => note)
 }
 
 pub fn with_notes(line: Str, notes: [Text]) -> Text {

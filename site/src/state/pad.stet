@@ -1,7 +1,7 @@
 // Which sighting the keypad is on, and what's been typed. The clock never moves the keypad: it
 // stays on a sighting until she saves it, marks it missed or picks another.
 import widgets/toasts
-import ../rules/doubts { open_doubts_of }
+import ../rules/doubts { Doubt, open_doubts_of }
 import ../rules/draft { Draft, Field, Key }
 import ../rules/logbook { Flight }
 import ../rules/run { Sighting }
@@ -91,10 +91,9 @@ pub fn enter() {
 
 pub fn mark_missed() { settle(none) }
 
-pub fn keep(doubted: Int) {
+pub fn keep(doubt: Doubt) {
   flight = flights.open else return
-  sighting = flight.run.sighting(doubted) else return
-  flights.record(flight.id, doubted, Sighting { ..sighting, is_confirmed: true })
+  flights.record(flight.id, doubt.number(), doubt.kept())
 }
 
 fn settle(sighting: Sighting?) {

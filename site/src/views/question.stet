@@ -22,6 +22,6 @@ pub view Question(run: Run, doubt: Doubt) {
       }
     </p>
     <button on.click={pad.pick(doubt.number())}>"Retype it"</button>
-    <button on.click={pad.keep(doubt.number())}>"Yes, keep it"</button>
+    <button on.click={pad.keep(doubt)}>"Yes, keep it"</button>
   </div>
 }

@@ -64,3 +64,19 @@ test "a question about a wind across a gap says that it's averaged, and still fi
   (room, question) = (tab.bounding_box(css(".message")), tab.bounding_box(css(".question")))
   expect question.height <= room.height
 }
+
+test "a kept sighting is in doubt again while a change below it gives it another wind" {
+  tab = released()
+  tab.type("Units", "ft · kt")
+  for elevation in ["45", "45", "28"] { sight(tab, "90", elevation) }
+  tab.click("Yes, keep it")
+  top_layer = css(".profile li:first-child div > *")
+  expect tab.texts(top_layer) == ["270° at 14 kt", "Unusual, but checked"]
+  tab.click("1:00 seen")
+  enter(tab, "270", "20")
+  expect tab.texts(top_layer) == ["270° at 43 kt", "In doubt"]
+  tab.click("Yes, keep it")
+  expect asked(tab)[0] == "Was 1:30 really 90.0°, 28.0°?" and asked(tab)[1].contains("43 kt")
+  tab.click("Undo")
+  expect asked(tab) == [] and tab.texts(top_layer) == ["270° at 14 kt", "Unusual, but checked"]
+}

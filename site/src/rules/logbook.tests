@@ -1,0 +1,13 @@
+import ./doubts { open_doubts_of }
+import ./flights { run_with, seen }
+
+test "a logbook from the first version keeps its angles, and a kept one is asked about again" {
+  book = json.decode_saved<Logbook>(
+    `{"flights":[{"id":1,"run":{"plan":{"interval":30,"climb_rate":120,"circle_at_north":0,`
+      + `"length":90},"released_at":"2027-01-15T08:00:00.000Z",`
+      + `"sightings":[null,{"bearing":900,"elevation":45,"is_confirmed":true}],`
+      + `"north":{"reference":"magnetic","correction":0}}}],"open_id":1,"next_id":2}`
+  )
+  expect book.open_flight()?.run == run_with([none, seen(900, 45)])
+  expect open_doubts_of(book.flights[0].run).size == 1
+}
