@@ -28,6 +28,12 @@ pub fn Doubt.is_checked(self) -> Bool { @sighting.kept_over == @footing }
 // What's saved when she stands by it.
 pub fn Doubt.kept(self) -> Sighting { Sighting { ..@sighting, kept_over: @footing } }
 
+// Typing the same angles again stands by them. Any others are judged afresh.
+pub fn Doubt.retyped(self, typed: Sighting) -> Sighting {
+  is_same = typed.bearing == @sighting.bearing and typed.elevation == @sighting.elevation
+  if is_same { @kept() } else { typed }
+}
+
 pub fn doubts_of(run: Run) -> List<Doubt> {
   layers = layers_of(run)
   var doubts = List<Doubt>()

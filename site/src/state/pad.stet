@@ -1,7 +1,7 @@
 // Which sighting the keypad is on, and what's been typed. The clock never moves the keypad: it
 // stays on a sighting until she saves it, marks it missed or picks another.
 import widgets/toasts
-import ../rules/doubts { Doubt, open_doubts_of }
+import ../rules/doubts { Doubt, doubts_of, open_doubts_of }
 import ../rules/draft { Draft, Field, Key }
 import ../rules/logbook { Flight }
 import ../rules/run { Sighting }
@@ -15,12 +15,16 @@ var picked: Int? = none
 var last_settled = 0
 pub var advice: Text? = none
 
+// A retype answers the doubt that she picked, even if its wind changes while she types.
+var picked_doubt: Doubt? = none
+
 live ended_at = flights.open?.run.ended_at
 pub live number = @picked else flights.open?.run.next_number() else 1
 pub live typing = @drafts.get(@number) else Draft {}
 pub live earlier = flights.open?.run.sighting(@number)
 pub live is_ready = @number <= (flights.open?.run.called(flights.now) else 0)
 
+live doubts = flights.open.map(flight => doubts_of(flight.run)) else []
 pub live open_doubts = flights.open.map(flight => open_doubts_of(flight.run)) else []
 
 // One bad sighting can put the next two in doubt as well, so the one that she's just saved is asked
@@ -48,6 +52,7 @@ task follow_finish {
 
 pub fn pick(chosen: Int) {
   speaker.wake()
+  if @picked != chosen { @picked_doubt = @doubts.first_where(doubt => doubt.number() == chosen) }
   @picked = chosen
   @advice = none
 }
@@ -80,8 +85,11 @@ pub fn enter() {
     if @typing.field is :bearing {
       _ = @typing.read_bearing(@earlier)
       choose_field(:elevation)
+    } else if @typing.is_empty() and @earlier is not none {
+      leave_unchanged()
     } else {
-      settle(@typing.read(@earlier))
+      typed = @typing.read(@earlier)
+      settle(@picked_doubt?.retyped(typed) else typed)
     }
   } catch problem {
     choose_field(problem.field)
@@ -130,5 +138,6 @@ pub fn leave_unchanged() {
 
 fn return_to_next() {
   @picked = none
+  @picked_doubt = none
   @advice = none
 }

@@ -1,4 +1,4 @@
-import test_tabs { BrowserTab, css }
+import test_tabs { BrowserTab, css, open_tab }
 import ../field { Silence, enter, miss, released, schedule, sight, winds }
 import ../state/speaker { Speaker }
 
@@ -79,4 +79,37 @@ test "a kept sighting is in doubt again while a change below it gives it another
   expect asked(tab)[0] == "Was 1:30 really 90.0°, 28.0°?" and asked(tab)[1].contains("43 kt")
   tab.click("Undo")
   expect asked(tab) == [] and tab.texts(top_layer) == ["270° at 14 kt", "Unusual, but checked"]
+}
+
+test "retyping the same angles keeps them, and other unlikely ones or none at all don't" {
+  (bearing, elevation, note) = each(
+    ("213", "45", "Unusual, but checked"),
+    ("213", "", "Unusual, but checked"),
+    ("214", "45", "In doubt"),
+    ("213", "46", "In doubt"),
+    ("", "", "In doubt"),
+  )
+  tab = with_slip()
+  tab.click("Retype it")
+  enter(tab, bearing, elevation)
+  expect tab.texts(css(".profile small")) == [note]
+  expect tab.is_visible("Retype it") == (note == "In doubt")
+}
+
+test "saving a kept sighting unchanged leaves it checked" {
+  tab = with_slip()
+  tab.click("Yes, keep it")
+  tab.click("1:00 seen")
+  enter(tab, each("", "213"), "")
+  expect asked(tab) == [] and tab.texts(css(".profile small")) == ["Unusual, but checked"]
+}
+
+test "a retype doesn't vouch for a wind that a second tab has changed meanwhile" {
+  tab = with_slip()
+  other = open_tab("/")
+  tab.click("Retype it")
+  other.click("0:30 seen")
+  enter(other, "33", "")
+  enter(tab, "213", "45")
+  expect asked(tab)[1].starts_with("The wind would jump to 033° at 6.0 m/s.")
 }
