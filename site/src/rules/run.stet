@@ -32,6 +32,9 @@ pub Reference is Json
 pub data North is Json { reference: Reference = :magnetic, correction: Correction = 0 }
 
 pub fn North.turned_by(self, degrees: Int) -> North {
+  claim (result.correction - @correction - degrees) % 360 == 0
+  claim -180 < result.correction <= 180 and result.reference == @reference
+
   North { ..self, correction: (@correction + degrees + 179).floor_mod(360) - 179 }
 }
 
@@ -83,6 +86,11 @@ pub fn Run.called(self, now: Moment) -> Int {
     or @released_at.micros() + (result + 1) * @plan.interval * 1_000_000
       > min(now, @ended_at else now).micros()
 
+  // None is called before its moment, or for a moment after the finish.
+  claim result == @sightings.size
+    or @released_at.micros() + result * @plan.interval * 1_000_000
+      <= min(now, @ended_at else now).micros()
+
   flown = min(now, @ended_at else now) - @released_at
   (flown.micros() / (@plan.interval * 1_000_000)).clamp(@sightings.size, @plan.length)
 }
@@ -133,7 +141,15 @@ spec fn recorded(run: Run, number: Int, sighting: Sighting?, now: Moment) -> Run
 
 // Stops the countdown. Sightings that were called for can still be typed.
 pub fn Run.finish(edit self, now: Moment) {
+  claim @ended_at == (old @ended_at else now)
   claim @called(now) == old @called(now)
+
+  // However long she waits after this, there's no countdown and no further call.
+  claim every later: Moment { not @is_counting(later) }
+  claim every later: Moment {
+    if later >= (old @ended_at else now) { @called(later) == old @called(@ended_at else now) }
+  }
+
   claim identical(self, Run { ..old self, ended_at: @ended_at })
 
   if @ended_at is none { @ended_at = now }
@@ -146,7 +162,11 @@ pub fn Run.resume(edit self) {
   @ended_at = none
 }
 
-pub fn Run.with_north(take self, north: North) -> Run { Run { ..self, north } }
+pub fn Run.with_north(take self, north: North) -> Run {
+  claim identical(result, Run { ..self, north })
+
+  Run { ..self, north }
+}
 
 // Moves the release back, so that the next sighting is called now. Only a made-up balloon can be
 // hurried like this.

@@ -14,6 +14,8 @@ pub fn spans_of(run: Run) -> List<Span> {
     span.from == if i == 0 { 0 } else { result[i - 1].to }
   }
 
+  claim every span in result { 0 <= span.from < span.to <= run.sightings.size }
+
   // Each ends at a real sighting, and passes over only missed ones. None is left above the last.
   claim every span in result { bridges_only_gaps(run, span) }
   claim every number: Int { number <= top_of(result) or run.sighting(number) is none }

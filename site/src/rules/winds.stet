@@ -61,6 +61,8 @@ pub fn from_north(run: Run, on_circle: Bearing) -> Bearing {
 }
 
 fn layer_of(run: Run, span: Span) -> Layer {
+  claim if 0 <= span.from < span.to <= run.plan.length { result.bottom < result.top }
+
   (wind, position) = (wind_on_circle(run, span), position_on_circle(run, span.to))
   Layer {
     span,
@@ -76,8 +78,22 @@ fn layer_of(run: Run, span: Span) -> Layer {
 // From the ground up.
 pub fn layers_of(run: Run) -> List<Layer> {
   claim result.map(layer => layer.span) == spans_of(run)
+  claim every layer in result {
+    identical(layer.bottom, scheduled_height(run.plan, layer.span.from))
+      and identical(layer.top, scheduled_height(run.plan, layer.span.to))
+  }
+
+  // No air is left out or counted twice, and no layer is flat or upside down.
+  claim if result.first() is some(lowest) { lowest.bottom == 0.0 }
+  claim every i in 1..result.size { identical(result[i].bottom, result[i - 1].top) }
+  claim every layer in result { layer.bottom < layer.top }
 
   spans_of(run).map(span => layer_of(run, span))
+}
+
+// The meters that the balloon is assumed to climb in this many intervals.
+pub spec fn scheduled_height(plan: Plan, number: Int) -> F64 {
+  F64(number * plan.interval * plan.climb_rate) / 60.0
 }
 
 // Correcting north turns every direction by the same angle, and changes nothing else in a layer.
@@ -86,6 +102,28 @@ pub proof fn correcting_north_only_turns(run: Run, north: North) {
 
   claim if layers_of(run) returns before and layers_of(run.with_north(north)) returns after {
     after.size == before.size and every i, layer in before { is_turned(layer, after[i], turn) }
+  }
+
+  if layers_of(run) returns before and layers_of(run.with_north(north)) returns after {
+    prove after.size == before.size
+    prove every i, layer in before { is_turned(layer, after[i], turn) } by {
+      prove after[i].span == layer.span
+      one_layer_only_turns(run, north, layer.span)
+    }
+  }
+}
+
+proof fn one_layer_only_turns(run: Run, north: North, span: Span) {
+  claim if layer_of(run, span) returns before
+      and layer_of(run.with_north(north), span) returns after {
+    is_turned(before, after, (north.correction - run.north.correction) * 10)
+  }
+
+  prove every on_circle: Bearing {
+    from_north(run.with_north(north), on_circle)
+      == (from_north(run, on_circle) + (north.correction - run.north.correction) * 10).floor_mod(
+        3600
+      )
   }
 }
 

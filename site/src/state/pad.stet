@@ -52,7 +52,10 @@ task follow_finish {
 
 pub fn pick(chosen: Int) {
   speaker.wake()
-  if @picked != chosen { @picked_doubt = @doubts.first_where(doubt => doubt.number() == chosen) }
+  if @picked != chosen {
+    @picked_doubt = @doubts.first_where(doubt => doubt.number() == chosen)
+  }
+
   @picked = chosen
   @advice = none
 }
