@@ -71,3 +71,9 @@ test "a kept sighting is asked about again only if the one that it's measured fr
   expect run.record(number, sighting, release + 1h)
   expect open_doubts_of(run).any(doubt => doubt.number() == 4) == is_asked
 }
+
+test "the allowance for misreading is twice what 0.1° moves the bottom, over the layer's time" {
+  // At 600 m, the balloon is 137.9 m farther out at 4.95° than at 5.05°.
+  run = run_with(List.filled(10, seen(0, 50)) + [none, seen(0, 450)])
+  expect blur(run, Span { from: 10, to: 12 }).is_near(2.0 * 137.9 / 60.0, 0.01)
+}

@@ -38,7 +38,7 @@ pub fn spans_of(run: Run) -> List<Span> {
   spans
 }
 
-spec fn bridges_only_gaps(run: Run, span: Span) -> Bool {
+pub spec fn bridges_only_gaps(run: Run, span: Span) -> Bool {
   span.from < span.to
     and run.sighting(span.to) is not none
     and every number in (span.from + 1)..span.to { run.sighting(number) is none }

@@ -89,6 +89,14 @@ pub fn averaged_bands(layers: [Layer], units: Units) -> List<Text> {
 }
 
 pub fn doubt_note(doubts: [Doubt], number: Int) -> Text? {
+  spec own = doubts.filter(it => it.number() == number)
+  claim (result is none) == own.is_empty()
+  claim if result is some(note) {
+    any it in own {
+      note == if it.is_checked() { "Unusual, but checked" } else { "In doubt" }
+    }
+  }
+
   doubt = try doubts.first_where(it => it.number() == number)
   if doubt.is_checked() { "Unusual, but checked" } else { "In doubt" }
 }
@@ -96,6 +104,10 @@ pub fn doubt_note(doubts: [Doubt], number: Int) -> Text? {
 // Whatever has to be said beside a layer's wind, wherever that's shown.
 pub fn layer_notes(run: Run, doubts: [Doubt], span: Span) -> List<Text> {
   claim if gap_note(run.plan, span) is some(note) { result.has(note) }
+  claim if doubt_note(doubts, span.to) is some(note) { result.has(note) }
+  claim every note in result {
+    gap_note(run.plan, span) == note or doubt_note(doubts, span.to) == note
+  }
 
   [gap_note(run.plan, span), doubt_note(doubts, span.to)].filter_map(note => note)
 }

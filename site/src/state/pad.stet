@@ -1,7 +1,7 @@
 // Which sighting the keypad is on, and what's been typed. The clock never moves the keypad: it
 // stays on a sighting until she saves it, marks it missed or picks another.
 import widgets/toasts
-import ../rules/doubts { Doubt, doubts_of, open_doubts_of }
+import ../rules/doubts { Doubt, doubts_of, next_question, open_doubts_of }
 import ../rules/draft { Draft, Field, Key }
 import ../rules/logbook { Flight }
 import ../rules/run { Sighting }
@@ -27,13 +27,8 @@ pub live is_ready = @number <= (flights.open?.run.called(flights.now) else 0)
 live doubts = flights.open.map(flight => doubts_of(flight.run)) else []
 pub live open_doubts = flights.open.map(flight => open_doubts_of(flight.run)) else []
 
-// One bad sighting can put the next two in doubt as well, so the one that she's just saved is asked
-// about first. The question steps aside while she's typing.
-pub live question = if @picked is none {
-  @open_doubts.first_where(doubt => doubt.number() >= @last_settled) else @open_doubts.first()
-} else {
-  none
-}
+// The question steps aside while she's typing.
+pub live question = if @picked is none { next_question(@open_doubts, @last_settled) } else { none }
 
 task start_afresh {
   restart on flights.open_id
