@@ -6,7 +6,9 @@ import ./doubts { doubts_of }
 import ./run { Run }
 import ./steering { narrowest_arc }
 import ./winds { Layer, layers_of }
-import ./wording { Units, direction, layer_notes, north_name, signed_degrees, with_notes }
+import ./wording {
+  Units, direction, has_labels, layer_notes, north_name, signed_degrees, with_notes,
+}
 
 pub data Row { layer: Layer, band: Text, from: Text, toward: Text, speed: Text, notes: List<Text> }
 pub Row is Fields
@@ -19,6 +21,22 @@ pub data Briefing { findings: List<Finding>, rows: List<Row>, basis: Text }
 
 // There's none until the balloon has been seen.
 pub fn briefing_of(run: Run, units: Units) -> Briefing? {
+  claim (result is none) == layers_of(run).is_empty()
+  claim if result is some(briefing) {
+    identical(briefing.rows.map(row => row.layer), layers_of(run).reversed())
+  }
+
+  claim if result is some(briefing) {
+    every row in briefing.rows {
+      states_its_layer(row, units) and has_labels(run, doubts_of(run), row.layer.span, row.notes)
+    }
+  }
+
+  claim if result is some(briefing) {
+    briefing.findings.size >= 2
+      and every finding in briefing.findings { is_founded(finding, briefing.rows, units) }
+  }
+
   doubts = doubts_of(run)
   rows = layers_of(run).map(layer => row_of(layer, layer_notes(run, doubts, layer.span), units))
   findings = [
@@ -35,7 +53,47 @@ pub fn briefing_of(run: Run, units: Units) -> Briefing? {
   }
 }
 
+spec fn states_its_layer(row: Row, units: Units) -> Bool {
+  opaque
+
+  layer = row.layer
+  row.band == units.band(layer.bottom, layer.top)
+    and if layer.is_calm() {
+      row.speed == "calm"
+    } else {
+      row.speed == units.speed(layer.speed)
+        and row.toward == direction(layer.toward)
+        and row.from == direction(angles.opposite(layer.toward))
+    }
+}
+
+// A finding quotes one row or two, and has all of their notes.
+spec fn is_founded(finding: Finding, rows: [Row], units: Units) -> Bool {
+  any one in rows {
+    any other in rows { rests_on(finding, one, other, units) }
+  }
+}
+
+spec fn rests_on(finding: Finding, one: Row, other: Row, units: Units) -> Bool {
+  opaque
+
+  is_quoted = if finding.title == "Steering" {
+    finding.detail
+      == "Leftmost toward {one.toward} at {one.band}, "
+        + "rightmost toward {other.toward} at {other.band}"
+  } else if finding.title == "Largest shear" {
+    finding.figure == units.speed(one.layer.shear_to(other.layer))
+      and finding.detail == "Between the layers that meet at {units.length(one.layer.top)}"
+  } else {
+    finding.figure == units.wind(one.layer) and finding.detail == one.band
+  }
+
+  is_quoted and every note in one.notes + other.notes { finding.notes.has(note) }
+}
+
 fn row_of(layer: Layer, take notes: List<Text>, units: Units) -> Row {
+  claim states_its_layer(result, units)
+
   band = units.band(layer.bottom, layer.top)
   if layer.is_calm() {
     return Row { layer, band, from: "–", toward: "–", speed: "calm", notes }
@@ -46,10 +104,16 @@ fn row_of(layer: Layer, take notes: List<Text>, units: Units) -> Row {
 }
 
 fn one_layer(title: Str, row: Row, units: Units) -> Finding {
+  claim if title is "Lowest layer" | "Strongest" { rests_on(result, row, row, units) }
+
   Finding { title, figure: units.wind(row.layer), detail: row.band, notes: row.notes }
 }
 
 fn steering(rows: [Row]) -> Finding? {
+  claim if result is some(finding) {
+    every units: Units { is_founded(finding, rows, units) }
+  }
+
   moving = rows.filter(row => not row.layer.is_calm())
   if moving.size < 2 { return none }
   arc = try narrowest_arc(moving.map(row => row.layer.toward))
@@ -66,6 +130,8 @@ fn steering(rows: [Row]) -> Finding? {
 }
 
 fn largest_shear(rows: [Row], units: Units) -> Finding? {
+  claim if result is some(finding) { is_founded(finding, rows, units) }
+
   changes =
     List.filled_by(max(rows.size - 1, 0), i => (i, rows[i].layer.shear_to(rows[i + 1].layer)))
   (below, change) = try changes.max_by(((_, size)) => size)
@@ -78,6 +144,8 @@ fn largest_shear(rows: [Row], units: Units) -> Finding? {
 }
 
 fn notes_of(one: Row, other: Row) -> List<Text> {
+  claim every note in one.notes + other.notes { result.has(note) }
+
   one.notes + other.notes.filter(note => not one.notes.has(note))
 }
 

@@ -3,8 +3,10 @@ import csv
 import fields { Fields }
 import ./doubts { Doubt, doubts_of }
 import ./run { Run }
-import ./winds { Layer, layers_of }
-import ./wording { Units, clock, degrees, layer_notes, north_name, signed_degrees }
+import ./winds { Layer, layers_of, scheduled_height }
+import ./wording {
+  Units, clock, degrees, doubt_note, gap_note, layer_notes, north_name, signed_degrees,
+}
 
 pub data Line {
   time: Text,
@@ -20,11 +22,42 @@ pub Line is Fields
 
 // There's a line for every scheduled moment, including those that were missed.
 pub fn lines_of(run: Run, units: Units) -> List<Line> {
+  claim result.size == run.sightings.size
+  claim every i, line in result {
+    is_line_for(line, run, i + 1, layers_of(run), doubts_of(run), units)
+  }
+
   (layers, doubts) = (layers_of(run), doubts_of(run))
   List.filled_by(run.sightings.size, i => line_of(run, i + 1, layers, doubts, units))
 }
 
+spec fn is_line_for(
+  line: Line,
+  run: Run,
+  number: Int,
+  layers: [Layer],
+  doubts: [Doubt],
+  units: Units,
+) -> Bool {
+  opaque
+
+  if line.time != clock(run.plan.seconds_at(number)) { return false }
+  if line.height != units.length(scheduled_height(run.plan, number)) { return false }
+  sighting = run.sighting(number)
+    else return line == Line { time: line.time, height: line.height, note: "Missed" }
+  line.bearing == "{degrees(sighting.bearing)}°"
+    and line.elevation == "{degrees(sighting.elevation)}°"
+    and any layer in layers {
+      layer.span.to == number
+        and line.wind == units.wind(layer)
+        and (if gap_note(run.plan, layer.span) is some(note) { line.note.starts_with(note) })
+        and (if doubt_note(doubts, number) is some(note) { line.note.ends_with(note) })
+    }
+}
+
 fn line_of(run: Run, number: Int, layers: [Layer], doubts: [Doubt], units: Units) -> Line {
+  claim is_line_for(result, run, number, layers, doubts, units)
+
   (time, height) = (clock(run.plan.seconds_at(number)), units.length(run.plan.height_at(number)))
   sighting = run.sighting(number) else return Line { time, height, note: "Missed" }
   layer = layer_below(number, layers)

@@ -1,10 +1,10 @@
 // How times, angles and measures are written.
 import json { Json }
 import ./angles { Bearing, whole_degrees }
-import ./doubts { Doubt }
+import ./doubts { Doubt, doubts_of }
 import ./run { Plan, Reference, Run, Sighting }
 import ./spans { Span }
-import ./winds { Layer }
+import ./winds { Layer, layers_of }
 
 // A unit of speed has the meters that it covers in an hour.
 pub table Measure   | symbol: Str | meters: F64 {
@@ -71,6 +71,7 @@ pub fn Units.wind(self, layer: Layer) -> Text {
 // The label of a wind that's averaged across a gap.
 pub fn gap_note(plan: Plan, span: Span) -> Text? {
   claim (result is not none) == (span.to - span.from > 1)
+  claim if result is some(note) { note.starts_with("Averaged: ") }
 
   if not span.is_averaged() { return none }
   (first, last) = (clock(plan.seconds_at(span.from + 1)), clock(plan.seconds_at(span.to - 1)))
@@ -103,13 +104,38 @@ pub fn doubt_note(doubts: [Doubt], number: Int) -> Text? {
 
 // Whatever has to be said beside a layer's wind, wherever that's shown.
 pub fn layer_notes(run: Run, doubts: [Doubt], span: Span) -> List<Text> {
-  claim if gap_note(run.plan, span) is some(note) { result.has(note) }
-  claim if doubt_note(doubts, span.to) is some(note) { result.has(note) }
+  claim has_labels(run, doubts, span, result)
   claim every note in result {
     gap_note(run.plan, span) == note or doubt_note(doubts, span.to) == note
   }
 
   [gap_note(run.plan, span), doubt_note(doubts, span.to)].filter_map(note => note)
+}
+
+pub spec fn has_labels(run: Run, doubts: [Doubt], span: Span, notes: [Text]) -> Bool {
+  (if gap_note(run.plan, span) is some(note) { notes.has(note) })
+    and (if doubt_note(doubts, span.to) is some(note) { notes.has(note) })
+}
+
+// So a gale, or a wind from across a gap, never passes for an ordinary reading.
+pub proof fn the_labels_warn_pilots(run: Run, at: Int, notes: [Text]) {
+  require layers_of(run) returns _, doubts_of(run) returns _, 0 <= at < layers_of(run).size
+
+  spec layer = layers_of(run)[at]
+
+  require gap_note(run.plan, layer.span) returns _
+  require has_labels(run, doubts_of(run), layer.span, notes)
+
+  claim if layer.speed > 25.0 { notes.has("In doubt") or notes.has("Unusual, but checked") }
+  claim every number in (layer.span.from + 1)..=layer.span.to {
+    if run.sighting(number) is none {
+      any note in notes { note.starts_with("Averaged: ") }
+    }
+  }
+
+  prove if layer.speed > 25.0 {
+    any doubt in doubts_of(run) { doubt.number() == layer.span.to }
+  }
 }
 
 pub fn with_notes(line: Str, notes: [Text]) -> Text {
