@@ -1,5 +1,5 @@
-import ./flights { run_with, seen }
-import ./run { North, Sighting }
+import ./flights { gap_labels, run_with, seen }
+import ./run { North, Plan, Sighting }
 
 fn text_of(run: Run) -> Text { briefing_of(run, :scientific)?.as_text("Winds") else "" }
 
@@ -42,4 +42,34 @@ test "correcting north doesn't move the shear" (sightings: List<Sighting?>, nort
   run = run_with(sightings)
   before = text_of(run).lines().filter(line => line.starts_with("Largest shear"))
   expect before.all(line => text_of(run.with_north(north)).contains(line))
+}
+
+test "the copied text has every label" (sightings: List<Sighting?>, plan: Plan, units: Units) {
+  run = run_with(sightings, plan: plan)
+  briefing = briefing_of(run, units) else return
+  parts = briefing.as_text("Winds").split_text("\n\n").list().map(part => Text(part))
+  for i, finding in briefing.findings {
+    expect finding.notes.all(note => parts[1].lines()[i].contains(note))
+  }
+
+  for i, label in gap_labels(run).reversed() {
+    line = parts[2].lines()[i]
+    expect line.contains(label) and line.contains("Averaged") == (label != "")
+    expect briefing.rows[i].notes.all(note => line.contains(note))
+  }
+}
+
+test "each finding picks its own layers, and has only their labels" {
+  // The winds, as (east, north), are (2, 0), (3, 0), (-0.5, 0), (1, 0) and (1, 0).
+  run = run_with([
+    none, seen(900, 450), none, seen(900, 387), seen(900, 465), none, seen(900, 506),
+    seen(900, 520),
+  ])
+  expect text_of(run).lines()[2..6] == [
+    "Lowest layer: 270° at 2.0 m/s. 0–120 m (Averaged: 0:30 missed)",
+    "Strongest: 270° at 3.0 m/s. 120–240 m (Averaged: 1:30 missed)",
+    "Steering: 180° of spread. Leftmost toward 090° at 0–120 m, rightmost toward 270° at 240–300 m"
+      + " (Averaged: 0:30 missed)",
+    "Largest shear: 3.5 m/s. Between the layers that meet at 240 m (Averaged: 1:30 missed)",
+  ]
 }

@@ -12,3 +12,24 @@ pub fn run_with(sightings: [Sighting?], plan: Plan = usual_plan) -> Run {
   for i, sighting in sightings { _ = flown.record(i + 1, sighting, release + 24h) }
   flown
 }
+
+// The label that each sighting's layer should have, from the ground up, or "" if there's no gap.
+pub fn gap_labels(flown: Run) -> List<Text> {
+  var labels = List<Text>(), missed = List<Text>()
+  for i, sighting in flown.sightings {
+    if sighting is none {
+      seconds = (i + 1) * flown.plan.interval
+      missed.push("{seconds / 60}:{(seconds % 60).zero_pad(2)}")
+      continue
+    }
+
+    labels.push(match missed.size {
+      0 => ""
+      1 => "Averaged: {missed[0]} missed"
+      else => "Averaged: {missed[0]}–{missed[missed.size - 1]} missed"
+    })
+    missed.clear()
+  }
+
+  labels
+}
