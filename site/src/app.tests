@@ -20,7 +20,7 @@ test "on a phone the keys are big and in view, and a question doesn't move them"
 
 test "the longest run has every layer in its briefing, and that fits a phone" {
   set_time_limit(120s)
-  var longest = Run(Plan { interval: 60, climb_rate: 180 }, Moment.epoch()), book = Logbook {}
+  var longest = Run(Plan { interval: 60, climb_rate: 180 }, Moment.epoch()), book = Logbook()
   for number in 3..=90 {
     _ = longest.record(number, Sighting { bearing: 900, elevation: 450 }, Moment.epoch() + 2h)
   }

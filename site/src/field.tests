@@ -34,7 +34,7 @@ pub fn released() -> BrowserTab {
 
 // Returns a tab that has this run open, for one that would take too long to type.
 pub fn showing(flown: Run) -> BrowserTab {
-  var book = Logbook {}
+  var book = Logbook()
   book.begin(flown, none)
   tab = open_tab("/")
   tab.store(:local, "logbook", json.encode(book))

@@ -28,6 +28,7 @@ pub fn gap_labels(flown: Run) -> List<Text> {
       1 => "Averaged: {missed[0]} missed"
       else => "Averaged: {missed[0]}–{missed[missed.size - 1]} missed"
     })
+
     missed.clear()
   }
 

@@ -1,5 +1,5 @@
 import ./doubts { open_doubts_of }
-import ./flights { run_with, seen }
+import ./flights { release, run_with, seen }
 
 test "a logbook from the first version keeps its angles, and a kept one is asked about again" {
   book = json.decode_saved<Logbook>(
@@ -10,4 +10,12 @@ test "a logbook from the first version keeps its angles, and a kept one is asked
   )
   expect book.open_flight()?.run == run_with([none, seen(900, 45)])
   expect open_doubts_of(book.flights[0].run).size == 1
+}
+
+test "only a practice flight can be hurried" {
+  var book = Logbook()
+  book.begin(run_with([]), none)
+  book.begin(run_with([]), 7)
+  for id in [1, 2] { book.change_run(id, :skip_wait, release) }
+  expect book.flights.map(flight => flight.run.called(release)) == [1, 0]
 }

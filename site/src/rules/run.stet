@@ -133,7 +133,7 @@ pub proof fn lateness_changes_nothing(
   claim identical(recorded(run, number, sighting, late), recorded(run, number, sighting, on_time))
 }
 
-spec fn recorded(run: Run, number: Int, sighting: Sighting?, now: Moment) -> Run {
+pub spec fn recorded(run: Run, number: Int, sighting: Sighting?, now: Moment) -> Run {
   var after = run
   _ = after.record(number, sighting, now)
   after
@@ -171,5 +171,7 @@ pub fn Run.with_north(take self, north: North) -> Run {
 // Moves the release back, so that the next sighting is called now. Only a made-up balloon can be
 // hurried like this.
 pub fn Run.hurry(edit self, now: Moment) {
+  claim identical(self, Run { ..old self, released_at: @released_at })
+
   @released_at = now - Duration.from_seconds(@plan.seconds_at(@called(now) + 1))
 }

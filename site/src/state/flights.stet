@@ -1,16 +1,16 @@
 // The logbook, which is saved at every change so that a reload loses no sighting, and the time.
 import storage
 import widgets/toasts
-import ../rules/logbook { Flight, Logbook }
+import ../rules/logbook { Change, Flight, Logbook }
 import ../rules/practice
-import ../rules/run { North, Plan, Run, Sighting }
+import ../rules/run { North, Plan, Reference, Run, Sighting }
 import ../rules/setup { Setup }
 import ./speaker
 
 // This is long enough to put the device down and lift the balloon clear.
 const release_countdown = 5s
 
-live saved = storage.slot("logbook", Logbook {})
+live saved = storage.slot("logbook", Logbook())
 
 pub live all = @saved.value.flights
 pub live open = @saved.value.open_flight()
@@ -38,25 +38,25 @@ pub fn release(setup: Setup, is_practice: Bool) {
 }
 
 pub fn record(id: Int, number: Int, sighting: Sighting?) {
-  change_run(id, (edit run, moment) => _ = run.record(number, sighting, moment))
+  change_run(id, :record(number, sighting))
 }
 
-pub fn correct_north(id: Int, north: North) {
-  change_run(id, (edit run, _) => run = run.with_north(north))
-}
+pub fn turn_north(id: Int, degrees: Int) { change_run(id, :turn_north(degrees)) }
 
-pub fn finish(id: Int) { change_run(id, (edit run, moment) => run.finish(moment)) }
+pub fn name_north(id: Int, reference: Reference) { change_run(id, :name_north(reference)) }
+
+pub fn finish(id: Int) { change_run(id, :finish) }
 
 pub fn resume(id: Int) {
   speaker.wake()
-  change_run(id, (edit run, _) => run.resume())
+  change_run(id, :resume)
 }
 
-pub fn skip_wait(id: Int) { change_run(id, (edit run, moment) => run.hurry(moment)) }
+pub fn skip_wait(id: Int) { change_run(id, :skip_wait) }
 
-fn change_run(id: Int, change: pure fn(edit Run, Moment)) {
+fn change_run(id: Int, change: Change) {
   moment = Clock.now()
-  @saved.change(logbook => logbook.change_run(id, run => change(edit run, moment)))
+  @saved.change(logbook => logbook.change_run(id, change, moment))
 }
 
 pub fn reopen(id: Int) { @saved.change(logbook => logbook.open_id = id) }

@@ -2,7 +2,7 @@
 import widgets/dialog
 import ../rules/doubts { doubts_of }
 import ../rules/logbook { Flight }
-import ../rules/run { North, Reference }
+import ../rules/run { Reference }
 import ../rules/winds { layers_of }
 import ../rules/wording { layer_notes, north_name, signed_degrees, with_notes }
 import ../state/flights
@@ -23,13 +23,13 @@ pub view NorthDialog(flight: Flight, on.close) {
       <Stepper
         label="Turn clockwise by"
         shown={signed_degrees(@north.correction)}
-        on.add={flights.correct_north(flight.id, @north.turned_by(value))}
+        on.add={flights.turn_north(flight.id, value)}
       />
       <Choice
         label="Label the directions as from"
         options={Reference.all}
         chosen={@north.reference}
-        on.choose={flights.correct_north(flight.id, North { ..@north, reference: value })}
+        on.choose={flights.name_north(flight.id, value)}
       >
         view name(reference) { {north_name(reference)} }
       </Choice>

@@ -1,4 +1,4 @@
-import test_tabs { css }
+import test_tabs { css, open_tab }
 import ../field { Silence, attributes, flown_with_gap, miss, readouts, released, sight, winds }
 import ../state/speaker { Speaker }
 
@@ -36,4 +36,17 @@ test "the wind that's quoted says so if it's averaged or in doubt" {
   expect tab.is_visible(
     "The lowest wind is now 270° at 25.4 m/s (Averaged: 0:30 missed; In doubt)."
   )
+}
+
+test "presses in two tabs add up, and naming north turns nothing" {
+  tab = flown_with_gap()
+  other = open_tab("/")
+  tab.click("Correct north")
+  other.click("Correct north")
+  tab.click("Turn clockwise by +10")
+  other.click("Turn clockwise by +1")
+  tab.click("true north")
+  other.click("Turn clockwise by −10")
+  tab.click("Done")
+  expect winds(tab) == ["333° at 2.4 m/s", "271° at 2.0 m/s"]
 }
