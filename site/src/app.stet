@@ -1,5 +1,6 @@
 import site
 import widgets/toasts
+import ./rules/run { Run }
 import ./state/flights
 import ./state/preferences
 import ./state/speaker { Chimes, Speaker }
@@ -12,6 +13,11 @@ import ./views/run_screen { RunScreen }
 const config = site.Config { base: "./", offline: site.Offline { files: ["icon.svg"] } }
 
 with Speaker = Chimes {}
+
+// No handler changes a run's sightings, north or moments except as the logbook's claims allow.
+claim never uses Run.record except [flights.change_run]
+claim never uses Run.with_north except [flights.change_run]
+claim never uses Run.hurry except [flights.change_run]
 
 var progress: Progress? = none
 

@@ -63,5 +63,17 @@ fn Draft.read_elevation(self, earlier: Sighting?) -> Elevation {
 }
 
 pub fn Draft.read(self, earlier: Sighting?) -> Sighting {
+  // Typing alone never marks a sighting as kept, and an angle that's left blank stays as it was.
+  claim if succeeds { result.kept_over is none }
+  claim if succeeds and @bearing.is_empty() { result.bearing == earlier?.bearing }
+  claim if succeeds and @elevation.is_empty() { result.elevation == earlier?.elevation }
+
   Sighting { bearing: @read_bearing(earlier), elevation: @read_elevation(earlier) }
+}
+
+// The angle that's read is the one that the keypad shows.
+pub proof fn an_angle_reads_as_shown(whole: Int, tenth: Digit) {
+  require 0 <= whole <= 999
+  claim to_tenths("{whole}") == whole * 10
+  claim to_tenths("{whole}.{tenth}") == whole * 10 + tenth
 }
