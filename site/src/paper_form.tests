@@ -1,0 +1,85 @@
+// Works the page by generated steps, beside a plain model of where each sighting belongs.
+import json
+import test_tabs { BrowserTab, css, wait }
+import ./field { Silence, released }
+import ./rules/flights { gap_labels, run_with, seen }
+import ./rules/logbook { Logbook }
+import ./rules/run { Sighting }
+import ./rules/wording { reading }
+import ./state/speaker { Speaker }
+
+with test_tabs, Speaker = Silence {}
+
+type Degrees = Int where 1 <= it <= 89
+type Step = dawdle | pick(u8) | sight(Degrees, Degrees) | miss | keep | turn_north | reload
+
+// What she'd have on a paper form, with her pencil on the line `picked`.
+data Form { seconds: Int, lines: List<Sighting?> = [], picked: Int? = none, turn: Int = 0 }
+
+fn Form.number(self) -> Int { @picked else (@lines.size + 1) }
+
+fn Form.write(edit self, sighting: Sighting?) {
+  line = @number()
+  while @lines.size < line { @lines.push(none) }
+  @lines[line - 1] = sighting
+  @picked = none
+}
+
+fn wait_for_call(edit form: Form) {
+  seconds = max(form.number() * 30 - form.seconds, 0)
+  wait(1s * seconds)
+  form.seconds += seconds
+}
+
+fn take_step(tab: BrowserTab, edit form: Form, step: Step) {
+  match step {
+    :dawdle => {
+      wait(47s)
+      form.seconds += 47
+    }
+    :pick(choice) => {
+      line = Int(choice) % (form.seconds / 30 + 1) + 1
+      tab.click(css(".schedule li:nth-child({line}) button"))
+      form.picked = line
+    }
+    :sight(bearing, elevation) => {
+      wait_for_call(edit form)
+      field.enter(tab, "{bearing}", "{elevation}")
+      form.write(seen(bearing * 10, elevation * 10))
+    }
+    :miss => {
+      wait_for_call(edit form)
+      tab.click("Missed")
+      form.write(none)
+    }
+    :keep => if tab.is_visible("Yes, keep it") { tab.click("Yes, keep it") }
+    :turn_north => {
+      for button in ["Correct north", "Turn clockwise by −10", "Done"] { tab.click(button) }
+      form.turn -= 10
+    }
+    :reload => {
+      tab.reload()
+      form.picked = none
+    }
+  }
+}
+
+test "what's saved and labeled agrees with a paper form" (steps: [Step; 12]) {
+  set_time_limit(120s)
+  tab = released()
+  wait(65s)
+  var form = Form { seconds: 65 }
+  for step in steps {
+    take_step(tab, edit form, step)
+    saved = json.decode_saved<Logbook>(tab.stored(:local, "logbook") else "").flights[0].run
+    expect saved.sightings.map(it => it.map(reading)) == form.lines.map(it => it.map(reading))
+    expect saved.north.correction == form.turn
+
+    labels = gap_labels(run_with(form.lines)).filter(label => label != "")
+    notes = tab.texts(css(".profile small"))
+    expect notes.filter(note => note.starts_with("Averaged")) == labels.reversed()
+    expect tab.count(css(".gap-key span")) == labels.size
+    expect tab.count(css(".leg.averaged")) == labels.size
+    expect tab.is_visible("Retype it") == (notes.has("In doubt") and form.picked is none)
+  }
+}
