@@ -150,6 +150,8 @@ pub proof fn correcting_north_keeps_each_doubt(run: Run, north: North) {
 
   (before, after) = (layers_of(run), layers_of(corrected))
   winds.correcting_north_only_turns(run, north)
+
+  // A wind is judged on the theodolite's own circle, which north doesn't move.
   prove every i, layer in before {
     is_unlikely(run, layer, before.get(i - 1)) == is_unlikely(corrected, after[i], after.get(i - 1))
   }

@@ -25,6 +25,7 @@ pub fn spans_of(run: Run) -> List<Span> {
 
   var spans = List<Span>(), from = 0
   for to in 1..=run.sightings.size {
+    // The next span begins where the last one ended.
     invariant from == top_of(spans) and 0 <= from < to
 
     // Everything since the last span has been missed.

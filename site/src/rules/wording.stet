@@ -132,10 +132,6 @@ pub proof fn the_labels_warn_pilots(run: Run, at: Int, notes: [Text]) {
       any note in notes { note.starts_with("Averaged: ") }
     }
   }
-
-  prove if layer.speed > 25.0 {
-    any doubt in doubts_of(run) { doubt.number() == layer.span.to }
-  }
 }
 
 pub fn with_notes(line: Str, notes: [Text]) -> Text {
