@@ -51,3 +51,13 @@ test "both maps name every averaged layer, even if 45 of them lie in one place" 
     expect band.y + band.height <= figure.y + figure.height
   }
 }
+
+test "the spokes turn with north" {
+  tab = flown_with_gap()
+  tab.click("Finish")
+  tab.click("Correct north")
+  for _ in 0..9 { tab.click("Turn clockwise by +10") }
+  tab.click("Done")
+  expect attributes(tab, ".fan .leg:not(.averaged)", ["x1", "y1", "x2", "y2"])
+    == ["320.6", "86.2", "320.6", "313.8"]
+}

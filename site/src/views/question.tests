@@ -113,3 +113,18 @@ test "a retype doesn't vouch for a wind that a second tab has changed meanwhile"
   enter(tab, "213", "45")
   expect asked(tab)[1].starts_with("The wind would jump to 033° at 6.0 m/s.")
 }
+
+test "a doubt's label follows its wind into the briefing and the field sheet" {
+  tab = with_slip()
+  note = each("In doubt", "Unusual, but checked")
+  if note != "In doubt" {
+    tab.click("Yes, keep it")
+    expect tab.texts(css(".latest")) == ["60–120 m: 060° at 4.5 m/s · {note}"]
+  }
+
+  tab.click("Finish")
+  expect tab.texts(css("tbody td:first-child")) == ["60–120 m {note}", "0–60 m"]
+  expect tab.texts(css(".findings .note")) == [note, note, note]
+  tab.click("Field sheet")
+  expect tab.texts(css("tbody td:last-child")) == ["", note]
+}
