@@ -28,7 +28,7 @@ test "the longest run has every layer in its briefing, and that fits a phone" {
   book.begin(longest, none)
   tab = open_tab("/")
   tab.resize(375, 740)
-  tab.store(:local, "logbook", json.encode(book))
+  tab.store(:unsent, "logbook", json.encode(book))
   expect winds(tab) == List.filled(88, "270° at 6 kt")
   tab.click("See the briefing")
   expect tab.count(css("tbody tr")) == 88 and tab.texts(css(".band"))[0] == "52,559–53,150 ft"

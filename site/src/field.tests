@@ -37,7 +37,7 @@ pub fn showing(flown: Run) -> BrowserTab {
   var book = Logbook()
   book.begin(flown, none)
   tab = open_tab("/")
-  tab.store(:local, "logbook", json.encode(book))
+  tab.store(:unsent, "logbook", json.encode(book))
   tab.type("Units", "m · m/s")
   tab
 }

@@ -71,7 +71,7 @@ test "what's saved and labeled agrees with a paper form" (steps: [Step; 12]) {
   var form = Form { seconds: 65 }
   for step in steps {
     take_step(tab, edit form, step)
-    saved = json.decode_saved<Logbook>(tab.stored(:local, "logbook") else "").flights[0].run
+    saved = json.decode_saved<Logbook>(tab.stored(:unsent, "logbook") else "").flights[0].run
     expect saved.sightings.map(it => it.map(reading)) == form.lines.map(it => it.map(reading))
     expect saved.north.correction == form.turn
 

@@ -1,4 +1,4 @@
-// The logbook, which is saved at every change so that a reload loses no sighting, and the time.
+// The logbook, which is saved at every change so that a crash loses no sighting, and the time.
 import storage
 import widgets/toasts
 import ../rules/logbook { Change, Flight, Logbook }
@@ -10,7 +10,10 @@ import ./speaker
 // This is long enough to put the device down and lift the balloon clear.
 const release_countdown = 5s
 
-live saved = storage.slot("logbook", Logbook())
+// Only `:unsent` outlasts a browser that's killed. Earlier versions used the ordinary area, whose
+// logbook stands in until the first change.
+live inherited = storage.slot("logbook", Logbook())
+live saved = storage.slot("logbook", @inherited.value, area: :unsent)
 
 pub live all = @saved.value.flights
 pub live open = @saved.value.open_flight()

@@ -1,5 +1,7 @@
-import test_tabs { open_tab }
+import json
+import test_tabs { css, open_tab }
 import ../field { Silence, released, schedule, sight }
+import ../rules/flights { run_with, seen }
 import ./speaker { Speaker }
 
 with test_tabs, Speaker = Silence {}
@@ -12,4 +14,23 @@ test "a saved sighting outlasts a crash" {
   tab.store(:local, "logbook", on_disk, is_heard: false)
   tab.close()
   expect schedule(open_tab("/")) == ["0:30 seen", "1:00 next"]
+}
+
+test "the runs that an earlier version saved are carried over, and stay deleted if they're deleted" {
+  var book = Logbook()
+  for count in 1..=2 {
+    book.begin(run_with(List.filled(count, seen(900, 450))), none)
+  }
+
+  book.open_id = none
+  tab = open_tab("/")
+  tab.store(:local, "logbook", json.encode(book))
+  if each(false, true) { tab.reload() }
+  expect tab.texts(css(".runs small")) == ["2 layers, up to 394 ft", "1 layer, up to 197 ft"]
+  tab.click(css("li:first-child .delete"))
+  tab.reload()
+  expect tab.texts(css(".runs small")) == ["1 layer, up to 197 ft"]
+  tab.click(css(".delete"))
+  tab.reload()
+  expect tab.texts(css(".runs small")) == []
 }
