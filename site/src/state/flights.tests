@@ -1,6 +1,6 @@
 import json
 import test_tabs { css, open_tab }
-import ../field { Silence, released, schedule, sight }
+import ../field { Silence, hurry_through_guide, released, schedule, sight }
 import ../rules/flights { run_with, seen }
 import ./speaker { Speaker }
 
@@ -33,4 +33,16 @@ test "the runs that an earlier version saved are carried over, and stay deleted 
   tab.click(css(".delete"))
   tab.reload()
   expect tab.texts(css(".runs small")) == []
+}
+
+test "a logbook that can't be read is reported, and its text outlasts the next run" {
+  area = each(test_tabs.TabStorageArea.unsent, :local)
+  tab = open_tab("/")
+  expect tab.count(css(".unreadable")) == 0
+  tab.store(area, "logbook", `{"flights":[{"id":1,`)
+  tab.reload()
+  expect tab.count(css(".unreadable")) == 1
+  tab.click("Start a wind run")
+  hurry_through_guide(tab)
+  expect tab.stored_keys(area).any(key => tab.stored(area, key) == `{"flights":[{"id":1,`)
 }
