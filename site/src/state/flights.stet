@@ -15,6 +15,7 @@ const release_countdown = 5s
 live inherited = storage.slot("logbook", Logbook())
 live saved = storage.slot("logbook", @inherited.value, area: :unsent)
 
+pub live is_unreadable = @saved.is_unreadable or (@saved.found is none and @inherited.is_unreadable)
 pub live all = @saved.value.flights
 pub live open = @saved.value.open_flight()
 pub live open_id = @open?.id

@@ -5,6 +5,7 @@
 
 h1 { font-size: clamp(2.8rem, 6vw, 4.8rem); line-height: 1 }
 .words p { max-width: 31rem; font-size: 1.15rem }
+.unreadable { color: var(--doubt) }
 .starts { display: flex; flex-wrap: wrap; gap: 0.6rem; max-width: 29rem }
 .starts button { flex: 1 1 12rem; min-height: 3.8rem; font-size: 1.15rem; font-weight: 600 }
 

@@ -16,6 +16,12 @@ pub view Home(on.start, on.practice) {
         "Let a small balloon go, and follow it through the theodolite. This page calls each "
         "sighting in soft tones, and has the wind at every height ready by the time you look up."
       </p>
+      if flights.is_unreadable {
+        <p class="unreadable" role="alert">
+          "The runs that were last saved here can't be read. They haven't been erased, so don't clear "
+          "this site's data if you need them. You can still start a new run."
+        </p>
+      }
       <div class="starts">
         <button class="primary" on.click={on.start()}>"Start a wind run"</button>
         <button on.click={on.practice()}>"Try a practice flight"</button>
