@@ -55,3 +55,18 @@ test "the field sheet says which north was sighted, and where" {
     "north at 10.0°. Winds are counted from true north, corrected by 0°.",
   )
 }
+
+test "the setup outlasts a reload, and is forgotten once she leaves the guide" {
+  tab = open_tab("/")
+  for step in ["Start a wind run", leveling[0], "It's level", "The circle reads +10"] {
+    tab.click(step)
+  }
+
+  tab.reload()
+  expect tab.is_visible("North reads 10.0°")
+  tab.click("Back")
+  expect tab.is_checked(leveling[0])
+  tab.click("Back")
+  tab.reload()
+  expect tab.is_visible("Start a wind run")
+}
