@@ -1,6 +1,7 @@
 // Nothing that she has typed is lost, whether or not she has saved it.
 import test_tabs { css, wait }
 import ../field { Silence, press_keys, readouts, released }
+import ../rules/draft { Digit }
 import ./speaker { Speaker }
 
 with test_tabs, Speaker = Silence {}
@@ -26,4 +27,35 @@ test "angles that aren't saved yet outlast a look at the other runs" {
   press_keys(tab, "90")
   for button in ["Finish", "All runs", css(".open"), "Keypad"] { tab.click(button) }
   expect readouts(tab) == ["90°", "–"]
+}
+
+type Line = Int where 0 <= it <= 1
+type Interruption = miss | reload | finish_and_resume | leave_and_return
+
+test "each sighting keeps its own digits, whatever comes between" (
+  steps: [(Line, Digit, Interruption); 3],
+) {
+  set_time_limit(120s)
+  tab = released()
+  wait(60s)
+  moments = [1, 2].map(n => css(".schedule li:nth-child({n}) button"))
+  var typed: List<Text> = ["", ""]
+  for (line, digit, interruption) in steps {
+    tab.click(moments[line])
+    press_keys(tab, "{digit}")
+    typed[line] += "{digit}"
+    match interruption {
+      :miss => tab.click("Missed")
+      :reload => tab.reload()
+      :finish_and_resume => for button in ["Finish", "Resume"] { tab.click(button) }
+      :leave_and_return => {
+        for button in ["Finish", "All runs", css(".open"), "Resume"] { tab.click(button) }
+      }
+    }
+  }
+
+  for line, digits in typed {
+    tab.click(moments[line])
+    expect readouts(tab)[0] == if digits.is_empty() { "–" } else { "{digits}°" }
+  }
 }
