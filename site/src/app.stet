@@ -1,4 +1,5 @@
 import site
+import storage
 import widgets/toasts
 import ./rules/run { Run }
 import ./state/flights
@@ -19,7 +20,14 @@ claim never uses Run.record except [flights.change_run]
 claim never uses Run.with_north except [flights.change_run]
 claim never uses Run.hurry except [flights.change_run]
 
-var progress: Progress? = none
+live saved_progress = storage.slot<Progress?>("progress", none, area: :session)
+var progress: Progress? = @saved_progress.value
+
+task save_progress {
+  restart on @progress
+
+  if @progress != @saved_progress.value { @saved_progress.set(@progress) }
+}
 
 fn prepare(is_practice: Bool) {
   @progress = Progress { setup: preferences.last_setup, is_practice }

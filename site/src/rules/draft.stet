@@ -1,4 +1,5 @@
 // A sighting that's being typed on the keypad.
+import json { Json }
 import ./angles { Bearing, Elevation, full_circle }
 import ./run { Sighting }
 
@@ -7,10 +8,12 @@ pub table Field | label: Str  | whole_digits: Int {
   elevation     | "Elevation" | 2
 }
 
+pub Field is Json
+
 pub type Digit = Int where 0 <= it <= 9
 pub type Key = digit(Digit) | point | erase
 
-pub data Draft { bearing: Text = "", elevation: Text = "", field: Field = :bearing }
+pub data Draft is Json { bearing: Text = "", elevation: Text = "", field: Field = :bearing }
 
 // What stops a draft from being a sighting.
 pub data Problem { field: Field, advice: Text }

@@ -1,5 +1,6 @@
 // Which sighting the keypad is on, and what's been typed. The clock never moves the keypad: it
 // stays on a sighting until she saves it, marks it missed or picks another.
+import storage
 import widgets/toasts
 import ../rules/doubts { Doubt, doubts_of, next_question, open_doubts_of }
 import ../rules/draft { Draft, Field, Key }
@@ -9,8 +10,11 @@ import ../rules/wording { clock, degrees, reading }
 import ./flights
 import ./speaker
 
-// Each sighting has its own draft, so half-typed angles can't end up under another moment.
-var drafts = Map<Int, Draft>()
+// Each sighting has its own draft, so half-typed angles can't end up under another moment or run.
+// They're this tab's alone, so that two tabs' digits don't mix.
+live drafts = storage.slot("drafts", Map<Text, Draft>(), area: :session)
+live draft_key = "{flights.open_id else 0}/{@number}"
+
 var picked: Int? = none
 var last_settled = 0
 pub var advice: Text? = none
@@ -20,7 +24,7 @@ var picked_doubt: Doubt? = none
 
 live ended_at = flights.open?.run.ended_at
 pub live number = @picked else flights.open?.run.next_number() else 1
-pub live typing = @drafts.get(@number) else Draft {}
+pub live typing = @drafts.value.get(@draft_key) else Draft {}
 pub live earlier = flights.open?.run.sighting(@number)
 pub live is_ready = @number <= (flights.open?.run.called(flights.now) else 0)
 
@@ -33,7 +37,6 @@ pub live question = if @picked is none { next_question(@open_doubts, @last_settl
 task start_afresh {
   restart on flights.open_id
 
-  @drafts = Map()
   @last_settled = 0
   return_to_next()
 }
@@ -57,7 +60,7 @@ pub fn pick(chosen: Int) {
 
 pub fn choose_field(field: Field) {
   pick(@number)
-  @drafts.get_or_insert(@number, Draft {}).field = field
+  set_draft(Draft { ..@typing, field })
 }
 
 pub fn press(key: Key) {
@@ -65,16 +68,28 @@ pub fn press(key: Key) {
 
   // Once she's begun, not even a save from another tab moves the keypad on.
   pick(@number)
-  @drafts.get_or_insert(@number, Draft {}).press(key)
+  var pressed = copy @typing
+  pressed.press(key)
+  set_draft(pressed)
 }
 
 pub fn fill(sighting: Sighting) {
   pick(@number)
-  @drafts[@number] = Draft {
+  set_draft(Draft {
     bearing: degrees(sighting.bearing),
     elevation: degrees(sighting.elevation),
     field: :elevation,
-  }
+  })
+}
+
+fn set_draft(typed: Draft) {
+  key = @draft_key
+  @drafts.change(all => all[key] = typed)
+}
+
+fn drop_draft() {
+  key = @draft_key
+  _ = @drafts.change(all => all.swap_remove(key))
 }
 
 // Goes from the bearing to the elevation, and from there saves the sighting.
@@ -113,8 +128,9 @@ fn settle(sighting: Sighting?) {
     offer_undo(flight, settled, sighting)
   }
 
+  // Missed is the key above Save, so it leaves what's been typed, in case her glove slipped.
+  if sighting is not none { drop_draft() }
   flights.record(flight.id, settled, sighting)
-  _ = @drafts.swap_remove(settled)
   @last_settled = settled
   return_to_next()
 }
@@ -130,7 +146,7 @@ action offer_undo(before: Flight, replaced: Int, sighting: Sighting?) {
 }
 
 pub fn leave_unchanged() {
-  _ = @drafts.swap_remove(@number)
+  drop_draft()
   return_to_next()
 }
 

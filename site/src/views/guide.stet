@@ -1,4 +1,5 @@
 // The four steps before a release.
+import json { Json }
 import ../rules/angles { turned }
 import ../rules/run { Reference }
 import ../rules/setup { Balloon, Setup, intervals }
@@ -14,6 +15,8 @@ pub table Step | label: Str | title: Str {
   let_go       | "Let go"   | "Ready to let go"
 }
 
+pub Step is Json
+
 const leveling = [
   "Tread the tripod's feet in, clear of trees, wires and fans.",
   "Line the level up with two foot screws, and turn them in opposite ways to center the bubble.",
@@ -26,8 +29,9 @@ const circle_nudges: List<Nudge> = [
   Nudge { amount: 100, label: "10" },
 ]
 
-// How far she has got. The page keeps this, so that calling off a release loses none of it.
-pub data Progress {
+// How far she has got. The page keeps this, so that a reload or a release that's called off loses
+// none of it.
+pub data Progress is Json {
   setup: Setup,
   is_practice: Bool,
   step: Step = :level,

@@ -34,10 +34,10 @@ test "a real run's setup is offered next time, and a practice flight's isn't" {
   for step in [start, "3 Lift", "Free lift +10", "The lift is right"] { tab.click(step) }
   tab.click("Count down to release")
   tab.click("Not yet")
-  tab.reload()
-  tab.click("Start a wind run")
-  tab.click("3 Lift")
-  expect tab.texts(css("output"))[0] == lift
+  next_visit = open_tab("/")
+  next_visit.click("Start a wind run")
+  next_visit.click("3 Lift")
+  expect next_visit.texts(css("output"))[0] == lift
 }
 
 test "angles that were left half typed in one run don't turn up in the next" {
