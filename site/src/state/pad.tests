@@ -1,6 +1,6 @@
 // Nothing that she has typed is lost, whether or not she has saved it.
-import test_tabs { css, wait }
-import ../field { Silence, press_keys, readouts, released }
+import test_tabs { css, open_tab, wait }
+import ../field { Silence, press_keys, readouts, released, sight }
 import ../rules/draft { Digit }
 import ./speaker { Speaker }
 
@@ -58,4 +58,27 @@ test "each sighting keeps its own digits, whatever comes between" (
     tab.click(moments[line])
     expect readouts(tab)[0] == if digits.is_empty() { "–" } else { "{digits}°" }
   }
+}
+
+test "the next sighting, typed over one that she meant to retype, can be undone" {
+  tab = released()
+  sight(tab, "90", "4.5")
+  tab.click("Retype it")
+  sight(tab, "95", "44")
+  tab.click("Undo")
+  expect tab.is_visible("Was 0:30 really 90.0°, 4.5°?")
+}
+
+test "an Undo that replaces a later correction can be undone too" {
+  tab = released()
+  other = open_tab("/")
+  sight(tab, "90", "45")
+  tab.click("0:30 seen")
+  tab.click("Missed")
+  other.click("0:30 missed")
+  field.enter(other, "92", "44")
+  tab.click("Undo")
+  tab.click("Undo")
+  tab.click("0:30 seen")
+  expect readouts(tab) == ["92.0°", "44.0°"]
 }
