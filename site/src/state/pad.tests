@@ -1,7 +1,9 @@
 // Nothing that she has typed is lost, whether or not she has saved it.
-import test_tabs { css, open_tab, wait }
+import json
+import test_tabs { BrowserTab, css, open_tab, wait }
 import ../field { Silence, press_keys, readouts, released, sight }
 import ../rules/draft { Digit }
+import ../rules/logbook { Logbook }
 import ./speaker { Speaker }
 
 with test_tabs, Speaker = Silence {}
@@ -81,4 +83,28 @@ test "an Undo that replaces a later correction can be undone too" {
   tab.click("Undo")
   tab.click("0:30 seen")
   expect readouts(tab) == ["92.0°", "44.0°"]
+}
+
+fn first_saved(tab: BrowserTab) -> Sighting? {
+  json.decode_saved<Logbook>(tab.stored(:unsent, "logbook") else "").flights[0].run.sighting(1)
+}
+
+test "whatever replaces a saved sighting of any kind can be undone, and so can that" {
+  set_time_limit(120s)
+  tab = released()
+  (elevation, is_kept) = each(("45", false), ("4.5", false), ("4.5", true))
+  sight(tab, "90", elevation)
+  if is_kept { tab.click("Yes, keep it") }
+  before = first_saved(tab)
+  tab.click(css(".schedule li:first-child button"))
+  for key in each("Missed", "7 Next Save", "Next 3 Save", "7 Next 3 0 Save").split(' ') {
+    tab.click(key)
+  }
+
+  after = first_saved(tab)
+  expect after != before
+  for expected in [before, after] {
+    tab.click("Undo")
+    expect first_saved(tab) == expected
+  }
 }
