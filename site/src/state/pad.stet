@@ -114,34 +114,36 @@ pub fn mark_missed() { settle(none) }
 
 pub fn keep(doubt: Doubt) {
   flight = flights.open else return
-  flights.record(flight.id, doubt.number(), doubt.kept())
+  save(flight, doubt.number(), doubt.kept())
 }
 
 fn settle(sighting: Sighting?) {
   flight = flights.open else return
   settled = @number
-  was_doubted = @open_doubts.any(doubt => doubt.number() == settled)
-  is_requested_retype = was_doubted and sighting is not none
-  if not is_requested_retype
-      and @earlier is not none
-      and @earlier.map(reading) != sighting.map(reading) {
-    offer_undo(flight, settled, sighting)
-  }
 
   // Missed is the key above Save, so it leaves what's been typed, in case her glove slipped.
   if sighting is not none { drop_draft() }
-  flights.record(flight.id, settled, sighting)
+  save(flight, settled, sighting)
   @last_settled = settled
   return_to_next()
 }
 
-// With her eye on the sky, she may type a new sighting over an old one that she'd picked.
-action offer_undo(before: Flight, replaced: Int, sighting: Sighting?) {
+// With her eye on the sky, she may type a new sighting over an old one that she'd picked. So
+// whatever replaces saved angles can be undone, even an Undo.
+fn save(flight: Flight, at: Int, sighting: Sighting?) {
+  flights.record(flight.id, at, sighting)
+  replaced = flight.run.sighting(at) else return
+  if sighting.map(reading) == reading(replaced) { return }
+  time = clock(flight.run.plan.seconds_at(at))
+  offer_undo("{time} is now {sighting.map(reading) else "a gap"}.", flight.id, at, replaced)
+}
+
+action offer_undo(notice: Text, id: Int, at: Int, replaced: Sighting) {
   overlap if running
 
-  time = clock(before.run.plan.seconds_at(replaced))
-  if await toasts.show_with_button("{time} is now {sighting.map(reading) else "a gap"}.", "Undo") {
-    flights.record(before.id, replaced, before.run.sighting(replaced))
+  if await toasts.show_with_button(notice, "Undo") {
+    flight = flights.all.first_where(it => it.id == id) else return
+    save(flight, at, replaced)
   }
 }
 

@@ -103,8 +103,9 @@ test "whatever replaces a saved sighting of any kind can be undone, and so can t
 
   after = first_saved(tab)
   expect after != before
-  for expected in [before, after] {
-    tab.click("Undo")
-    expect first_saved(tab) == expected
-  }
+  tab.click("Undo")
+  expect first_saved(tab) == before and tab.is_visible("Undo") == (after is not none)
+  if after is none { return }
+  tab.click("Undo")
+  expect first_saved(tab) == after
 }

@@ -24,7 +24,7 @@ test "a slip is questioned at once, and retyping it settles the question" {
   expect tab.texts(css(".profile small")) == ["In doubt"]
   tab.click("Retype it")
   enter(tab, "123", "")
-  expect not tab.is_visible("Undo")
+  expect tab.is_visible("1:00 is now 123.0°, 45.0°.")
   expect asked(tab) == [] and winds(tab) == ["303° at 2.0 m/s", "303° at 2.0 m/s"]
 }
 
