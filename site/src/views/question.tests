@@ -1,4 +1,4 @@
-import test_tabs { BrowserTab, css, open_tab }
+import test_tabs { BrowserTab, css, open_tab, wait }
 import ../field { Silence, enter, miss, released, schedule, sight, winds }
 import ../state/speaker { Speaker }
 
@@ -127,4 +127,12 @@ test "a doubt's label follows its wind into the briefing and the field sheet" {
   expect tab.texts(css(".findings .note")) == [note, note, note]
   tab.click("Field sheet")
   expect tab.texts(css("tbody td:last-child")) == ["", note]
+}
+
+test "a second press of Save doesn't hide the question" {
+  tab = released()
+  wait(30s)
+  sight(tab, "90", "4.5")
+  tab.click(css("#enter-key"))
+  expect tab.is_visible("Was 0:30 really 90.0°, 4.5°?")
 }
