@@ -80,6 +80,7 @@ test "what's saved and labeled agrees with a paper form" (steps: [Step; 12]) {
     expect notes.filter(note => note.starts_with("Averaged")) == labels.reversed()
     expect tab.count(css(".gap-key span")) == labels.size
     expect tab.count(css(".leg.averaged")) == labels.size
-    expect tab.is_visible("Retype it") == (notes.has("In doubt") and form.picked is none)
+    is_on_new_line = form.number() > form.lines.size
+    expect tab.is_visible("Retype it") == (notes.has("In doubt") and is_on_new_line)
   }
 }

@@ -136,3 +136,17 @@ test "a second press of Save doesn't hide the question" {
   tab.click(css("#enter-key"))
   expect tab.is_visible("Was 0:30 really 90.0°, 4.5°?")
 }
+
+test "the question steps aside only for typing, or for an earlier moment" {
+  set_time_limit(120s)
+  tab = with_slip()
+  wait(60s)
+  idle_presses: List<Text> = [
+    "Next", "Erase", css(".readout:last-child"), css(".readout:first-child"),
+    "1:30 to type", "2:00 to type", "2:30 next",
+  ]
+  busy_presses: List<Text> = ["7", "Point", "0:30 seen", "1:00 in doubt"]
+  press = (idle_presses + busy_presses)[each(0..11)]
+  tab.click(press)
+  expect tab.is_visible("Was 1:00 really 213.0°, 45.0°?") == idle_presses.has(press)
+}
