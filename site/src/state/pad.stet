@@ -23,7 +23,8 @@ pub var advice: Text? = none
 var picked_doubt: Doubt? = none
 
 live ended_at = flights.open?.run.ended_at
-pub live number = @picked else flights.open?.run.next_number() else 1
+live next_number = flights.open?.run.next_number() else 1
+pub live number = @picked else @next_number
 pub live typing = @drafts.value.get(@draft_key) else Draft {}
 pub live earlier = flights.open?.run.sighting(@number)
 pub live is_ready = @number <= (flights.open?.run.called(flights.now) else 0)
@@ -31,8 +32,9 @@ pub live is_ready = @number <= (flights.open?.run.called(flights.now) else 0)
 live doubts = flights.open.map(flight => doubts_of(flight.run)) else []
 pub live open_doubts = flights.open.map(flight => open_doubts_of(flight.run)) else []
 
-// The question steps aside while she's typing.
-pub live question = if @picked is none { next_question(@open_doubts, @last_settled) } else { none }
+// The question steps aside while she's typing or has gone back, but not for a stray press.
+live is_busy = @number < @next_number or (@picked is not none and not @typing.is_empty())
+pub live question = if @is_busy { none } else { next_question(@open_doubts, @last_settled) }
 
 task start_afresh {
   restart on flights.open_id
