@@ -150,3 +150,10 @@ test "the question steps aside only for typing, or for an earlier moment" {
   tab.click(press)
   expect tab.is_visible("Was 1:00 really 213.0°, 45.0°?") == idle_presses.has(press)
 }
+
+test "a double press keeps only the sighting that she was asked about" {
+  tab = with_slip()
+  sight(tab, "123", "45")
+  tab.double_click("Yes, keep it")
+  expect tab.texts(css(".profile small")) == ["Unusual, but checked", "In doubt"]
+}
