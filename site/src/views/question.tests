@@ -157,3 +157,17 @@ test "a double press keeps only the sighting that she was asked about" {
   tab.double_click("Yes, keep it")
   expect tab.texts(css(".profile small")) == ["Unusual, but checked", "In doubt"]
 }
+
+test "each question takes an answer of its own, however the presses bounce" {
+  set_time_limit(120s)
+  tab = with_slip()
+  for _ in 0..2 { sight(tab, "123", "45") }
+  (is_keyboard, bounce) = (each(false, true), each(0ms, 150ms, 400ms))
+  for left in [2, 1] {
+    tab.click("Yes, keep it")
+    wait(bounce)
+    if is_keyboard { tab.press("enter") } else { tab.fire_event("Yes, keep it", "click") }
+    expect tab.count(css(".profile small", text: "In doubt")) == left
+    wait(1s)
+  }
+}
