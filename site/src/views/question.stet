@@ -6,6 +6,14 @@ import ../rules/wording { clock, reading }
 import ../state/pad
 import ../state/preferences
 
+// The next question appears under her finger, where a glove's second tap would answer it unread.
+const bounce_time = 600ms
+
+fn keep(doubt: Doubt) {
+  pad.keep(doubt)
+  await sleep(bounce_time)
+}
+
 pub view Question(run: Run, doubt: Doubt) {
   sighting = run.sighting(doubt.number()) else return
   wind = preferences.units.wind(doubt.layer)
@@ -22,6 +30,6 @@ pub view Question(run: Run, doubt: Doubt) {
       }
     </p>
     <button on.click={pad.pick(doubt.number())}>"Retype it"</button>
-    <button on.click={pad.keep(doubt)}>"Yes, keep it"</button>
+    <button on.click={await keep(doubt)}>"Yes, keep it"</button>
   </div>
 }
