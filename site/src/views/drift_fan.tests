@@ -61,3 +61,11 @@ test "the spokes turn with north" {
   expect attributes(tab, ".fan .leg:not(.averaged)", ["x1", "y1", "x2", "y2"])
     == ["320.6", "86.2", "320.6", "313.8"]
 }
+
+test "a spoke that comes from a doubted sighting is named as in doubt" {
+  tab = released()
+  sight(tab, "123", "45")
+  sight(tab, "213", "45")
+  tab.click("Finish")
+  expect tab.has_text(css(".drawings figure:first-child"), "In doubt: 60–120 m")
+}
