@@ -69,3 +69,22 @@ test "a spoke that comes from a doubted sighting is named as in doubt" {
   tab.click("Finish")
   expect tab.has_text(css(".drawings figure:first-child"), "In doubt: 60–120 m")
 }
+
+test "both maps name just the layers that the briefing's table labels" {
+  set_time_limit(120s)
+  var sightings = List.filled(4, seen(1230, 266))
+  sightings[each(0..4)] = seen(2130, 100)
+  if each(false, true) { sightings.insert(2, none) }
+  tab = showing(run_with(sightings))
+  if each(false, true) { tab.click("Yes, keep it") }
+  tab.click("Finish")
+
+  rows = tab.texts(css("tbody td:first-child")).reversed()
+  var keys = List<Text>()
+  for label in ["In doubt", "Unusual, but checked"] {
+    bands = rows.filter(row => row.ends_with(label)).map(row => "{row.cut(' ').0} m")
+    if not bands.is_empty() { keys.push("{label}: {bands.join(" · ")}") }
+  }
+
+  expect not keys.is_empty() and tab.texts(css(".drawings .doubt-key")) == keys + keys
+}
