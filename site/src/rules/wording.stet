@@ -89,6 +89,21 @@ pub fn averaged_bands(layers: [Layer], units: Units) -> List<Text> {
   layers.filter(layer => layer.span.is_averaged()).map(layer => units.band(layer.bottom, layer.top))
 }
 
+// The heights that a map's key lists as checked, or else as still in doubt.
+pub fn doubted_bands(doubts: [Doubt], is_checked: Bool, units: Units) -> List<Text> {
+  claim result.size == doubts.count(doubt => doubt.is_checked() == is_checked)
+  claim every doubt in doubts {
+    if doubt.is_checked() == is_checked { result.has(units.band(doubt.layer.bottom, doubt.layer.top)) }
+  }
+
+  listed = doubts.filter(doubt => doubt.is_checked() == is_checked)
+  listed.map(doubt => units.band(doubt.layer.bottom, doubt.layer.top))
+}
+
+pub fn doubt_label(is_checked: Bool) -> Str {
+  if is_checked { "Unusual, but checked" } else { "In doubt" }
+}
+
 pub fn doubt_note(doubts: [Doubt], number: Int) -> Text? {
   spec own = doubts.filter(it => it.number() == number)
   claim (result is none) == own.is_empty()
@@ -99,7 +114,7 @@ pub fn doubt_note(doubts: [Doubt], number: Int) -> Text? {
   }
 
   doubt = try doubts.first_where(it => it.number() == number)
-  if doubt.is_checked() { "Unusual, but checked" } else { "In doubt" }
+  doubt_label(doubt.is_checked())
 }
 
 // Whatever has to be said beside a layer's wind, wherever that's shown.

@@ -5,7 +5,7 @@ import ../rules/vector { Vector }
 import ../rules/winds { layers_of }
 import ../state/preferences
 import ./chart { Chart, hue_of }
-import ./map_parts { GapKey, Leg, LegLabel, RingMap }
+import ./map_parts { Leg, LegLabel, MapKey, RingMap }
 
 const flight_seconds = 30.0 * 60.0
 const least_extent = 5000.0  // In meters.
@@ -47,6 +47,6 @@ pub view DriftFan(run: Run) {
         <LegLabel from={@launch} to={@spots[i]} placing={:past_end} text={text}/>
       }
     </RingMap>
-    <GapKey layers={@layers}/>
+    <MapKey run={run}/>
   </Chart>
 }

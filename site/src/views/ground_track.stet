@@ -7,7 +7,7 @@ import ../rules/winds { Layer, layers_of }
 import ../rules/wording { clock }
 import ../state/preferences
 import ./chart { Chart, hue_of }
-import ./map_parts { BalloonMark, GapKey, Leg, LegLabel, RingMap }
+import ./map_parts { BalloonMark, Leg, LegLabel, MapKey, RingMap }
 
 const least_extent = 120.0  // In meters.
 const label_room = 38.0
@@ -29,7 +29,7 @@ pub view GroundTrack(run: Run, can_zoom: Bool = false) {
     } else {
       <Track plan={run.plan} layers={@layers} frame={@frame} ring_step={@ring_step}/>
     }
-    <GapKey layers={@layers}/>
+    <MapKey run={run}/>
   </Chart>
 }
 

@@ -1,8 +1,10 @@
 // The pieces of a drawing of the ground.
 import math { pi }
+import ../rules/doubts { doubts_of }
 import ../rules/map_frame { Spot, side }
-import ../rules/winds { Layer }
-import ../rules/wording { averaged_bands }
+import ../rules/run { Run }
+import ../rules/winds { layers_of }
+import ../rules/wording { averaged_bands, doubt_label, doubted_bands }
 import ../state/preferences
 
 // The rings run on past the square, to fill a box of any shape.
@@ -30,14 +32,29 @@ pub view Leg(from: Spot, to: Spot, hue: Int, is_averaged: Bool) {
   </g>
 }
 
-// Labels on a map can crowd each other out, so this names every averaged layer below it.
-pub view GapKey(layers: [Layer]) {
-  bands = averaged_bands(layers, preferences.units)
+// Labels on a map can crowd each other out, so this names every averaged or doubted layer below it.
+pub view MapKey(run: Run) {
+  live doubts = doubts_of(run)
 
+  <KeyLine
+    class="gap-key"
+    label="Dotted lines are averaged across a gap"
+    bands={averaged_bands(layers_of(run), preferences.units)}
+  />
+  for is_checked in [false, true] {
+    <KeyLine
+      class="doubt-key"
+      label={doubt_label(is_checked)}
+      bands={doubted_bands(@doubts, is_checked, preferences.units)}
+    />
+  }
+}
+
+view KeyLine(label: Str, bands: [Text], ...p) {
   if bands.is_empty() { return }
 
-  <p class="gap-key">
-    "Dotted lines are averaged across a gap: "
+  <p ...>
+    "{label}: "
     for i, band in bands key i {
       if i > 0 { " · " }
       <span>{band}</span>
