@@ -1,5 +1,5 @@
 import test_tabs { wait }
-import ../field { Silence, enter, released }
+import ../field { Silence, enter, miss, released }
 
 fn heard() -> Text { Speaker.play.calls.map(call => call.args.cue.name).join(" ") }
 
@@ -31,4 +31,12 @@ test "after a reload the page says that it's silent, until a key is pressed" wit
   enter(tab, "90", "45")
   wait(30s)
   expect tab.is_visible("Tones are on") and tab.browser_messages() == []
+}
+
+test "after a reload, Missed brings the tones back" with test_tabs, Speaker = Silence {} {
+  tab = released()
+  tab.reload()
+  miss(tab)
+  wait(30s)
+  expect heard() == "three two one mark stand_by three two one mark"
 }
