@@ -1,5 +1,5 @@
 import test_tabs { wait }
-import ../field { Silence, enter, miss, released }
+import ../field { Silence, enter, miss, released, sight }
 
 fn heard() -> Text { Speaker.play.calls.map(call => call.args.cue.name).join(" ") }
 
@@ -39,4 +39,15 @@ test "after a reload, Missed brings the tones back" with test_tabs, Speaker = Si
   miss(tab)
   wait(30s)
   expect heard() == "three two one mark stand_by three two one mark"
+}
+
+test "any key or answer brings the tones back" with test_tabs, Speaker = Silence {} {
+  set_time_limit(120s)
+  tab = released()
+  sight(tab, "90", "4.5")
+  wait(30s)
+  tab.reload()
+  expect tab.is_visible("Tones are off")
+  tab.click(each("7", "Point", "Erase", "Next", "1:00 to type", "Retype it", "Yes, keep it"))
+  expect tab.is_visible("Tones are on")
 }
