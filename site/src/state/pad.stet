@@ -133,6 +133,7 @@ fn settle(sighting: Sighting?) {
 // With her eye on the sky, she may type a new sighting over an old one that she'd picked. So
 // whatever replaces saved angles can be undone, even an Undo.
 fn save(flight: Flight, at: Int, sighting: Sighting?) {
+  speaker.wake()
   flights.record(flight.id, at, sighting)
   replaced = flight.run.sighting(at) else return
   if sighting.map(reading) == reading(replaced) { return }
