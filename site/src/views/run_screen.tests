@@ -62,3 +62,13 @@ test "practice winds can't be mistaken for real ones, even when they're copied" 
   expect tab.is_visible("Practice winds, not for flight")
   expect (tab.copied() else "").starts_with("Practice winds, not for flight\n")
 }
+
+test "a finished run that's left open can be resumed only until its schedule ends" {
+  set_time_limit(120s)
+  tab = released()
+  tab.click("Finish")
+  wait(45m - 1s)
+  expect tab.is_visible("Resume")
+  wait(1s)
+  expect not tab.is_visible("Resume")
+}
