@@ -1,4 +1,4 @@
-import test_tabs { css, wait }
+import test_tabs { css, open_tab, wait }
 import ../field {
   Silence, enter, flown_with_gap, practicing, press_keys, readouts, released, schedule,
   take_practice_angles,
@@ -71,4 +71,15 @@ test "a finished run that's left open can be resumed only until its schedule end
   expect tab.is_visible("Resume")
   wait(1s)
   expect not tab.is_visible("Resume")
+}
+
+test "a page that's left open shows what a new one would" {
+  set_time_limit(120s)
+  tab = practicing()
+  tab.click("Tones are on")
+  wait(40s)
+  take_practice_angles(tab)
+  for button in ["Finish", "Resume"][..each(0..=2)] { tab.click(button) }
+  wait(each(10s, 264s, 265s, 1h))
+  expect tab.screen() == open_tab("/").screen()
 }
