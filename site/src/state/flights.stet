@@ -22,13 +22,14 @@ pub live open_id = @open?.id
 pub var now = Clock.now()
 
 // The time is read afresh at each whole second of the run, so a late timer can't make it drift.
+// That goes on after a finish, since the run can be resumed until its last moment.
 task keep_time {
   restart on @open
 
   loop {
     @now = Clock.now()
     run = @open?.run else return
-    if not run.is_counting(@now) { return }
+    if @now >= run.moment_of(run.plan.length) { return }
     await sleep(1s - (@now - run.released_at).ms().floor_mod(1000) * 1ms)
   }
 }
