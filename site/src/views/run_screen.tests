@@ -83,3 +83,11 @@ test "a page that's left open shows what a new one would" {
   wait(each(10s, 264s, 265s, 1h))
   expect tab.screen() == open_tab("/").screen()
 }
+
+test "a practice flight's download says that it's practice" {
+  tab = practicing()
+  tab.click("Skip the wait")
+  take_practice_angles(tab)
+  for button in ["Finish", "Field sheet", "Download CSV"] { tab.click(button) }
+  expect tab.downloads()[0].text().contains("Practice winds, not for flight")
+}
