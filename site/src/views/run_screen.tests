@@ -91,3 +91,16 @@ test "a practice flight's download says that it's practice" {
   for button in ["Finish", "Field sheet", "Download CSV"] { tab.click(button) }
   expect tab.downloads()[0].text().contains("Practice winds, not for flight")
 }
+
+test "whichever screen of a practice flight is printed, it says that it's practice" {
+  set_time_limit(120s)
+  tab = practicing()
+  tab.click("Skip the wait")
+  tab.click("Type it for me")
+  for button in ["Save", "Finish", "Field sheet", "Keypad"] {
+    tab.click(button)
+    tab.set_printing(true)
+    expect tab.screen().contains("Practice")
+    tab.set_printing(false)
+  }
+}
