@@ -2,6 +2,7 @@
 import csv
 import fields { Fields }
 import ./doubts { Doubt, doubts_of }
+import ./logbook { Flight, practice_warning }
 import ./run { Run }
 import ./winds { Layer, layers_of, scheduled_height }
 import ./wording {
@@ -85,7 +86,8 @@ const csv_headings: List<Text> = [
 
 // The cells are bare numbers, for a spreadsheet to work on. Excel needs the byte-order mark to read
 // the notes.
-pub fn as_csv(run: Run) -> Text {
+pub fn as_csv(flight: Flight) -> Text {
+  run = flight.run
   layers = layers_of(run)
   var sheet = csv.Writer.for_people(',')
   sheet.write_row(csv_headings)
@@ -94,6 +96,10 @@ pub fn as_csv(run: Run) -> Text {
   }
 
   sheet.write_row(["", "", "", "", "", "", "", footnote(run)])
+  if flight.is_practice() {
+    sheet.write_row(["", "", "", "", "", "", "", practice_warning])
+  }
+
   "\u{feff}{sheet.take_text()}"
 }
 

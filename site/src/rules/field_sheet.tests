@@ -2,7 +2,9 @@ import csv
 import ./flights { gap_labels, run_with, seen }
 import ./run { North, Plan, Sighting }
 
-fn cells_of(run: Run) -> List<List<Text>> { csv.rows(as_csv(run), ',')[1..run.sightings.size + 1] }
+fn cells_of(run: Run) -> List<List<Text>> {
+  csv.rows(as_csv(Flight { id: 1, run }), ',')[1..run.sightings.size + 1]
+}
 
 test "the download has each moment, and labels each gap" (sightings: List<Sighting?>, plan: Plan) {
   run = run_with(sightings, plan: plan)

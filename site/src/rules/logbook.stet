@@ -6,6 +6,9 @@ pub data Flight is Json { key id: Int, run: Run, practice_seed: Int? = none }
 
 pub fn Flight.is_practice(self) -> Bool { @practice_seed is not none }
 
+// This goes with made-up winds wherever they leave the screen.
+pub const practice_warning = "Practice winds, not for flight"
+
 pub fn Flight.title(self) -> Str {
   if @is_practice() { "Practice" } else { "Wind run" }
 }

@@ -4,7 +4,7 @@ import locale
 import extra/data_table
 import widgets/toasts
 import ../rules/briefing { Finding, Row, briefing_of }
-import ../rules/logbook { Flight }
+import ../rules/logbook { Flight, practice_warning }
 import ../rules/run { longest_schedule }
 import ../state/preferences
 import ./chart { hue_of }
@@ -33,7 +33,7 @@ action copy_text(text: Text) {
 }
 
 pub view BriefingSheet(flight: Flight) {
-  title = if flight.is_practice() { "Practice winds, not for flight" } else { "Winds for pilots" }
+  title = if flight.is_practice() { practice_warning } else { "Winds for pilots" }
   released = "Balloon released {locale.date_time(flight.run.released_at)}"
 
   if briefing_of(flight.run, preferences.units) is some(briefing) {

@@ -18,7 +18,7 @@ const columns = [
 
 fn download(flight: Flight) {
   name = "{if flight.is_practice() { "practice" } else { "wind-run" }}-{flight.id}.csv"
-  Files.download(File([as_csv(flight.run)], name))
+  Files.download(File([as_csv(flight)], name))
 }
 
 pub view FieldTable(flight: Flight) {

@@ -17,6 +17,7 @@ test "the sheet and its download have a line for each moment" with test_tabs, Sp
   expect tab.texts(css("tbody td")).join(",") == lines.join(",")
   tab.click("Download CSV")
   expect tab.downloads()[0].name == "wind-run-1.csv"
+  expect not tab.downloads()[0].text().contains("Practice")
   expect tab.downloads()[0].text().lines()[1..5] == [
     "30,60,90.0,45.0,60,270.0,2.00,",
     "60,120,,,,,,Missed",

@@ -6,6 +6,7 @@ select { width: auto }
 .silent { border-color: var(--doubt); color: var(--doubt) }
 .tabs, .panel { margin: 0; padding: 0 }
 .reminder { margin-bottom: 0.75rem; color: var(--doubt) }
+.print-only { display: none; font-weight: 700 }
 
 @media (width < 30rem) {
   header { gap: 0.3rem }
@@ -15,4 +16,7 @@ select { width: auto }
 
 @media print {
   header, .tabs, .reminder { display: none }
+
+  /* The briefing has the warning as its title. */
+  .run:not(:has(:global(.briefing))) .print-only { display: block }
 }

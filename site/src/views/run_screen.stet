@@ -1,7 +1,7 @@
 // A run that's open, under the controls that apply to all of it.
 import icons { Icon }
 import widgets/tabs
-import ../rules/logbook { Flight }
+import ../rules/logbook { Flight, practice_warning }
 import ../rules/wording { Units }
 import ../state/flights
 import ../state/pacing
@@ -37,6 +37,7 @@ pub view RunScreen(flight: Flight, on.close) {
       </button>
       <StopOrResume flight={flight}/>
     </header>
+    if flight.is_practice() { <p class="print-only">{practice_warning}</p> }
     if @is_finished { <Results flight={flight}/> } else { <Tracking flight={flight}/> }
     if @is_correcting_north {
       <NorthDialog flight={flight} on.close={@is_correcting_north = false}/>
