@@ -1,5 +1,7 @@
 import test_tabs { BrowserTab, css, open_tab, wait }
-import ../field { Silence, enter, miss, released, schedule, sight, winds }
+import ../field { Silence, enter, miss, released, schedule, showing, sight, winds }
+import ../rules/flights { run_with, seen }
+import ../rules/wording { Units }
 import ../state/speaker { Speaker }
 
 with test_tabs, Speaker = Silence {}
@@ -169,5 +171,18 @@ test "each question takes an answer of its own, however the presses bounce" {
     if is_keyboard { tab.press("enter") } else { tab.fire_event("Yes, keep it", "click") }
     expect tab.count(css(".profile small", text: "In doubt")) == left
     wait(1s)
+  }
+}
+
+test "the longest questions leave their buttons whole, on a phone and beside the maps" {
+  set_time_limit(120s)
+  slip = seen(2130, each(150, 1))
+  tab = showing(run_with(List.filled(20, seen(1230, 450)) + [none, slip]))
+  for (width, height) in [(360, 740), (375, 740), (800, 1000), (1280, 800)] {
+    tab.resize(width, height)
+    for units in Units.all {
+      tab.type("Units", units.label())
+      expect tab.bounding_box(css(".question")).height <= tab.bounding_box(css(".message")).height
+    }
   }
 }
