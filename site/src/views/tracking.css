@@ -2,7 +2,12 @@
 .console { display: grid; grid-template: auto auto auto 1fr / minmax(0, 1fr); gap: 0.5rem }
 
 /* The message has a fixed height, so that the keys never move under a finger. */
-.message { display: grid; height: 8.5rem; overflow-y: auto }
+.message { display: grid; height: 9.5rem; overflow-y: auto }
+
+/* On a short screen the keys come first, and a long question scrolls. */
+@media (height < 45rem) {
+  .message { height: 8.5rem }
+}
 
 @media (width >= 44rem) {
   .tracking { grid-template-columns: 23rem minmax(0, 1fr) }
