@@ -14,10 +14,18 @@ pub fn turned(bearing: Bearing, tenths: Int) -> Bearing {
   (bearing + tenths).floor_mod(full_circle)
 }
 
-pub fn opposite(bearing: Bearing) -> Bearing { turned(bearing, half_circle) }
+pub fn opposite(bearing: Bearing) -> Bearing {
+  claim (result - bearing).abs() == 1800
+
+  turned(bearing, half_circle)
+}
 
 // The nearest whole degree, from 0 to 359.
-pub fn whole_degrees(bearing: Bearing) -> Int { (bearing + 5) / 10 % 360 }
+pub fn whole_degrees(bearing: Bearing) -> Int {
+  claim if bearing >= 3595 { result == 0 } else { -5 <= bearing - result * 10 < 5 }
+
+  (bearing + 5) / 10 % 360
+}
 
 pub fn to_radians(tenths: Int) -> F64 { (F64(tenths) / 10.0).to_radians() }
 

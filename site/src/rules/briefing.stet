@@ -37,6 +37,12 @@ pub fn briefing_of(run: Run, units: Units) -> Briefing? {
       and every finding in briefing.findings { is_founded(finding, briefing.rows, units) }
   }
 
+  // The wind that pilots take off and land in is the one at the ground.
+  claim if result is some(briefing) {
+    briefing.findings[0].title == "Lowest layer"
+      and briefing.findings[0].figure == units.wind(layers_of(run)[0])
+  }
+
   doubts = doubts_of(run)
   rows = layers_of(run).map(layer => row_of(layer, layer_notes(run, doubts, layer.span), units))
   findings = [

@@ -71,6 +71,14 @@ pub fn Draft.read(self, earlier: Sighting?) -> Sighting {
   claim if succeeds and @bearing.is_empty() { result.bearing == earlier?.bearing }
   claim if succeeds and @elevation.is_empty() { result.elevation == earlier?.elevation }
 
+  // Any two angles in range are taken, each as its own.
+  claim if to_tenths(@bearing) is some(bearing) and to_tenths(@elevation) is some(elevation) {
+    succeeds == (0 <= bearing <= 3600 and 1 <= elevation <= 900)
+      and if succeeds {
+        result.bearing == bearing % 3600 and result.elevation == elevation
+      }
+  }
+
   Sighting { bearing: @read_bearing(earlier), elevation: @read_elevation(earlier) }
 }
 

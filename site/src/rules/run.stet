@@ -69,6 +69,12 @@ pub fn Run.sighting(self, number: Int) -> Sighting? {
   if 1 <= number <= @sightings.size { @sightings[number - 1] } else { none }
 }
 
+// The other claims read a run through `sighting`, so they couldn't tell if it hid or shifted one.
+pub proof fn a_number_finds_its_own_sighting(run: Run, number: Int) {
+  claim every i, saved in run.sightings { run.sighting(i + 1) == saved }
+  claim 1 <= number <= run.sightings.size or run.sighting(number) is none
+}
+
 // The first sighting after those that have been typed or missed.
 pub fn Run.next_number(self) -> Int { @sightings.size + 1 }
 
@@ -172,6 +178,7 @@ pub fn Run.with_north(take self, north: North) -> Run {
 // hurried like this.
 pub fn Run.hurry(edit self, now: Moment) {
   claim identical(self, Run { ..old self, released_at: @released_at })
+  claim if old @is_counting(now) and now >= Moment.epoch() { @called(now) == old @called(now) + 1 }
 
   @released_at = now - Duration.from_seconds(@plan.seconds_at(@called(now) + 1))
 }

@@ -60,6 +60,13 @@ pub fn from_north(run: Run, on_circle: Bearing) -> Bearing {
   turned(on_circle, run.north.correction * 10 - run.plan.circle_at_north)
 }
 
+// A direction counts clockwise from where she sighted north, and then by the correction.
+pub proof fn directions_count_from_north(run: Run, clockwise: Bearing) {
+  spec on_circle = (run.plan.circle_at_north + clockwise) % 3600
+
+  claim from_north(run, on_circle) == (clockwise + run.north.correction * 10).floor_mod(3600)
+}
+
 fn layer_of(run: Run, span: Span) -> Layer {
   claim if 0 <= span.from < span.to <= run.plan.length { result.bottom < result.top }
 

@@ -65,6 +65,10 @@ pub fn direction(bearing: Bearing) -> Text {
 }
 
 pub fn Units.wind(self, layer: Layer) -> Text {
+  // A wind is named for where it comes from.
+  claim layer.is_calm()
+    or result == "{direction(angles.opposite(layer.toward))} at {@speed(layer.speed)}"
+
   if layer.is_calm() { "calm" } else { "{direction(layer.blows_from())} at {@speed(layer.speed)}" }
 }
 
@@ -93,7 +97,9 @@ pub fn averaged_bands(layers: [Layer], units: Units) -> List<Text> {
 pub fn doubted_bands(doubts: [Doubt], is_checked: Bool, units: Units) -> List<Text> {
   claim result.size == doubts.count(doubt => doubt.is_checked() == is_checked)
   claim every doubt in doubts {
-    if doubt.is_checked() == is_checked { result.has(units.band(doubt.layer.bottom, doubt.layer.top)) }
+    if doubt.is_checked() == is_checked {
+      result.has(units.band(doubt.layer.bottom, doubt.layer.top))
+    }
   }
 
   listed = doubts.filter(doubt => doubt.is_checked() == is_checked)
