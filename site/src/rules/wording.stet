@@ -3,7 +3,7 @@ import json { Json }
 import ./angles { Bearing, whole_degrees }
 import ./doubts { Doubt, doubts_of }
 import ./run { Plan, Reference, Run, Sighting }
-import ./spans { Span }
+import ./spans { Span, spans_of }
 import ./winds { Layer, layers_of }
 
 // A unit of speed has the meters that it covers in an hour.
@@ -153,6 +153,24 @@ pub proof fn the_labels_warn_pilots(run: Run, at: Int, notes: [Text]) {
       any note in notes { note.starts_with("Averaged: ") }
     }
   }
+}
+
+// The slip behind a doubt may be in either of its layer's sightings. So until she answers, no wind
+// that's worked out from one of those passes for an ordinary reading.
+pub proof fn a_doubt_labels_each_wind_that_shares_a_sighting(run: Run, span: Span, notes: [Text]) {
+  require doubts_of(run) returns _
+  require has_labels(run, doubts_of(run), span, notes)
+  require spans_of(run).has(span)
+
+  claim every doubt in doubts_of(run) {
+    if not doubt.is_checked() and share_a_sighting(span, doubt.layer.span) {
+      notes.has("In doubt") or notes.has("Next to a doubt")
+    }
+  }
+}
+
+spec fn share_a_sighting(one: Span, other: Span) -> Bool {
+  any end in [one.from, one.to] { end == other.from or end == other.to }
 }
 
 pub fn with_notes(line: Str, notes: [Text]) -> Text {
