@@ -1,6 +1,7 @@
 // A wind that may be wrong says so, wherever it's shown.
+import csv
 import test_tabs { BrowserTab, css }
-import ./field { Silence, released, sight }
+import ./field { Silence, enter, released, sight }
 import ./state/speaker { Speaker }
 
 with test_tabs, Speaker = Silence {}
@@ -27,4 +28,42 @@ test "a slip in the first sighting leaves the lowest layer labeled" {
       + "033° at 4 kt, Next to a doubt"
   tab.click("Finish")
   expect finding(tab, 1) == ["Lowest layer", "033° at 4 kt", "Next to a doubt"]
+}
+
+test "a doubt's neighbors are labeled in the briefing, both maps, the field sheet and the CSV" {
+  tab = with_first_slip()
+  keys: List<Text> = ["In doubt: 197–394 ft", "Next to a doubt: 0–197 ft · 394–591 ft"]
+  expect tab.texts(css("figure > p")) == keys
+  tab.click("Finish")
+  expect tab.texts(css("figure > p")) == keys + keys
+  expect tab.texts(css("tbody td:first-child")) == [
+    "591–787 ft",
+    "394–591 ft Next to a doubt",
+    "197–394 ft In doubt",
+    "0–197 ft Next to a doubt",
+  ]
+
+  tab.click("Copy")
+  copied = tab.copied() else ""
+  expect copied.lines().has("Lowest layer: 033° at 4 kt. 0–197 ft (Next to a doubt)")
+  expect copied.lines().has("394–591 ft: 4 kt from 303°, toward 123° (Next to a doubt)")
+
+  notes: List<Text> = ["Next to a doubt", "In doubt", "Next to a doubt", ""]
+  for button in ["Field sheet", "Download CSV"] { tab.click(button) }
+  expect tab.texts(css("tbody td:last-child")) == notes
+  expect csv.rows(tab.downloads()[0].text(), ',')[1..5].map(cells => cells[7]) == notes
+}
+
+test "correcting the first sighting clears every label" {
+  tab = with_first_slip()
+  tab.click("0:30 seen")
+  enter(tab, "123", "45")
+  expect profile(tab) == "303° at 4 kt, 303° at 4 kt, 303° at 4 kt, 303° at 4 kt"
+}
+
+test "keeping the doubted sighting clears its neighbors' labels" {
+  tab = with_first_slip()
+  tab.click("Yes, keep it")
+  expect profile(tab)
+    == "303° at 4 kt, 303° at 4 kt, 276° at 9 kt, Unusual, but checked, 033° at 4 kt"
 }

@@ -1,4 +1,4 @@
-import ./flights { gap_labels, run_with, seen }
+import ./flights { gap_labels, release, run_with, seen }
 import ./run { North, Plan, Sighting }
 
 fn text_of(run: Run) -> Text { briefing_of(run, :scientific)?.as_text("Winds") else "" }
@@ -72,4 +72,25 @@ test "each finding picks its own layers, and has only their labels" {
       + " (Averaged: 0:30 missed)",
     "Largest shear: 3.5 m/s. Between the layers that meet at 240 m (Averaged: 1:30 missed)",
   ]
+}
+
+type Look = steady | missed | slip | kept_slip
+
+test "just the rows beside one in doubt say so, across gaps and checked layers" (looks: [Look; 8]) {
+  var run = run_with(looks.map(look => match look {
+    :steady => seen(1230, 450)
+    :missed => none
+    :slip | :kept_slip => seen(2130, 450)
+  }))
+
+  for doubt in doubts_of(run).filter(it => looks[it.number() - 1] is :kept_slip) {
+    expect run.record(doubt.number(), doubt.kept(), release + 1h)
+  }
+
+  rows = briefing_of(run, :aviation)?.rows else []
+  in_doubt = rows.map(row => row.notes.has("In doubt"))
+  for i, row in rows {
+    is_beside_one = in_doubt.get(i - 1) == true or in_doubt.get(i + 1) == true
+    expect row.notes.has("Next to a doubt") == (is_beside_one and not in_doubt[i])
+  }
 }

@@ -175,6 +175,13 @@ pub fn open_doubts_of(run: Run) -> List<Doubt> {
   doubts_of(run).filter(doubt => not doubt.is_checked())
 }
 
+// Either of a doubted layer's sightings may be the slip, and each feeds another layer's wind too.
+pub fn is_next_to_doubt(doubts: [Doubt], span: Span) -> Bool {
+  open = doubts.filter(doubt => not doubt.is_checked())
+  open.any(doubt => doubt.number() == span.from or doubt.layer.span.from == span.to)
+    and not open.any(doubt => doubt.number() == span.to)
+}
+
 // One bad sighting can put the next two in doubt as well, so the one that she's just saved is asked
 // about first.
 pub fn next_question(open: [Doubt], just_saved: Int) -> Doubt? {

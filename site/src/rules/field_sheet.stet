@@ -5,9 +5,7 @@ import ./doubts { Doubt, doubts_of }
 import ./logbook { Flight, practice_warning }
 import ./run { Run }
 import ./winds { Layer, layers_of, scheduled_height }
-import ./wording {
-  Units, clock, degrees, doubt_note, gap_note, layer_notes, north_name, signed_degrees,
-}
+import ./wording { Units, clock, degrees, layer_notes, north_name, signed_degrees }
 
 pub data Line {
   time: Text,
@@ -51,8 +49,7 @@ spec fn is_line_for(
     and any layer in layers {
       layer.span.to == number
         and line.wind == units.wind(layer)
-        and (if gap_note(run.plan, layer.span) is some(note) { line.note.starts_with(note) })
-        and (if doubt_note(doubts, number) is some(note) { line.note.ends_with(note) })
+        and line.note == layer_notes(run, doubts, layer.span).join("; ")
     }
 }
 

@@ -1,7 +1,7 @@
 // How times, angles and measures are written.
 import json { Json }
 import ./angles { Bearing, whole_degrees }
-import ./doubts { Doubt, doubts_of }
+import ./doubts { Doubt, doubts_of, is_next_to_doubt }
 import ./run { Plan, Reference, Run, Sighting }
 import ./spans { Span, spans_of }
 import ./winds { Layer, layers_of }
@@ -106,6 +106,19 @@ pub fn doubted_bands(doubts: [Doubt], is_checked: Bool, units: Units) -> List<Te
   listed.map(doubt => units.band(doubt.layer.bottom, doubt.layer.top))
 }
 
+// The heights that a map's key lists as next to a doubt.
+pub fn neighbor_bands(layers: [Layer], doubts: [Doubt], units: Units) -> List<Text> {
+  claim result.size == layers.count(layer => is_next_to_doubt(doubts, layer.span))
+  claim every layer in layers {
+    if is_next_to_doubt(doubts, layer.span) { result.has(units.band(layer.bottom, layer.top)) }
+  }
+
+  listed = layers.filter(layer => is_next_to_doubt(doubts, layer.span))
+  listed.map(layer => units.band(layer.bottom, layer.top))
+}
+
+pub const neighbor_label = "Next to a doubt"
+
 pub fn doubt_label(is_checked: Bool) -> Str {
   if is_checked { "Unusual, but checked" } else { "In doubt" }
 }
@@ -127,15 +140,20 @@ pub fn doubt_note(doubts: [Doubt], number: Int) -> Text? {
 pub fn layer_notes(run: Run, doubts: [Doubt], span: Span) -> List<Text> {
   claim has_labels(run, doubts, span, result)
   claim every note in result {
-    gap_note(run.plan, span) == note or doubt_note(doubts, span.to) == note
+    gap_note(run.plan, span) == note
+      or doubt_note(doubts, span.to) == note
+      or (note == "Next to a doubt" and is_next_to_doubt(doubts, span))
   }
 
-  [gap_note(run.plan, span), doubt_note(doubts, span.to)].filter_map(note => note)
+  var notes = [gap_note(run.plan, span), doubt_note(doubts, span.to)].filter_map(note => note)
+  if is_next_to_doubt(doubts, span) { notes.push(neighbor_label) }
+  notes
 }
 
 pub spec fn has_labels(run: Run, doubts: [Doubt], span: Span, notes: [Text]) -> Bool {
   (if gap_note(run.plan, span) is some(note) { notes.has(note) })
     and (if doubt_note(doubts, span.to) is some(note) { notes.has(note) })
+    and (if is_next_to_doubt(doubts, span) { notes.has("Next to a doubt") })
 }
 
 // So a gale, or a wind from across a gap, never passes for an ordinary reading.

@@ -81,8 +81,8 @@ test "both maps name just the layers that the briefing's table labels" {
 
   rows = tab.texts(css("tbody td:first-child")).reversed()
   var keys = List<Text>()
-  for label in ["In doubt", "Unusual, but checked"] {
-    bands = rows.filter(row => row.ends_with(label)).map(row => "{row.cut(' ').0} m")
+  for label in ["In doubt", "Unusual, but checked", "Next to a doubt"] {
+    bands = rows.filter(row => row.contains(label)).map(row => "{row.cut(' ').0} m")
     if not bands.is_empty() { keys.push("{label}: {bands.join(" · ")}") }
   }
 

@@ -4,7 +4,7 @@ import ../rules/doubts { doubts_of }
 import ../rules/map_frame { Spot, side }
 import ../rules/run { Run }
 import ../rules/winds { layers_of }
-import ../rules/wording { averaged_bands, doubt_label, doubted_bands }
+import ../rules/wording { averaged_bands, doubt_label, doubted_bands, neighbor_bands, neighbor_label }
 import ../state/preferences
 
 // The rings run on past the square, to fill a box of any shape.
@@ -32,14 +32,15 @@ pub view Leg(from: Spot, to: Spot, hue: Int, is_averaged: Bool) {
   </g>
 }
 
-// Labels on a map can crowd each other out, so this names every averaged or doubted layer below it.
+// Labels on a map can crowd each other out, so this names every labeled layer below it.
 pub view MapKey(run: Run) {
+  live layers = layers_of(run)
   live doubts = doubts_of(run)
 
   <KeyLine
     class="gap-key"
     label="Dotted lines are averaged across a gap"
-    bands={averaged_bands(layers_of(run), preferences.units)}
+    bands={averaged_bands(@layers, preferences.units)}
   />
   for is_checked in [false, true] {
     <KeyLine
@@ -48,6 +49,11 @@ pub view MapKey(run: Run) {
       bands={doubted_bands(@doubts, is_checked, preferences.units)}
     />
   }
+  <KeyLine
+    class="doubt-key"
+    label={neighbor_label}
+    bands={neighbor_bands(@layers, @doubts, preferences.units)}
+  />
 }
 
 view KeyLine(label: Str, bands: [Text], ...p) {

@@ -23,7 +23,7 @@ test "a slip is questioned at once, and retyping it settles the question" {
     "The wind would jump to 060° at 4.5 m/s. Had it held steady, you'd have read 123.0°, 45.0°.",
   ]
   expect schedule(tab) == ["0:30 seen", "1:00 in doubt", "1:30 next"]
-  expect tab.texts(css(".profile small")) == ["In doubt"]
+  expect tab.texts(css(".profile small")) == ["In doubt", "Next to a doubt"]
   tab.click("Retype it")
   enter(tab, "123", "")
   expect tab.is_visible("1:00 is now 123.0°, 45.0°.")
@@ -94,7 +94,8 @@ test "retyping the same angles keeps them, and other unlikely ones or none at al
   tab = with_slip()
   tab.click("Retype it")
   enter(tab, bearing, elevation)
-  expect tab.texts(css(".profile small")) == [note]
+  below: List<Text> = if note == "In doubt" { ["Next to a doubt"] } else { [] }
+  expect tab.texts(css(".profile small")) == [Text(note)] + below
   expect tab.is_visible("Retype it") == (note == "In doubt")
 }
 
@@ -125,10 +126,14 @@ test "a doubt's label follows its wind into the briefing and the field sheet" {
   }
 
   tab.click("Finish")
-  expect tab.texts(css("tbody td:first-child")) == ["60–120 m {note}", "0–60 m"]
-  expect tab.texts(css(".findings .note")) == [note, note, note]
+  below: List<Text> = if note == "In doubt" { ["Next to a doubt"] } else { [] }
+  own: List<Text> = [note]
+  expect tab.texts(css("tbody td:first-child > *")) == ["60–120 m", note, "0–60 m"] + below
+
+  // The findings are the lowest layer, the strongest, and two that rest on both.
+  expect tab.texts(css(".findings .note")) == below + own + below + own + below + own
   tab.click("Field sheet")
-  expect tab.texts(css("tbody td:last-child")) == ["", note]
+  expect tab.texts(css("tbody td:last-child")) == [below.join(""), note]
 }
 
 test "a second press of Save doesn't hide the question" {
@@ -157,7 +162,8 @@ test "a double press keeps only the sighting that she was asked about" {
   tab = with_slip()
   sight(tab, "123", "45")
   tab.double_click("Yes, keep it")
-  expect tab.texts(css(".profile small")) == ["Unusual, but checked", "In doubt"]
+  expect tab.texts(css(".profile small"))
+    == ["Unusual, but checked", "Next to a doubt", "In doubt", "Next to a doubt"]
 }
 
 test "each question takes an answer of its own, however the presses bounce" {
