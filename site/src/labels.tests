@@ -67,3 +67,19 @@ test "keeping the doubted sighting clears its neighbors' labels" {
   expect profile(tab)
     == "303° at 4 kt, 303° at 4 kt, 276° at 9 kt, Unusual, but checked, 033° at 4 kt"
 }
+
+// Only the last layer's two ends move by more than 1.5 m/s for a misreading of 0.1°.
+fn far_and_low() -> BrowserTab {
+  tab = released()
+  tab.type("Units", "ft · kt")
+  for _ in 0..9 { sight(tab, "90", "12") }
+  sight(tab, "90", "11.5")
+  tab
+}
+
+test "a far, low balloon's wind is labeled as rough, and isn't questioned" {
+  set_time_limit(120s)
+  tab = far_and_low()
+  expect profile(tab) == "270° at 26 kt, Rough" + ", 270° at 18 kt".repeat(9)
+  expect tab.count(css(".question")) == 0
+}
