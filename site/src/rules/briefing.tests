@@ -1,5 +1,6 @@
 import ./flights { gap_labels, release, run_with, seen }
 import ./run { North, Plan, Sighting }
+import ./winds { wind_on_circle }
 
 fn text_of(run: Run) -> Text { briefing_of(run, :scientific)?.as_text("Winds") else "" }
 
@@ -92,5 +93,27 @@ test "just the rows beside one in doubt say so, across gaps and checked layers" 
   for i, row in rows {
     is_beside_one = in_doubt.get(i - 1) == true or in_doubt.get(i + 1) == true
     expect row.notes.has("Next to a doubt") == (is_beside_one and not in_doubt[i])
+  }
+}
+
+type Low = Int where 20 <= it <= 200
+
+test "a wind is rough if misreading by 0.1° would change it much, and not otherwise" (
+  elevations: [Low?; 12],
+) {
+  run = run_with(elevations.map(elevation => seen(900, try elevation)))
+  for row in (briefing_of(run, :aviation)?.rows else []) {
+    span = row.layer.span
+
+    // At worst, one end is read too high and the other too low.
+    misread = run_with(List.filled_by(elevations.size, i => {
+      seen(900, (try elevations[i]) + (if i + 1 == span.to { -1 } else { 1 }))
+    }))
+
+    error = wind_on_circle(misread, span).minus(wind_on_circle(run, span)).length()
+
+    // The rule goes by the slope at each reading, which is within 0.1 m/s of this at its 1.5.
+    if error > 1.6 { expect row.notes.has("Rough") }
+    if error < 1.4 { expect not row.notes.has("Rough") }
   }
 }
