@@ -1,7 +1,8 @@
 // A wind that may be wrong says so, wherever it's shown.
 import csv
 import test_tabs { BrowserTab, css }
-import ./field { Silence, enter, released, sight }
+import ./field { Silence, enter, released, showing, sight }
+import ./rules/flights { run_with, seen }
 import ./state/speaker { Speaker }
 
 with test_tabs, Speaker = Silence {}
@@ -82,4 +83,73 @@ test "a far, low balloon's wind is labeled as rough, and isn't questioned" {
   tab = far_and_low()
   expect profile(tab) == "270° at 26 kt, Rough" + ", 270° at 18 kt".repeat(9)
   expect tab.count(css(".question")) == 0
+}
+
+test "a rough layer is labeled everywhere, wherever north is, and the briefing explains it" {
+  set_time_limit(120s)
+  tab = far_and_low()
+  from = each("270°", "280°")
+  if from == "280°" {
+    for button in ["Correct north", "Turn clockwise by +10", "Done"] { tab.click(button) }
+  }
+
+  expect tab.texts(css(".latest")) == ["1,772–1,969 ft: {from} at 26 kt · Rough"]
+  tab.click("Finish")
+  expect tab.texts(css("figure > p")) == ["Rough: 1,772–1,969 ft", "Rough: 1,772–1,969 ft"]
+  expect tab.texts(css("tbody td:has(.note)")) == ["1,772–1,969 ft Rough"]
+  expect finding(tab, 1) == ["Lowest layer", "{from} at 18 kt"]
+  expect finding(tab, 2) == ["Strongest", "{from} at 26 kt", "Rough"]
+  expect finding(tab, 4) == ["Largest shear", "8 kt", "Rough"]
+
+  meaning = "“Rough” means that the balloon was so far and low that misreading it by 0.1° could "
+    + "put the wind out by about 3 kt or more."
+  expect tab.has_text(css(".basis"), meaning)
+  tab.click("Copy")
+  copied = tab.copied() else ""
+  expect copied.lines().has("Strongest: {from} at 26 kt. 1,772–1,969 ft (Rough)")
+  expect copied.contains(meaning)
+
+  notes = List.filled(9, Text("")) + ["Rough"]
+  for button in ["Field sheet", "Download CSV"] { tab.click(button) }
+  expect tab.texts(css("tbody td:last-child")) == notes
+  expect csv.rows(tab.downloads()[0].text(), ',')[1..11].map(cells => cells[7]) == notes
+}
+
+test "a layer that's averaged over twice the time is no longer rough" {
+  set_time_limit(120s)
+  tab = far_and_low()
+  for button in ["4:30 seen", "Missed"] { tab.click(button) }
+  expect tab.texts(css(".latest")) == ["1,575–1,969 ft: 270° at 22 kt · Averaged: 4:30 missed"]
+  tab.click("Finish")
+  expect not tab.screen().contains("Rough")
+}
+
+test "keeping a sighting leaves its layer rough" {
+  tab = released()
+  sight(tab, "90", "2")
+  expect profile(tab) == "270° at 57.3 m/s, In doubt, Rough"
+  tab.click("Yes, keep it")
+  expect profile(tab) == "270° at 57.3 m/s, Unusual, but checked, Rough"
+}
+
+test "eighty rough layers take one band of a map's key, and crowd out no other label" {
+  set_time_limit(120s)
+  var sightings = List.filled(90, seen(900, 120))
+  sightings[88] = seen(1000, 120)
+  tab = showing(run_with(sightings))
+  tab.click("Yes, keep it")
+  expect tab.texts(css("figure > p")) == [
+    "In doubt: 5,340–5,400 m",
+    "Unusual, but checked: 5,280–5,340 m",
+    "Next to a doubt: 5,280–5,340 m",
+    "Rough: 540–5,400 m",
+  ]
+
+  for (width, height) in [(375, 553), (1280, 800)] {
+    tab.resize(width, height)
+    layers = tab.bounding_boxes(css(".profile li"))
+    for i, words in tab.bounding_boxes(css(".profile li > div")) {
+      expect words.height <= layers[i].height
+    }
+  }
 }

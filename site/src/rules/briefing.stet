@@ -2,12 +2,12 @@
 // so they can't disagree. It reports winds, and leaves whether to fly to the pilot.
 import fields { Fields }
 import ./angles
-import ./doubts { doubts_of }
+import ./doubts { doubts_of, rough_error }
 import ./run { Run }
 import ./steering { narrowest_arc }
 import ./winds { Layer, layers_of }
 import ./wording {
-  Units, direction, has_labels, layer_notes, north_name, signed_degrees, with_notes,
+  Units, direction, has_labels, layer_notes, north_name, rough_label, signed_degrees, with_notes,
 }
 
 pub data Row { layer: Layer, band: Text, from: Text, toward: Text, speed: Text, notes: List<Text> }
@@ -54,7 +54,7 @@ pub fn briefing_of(run: Run, units: Units) -> Briefing? {
 
   Briefing {
     findings: findings.filter_map(finding => finding),
-    basis: basis(run, (try rows.last()).layer.top, units),
+    basis: meaning_of_rough(rows, units) + basis(run, (try rows.last()).layer.top, units),
     rows: rows.reversed(),
   }
 }
@@ -153,6 +153,12 @@ fn notes_of(one: Row, other: Row) -> List<Text> {
   claim every note in one.notes + other.notes { result.has(note) }
 
   one.notes + other.notes.filter(note => not one.notes.has(note))
+}
+
+fn meaning_of_rough(rows: [Row], units: Units) -> Text {
+  if not rows.any(row => row.notes.has(rough_label)) { return "" }
+  "“{rough_label}” means that the balloon was so far and low that misreading it by 0.1° could put "
+    + "the wind out by about {units.speed(rough_error)} or more. "
 }
 
 fn basis(run: Run, top: F64, units: Units) -> Text {

@@ -10,6 +10,7 @@ const fastest_at_surface = 10.0
 const fastest_aloft = 25.0
 const usual_change = 3.0
 const change_per_meter_climbed = 0.01
+pub const rough_error = 1.5
 
 // How far off a careful reading may still be, in tenths of a degree.
 const reading_error = 1
@@ -223,10 +224,21 @@ fn is_jump(run: Run, below: Span, span: Span) -> Bool {
 // balloon gets low and far. It goes by the span's bottom, so that a mistyped elevation can't excuse
 // itself.
 fn blur(run: Run, span: Span) -> F64 {
-  bottom = run.sighting(span.from) else return 0.0
-  sine = angles.to_radians(bottom.elevation).sin()
-  meters = run.plan.height_at(span.from) * angles.to_radians(reading_error) / (sine * sine)
-  2.0 * meters / F64(run.plan.seconds_at(span.to - span.from))
+  2.0 * misreading_shift(run, span.from) / F64(run.plan.seconds_at(span.to - span.from))
+}
+
+// Whether reading errors at a span's two ends could put its wind well out. That's no reason to
+// doubt either sighting, since reading it again wouldn't help.
+pub fn is_rough(run: Run, span: Span) -> Bool {
+  meters = misreading_shift(run, span.from) + misreading_shift(run, span.to)
+  meters / F64(run.plan.seconds_at(span.to - span.from)) > rough_error
+}
+
+// The meters that a reading error in its elevation moves a sighting. The release isn't read.
+fn misreading_shift(run: Run, number: Int) -> F64 {
+  sighting = run.sighting(number) else return 0.0
+  sine = angles.to_radians(sighting.elevation).sin()
+  run.plan.height_at(number) * angles.to_radians(reading_error) / (sine * sine)
 }
 
 fn expected_sighting(run: Run, below: Span, span: Span) -> Sighting {

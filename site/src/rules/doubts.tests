@@ -77,3 +77,9 @@ test "the allowance for misreading is twice what 0.1° moves the bottom, over th
   run = run_with(List.filled(10, seen(0, 50)) + [none, seen(0, 450)])
   expect blur(run, Span { from: 10, to: 12 }).is_near(2.0 * 137.9 / 60.0, 0.01)
 }
+
+test "a layer is rough above 1.5 m/s, with nothing for the release" {
+  // At 60 m, 0.1° moves the balloon by 43.9 m at 2.8°, and by 47.2 m at 2.7°.
+  expect not is_rough(run_with([seen(0, 28)]), Span { from: 0, to: 1 })
+  expect is_rough(run_with([seen(0, 27)]), Span { from: 0, to: 1 })
+}

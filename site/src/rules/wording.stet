@@ -1,9 +1,9 @@
 // How times, angles and measures are written.
 import json { Json }
 import ./angles { Bearing, whole_degrees }
-import ./doubts { Doubt, doubts_of, is_next_to_doubt }
+import ./doubts { Doubt, doubts_of, is_next_to_doubt, is_rough }
 import ./run { Plan, Reference, Run, Sighting }
-import ./spans { Span, spans_of }
+import ./spans { Span, joined, spans_of }
 import ./winds { Layer, layers_of }
 
 // A unit of speed has the meters that it covers in an hour.
@@ -117,7 +117,15 @@ pub fn neighbor_bands(layers: [Layer], doubts: [Doubt], units: Units) -> List<Te
   listed.map(layer => units.band(layer.bottom, layer.top))
 }
 
+// The heights that a map's key lists as rough. Most of a long run may be, so layers that touch are
+// given as one band.
+pub fn rough_bands(run: Run, units: Units) -> List<Text> {
+  stretches = joined(spans_of(run).filter(span => is_rough(run, span)))
+  stretches.map(span => units.band(run.plan.height_at(span.from), run.plan.height_at(span.to)))
+}
+
 pub const neighbor_label = "Next to a doubt"
+pub const rough_label = "Rough"
 
 pub fn doubt_label(is_checked: Bool) -> Str {
   if is_checked { "Unusual, but checked" } else { "In doubt" }
@@ -143,10 +151,12 @@ pub fn layer_notes(run: Run, doubts: [Doubt], span: Span) -> List<Text> {
     gap_note(run.plan, span) == note
       or doubt_note(doubts, span.to) == note
       or (note == "Next to a doubt" and is_next_to_doubt(doubts, span))
+      or (note == "Rough" and is_rough(run, span))
   }
 
   var notes = [gap_note(run.plan, span), doubt_note(doubts, span.to)].filter_map(note => note)
   if is_next_to_doubt(doubts, span) { notes.push(neighbor_label) }
+  if is_rough(run, span) { notes.push(rough_label) }
   notes
 }
 
@@ -154,6 +164,7 @@ pub spec fn has_labels(run: Run, doubts: [Doubt], span: Span, notes: [Text]) -> 
   (if gap_note(run.plan, span) is some(note) { notes.has(note) })
     and (if doubt_note(doubts, span.to) is some(note) { notes.has(note) })
     and (if is_next_to_doubt(doubts, span) { notes.has("Next to a doubt") })
+    and (if is_rough(run, span) { notes.has("Rough") })
 }
 
 // So a gale, or a wind from across a gap, never passes for an ordinary reading.

@@ -6,6 +6,7 @@ import widgets/toasts
 import ../rules/briefing { Finding, Row, briefing_of }
 import ../rules/logbook { Flight, practice_warning }
 import ../rules/run { longest_schedule }
+import ../rules/wording { rough_label }
 import ../state/preferences
 import ./chart { hue_of }
 import ./drift_fan { DriftFan }
@@ -68,7 +69,9 @@ view Findings(findings: List<Finding>) {
         <dt>{finding.title}</dt>
         <dd class="figure">{finding.figure}</dd>
         <dd>{finding.detail}</dd>
-        for note in finding.notes { <dd class="note">{note}</dd> }
+        for note in finding.notes {
+          <dd class="note" class.rough={note == rough_label}>{note}</dd>
+        }
       </div>
     }
   </dl>
@@ -83,7 +86,9 @@ view Layers(rows: List<Row>) {
       match field {
         "band" => {
           <span class="band">{row.band}</span>
-          for note in row.notes { <small class="note">" {note}"</small> }
+          for note in row.notes {
+            <small class="note" class.rough={note == rough_label}>" {note}"</small>
+          }
         }
         "toward" => {
           <span class="heading">

@@ -7,9 +7,9 @@
 .balloon { fill: var(--balloon); stroke: var(--foreground); stroke-width: 1.5 }
 .north { fill: var(--muted-foreground) }
 text { fill: var(--muted-foreground); font-size: 13px; dominant-baseline: central }
-.gap-key, .doubt-key { margin: 0; padding: 0.5rem 0.9rem; font-size: 0.85rem; color: var(--gap-color) }
+.gap-key, .doubt-key, .rough-key { margin: 0; padding: 0.5rem 0.9rem; font-size: 0.85rem; color: var(--gap-color) }
 .doubt-key { color: var(--doubt) }
-p + .doubt-key { padding-top: 0 }
+p + :is(.doubt-key, .rough-key) { padding-top: 0 }
 span { white-space: nowrap }
 
 /* Beside the keypad the map is drawn large, and its text would grow with it. */

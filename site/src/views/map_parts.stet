@@ -4,7 +4,10 @@ import ../rules/doubts { doubts_of }
 import ../rules/map_frame { Spot, side }
 import ../rules/run { Run }
 import ../rules/winds { layers_of }
-import ../rules/wording { averaged_bands, doubt_label, doubted_bands, neighbor_bands, neighbor_label }
+import ../rules/wording {
+  averaged_bands, doubt_label, doubted_bands, neighbor_bands, neighbor_label, rough_bands,
+  rough_label,
+}
 import ../state/preferences
 
 // The rings run on past the square, to fill a box of any shape.
@@ -54,6 +57,7 @@ pub view MapKey(run: Run) {
     label={neighbor_label}
     bands={neighbor_bands(@layers, @doubts, preferences.units)}
   />
+  <KeyLine class="rough-key" label={rough_label} bands={rough_bands(run, preferences.units)}/>
 }
 
 view KeyLine(label: Str, bands: [Text], ...p) {

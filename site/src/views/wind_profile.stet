@@ -2,7 +2,7 @@
 import ../rules/doubts { doubts_of }
 import ../rules/run { Run }
 import ../rules/winds { Layer, layers_of }
-import ../rules/wording { layer_notes }
+import ../rules/wording { layer_notes, rough_label }
 import ../state/preferences
 import ./chart { Chart, hue_of }
 
@@ -20,16 +20,20 @@ pub view WindProfile(run: Run) {
     } else {
       <ol class="profile" tabindex="0" aria-label="Layers, from the top down">
         for layer in @layers.reversed() {
+          intervals = layer.span.to - layer.span.from
           <li
             class.averaged={layer.span.is_averaged()}
             style.color="hsl({hue_of(layer, @layers)} 80% 72%)"
-            style.grid-row="span {layer.span.to - layer.span.from}"
+            style.grid-row="span {intervals}"
+            style.min-height="calc({intervals} * 2.1rem)"
           >
             <span class="height">{preferences.units.length(layer.top)}</span>
             <WindArrow layer={layer}/>
             <div>
               <b class="wind">{preferences.units.wind(layer)}</b>
-              for note in layer_notes(run, @doubts, layer.span) { <small>{note}</small> }
+              for note in layer_notes(run, @doubts, layer.span) {
+                <small class.rough={note == rough_label}>{note}</small>
+              }
             </div>
             <span class="bar" style.width="{(100.0 * layer.speed / @full_speed).round()}%"></span>
           </li>
