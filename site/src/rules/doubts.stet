@@ -1,8 +1,8 @@
 // Picks out the sightings that imply an unlikely wind. A doubt never changes or drops a sighting,
 // since a sharp change at dawn may be real, and is just what pilots need to hear about.
 import ./angles
-import ./run { Footing, North, Run, Sighting }
-import ./spans { Span, bridges_only_gaps }
+import ./run { Footing, North, Run, Sighting, recorded }
+import ./spans { Span, bridges_only_gaps, spans_of }
 import ./winds { Layer, layers_of, position_on_circle, sighting_over, wind_on_circle }
 
 // These are in meters a second.
@@ -136,6 +136,21 @@ pub proof fn only_the_kept_wind_is_checked(earlier: Run, asked: Doubt, later: Ru
   }
 }
 
+// Keeping a sighting changes no layer's wind, and leaves a rough one rough.
+pub proof fn keeping_changes_no_wind(run: Run, doubt: Doubt, now: Moment, span: Span) {
+  spec answered = recorded(run, doubt.number(), doubt.kept(), now)
+
+  require is_about(run, doubt) and spans_of(run).has(span)
+
+  claim bridges_only_gaps(answered, span)
+  claim identical(wind_on_circle(answered, span), wind_on_circle(run, span))
+  claim is_rough(answered, span) == is_rough(run, span)
+
+  prove identical(answered.plan, run.plan)
+  prove identical(misreading_shift(answered, span.from), misreading_shift(run, span.from))
+  prove identical(misreading_shift(answered, span.to), misreading_shift(run, span.to))
+}
+
 // Correcting north clears no doubt, and reopens none. Since it can be turned back, it raises none.
 pub proof fn correcting_north_keeps_each_doubt(run: Run, north: North) {
   spec corrected = run.with_north(north)
@@ -145,7 +160,7 @@ pub proof fn correcting_north_keeps_each_doubt(run: Run, north: North) {
 
   claim every doubt in doubts_of(run) {
     any other in doubts_of(corrected) {
-      other.number() == doubt.number() and other.is_checked() == doubt.is_checked()
+      other.layer.span == doubt.layer.span and other.is_checked() == doubt.is_checked()
     }
   }
 
@@ -178,9 +193,8 @@ pub fn open_doubts_of(run: Run) -> List<Doubt> {
 
 // Either of a doubted layer's sightings may be the slip, and each feeds another layer's wind too.
 pub fn is_next_to_doubt(doubts: [Doubt], span: Span) -> Bool {
-  open = doubts.filter(doubt => not doubt.is_checked())
-  open.any(doubt => doubt.number() == span.from or doubt.layer.span.from == span.to)
-    and not open.any(doubt => doubt.number() == span.to)
+  if doubts.any(it => not it.is_checked() and it.number() == span.to) { return false }
+  doubts.any(it => not it.is_checked() and it.layer.span.touches(span))
 }
 
 // One bad sighting can put the next two in doubt as well, so the one that she's just saved is asked

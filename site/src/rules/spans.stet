@@ -8,6 +8,8 @@ pub fn Span.missed_count(self) -> Int { @to - @from - 1 }
 
 pub fn Span.is_averaged(self) -> Bool { @missed_count() > 0 }
 
+pub fn Span.touches(self, other: Span) -> Bool { @to == other.from or @from == other.to }
+
 pub fn spans_of(run: Run) -> List<Span> {
   // The spans go up from the ground, with no hole or overlap.
   claim every i, span in result {

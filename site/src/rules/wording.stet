@@ -2,7 +2,7 @@
 import json { Json }
 import ./angles { Bearing, whole_degrees }
 import ./doubts { Doubt, doubts_of, is_next_to_doubt, is_rough }
-import ./run { Plan, Reference, Run, Sighting }
+import ./run { North, Plan, Reference, Run, Sighting }
 import ./spans { Span, joined, spans_of }
 import ./winds { Layer, layers_of }
 
@@ -200,6 +200,24 @@ pub proof fn a_doubt_labels_each_wind_that_shares_a_sighting(run: Run, span: Spa
 
 spec fn share_a_sighting(one: Span, other: Span) -> Bool {
   any end in [one.from, one.to] { end == other.from or end == other.to }
+}
+
+pub proof fn correcting_north_changes_no_label(run: Run, north: North, span: Span) {
+  spec corrected = run.with_north(north)
+
+  require layers_of(run) returns _ and layers_of(corrected) returns _
+  require doubts_of(run) returns _ and doubts_of(corrected) returns _
+  require spans_of(run).has(span)
+
+  claim layer_notes(corrected, doubts_of(corrected), span) == layer_notes(run, doubts_of(run), span)
+
+  doubts.correcting_north_keeps_each_doubt(run, north)
+  prove identical(corrected.with_north(run.north), run)
+  doubts.correcting_north_keeps_each_doubt(corrected, run.north)
+  (before, after) = (doubts_of(run), doubts_of(corrected))
+  prove doubt_note(after, span.to) == doubt_note(before, span.to)
+  prove is_next_to_doubt(after, span) == is_next_to_doubt(before, span)
+  prove is_rough(corrected, span) == is_rough(run, span)
 }
 
 pub fn with_notes(line: Str, notes: [Text]) -> Text {
