@@ -4,6 +4,8 @@ import ../state/speaker { Speaker }
 
 with test_tabs, Speaker = Silence {}
 
+const forward = css("footer .primary")
+
 test "what's set in each step goes into the winds" {
   tab = open_tab("/")
   tab.click("Start a wind run")
@@ -69,4 +71,13 @@ test "the setup outlasts a reload, and is forgotten once she leaves the guide" {
   tab.click("Back")
   tab.reload()
   expect tab.is_visible("Start a wind run")
+}
+
+test "a double press neither skips sighting north nor starts the countdown" {
+  (step, title) = each(("1 Level", "Sight north"), ("3 Lift", "Ready to let go"))
+  tab = open_tab("/")
+  for button in ["Start a wind run", step, forward] { tab.click(button) }
+  wait(150ms)
+  tab.click(forward)
+  expect tab.texts(css("h1")) == [title] and tab.count(css(".countdown")) == 0
 }
