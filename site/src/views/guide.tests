@@ -81,3 +81,41 @@ test "a double press neither skips sighting north nor starts the countdown" {
   tab.click(forward)
   expect tab.texts(css("h1")) == [title] and tab.count(css(".countdown")) == 0
 }
+
+test "on every step, either button ignores a press for 0.6 s after either was taken" {
+  set_time_limit(120s)
+  (from, first) = each((0, 1), (1, 1), (2, 1), (1, -1), (2, -1), (3, -1))
+  second = each(1, -1)
+  tab = open_tab("/")
+  for button in ["Start a wind run", css("nav :nth-child({from + 1})"), button_for(first)] {
+    tab.click(button)
+  }
+
+  // The presses that are ignored don't make the wait longer.
+  for pause in [0ms, 150ms, 440ms] {
+    wait(pause)
+    tab.click(button_for(second))
+    expect tab.texts(css("h1")) == [title_at(from + first)]
+  }
+
+  wait(10ms)
+  tab.click(button_for(second))
+  expect tab.texts(css("h1")) == [title_at(from + first + second)]
+}
+
+fn button_for(steps: Int) -> Str {
+  if steps > 0 { forward } else { "Back" }
+}
+
+// The first screen comes before the steps, and the run after them.
+fn title_at(place: Int) -> Text {
+  if place < 0 { "Pilot Balloon Wind Run" } else { Step.all.get(place)?.title else "Wind run" }
+}
+
+test "the numbered steps neither wait nor make the buttons wait" {
+  tab = open_tab("/")
+  for button in ["Start a wind run", "2 North", forward] { tab.click(button) }
+  expect tab.is_visible("Check the lift")
+  tab.click("1 Level")
+  expect tab.is_visible("Level the theodolite")
+}
