@@ -14,11 +14,17 @@ pub Silence is Speaker {
   fn play(self, _cue: Cue) {}
 }
 
+// For a button after which the next press would otherwise be taken for a bounce.
+pub fn press_and_pause(tab: BrowserTab, button: Str) {
+  tab.click(button)
+  wait(1s)
+}
+
 // Goes from the guide's first step to the countdown, with a climb of 120 m a minute.
 pub fn hurry_through_guide(tab: BrowserTab) {
   tab.click("3 Lift")
   if not tab.is_visible("120 m/min") { tab.click("Assumed climb −1") }
-  tab.click("The lift is right")
+  press_and_pause(tab, "The lift is right")
   tab.click("Count down to release")
 }
 

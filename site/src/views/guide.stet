@@ -5,7 +5,7 @@ import ../rules/run { Reference }
 import ../rules/setup { Balloon, Setup, intervals }
 import ../rules/wording { degrees, north_name }
 import ../state/preferences
-import ./controls { Choice, Nudge, Stepper }
+import ./controls { Choice, Nudge, Stepper, bounce_time }
 import ./sketches
 
 pub table Step | label: Str | title: Str {
@@ -41,7 +41,16 @@ pub data Progress is Json {
 pub view Guide(edit progress: Progress, on.leave, on.release) {
   live step = @progress.step
 
+  // The next step's buttons appear under her finger, where a second tap would skip that step.
+  action press(steps: Int) {
+    skip if running
+
+    go(steps)
+    await sleep(bounce_time)
+  }
+
   fn go(steps: Int) {
+    if @step is :let_go and steps > 0 { return on.release() }
     @progress.step = Step.all.get(Int(@step) + steps) else return on.leave()
     Window.focus("step-title")
   }
@@ -67,8 +76,8 @@ pub view Guide(edit progress: Progress, on.leave, on.release) {
         :let_go => <LetGo setup={edit @progress.setup}/>
       }
       <footer>
-        <button on.click={go(-1)}>"Back"</button>
-        <button class="primary" on.click={if @step is :let_go { on.release() } else { go(1) }}>
+        <button on.click={press(-1)}>"Back"</button>
+        <button class="primary" on.click={press(1)}>
           match @step {
             :level => "It's level"
             :north => "North reads {degrees(@progress.setup.circle_at_north)}°"

@@ -1,5 +1,5 @@
 import test_tabs { css, open_tab, wait }
-import ../field { Silence, enter, hurry_through_guide, winds }
+import ../field { Silence, enter, hurry_through_guide, press_and_pause, winds }
 import ../state/speaker { Speaker }
 
 with test_tabs, Speaker = Silence {}
@@ -9,13 +9,13 @@ const forward = css("footer .primary")
 test "what's set in each step goes into the winds" {
   tab = open_tab("/")
   tab.click("Start a wind run")
-  tab.click("It's level")
+  press_and_pause(tab, "It's level")
   for nudge in ["−10", "−10", "+0.1"] { tab.click("The circle reads {nudge}") }
-  tab.click("North reads 340.1°")
+  press_and_pause(tab, "North reads 340.1°")
   tab.click("Pilot, 30 g")
   tab.click("Free lift +10")
   expect tab.texts(css("output")) == ["135 g", "178 m/min"]
-  tab.click("The lift is right")
+  press_and_pause(tab, "The lift is right")
   tab.click("20 s")
   expect tab.texts(css(".outlook"))
     == ["Climbing 584 ft a minute, the balloon gives you a wind for every 195 ft."]
@@ -31,14 +31,14 @@ test "calling off the release, and going back, lose nothing" {
   tab.click(leveling[0])
   tab.click("3 Lift")
   tab.click("Assumed climb +10")
-  tab.click("The lift is right")
+  press_and_pause(tab, "The lift is right")
   tab.click("Count down to release")
   tab.click("Not yet")
-  tab.click("Back")
+  press_and_pause(tab, "Back")
   expect tab.texts(css("output")) == ["20 g", "131 m/min"]
-  for _ in 0..2 { tab.click("Back") }
+  for _ in 0..2 { press_and_pause(tab, "Back") }
   expect tab.is_checked(leveling[0])
-  tab.click("Back")
+  press_and_pause(tab, "Back")
   expect tab.is_visible("Start a wind run")
 }
 
@@ -66,9 +66,9 @@ test "the setup outlasts a reload, and is forgotten once she leaves the guide" {
 
   tab.reload()
   expect tab.is_visible("North reads 10.0°")
-  tab.click("Back")
+  press_and_pause(tab, "Back")
   expect tab.is_checked(leveling[0])
-  tab.click("Back")
+  press_and_pause(tab, "Back")
   tab.reload()
   expect tab.is_visible("Start a wind run")
 }

@@ -5,10 +5,9 @@ import ../rules/run { Run }
 import ../rules/wording { clock, reading }
 import ../state/pad
 import ../state/preferences
+import ./controls { bounce_time }
 
 // The next question appears under her finger, where a glove's second tap would answer it unread.
-const bounce_time = 600ms
-
 fn keep(doubt: Doubt) {
   pad.keep(doubt)
   await sleep(bounce_time)
