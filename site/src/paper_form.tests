@@ -5,16 +5,27 @@ import ./field { Silence, released }
 import ./rules/flights { gap_labels, run_with, seen }
 import ./rules/logbook { Logbook }
 import ./rules/run { Sighting }
-import ./rules/wording { reading }
+import ./rules/wording { clock, reading }
 import ./state/speaker { Speaker }
 
 with test_tabs, Speaker = Silence {}
 
 type Degrees = Int where 1 <= it <= 89
-type Step = dawdle | pick(u8) | sight(Degrees, Degrees) | miss | keep | turn_north | reload
 
-// What she'd have on a paper form, with her pencil on the line `picked`.
-data Form { seconds: Int, lines: List<Sighting?> = [], picked: Int? = none, turn: Int = 0 }
+// If she's behind, `is_latest` says that she read these at the latest call, and forgot Missed.
+data Entry { bearing: Degrees, elevation: Degrees, is_latest: Bool, is_slow: Bool }
+
+type Step = dawdle | pick(u8) | brush_keypad | sight(Entry) | miss | keep | turn_north | reload
+
+// What she'd have on a paper form, with her pencil on the line `picked`. `caught_up_at` is when she
+// last said that she was typing an earlier line.
+data Form {
+  seconds: Int,
+  lines: List<Sighting?> = [],
+  picked: Int? = none,
+  caught_up_at: Int = 0,
+  turn: Int = 0,
+}
 
 fn Form.number(self) -> Int { @picked else (@lines.size + 1) }
 
@@ -31,6 +42,30 @@ fn wait_for_call(edit form: Form) {
   form.seconds += seconds
 }
 
+fn type_entry(tab: BrowserTab, edit form: Form, entry: Entry) {
+  latest = form.seconds / 30
+  is_unclear = form.picked is none and latest > form.number() and latest * 30 > form.caught_up_at
+  field.press_keys(tab, "{entry.bearing}")
+  if entry.is_slow {
+    wait(20s)
+    form.seconds += 20
+  }
+
+  field.enter(tab, "", "{entry.elevation}")
+  answers = [form.number(), latest].map(line => "It was {clock(line * 30)}")
+  offered = tab.texts(css(".question button")).filter(label => label.starts_with("It was"))
+  expect offered == if is_unclear { answers } else { [] }
+  if is_unclear and entry.is_latest {
+    tab.click(answers[1])
+    form.picked = latest
+  } else if is_unclear {
+    tab.click(answers[0])
+    form.caught_up_at = form.seconds
+  }
+
+  form.write(seen(entry.bearing * 10, entry.elevation * 10))
+}
+
 fn take_step(tab: BrowserTab, edit form: Form, step: Step) {
   match step {
     :dawdle => {
@@ -42,10 +77,13 @@ fn take_step(tab: BrowserTab, edit form: Form, step: Step) {
       tab.click(css(".schedule li:nth-child({line}) button"))
       form.picked = line
     }
-    :sight(bearing, elevation) => {
+    :brush_keypad => {
       wait_for_call(edit form)
-      field.enter(tab, "{bearing}", "{elevation}")
-      form.write(seen(bearing * 10, elevation * 10))
+      tab.click("Erase")
+    }
+    :sight(entry) => {
+      wait_for_call(edit form)
+      type_entry(tab, edit form, entry)
     }
     :miss => {
       wait_for_call(edit form)
