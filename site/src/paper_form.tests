@@ -90,7 +90,11 @@ fn take_step(tab: BrowserTab, edit form: Form, step: Step) {
       tab.click("Missed")
       form.write(none)
     }
-    :keep => if tab.is_visible("Yes, keep it") { tab.click("Yes, keep it") }
+    :keep => if tab.is_visible("Yes, keep it") {
+      wait(1s)
+      form.seconds += 1
+      tab.click("Yes, keep it")
+    }
     :turn_north => {
       for button in ["Correct north", "Turn clockwise by −10", "Done"] { tab.click(button) }
       form.turn -= 10

@@ -13,7 +13,15 @@ pub Field is Json
 pub type Digit = Int where 0 <= it <= 9
 pub type Key = digit(Digit) | point | erase
 
-pub data Draft is Json { bearing: Text = "", elevation: Text = "", field: Field = :bearing }
+// `called_at_start` is how many sightings had been called when she began typing, or none if she
+// picked its moment herself. `held` has its angles while Save is asking when they were read.
+pub data Draft is Json {
+  bearing: Text = "",
+  elevation: Text = "",
+  field: Field = :bearing,
+  called_at_start: Int? = none,
+  held: Sighting? = none,
+}
 
 // What stops a draft from being a sighting.
 pub data Problem { field: Field, advice: Text }

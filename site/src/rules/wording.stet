@@ -78,9 +78,13 @@ pub fn gap_note(plan: Plan, span: Span) -> Text? {
   claim if result is some(note) { note.starts_with("Averaged: ") }
 
   if not span.is_averaged() { return none }
+  "Averaged: {missed_times(plan, span)} missed"
+}
+
+// The moments that a span passes over.
+pub fn missed_times(plan: Plan, span: Span) -> Text {
   (first, last) = (clock(plan.seconds_at(span.from + 1)), clock(plan.seconds_at(span.to - 1)))
-  times = if span.missed_count() == 1 { first } else { "{first}–{last}" }
-  "Averaged: {times} missed"
+  if span.missed_count() == 1 { first } else { "{first}–{last}" }
 }
 
 // The heights that a map's key lists as averaged.

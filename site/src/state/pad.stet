@@ -1,9 +1,11 @@
 // Which sighting the keypad is on, and what's been typed. The clock never moves the keypad: it
 // stays on a sighting until she saves it, marks it missed or picks another.
+import json { Json }
 import storage
 import widgets/toasts
 import ../rules/doubts { Doubt, doubts_of, next_question, open_doubts_of }
 import ../rules/draft { Draft, Field, Key }
+import ../rules/lateness { other_moment }
 import ../rules/logbook { Flight }
 import ../rules/run { Sighting }
 import ../rules/wording { clock, degrees, reading }
@@ -15,7 +17,14 @@ import ./speaker
 live drafts = storage.slot("drafts", Map<Text, Draft>(), area: :session)
 live draft_key = "{flights.open_id else 0}/{@number}"
 
+// For each run, how many sightings had been called when she last chose the keypad's moment.
+data Answers is Json { called: Map<Int, Int> = Map() }
+
+live answers = storage.slot("answers", Answers {}, area: :session)
+
+// Typing sets `picked` too, but doesn't say that she knows which moment the keypad is on.
 var picked: Int? = none
+var is_own_pick = false
 var last_settled = 0
 pub var advice: Text? = none
 
@@ -36,6 +45,19 @@ pub live open_doubts = flights.open.map(flight => open_doubts_of(flight.run)) el
 live is_busy = @number < @next_number or (@picked is not none and not @typing.is_empty())
 pub live question = if @is_busy { none } else { next_question(@open_doubts, @last_settled) }
 
+// Angles that aren't filed until she says which of two sightings they are.
+pub data Held { sighting: Sighting, on_keypad: Int, latest: Int }
+
+live called_at_answer = @answers.value.called.get(flights.open_id else 0) else 0
+live latest_offered =
+  flights.open.map(flight => other_moment(flight, @number, @typing, @called_at_answer)) else none
+
+pub live held = if @typing.held is some(sighting) and @latest_offered is some(latest) {
+  some(Held { sighting, on_keypad: @number, latest })
+} else {
+  none
+}
+
 task start_afresh {
   restart on flights.open_id
 
@@ -50,7 +72,15 @@ task follow_finish {
   return_to_next()
 }
 
+// Picking a moment says which she means, so it takes the place of being asked.
 pub fn pick(chosen: Int) {
+  if @typing.held is not none { set_draft(Draft { ..@typing, held: none }) }
+  stay_on(chosen)
+  @is_own_pick = true
+  if not @typing.is_empty() { set_draft(Draft { ..@typing, called_at_start: none }) }
+}
+
+fn stay_on(chosen: Int) {
   speaker.wake()
   if @picked != chosen {
     @picked_doubt = @doubts.first_where(doubt => doubt.number() == chosen)
@@ -61,22 +91,27 @@ pub fn pick(chosen: Int) {
 }
 
 pub fn choose_field(field: Field) {
-  pick(@number)
+  stay_on(@number)
   set_draft(Draft { ..@typing, field })
 }
 
 pub fn press(key: Key) {
+  run = flights.open?.run else return
   if not @is_ready { return }
 
   // Once she's begun, not even a save from another tab moves the keypad on.
-  pick(@number)
-  var pressed = copy @typing
+  stay_on(@number)
+  var pressed = Draft { ..@typing, held: none }
+  if pressed.is_empty() {
+    pressed.called_at_start = if @is_own_pick { none } else { run.called(Clock.now()) }
+  }
+
   pressed.press(key)
   set_draft(pressed)
 }
 
 pub fn fill(sighting: Sighting) {
-  pick(@number)
+  stay_on(@number)
   set_draft(Draft {
     bearing: degrees(sighting.bearing),
     elevation: degrees(sighting.elevation),
@@ -104,12 +139,30 @@ pub fn enter() {
       leave_unchanged()
     } else {
       typed = @typing.read(@earlier)
-      settle(@picked_doubt?.retyped(typed) else typed)
+      if @latest_offered is none {
+        settle(@picked_doubt?.retyped(typed) else typed)
+      } else {
+        stay_on(@number)
+        set_draft(Draft { ..@typing, held: typed })
+      }
     }
   } catch problem {
     choose_field(problem.field)
     @advice = problem.advice
   }
+}
+
+pub fn file_on_keypad(asked: Held) {
+  flight = flights.open else return
+  (id, called) = (flight.id, flight.run.called(Clock.now()))
+  @answers.change(all => all.called[id] = called)
+  settle(asked.sighting)
+}
+
+pub fn file_at_latest(asked: Held) {
+  drop_draft()
+  stay_on(asked.latest)
+  settle(asked.sighting)
 }
 
 pub fn mark_missed() { settle(none) }
@@ -157,6 +210,7 @@ pub fn leave_unchanged() {
 
 fn return_to_next() {
   @picked = none
+  @is_own_pick = false
   @picked_doubt = none
   @advice = none
 }

@@ -52,7 +52,8 @@ test "an impossible angle isn't saved, and can be erased" {
 test "pressing Save twice doesn't spend the next sighting" {
   tab = released()
   wait(30s)
-  sight(tab, "90", "45")
+  press_keys(tab, "9")
+  sight(tab, "0", "45")
   tab.click(css("#enter-key"))
   expect schedule(tab) == ["0:30 seen", "1:00 to type", "1:30 next"]
 }
@@ -110,6 +111,7 @@ test "a save from a second tab doesn't move angles that are half typed in the fi
   wait(60s)
   press_keys(tab, "9")
   enter(other, "90", "45")
+  other.click("It was 0:30")
   enter(other, "92", "44")
   enter(tab, "1", "45")
   other.click("0:30 seen")

@@ -2,8 +2,9 @@
 // the question never costs her the next sighting.
 import ../rules/doubts { Doubt }
 import ../rules/run { Run }
-import ../rules/wording { clock, reading }
-import ../state/pad
+import ../rules/spans { Span }
+import ../rules/wording { clock, missed_times, reading }
+import ../state/pad { Held }
 import ../state/preferences
 import ./controls { bounce_time }
 
@@ -11,6 +12,43 @@ import ./controls { bounce_time }
 fn keep(doubt: Doubt) {
   pad.keep(doubt)
   await sleep(bounce_time)
+}
+
+// So does a doubt about the angles whose moment she has just chosen.
+action wait_out_bounce() {
+  restart if running
+
+  await sleep(bounce_time)
+}
+
+pub view WhichMoment(run: Run, held: Held) {
+  on_keypad = clock(run.plan.seconds_at(held.on_keypad))
+  latest = clock(run.plan.seconds_at(held.latest))
+  skipped = missed_times(run.plan, Span { from: held.on_keypad - 1, to: held.latest })
+
+  <div class="question">
+    <strong>"When did you read {reading(held.sighting)}?"</strong>
+    <p>
+      "The keypad is on {on_keypad}, but {latest} had been called when you began. "
+      "Choosing {latest} leaves {skipped} as missed."
+    </p>
+    <button
+      on.click={
+        wait_out_bounce()
+        pad.file_on_keypad(held)
+      }
+    >
+      "It was {on_keypad}"
+    </button>
+    <button
+      on.click={
+        wait_out_bounce()
+        pad.file_at_latest(held)
+      }
+    >
+      "It was {latest}"
+    </button>
+  </div>
 }
 
 pub view Question(run: Run, doubt: Doubt) {
@@ -28,7 +66,11 @@ pub view Question(run: Run, doubt: Doubt) {
         }
       }
     </p>
-    <button on.click={pad.pick(doubt.number())}>"Retype it"</button>
-    <button on.click={await keep(doubt)}>"Yes, keep it"</button>
+    <button on.click={if not wait_out_bounce.running { pad.pick(doubt.number()) }}>
+      "Retype it"
+    </button>
+    <button on.click={if not wait_out_bounce.running { await keep(doubt) }}>
+      "Yes, keep it"
+    </button>
   </div>
 }

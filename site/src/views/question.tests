@@ -139,7 +139,8 @@ test "a doubt's label follows its wind into the briefing and the field sheet" {
 test "a second press of Save doesn't hide the question" {
   tab = released()
   wait(30s)
-  sight(tab, "90", "4.5")
+  tab.click("9")
+  sight(tab, "0", "4.5")
   tab.click(css("#enter-key"))
   expect tab.is_visible("Was 0:30 really 90.0°, 4.5°?")
 }

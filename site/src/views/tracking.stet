@@ -6,7 +6,7 @@ import ./countdown { Countdown }
 import ./ground_track { GroundTrack }
 import ./keypad { Keypad }
 import ./prompt { Prompt }
-import ./question { Question }
+import ./question { Question, WhichMoment }
 import ./schedule { Schedule }
 import ./wind_profile { WindProfile }
 
@@ -15,7 +15,9 @@ pub view Tracking(flight: Flight) {
     <div class="console">
       <Countdown run={flight.run}/>
       <div class="message" role="status">
-        if pad.question is some(doubt) {
+        if pad.held is some(held) {
+          <WhichMoment run={flight.run} held={held}/>
+        } else if pad.question is some(doubt) {
           <Question run={flight.run} doubt={doubt}/>
         } else {
           <Prompt flight={flight}/>

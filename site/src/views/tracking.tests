@@ -43,6 +43,7 @@ test "typing everything ten minutes late gives the same winds" {
   tab = released()
   wait(10m)
   enter(tab, "90", "45")
+  tab.click("It was 0:30")
   tab.click("Missed")
   enter(tab, "135", "45")
   expect winds(tab) == ["332° at 2.4 m/s", "270° at 2.0 m/s"]
