@@ -197,6 +197,13 @@ pub fn is_next_to_doubt(doubts: [Doubt], span: Span) -> Bool {
   doubts.any(it => not it.is_checked() and it.layer.span.touches(span))
 }
 
+// The first layer has no wind below it to jump from, so a slip in its sighting shows as a jump in
+// the second. This is that sighting's number, for such a doubt.
+pub fn Doubt.other_suspect(self, run: Run) -> Int? {
+  first = try spans_of(run).first()
+  if @reason is :jump(_) and @layer.span.from == first.to { first.to } else { none }
+}
+
 // One bad sighting can put the next two in doubt as well, so the one that she's just saved is asked
 // about first.
 pub fn next_question(open: [Doubt], just_saved: Int) -> Doubt? {

@@ -49,6 +49,7 @@ pub live question = if @is_busy { none } else { next_question(@open_doubts, @las
 pub data Held { sighting: Sighting, on_keypad: Int, latest: Int }
 
 live called_at_answer = @answers.value.called.get(flights.open_id else 0) else 0
+
 live latest_offered =
   flights.open.map(flight => other_moment(flight, @number, @typing, @called_at_answer)) else none
 

@@ -1,7 +1,7 @@
 .countdown { display: flex; align-items: center; gap: 0.8rem; --ring-color: var(--sky) }
 .imminent { --ring-color: var(--sun) }
 
-svg { width: 4.25rem; flex: none }
+svg { width: 4rem; flex: none }
 .sky { fill: url(#eyepiece-sky) }
 .balloon { fill: var(--balloon); transition: r 2s }
 .crosshair { stroke: var(--night); stroke-width: 1 }

@@ -65,6 +65,9 @@ pub view Question(run: Run, doubt: Doubt) {
           "The {noun} would jump to {wind}. Had it held steady, you'd have read {reading(expected)}."
         }
       }
+      if doubt.other_suspect(run) is some(number) and run.sighting(number) is some(first) {
+        " The slip may be at {clock(run.plan.seconds_at(number))}, which has {reading(first)}."
+      }
     </p>
     <button on.click={if not wait_out_bounce.running { pad.pick(doubt.number()) }}>
       "Retype it"

@@ -1,6 +1,7 @@
 import test_tabs { BrowserTab, css, open_tab, wait }
 import ../field { Silence, enter, miss, released, schedule, showing, sight, winds }
 import ../rules/flights { run_with, seen }
+import ../rules/run { Sighting }
 import ../rules/wording { Units }
 import ../state/speaker { Speaker }
 
@@ -20,7 +21,8 @@ test "a slip is questioned at once, and retyping it settles the question" {
   tab = with_slip()
   expect asked(tab) == [
     "Was 1:00 really 213.0°, 45.0°?",
-    "The wind would jump to 060° at 4.5 m/s. Had it held steady, you'd have read 123.0°, 45.0°.",
+    "The wind would jump to 060° at 4.5 m/s. Had it held steady, you'd have read 123.0°, 45.0°. "
+      + "The slip may be at 0:30, which has 123.0°, 45.0°.",
   ]
   expect schedule(tab) == ["0:30 seen", "1:00 in doubt", "1:30 next"]
   expect tab.texts(css(".profile small")) == ["In doubt", "Next to a doubt"]
@@ -28,6 +30,19 @@ test "a slip is questioned at once, and retyping it settles the question" {
   enter(tab, "123", "")
   expect tab.is_visible("1:00 is now 123.0°, 45.0°.")
   expect asked(tab) == [] and winds(tab) == ["303° at 2.0 m/s", "303° at 2.0 m/s"]
+}
+
+test "a jump in the second layer, and no other question, quotes the first layer's sighting" {
+  (slip, right) = (seen(2130, 450), seen(1230, 450))
+  (sightings, time, quoted) = each<(List<Sighting?>, Str, Str?)>(
+    ([slip, right, right, right], "1:00", "0:30, which has 213.0°, 45.0°."),
+    ([none, slip, none, right], "2:00", "1:00, which has 213.0°, 45.0°."),
+    ([right, right, slip], "1:30", none),
+    ([none, seen(0, 45)], "1:00", none),
+  )
+  question = asked(showing(run_with(sightings)))
+  expect question[0].starts_with("Was {time} really")
+  expect question[1].cut_text(" The slip may be at ").1 == quoted
 }
 
 test "a sighting that she stands by is kept as it is, and not asked about again" {
@@ -184,7 +199,8 @@ test "each question takes an answer of its own, however the presses bounce" {
 test "the longest questions leave their buttons whole, on a phone and beside the maps" {
   set_time_limit(120s)
   slip = seen(2130, each(150, 1))
-  tab = showing(run_with(List.filled(20, seen(1230, 450)) + [none, slip]))
+  below = List.filled(19, each(seen(1230, 450), none))
+  tab = showing(run_with(below + [seen(1230, 450), none, slip]))
   for (width, height) in [(360, 740), (375, 740), (800, 1000), (1280, 800)] {
     tab.resize(width, height)
     for units in Units.all {

@@ -2,7 +2,7 @@
 .console { display: grid; grid-template: auto auto auto 1fr / minmax(0, 1fr); gap: 0.5rem }
 
 /* The message has a fixed height, so that the keys never move under a finger. */
-.message { display: grid; height: 9.5rem; overflow-y: auto }
+.message { display: grid; height: 10.25rem; overflow-y: auto }
 
 /* On a short screen the keys come first, and a long question scrolls. */
 @media (height < 45rem) {
