@@ -41,3 +41,9 @@ button, select { min-height: 3rem; touch-action: manipulation }
 @media (width < 50rem) {
   .toasts { --toasts-inset: 0 0 auto auto }
 }
+
+/* On a short one it has to end above the countdown. */
+@media (width < 50rem) and (height < 46.25rem) {
+  .toasts { margin-top: 0; padding-top: 0 }
+  .toast { margin-top: 0.2rem; padding-block: 0 }
+}

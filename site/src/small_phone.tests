@@ -1,6 +1,6 @@
 // She can't scroll in gloves between calls, so all that she needs then is in view at once.
-import test_tabs { BrowserTab, css, wait }
-import ./field { Silence, enter, released, showing, sight }
+import test_tabs { BrowserTab, css, open_tab, wait }
+import ./field { Silence, enter, hurry_through_guide, released, showing, sight }
 import ./rules/flights { run_with, seen }
 import ./state/speaker { Speaker }
 
@@ -21,9 +21,13 @@ fn expect_all_in_view(tab: BrowserTab, height: Int) {
 
 test "at 375×553 the countdown, both angles and every key are in view" {
   set_time_limit(120s)
-  tab = released()
+  tab = open_tab("/")
   tab.resize(375, 553)
-  wait(30s)
+
+  // The setup is longer than the screen, so she comes from it scrolled down.
+  tab.click("Start a wind run")
+  hurry_through_guide(tab)
+  wait(35s)
   expect tab.is_visible(css("[role=timer]")) and tab.count(css(".readout b")) == 2
   expect_all_in_view(tab, 553)
 }

@@ -13,6 +13,13 @@ svg { width: 4rem; flex: none }
 .coming span { color: var(--muted-foreground) }
 .seconds { font-size: 3.4rem; font-weight: 700; line-height: 1; color: var(--ring-color) }
 
+@media (height < 46.25rem) {
+  .countdown { height: 2.75rem }
+  svg { width: 2.75rem }
+  .coming span { font-size: 0.85rem }
+  .seconds { font-size: 2.75rem }
+}
+
 @media (prefers-reduced-motion: no-preference) {
   .balloon { animation: wander 7s ease-in-out infinite }
 }

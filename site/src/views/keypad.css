@@ -16,7 +16,15 @@ fieldset { display: grid; grid-template-rows: auto 1fr; gap: 0.5rem; min-width: 
 .keys button.missed { grid-area: 2 / 4; border: 2px dashed var(--gap-color); background: none; box-shadow: none; font-size: 1.05rem }
 .keys button.enter { grid-area: 3 / 4 / span 2; font-size: 1.35rem }
 
-@media (height < 45rem) {
-  .keys { grid-template-rows: repeat(4, minmax(3.5rem, 1fr)); gap: 0.35rem }
-  .readout b { font-size: 1.7rem }
+/* On a short screen the keys share what's left below the parts above them. */
+@media (height < 46.25rem) {
+  fieldset, .fields, .keys { gap: 0.25rem }
+  .keys { --above: 24.75rem; grid-template-rows: repeat(4, minmax(clamp(3rem, (100svh - var(--above)) / 4, 4rem), 1fr)) }
+  .readout { padding-block: 0.1rem }
+  .readout small { line-height: 1.15 }
+  .readout b { font-size: 1.6rem }
+}
+
+@media (height < 37.5rem) {
+  .keys { --above: 22rem }
 }

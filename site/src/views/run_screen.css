@@ -14,6 +14,15 @@ select { width: auto }
   select, .tool { font-size: 0.9rem }
 }
 
+@media (height < 46.25rem) {
+  .run { gap: 0.25rem; padding-top: 0.25rem }
+}
+
+/* A finished run has nothing to count down, and its tabs need that room. */
+@media (height < 37.5rem) {
+  .panel :global(.countdown) { display: none }
+}
+
 @media print {
   header, .tabs, .reminder { display: none }
 

@@ -4,9 +4,14 @@
 /* The message has a fixed height, so that the keys never move under a finger. */
 .message { display: grid; height: 10.25rem; overflow-y: auto }
 
-/* On a short screen the keys come first, and a long question scrolls. */
-@media (height < 45rem) {
-  .message { height: 8.5rem }
+@media (height < 46.25rem) {
+  .console { gap: 0.25rem }
+}
+
+/* On the shortest screens the keys come before the schedule, which may need scrolling. */
+@media (height < 37.5rem) {
+  .console { grid-template-rows: none; align-content: start }
+  .console > :global(.schedule) { order: 1 }
 }
 
 @media (width >= 44rem) {
