@@ -136,3 +136,11 @@ test "a moment that a second tab fills meanwhile is no longer offered" {
   expect offered(tab) == [] and readouts(tab) == ["100°", "40°"]
   expect tab.is_visible("1:00 was missed")
 }
+
+test "angles that the last version left unsaved still open, and are filed as it would have" {
+  tab = after_forgetting()
+  tab.store(:session, "drafts", `{"1/2":{"bearing":"100","elevation":"40","field":"elevation"}}`)
+  tab.reload()
+  tab.click("Save")
+  expect field.winds(tab) == ["287° at 5 kt", "270° at 4 kt"]
+}
