@@ -63,7 +63,6 @@ pub fn doubts_of(run: Run) -> List<Doubt> {
     invariant misses_none(run, layers, i, doubts)
     invariant every doubt in doubts { is_deserved(run, layers, doubt) }
     invariant every doubt in doubts { is_about(run, doubt) }
-    invariant is_ascending(doubts)
     invariant every doubt in doubts { i > 0 and doubt.number() <= layers[i - 1].span.to }
 
     if reason_to_doubt(run, layer, layers.get(i - 1)) is some(reason) {

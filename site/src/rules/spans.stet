@@ -50,6 +50,8 @@ pub fn joined(spans: [Span]) -> List<Span> {
   var stretches = List<Span>()
   for at, span in spans {
     invariant every stretch in stretches { stretch.from < stretch.to }
+
+    // The stretches cover just the spans that have been passed.
     invariant every number: Int { covers(stretches, number) == covers(spans[..at], number) }
 
     if stretches.last()?.to == span.from {
