@@ -40,7 +40,7 @@ pub fn briefing_of(run: Run, units: Units) -> Briefing? {
   // The wind that pilots take off and land in is the one at the ground.
   claim if result is some(briefing) {
     briefing.findings[0].title == "Lowest layer"
-      and briefing.findings[0].figure == units.wind(layers_of(run)[0])
+      and briefing.findings[0].figure == units.wind(layers_of(run)[0].wind())
   }
 
   doubts = doubts_of(run)
@@ -64,7 +64,7 @@ spec fn states_its_layer(row: Row, units: Units) -> Bool {
 
   layer = row.layer
   row.band == units.band(layer.bottom, layer.top)
-    and if layer.is_calm() {
+    and if layer.wind().is_calm() {
       row.speed == "calm"
     } else {
       row.speed == units.speed(layer.speed)
@@ -88,10 +88,10 @@ spec fn rests_on(finding: Finding, one: Row, other: Row, units: Units) -> Bool {
       == "Leftmost toward {one.toward} at {one.band}, "
         + "rightmost toward {other.toward} at {other.band}"
   } else if finding.title == "Largest shear" {
-    finding.figure == units.speed(one.layer.shear_to(other.layer))
+    finding.figure == units.speed(one.layer.wind().shear_to(other.layer.wind()))
       and finding.detail == "Between the layers that meet at {units.length(one.layer.top)}"
   } else {
-    finding.figure == units.wind(one.layer) and finding.detail == one.band
+    finding.figure == units.wind(one.layer.wind()) and finding.detail == one.band
   }
 
   is_quoted and every note in one.notes + other.notes { finding.notes.has(note) }
@@ -101,18 +101,18 @@ fn row_of(layer: Layer, take notes: List<Text>, units: Units) -> Row {
   claim states_its_layer(result, units)
 
   band = units.band(layer.bottom, layer.top)
-  if layer.is_calm() {
+  if layer.wind().is_calm() {
     return Row { layer, band, from: "–", toward: "–", speed: "calm", notes }
   }
 
-  (from, toward) = (direction(layer.blows_from()), direction(layer.toward))
+  (from, toward) = (direction(layer.wind().blows_from()), direction(layer.toward))
   Row { layer, band, from, toward, speed: units.speed(layer.speed), notes }
 }
 
 fn one_layer(title: Str, row: Row, units: Units) -> Finding {
   claim if title is "Lowest layer" | "Strongest" { rests_on(result, row, row, units) }
 
-  Finding { title, figure: units.wind(row.layer), detail: row.band, notes: row.notes }
+  Finding { title, figure: units.wind(row.layer.wind()), detail: row.band, notes: row.notes }
 }
 
 fn steering(rows: [Row]) -> Finding? {
@@ -120,7 +120,7 @@ fn steering(rows: [Row]) -> Finding? {
     every units: Units { is_founded(finding, rows, units) }
   }
 
-  moving = rows.filter(row => not row.layer.is_calm())
+  moving = rows.filter(row => not row.layer.wind().is_calm())
   if moving.size < 2 { return none }
   arc = try narrowest_arc(moving.map(row => row.layer.toward))
   left = try moving.first_where(row => row.layer.toward == arc.left)
@@ -138,8 +138,10 @@ fn steering(rows: [Row]) -> Finding? {
 fn largest_shear(rows: [Row], units: Units) -> Finding? {
   claim if result is some(finding) { is_founded(finding, rows, units) }
 
-  changes =
-    List.filled_by(max(rows.size - 1, 0), i => (i, rows[i].layer.shear_to(rows[i + 1].layer)))
+  changes = List.filled_by(
+    max(rows.size - 1, 0),
+    i => (i, rows[i].layer.wind().shear_to(rows[i + 1].layer.wind())),
+  )
   (below, change) = try changes.max_by(((_, size)) => size)
   Finding {
     title: "Largest shear",
@@ -174,7 +176,7 @@ fn basis(run: Run, top: F64, units: Units) -> Text {
 pub fn Briefing.as_text(self, heading: Str) -> Text {
   findings = @findings.map(it => with_notes("{it.title}: {it.figure}. {it.detail}", it.notes))
   layers = @rows.map(row => {
-    wind = if row.layer.is_calm() { "" } else { " from {row.from}, toward {row.toward}" }
+    wind = if row.layer.wind().is_calm() { "" } else { " from {row.from}, toward {row.toward}" }
     with_notes("{row.band}: {row.speed}{wind}", row.notes)
   })
 

@@ -48,7 +48,7 @@ spec fn is_line_for(
     and line.elevation == "{degrees(sighting.elevation)}°"
     and any layer in layers {
       layer.span.to == number
-        and line.wind == units.wind(layer)
+        and line.wind == units.wind(layer.wind())
         and line.note == layer_notes(run, doubts, layer.span).join("; ")
     }
 }
@@ -65,7 +65,7 @@ fn line_of(run: Run, number: Int, layers: [Layer], doubts: [Doubt], units: Units
     bearing: "{degrees(sighting.bearing)}°",
     elevation: "{degrees(sighting.elevation)}°",
     distance: units.length(layer.distance),
-    wind: units.wind(layer),
+    wind: units.wind(layer.wind()),
     note: layer_notes(run, doubts, layer.span).join("; "),
   }
 }
@@ -110,7 +110,7 @@ fn figures_at(run: Run, number: Int, layers: [Layer]) -> List<Text> {
     degrees(sighting.bearing),
     degrees(sighting.elevation),
     layer.distance.to_fixed(0),
-    if layer.is_calm() { "" } else { degrees(layer.blows_from()) },
+    if layer.wind().is_calm() { "" } else { degrees(layer.wind().blows_from()) },
     layer.speed.to_fixed(2),
   ]
 }

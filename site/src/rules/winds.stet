@@ -11,6 +11,20 @@ import ./vector { Vector }
 // Below this many meters a second, which is about half a knot, a wind has no useful direction.
 const calm_speed = 0.26
 
+// `speed` is in meters a second.
+pub data Wind { speed: F64, toward: Bearing }
+
+pub fn Wind.blows_from(self) -> Bearing { angles.opposite(@toward) }
+
+// The size of the difference between two winds, in which a turn counts as well as a gain in speed.
+// It goes by the angle between them, so that north can't change even its rounding.
+pub fn Wind.shear_to(self, other: Wind) -> F64 {
+  relative = Vector.toward(turned(other.toward, -@toward), other.speed)
+  relative.minus(Vector { north: @speed }).length()
+}
+
+pub fn Wind.is_calm(self) -> Bool { @speed < calm_speed }
+
 // The air that the balloon climbed through in one span. Heights are in meters, and `speed` is in
 // meters a second. `bearing` and `distance` are those of the ground below the balloon at the top.
 pub data Layer {
@@ -23,18 +37,9 @@ pub data Layer {
   distance: F64,
 }
 
-pub fn Layer.blows_from(self) -> Bearing { angles.opposite(@toward) }
+pub fn Layer.wind(self) -> Wind { Wind { speed: @speed, toward: @toward } }
 
 pub fn Layer.position(self) -> Vector { Vector.toward(@bearing, @distance) }
-
-// The size of the difference between two winds, in which a turn counts as well as a gain in speed.
-// It goes by the angle between them, so that north can't change even its rounding.
-pub fn Layer.shear_to(self, other: Layer) -> F64 {
-  relative = Vector.toward(turned(other.toward, -@toward), other.speed)
-  relative.minus(Vector { north: @speed }).length()
-}
-
-pub fn Layer.is_calm(self) -> Bool { @speed < calm_speed }
 
 // Where the balloon was over the ground. The span's bottom may be the release, at the theodolite.
 pub fn position_on_circle(run: Run, number: Int) -> Vector {

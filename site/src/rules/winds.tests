@@ -3,7 +3,7 @@ import ./flights { run_with, seen, usual_plan }
 fn described(run: Run) -> List<Text> {
   layers_of(run).map(layer => {
     heights = "{layer.bottom.to_fixed(0)}-{layer.top.to_fixed(0)}"
-    "{heights}: {angles.whole_degrees(layer.blows_from())} at {layer.speed.to_fixed(2)}"
+    "{heights}: {angles.whole_degrees(layer.wind().blows_from())} at {layer.speed.to_fixed(2)}"
   })
 }
 
@@ -26,7 +26,7 @@ test "the wind is averaged over the whole of a gap" {
 test "a run with nothing seen has no layers" { expect layers_of(run_with([none, none])).is_empty() }
 
 test "a balloon overhead is in calm air" {
-  expect layers_of(run_with([seen(100, 900), seen(2000, 899)])).all(layer => layer.is_calm())
+  expect layers_of(run_with([seen(100, 900), seen(2000, 899)])).all(layer => layer.wind().is_calm())
 }
 
 test "directions count from where the circle had north, and then by the correction" {

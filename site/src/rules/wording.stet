@@ -4,7 +4,7 @@ import ./angles { Bearing, whole_degrees }
 import ./doubts { Doubt, doubts_of, is_next_to_doubt, is_rough }
 import ./run { North, Plan, Reference, Run, Sighting }
 import ./spans { Span, joined, spans_of }
-import ./winds { Layer, layers_of }
+import ./winds { Layer, Wind, layers_of }
 
 // A unit of speed has the meters that it covers in an hour.
 pub table Measure   | symbol: Str | meters: F64 {
@@ -64,12 +64,12 @@ pub fn direction(bearing: Bearing) -> Text {
   "{(if whole == 0 { 360 } else { whole }).zero_pad(3)}°"
 }
 
-pub fn Units.wind(self, layer: Layer) -> Text {
+pub fn Units.wind(self, wind: Wind) -> Text {
   // A wind is named for where it comes from.
-  claim layer.is_calm()
-    or result == "{direction(angles.opposite(layer.toward))} at {@speed(layer.speed)}"
+  claim wind.is_calm()
+    or result == "{direction(angles.opposite(wind.toward))} at {@speed(wind.speed)}"
 
-  if layer.is_calm() { "calm" } else { "{direction(layer.blows_from())} at {@speed(layer.speed)}" }
+  if wind.is_calm() { "calm" } else { "{direction(wind.blows_from())} at {@speed(wind.speed)}" }
 }
 
 // The label of a wind that's averaged across a gap.

@@ -94,7 +94,7 @@ view Layers(rows: List<Row>) {
           <span class="heading">
             {row.toward}
             <span class="token" style.color="hsl({hue_of(row.layer, @layers)} 80% 72%)">
-              <WindArrow layer={row.layer}/>
+              <WindArrow wind={row.layer.wind()}/>
             </span>
           </span>
         }

@@ -35,7 +35,7 @@ pub view NorthDialog(flight: Flight, on.close) {
       </Choice>
       if layers_of(flight.run).first() is some(lowest) {
         notes = layer_notes(flight.run, doubts_of(flight.run), lowest.span)
-        <p>"The lowest wind is now {with_notes(preferences.units.wind(lowest), notes)}."</p>
+        <p>"The lowest wind is now {with_notes(preferences.units.wind(lowest.wind()), notes)}."</p>
       }
       <button class="primary" style.width="100%" autofocus on.click={on.close()}>"Done"</button>
     </div>

@@ -97,7 +97,7 @@ view LatestWind(run: Run) {
 
   <p class="latest">
     "{units.band(layer.bottom, layer.top)}: "
-    <b>{units.wind(layer)}</b>
+    <b>{units.wind(layer.wind())}</b>
     for note in layer_notes(run, doubts_of(run), layer.span) { " · {note}" }
   </p>
 }

@@ -53,7 +53,7 @@ pub view WhichMoment(run: Run, held: Held) {
 
 pub view Question(run: Run, doubt: Doubt) {
   sighting = run.sighting(doubt.number()) else return
-  wind = preferences.units.wind(doubt.layer)
+  wind = preferences.units.wind(doubt.layer.wind())
   noun = if doubt.layer.span.is_averaged() { "averaged wind" } else { "wind" }
 
   <div class="question">

@@ -1,7 +1,7 @@
 // The layers stacked as they are in the sky, each as thick as the air that it stands for.
 import ../rules/doubts { doubts_of }
 import ../rules/run { Run }
-import ../rules/winds { Layer, layers_of }
+import ../rules/winds { Wind, layers_of }
 import ../rules/wording { layer_notes, rough_label }
 import ../state/preferences
 import ./chart { Chart, hue_of }
@@ -28,9 +28,9 @@ pub view WindProfile(run: Run) {
             style.min-height="calc({intervals} * 2.1rem)"
           >
             <span class="height">{preferences.units.length(layer.top)}</span>
-            <WindArrow layer={layer}/>
+            <WindArrow wind={layer.wind()}/>
             <div>
-              <b class="wind">{preferences.units.wind(layer)}</b>
+              <b class="wind">{preferences.units.wind(layer.wind())}</b>
               for note in layer_notes(run, @doubts, layer.span) {
                 <small class.rough={note == rough_label}>{note}</small>
               }
@@ -44,12 +44,12 @@ pub view WindProfile(run: Run) {
 }
 
 // It points the way that a balloon would drift, with north at the top.
-pub view WindArrow(layer: Layer) {
+pub view WindArrow(wind: Wind) {
   <svg class="arrow" viewBox="-12 -12 24 24" aria-hidden="true">
-    if layer.is_calm() {
+    if wind.is_calm() {
       <circle r="5" fill="none" stroke="currentColor" stroke-width="2"/>
     } else {
-      <path d="M0-11 6.5-1H2V11H-2V-1H-6.5z" transform="rotate({F64(layer.toward) / 10.0})"/>
+      <path d="M0-11 6.5-1H2V11H-2V-1H-6.5z" transform="rotate({F64(wind.toward) / 10.0})"/>
     }
   </svg>
 }
