@@ -1,5 +1,7 @@
 // Runs for the other tests to work with. Their balloon climbs 60 m in each 30 s interval.
 import ./angles { Bearing, Elevation }
+import ./choices { Choices, Thickness }
+import ./heights { Height, one_foot }
 import ./run { Plan, Run, Sighting }
 
 pub const release = Moment.from_seconds(1_800_000_000)
@@ -11,6 +13,16 @@ pub fn run_with(sightings: [Sighting?], plan: Plan = usual_plan) -> Run {
   var flown = Run(plan, release)
   for i, sighting in sightings { _ = flown.record(i + 1, sighting, release + 24h) }
   flown
+}
+
+pub fn feet(whole: Int) -> Height { whole * one_foot }
+
+// The heights are in feet.
+pub fn chosen(rows: Thickness? = none, field: Int? = none, ceiling: Int? = none) -> Choices {
+  Choices()
+    .with_setting(:rows(rows))
+    .with_setting(:field_elevation(field.map(feet)))
+    .with_setting(:ceiling(ceiling.map(feet)))
 }
 
 // The label that each sighting's layer should have, from the ground up, or "" if there's no gap.

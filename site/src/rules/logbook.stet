@@ -1,8 +1,14 @@
 // Every run that this device has kept, and which of them is on the screen.
 import json { Json }
+import ./choices { Choices, Setting }
 import ./run { North, Reference, Run, Sighting, recorded }
 
-pub data Flight is Json { key id: Int, run: Run, practice_seed: Int? = none }
+pub data Flight is Json {
+  key id: Int,
+  run: Run,
+  practice_seed: Int? = none,
+  choices: Choices = Choices(),
+}
 
 pub fn Flight.is_practice(self) -> Bool { @practice_seed is not none }
 
@@ -21,10 +27,11 @@ pub type Change =
   | finish
   | resume
   | skip_wait
+  | choose(Setting)
 
 fn Flight.apply(edit self, change: Change, now: Moment) {
   spec before = old @run
-  claim identical(self, Flight { ..old self, run: @run })
+  claim identical(self, Flight { ..old self, run: @run, choices: @choices })
 
   // Nothing moves a real run's moments, or any run's heights.
   claim @run.plan == before.plan
@@ -49,6 +56,11 @@ fn Flight.apply(edit self, change: Change, now: Moment) {
     else => @run.ended_at == before.ended_at
   }
 
+  claim @choices == match change {
+    :choose(setting) => (old @choices).with_setting(setting)
+    else => old @choices
+  }
+
   match change {
     :record(number, sighting) => _ = @run.record(number, sighting, now)
     :turn_north(degrees) => @run = @run.with_north(@run.north.turned_by(degrees))
@@ -56,6 +68,7 @@ fn Flight.apply(edit self, change: Change, now: Moment) {
     :finish => @run.finish(now)
     :resume => @run.resume()
     :skip_wait => if @is_practice() { @run.hurry(now) }
+    :choose(setting) => @choices = @choices.with_setting(setting)
   }
 }
 
@@ -84,10 +97,22 @@ pub fn Logbook.open_flight(self) -> Flight? {
 }
 
 pub fn Logbook.begin(edit self, run: Run, practice_seed: Int?) {
-  spec begun = Flight { id: old @next_id, run, practice_seed }
+  spec latest_real = (old @flights).first_where(flight => flight.practice_seed is none)
+  spec inherited = if practice_seed is none {
+    latest_real?.choices else Choices()
+  } else {
+    Choices()
+  }
+
+  spec begun = Flight { id: old @next_id, run, practice_seed, choices: inherited }
   claim @flights == [begun] + old @flights and @open_flight() == begun
 
-  @flights.insert(0, Flight { id: @next_id, run, practice_seed })
+  var flight = Flight { id: @next_id, run, practice_seed }
+  if not flight.is_practice() and @flights.first_where(it => not it.is_practice()) is some(latest) {
+    flight.choices = latest.choices
+  }
+
+  @flights.insert(0, flight)
   @open_id = @next_id
   @next_id += 1
 }

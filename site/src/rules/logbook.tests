@@ -1,5 +1,5 @@
 import ./doubts { open_doubts_of }
-import ./flights { release, run_with, seen }
+import ./flights { chosen, feet, release, run_with, seen }
 
 test "a logbook from the first version keeps its angles, and a kept one is asked about again" {
   book = json.decode_saved<Logbook>(
@@ -10,6 +10,7 @@ test "a logbook from the first version keeps its angles, and a kept one is asked
   )
   expect book.open_flight()?.run == run_with([none, seen(900, 45)])
   expect open_doubts_of(book.flights[0].run).size == 1
+  expect book.flights[0].choices == chosen()
 }
 
 test "only a practice flight can be hurried" {
@@ -18,4 +19,32 @@ test "only a practice flight can be hurried" {
   book.begin(run_with([]), 7)
   for id in [1, 2] { book.change_run(id, :skip_wait, release) }
   expect book.flights.map(flight => flight.run.called(release)) == [1, 0]
+}
+
+test "a real run starts with the latest real run's choices, and a practice flight with none" {
+  var book = Logbook()
+  book.begin(run_with([]), none)
+  book.change_run(1, :choose(:field_elevation(feet(1250))), release)
+  book.begin(run_with([]), none)
+  book.change_run(2, :choose(:rows(:medium)), release)
+  book.begin(run_with([]), 7)
+  book.change_run(3, :choose(:ceiling(feet(900))), release)
+
+  // Changing an earlier run, or restoring it, doesn't make it the latest.
+  book.change_run(1, :choose(:ceiling(feet(2600))), release)
+  book.restore(copy book.flights[2])
+  book.begin(run_with([]), none)
+  expect book.flights.map(flight => flight.choices) == [
+    chosen(rows: :medium, field: 1250),
+    chosen(ceiling: 900),
+    chosen(rows: :medium, field: 1250),
+    chosen(field: 1250, ceiling: 2600),
+  ]
+}
+
+test "any choices can be saved and read back" (settings: List<Setting>) {
+  var book = Logbook()
+  book.begin(run_with([]), none)
+  for setting in settings { book.change_run(1, :choose(setting), release) }
+  expect json.decode_saved<Logbook>(json.encode(book)) == book
 }
