@@ -2,74 +2,79 @@
 // so they can't disagree. It reports winds, and leaves whether to fly to the pilot.
 import fields { Fields }
 import ./angles
-import ./doubts { doubts_of, rough_error }
+import ./bands { Band, bands_of, layers_as_bands }
+import ./choices { Choices }
+import ./doubts { rough_error }
+import ./heights { Height, in_meters }
 import ./run { Run }
+import ./slabs { air_of }
+import ./spans { spans_of }
 import ./steering { narrowest_arc }
-import ./winds { Layer, layers_of }
-import ./wording {
-  Units, direction, has_labels, layer_notes, north_name, rough_label, signed_degrees, with_notes,
-}
+import ./wording { Units, direction, north_name, rough_label, signed_degrees, with_notes }
 
-pub data Row { layer: Layer, band: Text, from: Text, toward: Text, speed: Text, notes: List<Text> }
+pub data Row { band: Band, heights: Text, from: Text, toward: Text, speed: Text }
 pub Row is Fields
 
 // A finding carries the notes of the layers that it rests on.
 pub data Finding { key title: Text, figure: Text, detail: Text, notes: List<Text> }
 
-// The rows go from the top down, as the layers lie in the sky.
-pub data Briefing { findings: List<Finding>, rows: List<Row>, basis: Text }
+// The rows go from the top down, as the layers lie in the sky. Pilots have to see the notices
+// before they read any height.
+pub data Briefing { notices: List<Text>, findings: List<Finding>, rows: List<Row>, basis: Text }
 
 // There's none until the balloon has been seen.
-pub fn briefing_of(run: Run, units: Units) -> Briefing? {
-  claim (result is none) == layers_of(run).is_empty()
+pub fn briefing_of(run: Run, choices: Choices, units: Units) -> Briefing? {
+  spec lowest_layer = layers_as_bands(run, choices.field(), choices.ceiling)[0]
+
+  claim (result is none) == spans_of(run).is_empty()
   claim if result is some(briefing) {
-    identical(briefing.rows.map(row => row.layer), layers_of(run).reversed())
+    identical(briefing.rows.map(row => row.band), bands_of(run, choices).reversed())
   }
 
   claim if result is some(briefing) {
-    every row in briefing.rows {
-      states_its_layer(row, units) and has_labels(run, doubts_of(run), row.layer.span, row.notes)
-    }
+    every row in briefing.rows { states_its_band(row, units) }
   }
 
   claim if result is some(briefing) {
     briefing.findings.size >= 2
-      and every finding in briefing.findings { is_founded(finding, briefing.rows, units) }
+      and every finding in briefing.findings[1..] { is_founded(finding, briefing.rows, units) }
   }
 
   // The wind that pilots take off and land in is the one at the ground.
   claim if result is some(briefing) {
     briefing.findings[0].title == "Lowest layer"
-      and briefing.findings[0].figure == units.wind(layers_of(run)[0].wind())
+      and quotes(briefing.findings[0], lowest_layer, units)
   }
 
-  doubts = doubts_of(run)
-  rows = layers_of(run).map(layer => row_of(layer, layer_notes(run, doubts, layer.span), units))
+  measured_top = air_of(run, try spans_of(run).last(), choices.field()).top
+  lowest = layers_as_bands(run, choices.field(), choices.ceiling)[0]
+  rows = bands_of(run, choices).map(band => row_of(band, units))
   findings = [
-    some(one_layer("Lowest layer", try rows.first(), units)),
-    some(one_layer("Strongest", try rows.max_by(row => row.layer.speed), units)),
+    some(one_wind("Lowest layer", lowest, units)),
+    some(one_wind("Strongest", (try rows.max_by(row => row.band.wind.speed)).band, units)),
     steering(rows),
     largest_shear(rows, units),
   ]
 
   Briefing {
+    notices: notices(choices, measured_top, units),
     findings: findings.filter_map(finding => finding),
-    basis: meaning_of_rough(rows, units) + basis(run, (try rows.last()).layer.top, units),
+    basis: meaning_of_rough(rows, units) + basis(run, choices, measured_top, units),
     rows: rows.reversed(),
   }
 }
 
-spec fn states_its_layer(row: Row, units: Units) -> Bool {
+spec fn states_its_band(row: Row, units: Units) -> Bool {
   opaque
 
-  layer = row.layer
-  row.band == units.band(layer.bottom, layer.top)
-    and if layer.wind().is_calm() {
+  wind = row.band.wind
+  row.heights == units.heights(row.band.air)
+    and if wind.is_calm() {
       row.speed == "calm"
     } else {
-      row.speed == units.speed(layer.speed)
-        and row.toward == direction(layer.toward)
-        and row.from == direction(angles.opposite(layer.toward))
+      row.speed == units.speed(wind.speed)
+        and row.toward == direction(wind.toward)
+        and row.from == direction(angles.opposite(wind.toward))
     }
 }
 
@@ -85,34 +90,46 @@ spec fn rests_on(finding: Finding, one: Row, other: Row, units: Units) -> Bool {
 
   is_quoted = if finding.title == "Steering" {
     finding.detail
-      == "Leftmost toward {one.toward} at {one.band}, "
-        + "rightmost toward {other.toward} at {other.band}"
+      == "Leftmost toward {one.toward} at {one.heights}, "
+        + "rightmost toward {other.toward} at {other.heights}"
   } else if finding.title == "Largest shear" {
-    finding.figure == units.speed(one.layer.wind().shear_to(other.layer.wind()))
-      and finding.detail == "Between the layers that meet at {units.length(one.layer.top)}"
+    finding.figure == units.speed(one.band.wind.shear_to(other.band.wind))
+      and finding.detail
+        == "Between the layers that meet at {units.length(in_meters(one.band.air.top))}"
   } else {
-    finding.figure == units.wind(one.layer.wind()) and finding.detail == one.band
+    quotes(finding, one.band, units)
   }
 
-  is_quoted and every note in one.notes + other.notes { finding.notes.has(note) }
+  is_quoted and every note in one.band.notes + other.band.notes { finding.notes.has(note) }
 }
 
-fn row_of(layer: Layer, take notes: List<Text>, units: Units) -> Row {
-  claim states_its_layer(result, units)
+spec fn quotes(finding: Finding, band: Band, units: Units) -> Bool {
+  finding.figure == units.wind(band.wind)
+    and finding.detail == units.heights(band.air)
+    and finding.notes == band.notes
+}
 
-  band = units.band(layer.bottom, layer.top)
-  if layer.wind().is_calm() {
-    return Row { layer, band, from: "–", toward: "–", speed: "calm", notes }
+fn row_of(band: Band, units: Units) -> Row {
+  claim identical(result.band, band) and states_its_band(result, units)
+
+  (heights, wind) = (units.heights(band.air), band.wind)
+  if wind.is_calm() {
+    return Row { band, heights, from: "–", toward: "–", speed: "calm" }
   }
 
-  (from, toward) = (direction(layer.wind().blows_from()), direction(layer.toward))
-  Row { layer, band, from, toward, speed: units.speed(layer.speed), notes }
+  (from, toward) = (direction(wind.blows_from()), direction(wind.toward))
+  Row { band, heights, from, toward, speed: units.speed(wind.speed) }
 }
 
-fn one_layer(title: Str, row: Row, units: Units) -> Finding {
-  claim if title is "Lowest layer" | "Strongest" { rests_on(result, row, row, units) }
+fn one_wind(title: Str, band: Band, units: Units) -> Finding {
+  claim result.title == title and quotes(result, band, units)
 
-  Finding { title, figure: units.wind(row.layer.wind()), detail: row.band, notes: row.notes }
+  Finding {
+    title,
+    figure: units.wind(band.wind),
+    detail: units.heights(band.air),
+    notes: band.notes,
+  }
 }
 
 fn steering(rows: [Row]) -> Finding? {
@@ -120,18 +137,18 @@ fn steering(rows: [Row]) -> Finding? {
     every units: Units { is_founded(finding, rows, units) }
   }
 
-  moving = rows.filter(row => not row.layer.wind().is_calm())
+  moving = rows.filter(row => not row.band.wind.is_calm())
   if moving.size < 2 { return none }
-  arc = try narrowest_arc(moving.map(row => row.layer.toward))
-  left = try moving.first_where(row => row.layer.toward == arc.left)
-  right = try moving.last_where(row => row.layer.toward == arc.right())
+  arc = try narrowest_arc(moving.map(row => row.band.wind.toward))
+  left = try moving.first_where(row => row.band.wind.toward == arc.left)
+  right = try moving.last_where(row => row.band.wind.toward == arc.right())
   spread = (angles.whole_degrees(arc.right()) - angles.whole_degrees(arc.left)).floor_mod(360)
   Finding {
     title: "Steering",
     figure: "{spread}° of spread",
-    detail: "Leftmost toward {left.toward} at {left.band}, "
-      + "rightmost toward {right.toward} at {right.band}",
-    notes: notes_of(left, right),
+    detail: "Leftmost toward {left.toward} at {left.heights}, "
+      + "rightmost toward {right.toward} at {right.heights}",
+    notes: notes_of(left.band, right.band),
   }
 }
 
@@ -140,45 +157,65 @@ fn largest_shear(rows: [Row], units: Units) -> Finding? {
 
   changes = List.filled_by(
     max(rows.size - 1, 0),
-    i => (i, rows[i].layer.wind().shear_to(rows[i + 1].layer.wind())),
+    i => (i, rows[i].band.wind.shear_to(rows[i + 1].band.wind)),
   )
   (below, change) = try changes.max_by(((_, size)) => size)
   Finding {
     title: "Largest shear",
     figure: units.speed(change),
-    detail: "Between the layers that meet at {units.length(rows[below].layer.top)}",
-    notes: notes_of(rows[below], rows[below + 1]),
+    detail: "Between the layers that meet at {units.length(in_meters(rows[below].band.air.top))}",
+    notes: notes_of(rows[below].band, rows[below + 1].band),
   }
 }
 
-fn notes_of(one: Row, other: Row) -> List<Text> {
+fn notes_of(one: Band, other: Band) -> List<Text> {
   claim every note in one.notes + other.notes { result.has(note) }
 
   one.notes + other.notes.filter(note => not one.notes.has(note))
 }
 
+fn notices(choices: Choices, measured_top: Height, units: Units) -> List<Text> {
+  var lines = List<Text>()
+  if choices.field_elevation is some(field) {
+    lines.push(
+      "Heights are above sea level. The field elevation is {units.length(in_meters(field))}."
+    )
+  }
+
+  if choices.ceiling is some(ceiling) and ceiling < measured_top {
+    lines.push(
+      "Air above the ceiling of {units.length(in_meters(ceiling))} is left out. "
+        + "Winds were measured to {units.length(in_meters(measured_top))}."
+    )
+  }
+
+  lines
+}
+
 fn meaning_of_rough(rows: [Row], units: Units) -> Text {
-  if not rows.any(row => row.notes.has(rough_label)) { return "" }
+  if not rows.any(row => row.band.notes.has(rough_label)) { return "" }
   "“{rough_label}” means that the balloon was so far and low that misreading it by 0.1° could put "
     + "the wind out by about {units.speed(rough_error)} or more. "
 }
 
-fn basis(run: Run, top: F64, units: Units) -> Text {
+fn basis(run: Run, choices: Choices, measured_top: Height, units: Units) -> Text {
   turn = run.north.correction
   corrected = if turn == 0 { "" } else { ", corrected by {signed_degrees(turn)}" }
+  zero = if choices.field_elevation is none { "the launch point" } else { "sea level" }
   "Directions are from {north_name(run.north.reference)}{corrected}. "
-    + "Heights are above the launch point, and assume a climb of "
+    + "Heights are above {zero}, and assume a climb of "
     + "{units.length(F64(run.plan.climb_rate))} a minute. Rising or sinking air would put them, "
-    + "and the winds, out. Nothing was measured above {units.length(top)}."
+    + "and the winds, out. Nothing was measured above {units.length(in_meters(measured_top))}."
 }
 
 // For a message to the pilots.
 pub fn Briefing.as_text(self, heading: Str) -> Text {
   findings = @findings.map(it => with_notes("{it.title}: {it.figure}. {it.detail}", it.notes))
   layers = @rows.map(row => {
-    wind = if row.layer.wind().is_calm() { "" } else { " from {row.from}, toward {row.toward}" }
-    with_notes("{row.band}: {row.speed}{wind}", row.notes)
+    wind = if row.band.wind.is_calm() { "" } else { " from {row.from}, toward {row.toward}" }
+    with_notes("{row.heights}: {row.speed}{wind}", row.band.notes)
   })
 
-  "{heading}\n\n{findings.join("\n")}\n\n{layers.join("\n")}\n\n{@basis}"
+  top = ([Text(heading)] + @notices).join("\n")
+  "{top}\n\n{findings.join("\n")}\n\n{layers.join("\n")}\n\n{@basis}"
 }

@@ -1,8 +1,11 @@
-import ./flights { gap_labels, release, run_with, seen }
+import ./doubts { doubts_of }
+import ./flights { chosen, gap_labels, release, run_a, run_with, seen }
 import ./run { North, Plan, Sighting }
 import ./winds { wind_on_circle }
 
-fn text_of(run: Run) -> Text { briefing_of(run, :scientific)?.as_text("Winds") else "" }
+fn text_of(run: Run) -> Text {
+  briefing_of(run, Choices(), :scientific)?.as_text("Winds") else ""
+}
 
 test "the briefing for a flight that was worked out by hand" {
   // The winds, as (east, north), are (2, 0), then (1.12, -2.12), and then (-0.24, -2.69).
@@ -47,7 +50,7 @@ test "correcting north doesn't move the shear" (sightings: List<Sighting?>, nort
 
 test "the copied text has every label" (sightings: List<Sighting?>, plan: Plan, units: Units) {
   run = run_with(sightings, plan: plan)
-  briefing = briefing_of(run, units) else return
+  briefing = briefing_of(run, Choices(), units) else return
   parts = briefing.as_text("Winds").split_text("\n\n").list().map(part => Text(part))
   for i, finding in briefing.findings {
     expect finding.notes.all(note => parts[1].lines()[i].contains(note))
@@ -56,7 +59,7 @@ test "the copied text has every label" (sightings: List<Sighting?>, plan: Plan, 
   for i, label in gap_labels(run).reversed() {
     line = parts[2].lines()[i]
     expect line.contains(label) and line.contains("Averaged") == (label != "")
-    expect briefing.rows[i].notes.all(note => line.contains(note))
+    expect briefing.rows[i].band.notes.all(note => line.contains(note))
   }
 }
 
@@ -88,11 +91,11 @@ test "just the rows beside one in doubt say so, across gaps and checked layers" 
     expect run.record(doubt.number(), doubt.kept(), release + 1h)
   }
 
-  rows = briefing_of(run, :aviation)?.rows else []
-  in_doubt = rows.map(row => row.notes.has("In doubt"))
+  rows = briefing_of(run, Choices(), :aviation)?.rows else []
+  in_doubt = rows.map(row => row.band.notes.has("In doubt"))
   for i, row in rows {
     is_beside_one = in_doubt.get(i - 1) == true or in_doubt.get(i + 1) == true
-    expect row.notes.has("Next to a doubt") == (is_beside_one and not in_doubt[i])
+    expect row.band.notes.has("Next to a doubt") == (is_beside_one and not in_doubt[i])
   }
 }
 
@@ -102,8 +105,8 @@ test "a wind is rough if misreading by 0.1° would change it much, and not other
   elevations: [Low?; 12],
 ) {
   run = run_with(elevations.map(elevation => seen(900, try elevation)))
-  for row in (briefing_of(run, :aviation)?.rows else []) {
-    span = row.layer.span
+  for at, row in (briefing_of(run, Choices(), :aviation)?.rows else []).reversed() {
+    span = spans_of(run)[at]
 
     // At worst, one end is read too high and the other too low.
     misread = run_with(List.filled_by(elevations.size, i => {
@@ -113,7 +116,50 @@ test "a wind is rough if misreading by 0.1° would change it much, and not other
     error = wind_on_circle(misread, span).minus(wind_on_circle(run, span)).length()
 
     // The rule goes by the slope at each reading, which is within 0.1 m/s of this at its 1.5.
-    if error > 1.6 { expect row.notes.has("Rough") }
-    if error < 1.4 { expect not row.notes.has("Rough") }
+    if error > 1.6 { expect row.band.notes.has("Rough") }
+    if error < 1.4 { expect not row.band.notes.has("Rough") }
   }
+}
+
+fn in_feet(run: Run, choices: Choices) -> List<Text> {
+  (briefing_of(run, choices, :aviation)?.as_text("Winds") else "").lines().map(line => Text(line))
+}
+
+test "with a field elevation and a ceiling, the layers are raised and cut, and it says so" {
+  expect in_feet(run_a(), chosen(field: 1250, ceiling: 1750)) == [
+    "Winds",
+    "Heights are above sea level. The field elevation is 1,250 ft.",
+    "Air above the ceiling of 1,750 ft is left out. Winds were measured to 3,219 ft.",
+    "",
+    "Lowest layer: 270° at 4 kt. 1,250–1,447 ft",
+    "Strongest: 290° at 6 kt. 1,644–1,750 ft",
+    "Steering: 20° of spread. Leftmost toward 090° at 1,250–1,447 ft, "
+      + "rightmost toward 110° at 1,644–1,750 ft",
+    "Largest shear: 2 kt. Between the layers that meet at 1,644 ft",
+    "",
+    "1,644–1,750 ft: 6 kt from 290°, toward 110°",
+    "1,447–1,644 ft: 4 kt from 279°, toward 099°",
+    "1,250–1,447 ft: 4 kt from 270°, toward 090°",
+    "",
+    "Directions are from magnetic north. Heights are above sea level, and assume a climb of 394 ft "
+      + "a minute. Rising or sinking air would put them, and the winds, out. Nothing was measured "
+      + "above 3,219 ft.",
+  ]
+}
+
+test "a field at sea level isn't the same as none" {
+  expect in_feet(run_a(), chosen(field: 0))[1]
+    == "Heights are above sea level. The field elevation is 0 ft."
+}
+
+test "a ceiling that leaves out no air changes nothing" {
+  ceiling = each(600 * heights.one_meter, 601 * heights.one_meter, Int.max_value())
+  expect in_feet(run_a(), Choices().with_setting(:ceiling(ceiling))) == in_feet(run_a(), Choices())
+}
+
+test "a ceiling cuts even the lowest layer, and leaves no row for one that it only touches" {
+  expect in_feet(run_a(), chosen(ceiling: 100)).has("Lowest layer: 270° at 4 kt. 0–100 ft")
+  at_second_sighting = Choices().with_setting(:ceiling(120 * heights.one_meter))
+  expect briefing_of(run_a(), at_second_sighting, :metric)?.rows.map(row => row.heights)
+    == ["60–120 m", "0–60 m"]
 }

@@ -1,6 +1,5 @@
-// The briefing's heights are whole steps of 1/7,500 m. A foot, a meter and a second's climb are
-// each a whole number of those, so rounding can't decide whether two heights meet or which is
-// higher.
+// The briefing's heights are whole steps of 1/7,500 m. So are a foot, a meter and a second's climb,
+// which means that rounding can't decide whether two heights meet, or which is higher.
 import ./run { Plan }
 
 pub type Height = Int
@@ -21,6 +20,17 @@ pub fn climb_to(plan: Plan, number: Int) -> Height {
   claim result * 60 == number * plan.interval * plan.climb_rate * one_meter
 
   plan.seconds_at(number) * climb_in_a_second(plan)
+}
+
+pub data Air { bottom: Height, top: Height }
+
+pub fn Air.below(self, ceiling: Height?) -> Air { Air { ..self, top: min(@top, ceiling else @top) } }
+
+// They go up from `bottom` with no hole or overlap, and none is flat or upside down.
+pub spec fn is_stacked(stack: [Air], bottom: Height) -> Bool {
+  every i, air in stack {
+    air.bottom < air.top and air.bottom == if i == 0 { bottom } else { stack[i - 1].top }
+  }
 }
 
 expect in_meters(1250 * one_foot) == 381.0

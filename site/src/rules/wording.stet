@@ -2,6 +2,7 @@
 import json { Json }
 import ./angles { Bearing, whole_degrees }
 import ./doubts { Doubt, doubts_of, is_next_to_doubt, is_rough }
+import ./heights { Air, in_meters }
 import ./run { North, Plan, Reference, Run, Sighting }
 import ./spans { Span, joined, spans_of }
 import ./winds { Layer, Wind, layers_of }
@@ -34,6 +35,8 @@ pub fn Units.length_figure(self, meters: F64) -> Text {
 pub fn Units.length(self, meters: F64) -> Text { "{@length_figure(meters)} {@height.symbol}" }
 
 pub fn Units.band(self, bottom: F64, top: F64) -> Text { "{@length_figure(bottom)}–{@length(top)}" }
+
+pub fn Units.heights(self, air: Air) -> Text { @band(in_meters(air.bottom), in_meters(air.top)) }
 
 // A whole meter a second is too coarse for a dawn breeze, so that unit gets a decimal.
 pub fn Units.speed(self, meters_a_second: F64) -> Text {

@@ -5,6 +5,9 @@ header { display: flex; flex-wrap: wrap; align-items: center; gap: 0.5rem }
 hgroup { flex: 1 1 18rem }
 h2 { font-size: clamp(1.5rem, 3vw, 2rem) }
 
+.notice { padding: 0.5rem 0.75rem; border: 2px solid; border-radius: calc(var(--radius) / 2); font-size: 1.15rem; font-weight: 700 }
+.notice + .notice { margin-top: -0.75rem }
+
 .findings { display: grid; grid-template-columns: 1fr 1fr; gap: 1rem; margin: 0 }
 .findings > div { display: block; padding-top: 0.5rem; border-top: 2px solid }
 dt, dd { margin: 0; font-size: 0.9rem; color: var(--muted-foreground) }

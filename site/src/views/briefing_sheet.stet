@@ -6,15 +6,16 @@ import widgets/toasts
 import ../rules/briefing { Finding, Row, briefing_of }
 import ../rules/logbook { Flight, practice_warning }
 import ../rules/run { longest_schedule }
+import ../rules/winds { layers_of }
 import ../rules/wording { rough_label }
 import ../state/preferences
-import ./chart { hue_of }
+import ./chart { hue_of_band }
 import ./drift_fan { DriftFan }
 import ./ground_track { GroundTrack }
 import ./wind_profile { WindArrow }
 
 const columns = [
-  data_table.column("band", "Height", sortable: false, cell_class: "wrap"),
+  data_table.column("heights", "Height", sortable: false, cell_class: "wrap"),
   data_table.column("from", "From", sortable: false, numeric: true),
   data_table.column("speed", "Speed", sortable: false, numeric: true),
   data_table.column("toward", "Toward", sortable: false, numeric: true),
@@ -37,7 +38,7 @@ pub view BriefingSheet(flight: Flight) {
   title = if flight.is_practice() { practice_warning } else { "Winds for pilots" }
   released = "Balloon released {locale.date_time(flight.run.released_at)}"
 
-  if briefing_of(flight.run, preferences.units) is some(briefing) {
+  if briefing_of(flight.run, flight.choices, preferences.units) is some(briefing) {
     <div class="briefing">
       <article class="paper light">
         <header>
@@ -48,8 +49,9 @@ pub view BriefingSheet(flight: Flight) {
           </button>
           <button on.click={Window.print()}><Icon name={icons.printer}/>"Print"</button>
         </header>
+        for notice in briefing.notices { <p class="notice">{notice}</p> }
         <Findings findings={briefing.findings}/>
-        <Layers rows={briefing.rows}/>
+        <Rows flight={flight} rows={briefing.rows}/>
         <p class="basis">{briefing.basis}</p>
       </article>
       <div class="drawings">
@@ -77,24 +79,25 @@ view Findings(findings: List<Finding>) {
   </dl>
 }
 
-view Layers(rows: List<Row>) {
-  live table = data_table.table(rows, row => "{row.layer.span.to}", columns, whole_run)
-  live layers = rows.reversed().map(row => row.layer)
+view Rows(flight: Flight, rows: List<Row>) {
+  live table = data_table.table(rows, row => "{row.band.air.bottom}", columns, whole_run)
+  live layers = layers_of(flight.run)
 
   <data_table.Table table={@table} label="Wind in each layer" cards={false}>
     view cell(row, field) {
       match field {
-        "band" => {
-          <span class="band">{row.band}</span>
-          for note in row.notes {
+        "heights" => {
+          <span class="band">{row.heights}</span>
+          for note in row.band.notes {
             <small class="note" class.rough={note == rough_label}>" {note}"</small>
           }
         }
         "toward" => {
+          hue = hue_of_band(row.band, flight.choices, @layers)
           <span class="heading">
             {row.toward}
-            <span class="token" style.color="hsl({hue_of(row.layer, @layers)} 80% 72%)">
-              <WindArrow wind={row.layer.wind()}/>
+            <span class="token" style.color="hsl({hue} 80% 72%)">
+              <WindArrow wind={row.band.wind}/>
             </span>
           </span>
         }

@@ -1,4 +1,7 @@
 // What the drawings have in common.
+import ../rules/bands { Band }
+import ../rules/choices { Choices }
+import ../rules/heights { in_meters }
 import ../rules/winds { Layer }
 
 pub view Chart(title: Str, note: Str, children: view()) {
@@ -9,7 +12,14 @@ pub view Chart(title: Str, note: Str, children: view()) {
 }
 
 // A layer has the same color in every drawing, from sunrise gold at the ground to blue at the top.
-pub fn hue_of(layer: Layer, layers: [Layer]) -> Int {
-  ceiling = max(layers.last()?.top else 0.0, 300.0)
-  (400.0 - 210.0 * layer.bottom / ceiling).to_int_clamped(0, 400) % 360
+pub fn hue_of(layer: Layer, layers: [Layer]) -> Int { hue_at(layer.bottom, layers) }
+
+// A band has the color of a layer that began where it does.
+pub fn hue_of_band(band: Band, choices: Choices, layers: [Layer]) -> Int {
+  hue_at(in_meters(band.air.bottom - choices.field()), layers)
+}
+
+fn hue_at(meters: F64, layers: [Layer]) -> Int {
+  top = max(layers.last()?.top else 0.0, 300.0)
+  (400.0 - 210.0 * meters / top).to_int_clamped(0, 400) % 360
 }
