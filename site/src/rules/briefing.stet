@@ -28,7 +28,7 @@ pub fn briefing_of(run: Run, choices: Choices, units: Units) -> Briefing? {
 
   claim (result is none) == spans_of(run).is_empty()
   claim if result is some(briefing) {
-    identical(briefing.rows.map(row => row.band), bands_of(run, choices).reversed())
+    identical(briefing.rows.map(row => row.band), bands_of(run, choices, units).reversed())
   }
 
   claim if result is some(briefing) {
@@ -48,7 +48,7 @@ pub fn briefing_of(run: Run, choices: Choices, units: Units) -> Briefing? {
 
   measured_top = air_of(run, try spans_of(run).last(), choices.field()).top
   lowest = layers_as_bands(run, choices.field(), choices.ceiling)[0]
-  rows = bands_of(run, choices).map(band => row_of(band, units))
+  rows = bands_of(run, choices, units).map(band => row_of(band, units))
   findings = [
     some(one_wind("Lowest layer", lowest, units)),
     some(one_wind("Strongest", (try rows.max_by(row => row.band.wind.speed)).band, units)),
@@ -59,7 +59,7 @@ pub fn briefing_of(run: Run, choices: Choices, units: Units) -> Briefing? {
   Briefing {
     notices: notices(choices, measured_top, units),
     findings: findings.filter_map(finding => finding),
-    basis: meaning_of_rough(rows, units) + basis(run, choices, measured_top, units),
+    basis: meaning_of_rough(rows, lowest, units) + basis(run, choices, measured_top, units),
     rows: rows.reversed(),
   }
 }
@@ -192,8 +192,10 @@ fn notices(choices: Choices, measured_top: Height, units: Units) -> List<Text> {
   lines
 }
 
-fn meaning_of_rough(rows: [Row], units: Units) -> Text {
-  if not rows.any(row => row.band.notes.has(rough_label)) { return "" }
+// The lowest layer may be rough even if the band that it's in isn't.
+fn meaning_of_rough(rows: [Row], lowest: Band, units: Units) -> Text {
+  is_used = lowest.notes.has(rough_label) or rows.any(row => row.band.notes.has(rough_label))
+  if not is_used { return "" }
   "“{rough_label}” means that the balloon was so far and low that misreading it by 0.1° could put "
     + "the wind out by about {units.speed(rough_error)} or more. "
 }

@@ -1,5 +1,5 @@
 import ./doubts { doubts_of }
-import ./flights { chosen, gap_labels, release, run_a, run_with, seen }
+import ./flights { chosen, far_and_low, gap_labels, release, run_a, run_with, seen }
 import ./run { North, Plan, Sighting }
 import ./winds { wind_on_circle }
 
@@ -162,4 +162,27 @@ test "a ceiling cuts even the lowest layer, and leaves no row for one that it on
   at_second_sighting = Choices().with_setting(:ceiling(120 * heights.one_meter))
   expect briefing_of(run_a(), at_second_sighting, :metric)?.rows.map(row => row.heights)
     == ["60–120 m", "0–60 m"]
+}
+
+test "the lowest layer stays a layer, and the other findings go by the bands" {
+  expect in_feet(run_a(), chosen(rows: :medium))[2..6] == [
+    "Lowest layer: 270° at 4 kt. 0–197 ft",
+    "Strongest: 325° at 13 kt. 1,500–1,969 ft",
+    "Steering: 46° of spread. Leftmost toward 099° at 0–500 ft, "
+      + "rightmost toward 145° at 1,500–1,969 ft",
+    "Largest shear: 4 kt. Between the layers that meet at 500 ft",
+  ]
+
+  expect in_feet(run_a(), chosen(rows: :medium, field: 1250, ceiling: 2600))[4..6]
+    == ["Lowest layer: 270° at 4 kt. 1,250–1,447 ft", "Strongest: 312° at 9 kt. 2,000–2,600 ft"]
+}
+
+test "“Rough” is explained just if a row or the lowest layer says it" {
+  expect not in_feet(far_and_low(), chosen(rows: :medium)).join("").contains("Rough")
+  expect in_feet(far_and_low(), chosen(rows: :thin)).join("").contains("“Rough” means")
+
+  lines = in_feet(run_with([seen(900, 20), seen(900, 450), seen(900, 450)]), chosen(rows: :thick))
+  expect lines[2] == "Lowest layer: 270° at 111 kt. 0–197 ft (In doubt; Rough)"
+  expect lines.has("0–591 ft: 4 kt from 270°, toward 090° (In doubt)")
+  expect lines.join("").contains("“Rough” means")
 }

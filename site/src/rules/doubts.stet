@@ -251,11 +251,15 @@ fn blur(run: Run, span: Span) -> F64 {
 // doubt either sighting, since reading it again wouldn't help.
 pub fn is_rough(run: Run, span: Span) -> Bool {
   meters = misreading_shift(run, span.from) + misreading_shift(run, span.to)
-  meters / F64(run.plan.seconds_at(span.to - span.from)) > rough_error
+  is_rough_over(meters, F64(run.plan.seconds_at(span.to - span.from)))
+}
+
+pub fn is_rough_over(meters_misread: F64, seconds: F64) -> Bool {
+  meters_misread / seconds > rough_error
 }
 
 // The meters that a reading error in its elevation moves a sighting. The release isn't read.
-fn misreading_shift(run: Run, number: Int) -> F64 {
+pub fn misreading_shift(run: Run, number: Int) -> F64 {
   sighting = run.sighting(number) else return 0.0
   sine = angles.to_radians(sighting.elevation).sin()
   run.plan.height_at(number) * angles.to_radians(reading_error) / (sine * sine)

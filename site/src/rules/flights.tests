@@ -23,6 +23,12 @@ pub fn run_a() -> Run {
   ])
 }
 
+// Only the last of its ten layers is rough.
+pub fn far_and_low() -> Run { run_with(List.filled(9, seen(900, 120)) + [seen(900, 115)]) }
+
+// The first bearing has two digits swapped, which puts the second sighting in doubt.
+pub fn first_slip() -> Run { run_with([seen(2130, 450)] + List.filled(7, seen(1230, 450))) }
+
 pub fn feet(whole: Int) -> Height { whole * one_foot }
 
 // The heights are in feet.

@@ -24,7 +24,16 @@ pub fn climb_to(plan: Plan, number: Int) -> Height {
 
 pub data Air { bottom: Height, top: Height }
 
-pub fn Air.below(self, ceiling: Height?) -> Air { Air { ..self, top: min(@top, ceiling else @top) } }
+pub fn Air.thickness(self) -> Height { @top - @bottom }
+
+// How thick the air is that the two share. It's 0 if they only touch.
+pub fn Air.overlap(self, other: Air) -> Height {
+  max(min(@top, other.top) - max(@bottom, other.bottom), 0)
+}
+
+pub fn Air.below(self, ceiling: Height?) -> Air {
+  Air { ..self, top: min(@top, ceiling else @top) }
+}
 
 // They go up from `bottom` with no hole or overlap, and none is flat or upside down.
 pub spec fn is_stacked(stack: [Air], bottom: Height) -> Bool {
@@ -33,6 +42,30 @@ pub spec fn is_stacked(stack: [Air], bottom: Height) -> Bool {
   }
 }
 
+// Cuts it at the multiples of `thickness`, apart from any that would leave a sliver at either end.
+pub fn Air.divided(self, thickness: Height) -> List<Air> {
+  require 0 <= @bottom < @top and thickness > 0
+
+  claim is_stacked(result, @bottom) and result.last()?.top == @top
+
+  var stack = List<Air>(), bottom = @bottom
+  var edge = (@bottom / thickness + 1) * thickness
+  while 2 * (@top - edge) >= thickness {
+    if 2 * (edge - @bottom) >= thickness {
+      stack.push(Air { bottom, top: edge })
+      bottom = edge
+    }
+
+    edge += thickness
+  }
+
+  stack.push(Air { bottom, top: @top })
+  stack
+}
+
+expect Air { bottom: 15, top: 45 }.divided(10).map(air => air.top) == [20, 30, 40, 45]
+expect Air { bottom: 16, top: 44 }.divided(10).map(air => air.top) == [30, 44]
+expect Air { bottom: 19, top: 21 }.divided(10) == [Air { bottom: 19, top: 21 }]
 expect in_meters(1250 * one_foot) == 381.0
 
 test "a sighting's height is the very same in steps as in meters" (plan: Plan, number: u8) {

@@ -1,5 +1,5 @@
 // The layers as the briefing's rows are made from them. Nothing here depends on north.
-import ./doubts { Doubt, doubts_of }
+import ./doubts { Doubt, doubts_of, misreading_shift }
 import ./heights { Air, Height, climb_to, is_stacked }
 import ./run { Run }
 import ./spans { Span, spans_of }
@@ -7,8 +7,14 @@ import ./vector { Vector }
 import ./winds { wind_on_circle }
 import ./wording { layer_notes }
 
-// `velocity` is on the theodolite's own circle.
-pub data Slab { air: Air, velocity: Vector, notes: List<Text> }
+// `velocity` is on the theodolite's own circle. The shifts are the meters that a reading error moves
+// the sightings at its two ends.
+pub data Slab { air: Air, velocity: Vector, notes: List<Text>, bottom_shift: F64, top_shift: F64 }
+
+pub fn Slab.shift_at(self, height: Height) -> F64 {
+  share = F64(height - @air.bottom) / F64(@air.thickness())
+  @bottom_shift * (1.0 - share) + @top_shift * share
+}
 
 // From the ground up, with the launch point at the height `field`.
 pub fn slabs_of(run: Run, field: Height) -> List<Slab> {
@@ -34,5 +40,7 @@ fn slab_of(run: Run, doubts: [Doubt], span: Span, field: Height) -> Slab {
     air: air_of(run, span, field),
     velocity: wind_on_circle(run, span),
     notes: layer_notes(run, doubts, span),
+    bottom_shift: misreading_shift(run, span.from),
+    top_shift: misreading_shift(run, span.to),
   }
 }

@@ -5,7 +5,6 @@ import extra/data_table
 import widgets/toasts
 import ../rules/briefing { Finding, Row, briefing_of }
 import ../rules/logbook { Flight, practice_warning }
-import ../rules/run { longest_schedule }
 import ../rules/winds { layers_of }
 import ../rules/wording { rough_label }
 import ../state/preferences
@@ -21,8 +20,8 @@ const columns = [
   data_table.column("toward", "Toward", sortable: false, numeric: true),
 ]
 
-// One page holds even the longest run, and its columns then take just the room that they need.
-pub const whole_run = data_table.Query { page_size: longest_schedule }
+// One page holds every row, and its columns then take just the room that they need.
+pub fn one_page(row_count: Int) -> data_table.Query { data_table.Query { page_size: max(row_count, 1) } }
 
 action copy_text(text: Text) {
   skip if running
@@ -80,10 +79,11 @@ view Findings(findings: List<Finding>) {
 }
 
 view Rows(flight: Flight, rows: List<Row>) {
-  live table = data_table.table(rows, row => "{row.band.air.bottom}", columns, whole_run)
+  live table = data_table.table(rows, row => "{row.band.air.bottom}", columns, one_page(rows.size))
   live layers = layers_of(flight.run)
+  live label = if flight.choices.thickness is none { "Wind in each layer" } else { "Wind in each band" }
 
-  <data_table.Table table={@table} label="Wind in each layer" cards={false}>
+  <data_table.Table table={@table} label={@label} cards={false}>
     view cell(row, field) {
       match field {
         "heights" => {

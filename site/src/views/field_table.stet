@@ -4,7 +4,7 @@ import extra/data_table
 import ../rules/field_sheet { as_csv, footnote, lines_of }
 import ../rules/logbook { Flight }
 import ../state/preferences
-import ./briefing_sheet { whole_run }
+import ./briefing_sheet { one_page }
 
 const columns = [
   data_table.column("time", "Time", sortable: false),
@@ -23,7 +23,7 @@ fn download(flight: Flight) {
 
 pub view FieldTable(flight: Flight) {
   live lines = lines_of(flight.run, preferences.units)
-  live table = data_table.table(@lines, line => line.time, columns, whole_run)
+  live table = data_table.table(@lines, line => line.time, columns, one_page(@lines.size))
 
   <div class="stack">
     <data_table.Table

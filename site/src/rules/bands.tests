@@ -1,0 +1,94 @@
+import ./doubts { doubts_of }
+import ./flights { chosen, far_and_low, first_slip, release, run_a, run_with, seen }
+import ./run { North }
+import ./wording { with_notes }
+
+fn described(run: Run, choices: Choices, units: Units = :aviation) -> List<Text> {
+  bands_of(run, choices, units).map(band => {
+    with_notes("{units.heights(band.air)} {units.wind(band.wind)}", band.notes)
+  })
+}
+
+test "a band has the balloon's drift through it, and turns with north" {
+  expect described(run_a(), chosen(rows: :medium)) == [
+    "0–500 ft 279° at 4 kt",
+    "500–1,000 ft 302° at 7 kt",
+    "1,000–1,500 ft 317° at 10 kt",
+    "1,500–1,969 ft 325° at 13 kt",
+  ]
+
+  expect described(run_a().with_north(North { correction: 10 }), chosen(rows: :medium)) == [
+    "0–500 ft 289° at 4 kt",
+    "500–1,000 ft 312° at 7 kt",
+    "1,000–1,500 ft 327° at 10 kt",
+    "1,500–1,969 ft 335° at 13 kt",
+  ]
+}
+
+test "an edge stays if it's just half a thickness above the field, and goes if it's any nearer" {
+  expect described(run_a(), chosen(rows: :medium, field: 1250)) == [
+    "1,250–1,500 ft 272° at 4 kt",
+    "1,500–2,000 ft 291° at 6 kt",
+    "2,000–2,500 ft 311° at 9 kt",
+    "2,500–3,219 ft 323° at 12 kt",
+  ]
+
+  higher = described(run_a(), chosen(rows: :medium, field: 1251))
+  expect higher.size == 3 and higher[0] == "1,251–2,000 ft 286° at 5 kt"
+}
+
+test "the top band ends at the ceiling" {
+  bands = described(run_a(), chosen(rows: :medium, field: 1250, ceiling: 2600))
+  expect bands.size == 3 and bands[2] == "2,000–2,600 ft 312° at 9 kt"
+}
+
+test "there are no bands if nothing was seen" {
+  expect described(run_with([none]), chosen(rows: each(none, some(:thin)), ceiling: 900)) == []
+}
+
+test "a gap labels the bands that overlap it, and not one that only touches it" {
+  var run = run_a()
+  expect run.record(6, none, release + 1h)
+  expect bands_of(run, chosen(rows: :medium), :aviation).map(band => band.notes.join("; "))
+    == ["", "Averaged: 3:00 missed", "Averaged: 3:00 missed", ""]
+
+  metric = described(run, chosen(rows: :medium), :scientific)
+  expect metric.size == 6 and metric.count(line => line.contains("Averaged")) == 2
+  expect metric[2..5] == [
+    "200–300 m 305° at 4.1 m/s",
+    "300–400 m 316° at 4.9 m/s (Averaged: 3:00 missed)",
+    "400–500 m 321° at 5.9 m/s (Averaged: 3:00 missed)",
+  ]
+}
+
+test "a band names each of its gaps" {
+  run = run_with([none, seen(900, 450), none, none, seen(900, 450)])
+  expect described(run, chosen(rows: :thick))
+    == ["0–984 ft 270° at 4 kt (Averaged: 0:30 missed; Averaged: 1:30–2:00 missed)"]
+}
+
+test "a band that's in doubt isn't also next to one, and keeping the sighting leaves one label" {
+  var run = first_slip()
+  expect described(run, chosen(rows: :medium)) == [
+    "0–500 ft 303° at 4 kt (In doubt)",
+    "500–1,000 ft 303° at 4 kt (Next to a doubt)",
+    "1,000–1,575 ft 303° at 4 kt",
+  ]
+
+  expect run.record(2, doubts_of(run)[0].kept(), release + 1h)
+  expect bands_of(run, chosen(rows: :medium), :aviation).map(band => band.notes.join("; "))
+    == ["Unusual, but checked", "", ""]
+}
+
+test "a band over a rough layer is rough only if it's rough over its own time" {
+  expect described(far_and_low(), chosen(rows: :medium))[3] == "1,500–1,969 ft 270° at 22 kt"
+
+  thin = described(far_and_low(), chosen(rows: :thin))
+  expect thin[8..] == ["1,600–1,800 ft 270° at 19 kt", "1,800–1,969 ft 270° at 26 kt (Rough)"]
+  expect thin.count(line => line.contains("Rough")) == 1
+}
+
+test "a thin band isn't rough if none of its layers is" {
+  // At 50 m, the band from 450 m takes 25 s, and its edges move by 38 m between them.
+  expect described(far_and_low(), chosen(rows: :thin), :metric)[9] == "450–500 m 270° at 34 km/h"
+}
