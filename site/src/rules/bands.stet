@@ -9,7 +9,17 @@ import ./vector { Vector }
 import ./winds { Wind, from_north }
 import ./wording { Units, doubt_label, neighbor_label, rough_label }
 
-pub data Band { air: Air, wind: Wind, notes: List<Text> }
+// A layer is a peak if it's more than this many meters a second faster than its band.
+const peak_margin = 2.0
+
+pub data Peak { air: Air, wind: Wind }
+pub data Band { air: Air, wind: Wind, notes: List<Text>, peak: Peak? = none }
+
+// Its peak with its own labels, or else itself.
+pub fn Band.strongest(self) -> Band {
+  peak = @peak else return self
+  Band { air: peak.air, wind: peak.wind, notes: @notes }
+}
 
 // From the ground up.
 pub fn bands_of(run: Run, choices: Choices, units: Units) -> List<Band> {
@@ -18,7 +28,7 @@ pub fn bands_of(run: Run, choices: Choices, units: Units) -> List<Band> {
   highest = slabs.last() else return []
   whole = Air { bottom: choices.field(), top: highest.air.top }.below(choices.ceiling)
   stack = whole.divided(thickness.height(units))
-  stack.map(air => band_through(air, slabs, run.plan).counted_from_north(run))
+  stack.map(air => band_through(air, slabs, choices.ceiling, run.plan).counted_from_north(run))
 }
 
 // A band for each layer that's below the ceiling, with the launch point at the height `field`.
@@ -37,11 +47,23 @@ fn each_layer(slabs: [Slab], ceiling: Height?) -> List<Band> {
   bands
 }
 
-fn band_through(air: Air, slabs: [Slab], plan: Plan) -> Band {
+fn band_through(air: Air, slabs: [Slab], ceiling: Height?, plan: Plan) -> Band {
   overlapped = slabs.filter(slab => slab.air.overlap(air) > 0)
   var notes = shared_notes(overlapped)
   if is_rough_band(air, overlapped, plan) { notes.push(rough_label) }
-  Band { air, wind: wind_of(mean_velocity(air, overlapped)), notes }
+  wind = wind_of(mean_velocity(air, overlapped))
+  Band { air, wind, notes, peak: peak_in(air, wind.speed, overlapped, ceiling) }
+}
+
+// A rough layer's speed may be only a misreading, so it's never a peak.
+fn peak_in(air: Air, band_speed: F64, overlapped: [Slab], ceiling: Height?) -> Peak? {
+  candidates = overlapped.filter(slab => {
+    not slab.notes.has(rough_label) and air.has_middle_of(slab.air.below(ceiling))
+  })
+
+  fastest = try candidates.max_by(slab => slab.velocity.length())
+  if fastest.velocity.length() <= band_speed + peak_margin { return none }
+  Peak { air: fastest.air.below(ceiling), wind: wind_of(fastest.velocity) }
 }
 
 // The climb is steady, so a layer's share of the band's time is its share of the band's air.
@@ -79,5 +101,10 @@ fn wind_of(velocity: Vector) -> Wind {
 }
 
 fn Band.counted_from_north(self, run: Run) -> Band {
-  Band { ..self, wind: Wind { ..@wind, toward: from_north(run, @wind.toward) } }
+  peak = @peak.map(it => Peak { ..it, wind: wind_from_north(run, it.wind) })
+  Band { ..self, wind: wind_from_north(run, @wind), peak }
+}
+
+fn wind_from_north(run: Run, on_circle: Wind) -> Wind {
+  Wind { ..on_circle, toward: from_north(run, on_circle.toward) }
 }

@@ -1,11 +1,12 @@
 import ./doubts { doubts_of }
-import ./flights { chosen, far_and_low, first_slip, release, run_a, run_with, seen }
+import ./flights { chosen, far_and_low, first_slip, release, run_a, run_with, seen, with_jet }
 import ./run { North }
 import ./wording { with_notes }
 
 fn described(run: Run, choices: Choices, units: Units = :aviation) -> List<Text> {
   bands_of(run, choices, units).map(band => {
-    with_notes("{units.heights(band.air)} {units.wind(band.wind)}", band.notes)
+    peak = band.peak.map(it => ", peak {units.wind(it.wind)} at {units.heights(it.air)}") else ""
+    with_notes("{units.heights(band.air)} {units.wind(band.wind)}{peak}", band.notes)
   })
 }
 
@@ -70,7 +71,7 @@ test "a band names each of its gaps" {
 test "a band that's in doubt isn't also next to one, and keeping the sighting leaves one label" {
   var run = first_slip()
   expect described(run, chosen(rows: :medium)) == [
-    "0–500 ft 303° at 4 kt (In doubt)",
+    "0–500 ft 303° at 4 kt, peak 276° at 9 kt at 197–394 ft (In doubt)",
     "500–1,000 ft 303° at 4 kt (Next to a doubt)",
     "1,000–1,575 ft 303° at 4 kt",
   ]
@@ -91,4 +92,24 @@ test "a band over a rough layer is rough only if it's rough over its own time" {
 test "a thin band isn't rough if none of its layers is" {
   // At 50 m, the band from 450 m takes 25 s, and its edges move by 38 m between them.
   expect described(far_and_low(), chosen(rows: :thin), :metric)[9] == "450–500 m 270° at 34 km/h"
+}
+
+test "a jet is its band's peak" {
+  expect described(with_jet(), chosen(rows: :thick))
+    == ["0–1,000 ft 270° at 8 kt, peak 270° at 15 kt at 591–787 ft", "1,000–1,969 ft 270° at 4 kt"]
+}
+
+test "a layer whose middle is on an edge is the peak of the band below" {
+  // The jet is at 180–240 m above the field, so from a field at 90 m its middle is at 300 m.
+  meters = each(90, 91)
+  choices = chosen(rows: :thick).with_setting(:field_elevation(meters * heights.one_meter))
+  with_peak = bands_of(with_jet(), choices, :metric).filter(band => band.peak is not none)
+  expect with_peak.map(band => Units.metric.heights(band.air))
+    == [if meters == 90 { "90–300 m" } else { "300–691 m" }]
+}
+
+test "a jet that the ceiling cuts below its middle is still a peak, and one above it isn't" {
+  expect described(with_jet(), chosen(rows: :thick, ceiling: 600))
+    == ["0–600 ft 270° at 6 kt, peak 270° at 15 kt at 591–600 ft"]
+  expect described(with_jet(), chosen(rows: :thick, ceiling: 590)) == ["0–590 ft 270° at 5 kt"]
 }

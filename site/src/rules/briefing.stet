@@ -12,7 +12,7 @@ import ./spans { spans_of }
 import ./steering { narrowest_arc }
 import ./wording { Units, direction, north_name, rough_label, signed_degrees, with_notes }
 
-pub data Row { band: Band, heights: Text, from: Text, toward: Text, speed: Text }
+pub data Row { band: Band, heights: Text, from: Text, toward: Text, speed: Text, peak: Text? }
 pub Row is Fields
 
 // A finding carries the notes of the layers that it rests on.
@@ -49,9 +49,10 @@ pub fn briefing_of(run: Run, choices: Choices, units: Units) -> Briefing? {
   measured_top = air_of(run, try spans_of(run).last(), choices.field()).top
   lowest = layers_as_bands(run, choices.field(), choices.ceiling)[0]
   rows = bands_of(run, choices, units).map(band => row_of(band, units))
+  strongest = try rows.max_by(row => row.band.strongest().wind.speed)
   findings = [
     some(one_wind("Lowest layer", lowest, units)),
-    some(one_wind("Strongest", (try rows.max_by(row => row.band.wind.speed)).band, units)),
+    some(one_wind("Strongest", strongest.band.strongest(), units)),
     steering(rows),
     largest_shear(rows, units),
   ]
@@ -69,6 +70,8 @@ spec fn states_its_band(row: Row, units: Units) -> Bool {
 
   wind = row.band.wind
   row.heights == units.heights(row.band.air)
+    and row.peak
+      == row.band.peak.map(peak => "Peak: {units.wind(peak.wind)} at {units.heights(peak.air)}")
     and if wind.is_calm() {
       row.speed == "calm"
     } else {
@@ -97,7 +100,7 @@ spec fn rests_on(finding: Finding, one: Row, other: Row, units: Units) -> Bool {
       and finding.detail
         == "Between the layers that meet at {units.length(in_meters(one.band.air.top))}"
   } else {
-    quotes(finding, one.band, units)
+    quotes(finding, one.band.strongest(), units)
   }
 
   is_quoted and every note in one.band.notes + other.band.notes { finding.notes.has(note) }
@@ -113,12 +116,13 @@ fn row_of(band: Band, units: Units) -> Row {
   claim identical(result.band, band) and states_its_band(result, units)
 
   (heights, wind) = (units.heights(band.air), band.wind)
+  peak = band.peak.map(it => "Peak: {units.wind(it.wind)} at {units.heights(it.air)}")
   if wind.is_calm() {
-    return Row { band, heights, from: "–", toward: "–", speed: "calm" }
+    return Row { band, heights, from: "–", toward: "–", speed: "calm", peak }
   }
 
   (from, toward) = (direction(wind.blows_from()), direction(wind.toward))
-  Row { band, heights, from, toward, speed: units.speed(wind.speed) }
+  Row { band, heights, from, toward, speed: units.speed(wind.speed), peak }
 }
 
 fn one_wind(title: Str, band: Band, units: Units) -> Finding {
@@ -215,7 +219,8 @@ pub fn Briefing.as_text(self, heading: Str) -> Text {
   findings = @findings.map(it => with_notes("{it.title}: {it.figure}. {it.detail}", it.notes))
   layers = @rows.map(row => {
     wind = if row.band.wind.is_calm() { "" } else { " from {row.from}, toward {row.toward}" }
-    with_notes("{row.heights}: {row.speed}{wind}", row.band.notes)
+    line = with_notes("{row.heights}: {row.speed}{wind}", row.band.notes)
+    if row.peak is some(peak) { "{line}. {peak}" } else { line }
   })
 
   top = ([Text(heading)] + @notices).join("\n")

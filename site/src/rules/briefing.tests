@@ -1,5 +1,5 @@
 import ./doubts { doubts_of }
-import ./flights { chosen, far_and_low, gap_labels, release, run_a, run_with, seen }
+import ./flights { chosen, far_and_low, first_slip, gap_labels, release, run_a, run_with, seen }
 import ./run { North, Plan, Sighting }
 import ./winds { wind_on_circle }
 
@@ -185,4 +185,16 @@ test "“Rough” is explained just if a row or the lowest layer says it" {
   expect lines[2] == "Lowest layer: 270° at 111 kt. 0–197 ft (In doubt; Rough)"
   expect lines.has("0–591 ft: 4 kt from 270°, toward 090° (In doubt)")
   expect lines.join("").contains("“Rough” means")
+}
+
+test "a peak is in its row, and can be the strongest wind, with that row's labels" {
+  lines = in_feet(first_slip(), chosen(rows: :medium))
+  expect lines[2..4] == [
+    "Lowest layer: 033° at 4 kt. 0–197 ft (Next to a doubt)",
+    "Strongest: 276° at 9 kt. 197–394 ft (In doubt)",
+  ]
+
+  expect lines.has(
+    "0–500 ft: 4 kt from 303°, toward 123° (In doubt). Peak: 276° at 9 kt at 197–394 ft"
+  )
 }

@@ -31,6 +31,11 @@ pub fn Air.overlap(self, other: Air) -> Height {
   max(min(@top, other.top) - max(@bottom, other.bottom), 0)
 }
 
+// The top edge counts and the bottom doesn't, so a middle is in just one band of a stack.
+pub fn Air.has_middle_of(self, other: Air) -> Bool {
+  2 * @bottom < other.bottom + other.top <= 2 * @top
+}
+
 pub fn Air.below(self, ceiling: Height?) -> Air {
   Air { ..self, top: min(@top, ceiling else @top) }
 }

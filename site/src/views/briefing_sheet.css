@@ -14,6 +14,7 @@ dt, dd { margin: 0; font-size: 0.9rem; color: var(--muted-foreground) }
 dt { font-weight: 600 }
 .figure { font-size: clamp(1.2rem, 3vw, 1.8rem); font-weight: 700; color: inherit }
 .note { display: block; font-size: 0.85rem; font-style: italic; color: #8a4b00 }
+.peak { display: block; font-size: 0.85rem; font-weight: 700; color: inherit }
 .rough { color: var(--muted-foreground) }
 
 .paper :global(:is(th, td)) { padding-inline: 0.25rem }

@@ -91,6 +91,7 @@ view Rows(flight: Flight, rows: List<Row>) {
           for note in row.band.notes {
             <small class="note" class.rough={note == rough_label}>" {note}"</small>
           }
+          if row.peak is some(peak) { <small class="peak">" {peak}"</small> }
         }
         "toward" => {
           hue = hue_of_band(row.band, flight.choices, @layers)
