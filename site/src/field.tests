@@ -1,6 +1,7 @@
 // The steps that the page tests share.
 import json
 import test_tabs { BrowserTab, css, open_tab, wait }
+import ./rules/choices { Choices, Setting }
 import ./rules/cues { Cue }
 import ./rules/logbook { Logbook }
 import ./rules/run { Run }
@@ -45,6 +46,19 @@ pub fn showing(flown: Run) -> BrowserTab {
   tab = open_tab("/")
   tab.store(:unsent, "logbook", json.encode(book))
   tab.type("Units", "m · m/s")
+  tab
+}
+
+// Returns a tab that has this run's briefing open, in feet and knots.
+pub fn briefed(flown: Run, choices: Choices = Choices()) -> BrowserTab {
+  var book = Logbook()
+  book.begin(flown, none)
+  book.change_run(1, :finish, flown.moment_of(flown.sightings.size))
+  settings: [Setting; 3] =
+    [:rows(choices.thickness), :field_elevation(choices.field_elevation), :ceiling(choices.ceiling)]
+  for setting in settings { book.change_run(1, :choose(setting), flown.released_at) }
+  tab = open_tab("/")
+  tab.store(:unsent, "logbook", json.encode(book))
   tab
 }
 

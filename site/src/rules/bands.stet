@@ -15,6 +15,8 @@ const peak_margin = 2.0
 pub data Peak { air: Air, wind: Wind }
 pub data Band { air: Air, wind: Wind, notes: List<Text>, peak: Peak? = none }
 
+pub fn Band.is_averaged(self) -> Bool { @notes.any(note => note.starts_with("Averaged: ")) }
+
 // Its peak with its own labels, or else itself.
 pub fn Band.strongest(self) -> Band {
   peak = @peak else return self

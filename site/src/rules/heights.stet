@@ -68,6 +68,33 @@ pub fn Air.divided(self, thickness: Height) -> List<Air> {
   stack
 }
 
+// Makes one of each series that follow on from one another.
+pub fn joined(stack: [Air]) -> List<Air> {
+  require stack.all(air => air.bottom < air.top)
+  claim every height: Int { covers(result, height) == covers(stack, height) }
+  claim every i in 1..result.size { result[i - 1].top != result[i].bottom }
+
+  var stretches = List<Air>()
+  for at, air in stack {
+    invariant every stretch in stretches { stretch.bottom < stretch.top }
+
+    // The stretches cover just the air that has been passed.
+    invariant every height: Int { covers(stretches, height) == covers(stack[..at], height) }
+
+    if stretches.last()?.top == air.bottom {
+      stretches[stretches.size - 1].top = air.top
+    } else {
+      stretches.push(air)
+    }
+  }
+
+  stretches
+}
+
+spec fn covers(stack: [Air], height: Int) -> Bool {
+  any air in stack { air.bottom < height <= air.top }
+}
+
 expect Air { bottom: 15, top: 45 }.divided(10).map(air => air.top) == [20, 30, 40, 45]
 expect Air { bottom: 16, top: 44 }.divided(10).map(air => air.top) == [30, 44]
 expect Air { bottom: 19, top: 21 }.divided(10) == [Air { bottom: 19, top: 21 }]

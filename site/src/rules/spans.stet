@@ -41,33 +41,6 @@ pub fn spans_of(run: Run) -> List<Span> {
   spans
 }
 
-// Makes one span of each series that follow on from one another.
-pub fn joined(spans: [Span]) -> List<Span> {
-  require spans.all(span => span.from < span.to)
-  claim every number: Int { covers(result, number) == covers(spans, number) }
-  claim every i in 1..result.size { result[i - 1].to != result[i].from }
-
-  var stretches = List<Span>()
-  for at, span in spans {
-    invariant every stretch in stretches { stretch.from < stretch.to }
-
-    // The stretches cover just the spans that have been passed.
-    invariant every number: Int { covers(stretches, number) == covers(spans[..at], number) }
-
-    if stretches.last()?.to == span.from {
-      stretches[stretches.size - 1].to = span.to
-    } else {
-      stretches.push(span)
-    }
-  }
-
-  stretches
-}
-
-spec fn covers(spans: [Span], number: Int) -> Bool {
-  any span in spans { span.from < number <= span.to }
-}
-
 pub spec fn bridges_only_gaps(run: Run, span: Span) -> Bool {
   span.from < span.to
     and run.sighting(span.to) is not none

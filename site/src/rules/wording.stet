@@ -4,8 +4,8 @@ import ./angles { Bearing, whole_degrees }
 import ./doubts { Doubt, doubts_of, is_next_to_doubt, is_rough }
 import ./heights { Air, in_meters }
 import ./run { North, Plan, Reference, Run, Sighting }
-import ./spans { Span, joined, spans_of }
-import ./winds { Layer, Wind, layers_of }
+import ./spans { Span, spans_of }
+import ./winds { Wind, layers_of }
 
 // A unit of speed has the meters that it covers in an hour.
 pub table Measure   | symbol: Str | meters: F64 {
@@ -88,47 +88,6 @@ pub fn gap_note(plan: Plan, span: Span) -> Text? {
 pub fn missed_times(plan: Plan, span: Span) -> Text {
   (first, last) = (clock(plan.seconds_at(span.from + 1)), clock(plan.seconds_at(span.to - 1)))
   if span.missed_count() == 1 { first } else { "{first}–{last}" }
-}
-
-// The heights that a map's key lists as averaged.
-pub fn averaged_bands(layers: [Layer], units: Units) -> List<Text> {
-  claim result.size == layers.count(layer => layer.span.is_averaged())
-  claim every layer in layers {
-    if layer.span.to - layer.span.from > 1 { result.has(units.band(layer.bottom, layer.top)) }
-  }
-
-  layers.filter(layer => layer.span.is_averaged()).map(layer => units.band(layer.bottom, layer.top))
-}
-
-// The heights that a map's key lists as checked, or else as still in doubt.
-pub fn doubted_bands(doubts: [Doubt], is_checked: Bool, units: Units) -> List<Text> {
-  claim result.size == doubts.count(doubt => doubt.is_checked() == is_checked)
-  claim every doubt in doubts {
-    if doubt.is_checked() == is_checked {
-      result.has(units.band(doubt.layer.bottom, doubt.layer.top))
-    }
-  }
-
-  listed = doubts.filter(doubt => doubt.is_checked() == is_checked)
-  listed.map(doubt => units.band(doubt.layer.bottom, doubt.layer.top))
-}
-
-// The heights that a map's key lists as next to a doubt.
-pub fn neighbor_bands(layers: [Layer], doubts: [Doubt], units: Units) -> List<Text> {
-  claim result.size == layers.count(layer => is_next_to_doubt(doubts, layer.span))
-  claim every layer in layers {
-    if is_next_to_doubt(doubts, layer.span) { result.has(units.band(layer.bottom, layer.top)) }
-  }
-
-  listed = layers.filter(layer => is_next_to_doubt(doubts, layer.span))
-  listed.map(layer => units.band(layer.bottom, layer.top))
-}
-
-// The heights that a map's key lists as rough. Most of a long run may be, so layers that touch are
-// given as one band.
-pub fn rough_bands(run: Run, units: Units) -> List<Text> {
-  stretches = joined(spans_of(run).filter(span => is_rough(run, span)))
-  stretches.map(span => units.band(run.plan.height_at(span.from), run.plan.height_at(span.to)))
 }
 
 pub const neighbor_label = "Next to a doubt"

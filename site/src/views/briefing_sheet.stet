@@ -54,8 +54,8 @@ pub view BriefingSheet(flight: Flight) {
         <p class="basis">{briefing.basis}</p>
       </article>
       <div class="drawings">
-        <DriftFan run={flight.run}/>
-        <GroundTrack run={flight.run} can_zoom={true}/>
+        <DriftFan run={flight.run} choices={flight.choices}/>
+        <GroundTrack run={flight.run} field={flight.choices.field()} can_zoom={true}/>
       </div>
     </div>
   } else {

@@ -1,30 +1,36 @@
-// Where each layer would carry a balloon that stayed in it, which shows pilots what they can reach.
+// Where each row's wind would carry a balloon that stayed in it, which shows pilots what they can
+// reach.
+import ../rules/bands { bands_of }
+import ../rules/choices { Choices }
+import ../rules/heights { in_meters }
 import ../rules/map_frame { Frame, round_step, with_room }
 import ../rules/run { Run }
 import ../rules/vector { Vector }
 import ../rules/winds { layers_of }
 import ../state/preferences
-import ./chart { Chart, hue_of }
+import ./chart { Chart, hue_of_band }
 import ./map_parts { Leg, LegLabel, MapKey, RingMap }
 
 const flight_seconds = 30.0 * 60.0
 const least_extent = 5000.0  // In meters.
 const label_room = 44.0
 
-pub view DriftFan(run: Run) {
+pub view DriftFan(run: Run, choices: Choices) {
+  live units = preferences.units
   live layers = layers_of(run)
-  live ends = @layers.map(layer => Vector.toward(layer.toward, layer.speed * flight_seconds))
+  live bands = bands_of(run, choices, @units)
+  live ends = @bands.map(band => Vector.toward(band.wind.toward, band.wind.speed * flight_seconds))
   live frame = Frame.around(@ends, least_extent)
   live launch = @frame.spot(Vector {})
   live spots = @ends.map(end => @frame.spot(end))
-  live averaged = List.filled_by(@layers.size, i => i).filter(i => @layers[i].span.is_averaged())
+  live averaged = List.filled_by(@bands.size, i => i).filter(i => @bands[i].is_averaged())
   live labeled = with_room(@spots, label_room, favored: @averaged)
-  live units = preferences.units
   live ring_step = round_step(max(@frame.extent / 5.0 / @units.range.meters, 1.0))
+  live zero = if choices.field_elevation is none { "" } else { " above sea level" }
 
   <Chart
     title="Half an hour at each height"
-    note="Heights in {@units.height.symbol} · rings every {@ring_step} {@units.range.symbol}"
+    note="Heights in {@units.height.symbol}{@zero} · rings every {@ring_step} {@units.range.symbol}"
   >
     <RingMap
       class="fan"
@@ -32,21 +38,21 @@ pub view DriftFan(run: Run) {
       center={@launch}
       ring_step={@frame.scaled(@ring_step * @units.range.meters)}
     >
-      for i, layer in @layers {
+      for i, band in @bands key i {
         <Leg
           from={@launch}
           to={@spots[i]}
-          hue={hue_of(layer, @layers)}
-          is_averaged={layer.span.is_averaged()}
+          hue={hue_of_band(band, choices, @layers)}
+          is_averaged={band.is_averaged()}
         />
       }
-      for i, layer in @layers {
+      for i, band in @bands key i {
         if not @labeled.has(i) { continue }
-        middle = @units.length_figure((layer.bottom + layer.top) / 2.0)
-        text = if layer.span.is_averaged() { "{middle} avg" } else { middle }
+        middle = @units.length_figure(in_meters(band.air.bottom + band.air.top) / 2.0)
+        text = if band.is_averaged() { "{middle} avg" } else { middle }
         <LegLabel from={@launch} to={@spots[i]} placing={:past_end} text={text}/>
       }
     </RingMap>
-    <MapKey run={run}/>
+    <MapKey bands={@bands}/>
   </Chart>
 }

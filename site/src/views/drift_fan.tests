@@ -1,6 +1,6 @@
 import test_tabs { css }
-import ../field { Silence, attributes, flown_with_gap, miss, released, showing, sight }
-import ../rules/flights { run_with, seen }
+import ../field { Silence, attributes, briefed, flown_with_gap, miss, released, showing, sight }
+import ../rules/flights { chosen, far_and_low, first_slip, release, run_a, run_with, seen }
 import ../state/speaker { Speaker }
 
 with test_tabs, Speaker = Silence {}
@@ -87,4 +87,47 @@ test "both maps name just the layers that the briefing's table labels" {
   }
 
   expect not keys.is_empty() and tab.texts(css(".drawings .doubt-key")) == keys + keys
+}
+
+test "there's a spoke for each band, and the ground track keeps every layer" {
+  tab = briefed(run_a(), chosen(rows: :medium))
+  expect tab.count(css(".fan .leg")) == 4 and tab.count(css(".track .leg")) == 10
+  expect tab.texts(css(".fan .label")) == ["250", "750", "1,250", "1,734"]
+}
+
+test "the spokes count from the field, and stop at the ceiling" {
+  tab = briefed(run_a(), chosen(rows: :medium, field: 1250, ceiling: 2600))
+  expect tab.texts(css(".fan .label")) == ["1,375", "1,750", "2,300"]
+  expect tab.is_visible("Heights in ft above sea level · rings every 1 NM")
+  expect tab.count(css(".fan .leg")) == 3 and tab.count(css(".track .leg")) == 10
+}
+
+test "just the bands that overlap a gap are dotted" {
+  var run = run_a()
+  expect run.record(6, none, release + 1h)
+  tab = briefed(run, chosen(rows: :medium))
+  tab.type("Units", "m · m/s")
+  expect tab.count(css(".fan .leg")) == 6 and tab.count(css(".fan .leg.averaged")) == 2
+  expect tab.texts(css(".fan .label")).filter(it => it.contains("avg")) == ["350 avg", "450 avg"]
+  expect tab.texts(css(".gap-key span")) == ["300–400 m", "400–500 m", "300–420 m"]
+}
+
+test "the spokes' key names bands, and the track's names layers, both above sea level" {
+  tab = briefed(first_slip(), chosen(rows: :medium, field: 1000))
+  expect tab.texts(css("figure > p")) == [
+    "In doubt: 1,000–1,500 ft",
+    "Next to a doubt: 1,500–2,000 ft",
+    "In doubt: 1,197–1,394 ft",
+    "Next to a doubt: 1,000–1,197 ft · 1,394–1,591 ft",
+  ]
+
+  tab.click("Keypad")
+  expect tab.texts(css("figure > p"))
+    == ["In doubt: 197–394 ft", "Next to a doubt: 0–197 ft · 394–591 ft"]
+}
+
+test "the track's key names a rough layer that's above the ceiling, or isn't in a rough band" {
+  tab = briefed(far_and_low(), each(chosen(ceiling: 1000), chosen(rows: :medium)))
+  expect tab.texts(css("figure > p")) == ["Rough: 1,772–1,969 ft"]
+  expect not tab.has_text(css(".paper"), "Rough")
 }

@@ -1,5 +1,7 @@
 // The balloon's path as seen from above.
 import extra/zoomable { Zoomable }
+import ../rules/bands { layers_as_bands }
+import ../rules/heights { Height }
 import ../rules/map_frame { Frame, round_step, with_room }
 import ../rules/run { Plan, Run }
 import ../rules/vector { Vector }
@@ -12,7 +14,8 @@ import ./map_parts { BalloonMark, Leg, LegLabel, MapKey, RingMap }
 const least_extent = 120.0  // In meters.
 const label_room = 38.0
 
-pub view GroundTrack(run: Run, can_zoom: Bool = false) {
+// Its key counts heights with the launch point at `field`.
+pub view GroundTrack(run: Run, field: Height = 0, can_zoom: Bool = false) {
   live layers = layers_of(run)
   live frame = Frame.around(@layers.map(layer => layer.position()), least_extent)
   live unit = preferences.units.height.meters
@@ -29,7 +32,7 @@ pub view GroundTrack(run: Run, can_zoom: Bool = false) {
     } else {
       <Track plan={run.plan} layers={@layers} frame={@frame} ring_step={@ring_step}/>
     }
-    <MapKey run={run}/>
+    <MapKey bands={layers_as_bands(run, field, none)}/>
   </Chart>
 }
 

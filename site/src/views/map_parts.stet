@@ -1,13 +1,9 @@
 // The pieces of a drawing of the ground.
 import math { pi }
-import ../rules/doubts { doubts_of }
+import ../rules/bands { Band }
 import ../rules/map_frame { Spot, side }
-import ../rules/run { Run }
-import ../rules/winds { layers_of }
-import ../rules/wording {
-  averaged_bands, doubt_label, doubted_bands, neighbor_bands, neighbor_label, rough_bands,
-  rough_label,
-}
+import ../rules/map_key { averaged_heights, labeled_heights, rough_heights }
+import ../rules/wording { doubt_label, neighbor_label, rough_label }
 import ../state/preferences
 
 // The rings run on past the square, to fill a box of any shape.
@@ -35,29 +31,19 @@ pub view Leg(from: Spot, to: Spot, hue: Int, is_averaged: Bool) {
   </g>
 }
 
-// Labels on a map can crowd each other out, so this names every labeled layer below it.
-pub view MapKey(run: Run) {
-  live layers = layers_of(run)
-  live doubts = doubts_of(run)
+// Labels on a map can crowd each other out, so this names every labeled layer or band below it.
+pub view MapKey(bands: List<Band>) {
+  live units = preferences.units
 
   <KeyLine
     class="gap-key"
     label="Dotted lines are averaged across a gap"
-    bands={averaged_bands(@layers, preferences.units)}
+    bands={averaged_heights(bands, @units)}
   />
-  for is_checked in [false, true] {
-    <KeyLine
-      class="doubt-key"
-      label={doubt_label(is_checked)}
-      bands={doubted_bands(@doubts, is_checked, preferences.units)}
-    />
+  for label in [doubt_label(is_checked: false), doubt_label(is_checked: true), neighbor_label] {
+    <KeyLine class="doubt-key" label={label} bands={labeled_heights(bands, label, @units)}/>
   }
-  <KeyLine
-    class="doubt-key"
-    label={neighbor_label}
-    bands={neighbor_bands(@layers, @doubts, preferences.units)}
-  />
-  <KeyLine class="rough-key" label={rough_label} bands={rough_bands(run, preferences.units)}/>
+  <KeyLine class="rough-key" label={rough_label} bands={rough_heights(bands, @units)}/>
 }
 
 view KeyLine(label: Str, bands: [Text], ...p) {
