@@ -20,6 +20,10 @@ pub fn Thickness.height(self, units: Units) -> Height {
   if units.height is :foot { @feet * one_foot } else { @meters * one_meter }
 }
 
+pub fn rows_name(thickness: Thickness?, units: Units) -> Text {
+  thickness.map(it => units.length(in_meters(it.height(units)))) else "Each layer"
+}
+
 // With no thickness there's a row for each layer. The ceiling is above sea level if there's a field
 // elevation, and otherwise above the launch point.
 pub type Choices {

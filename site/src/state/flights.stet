@@ -1,6 +1,7 @@
 // The logbook, which is saved at every change so that a crash loses no sighting, and the time.
 import storage
 import widgets/toasts
+import ../rules/choices { Setting }
 import ../rules/logbook { Change, Flight, Logbook }
 import ../rules/practice
 import ../rules/run { North, Plan, Reference, Run, Sighting }
@@ -58,6 +59,8 @@ pub fn resume(id: Int) {
 }
 
 pub fn skip_wait(id: Int) { change_run(id, :skip_wait) }
+
+pub fn choose(id: Int, setting: Setting) { change_run(id, :choose(setting)) }
 
 fn change_run(id: Int, change: Change) {
   moment = Clock.now()

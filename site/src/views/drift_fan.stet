@@ -1,5 +1,4 @@
-// Where each row's wind would carry a balloon that stayed in it, which shows pilots what they can
-// reach.
+// Where each row would carry a balloon that stayed in it, which shows pilots what they can reach.
 import ../rules/bands { bands_of }
 import ../rules/choices { Choices }
 import ../rules/heights { in_meters }

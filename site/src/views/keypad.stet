@@ -6,7 +6,7 @@ import ../rules/draft { Digit, Field, Key }
 import ../rules/wording { degrees }
 import ../state/pad
 
-const digits: List<Digit> = [7, 8, 9, 4, 5, 6, 1, 2, 3, 0]
+pub const digits: List<Digit> = [7, 8, 9, 4, 5, 6, 1, 2, 3, 0]
 
 const commands = digits.map(n => Command { id: Key.digit(n), label: "{n}", keys: "{n}" }) + [
   Command { id: Key.point, label: "Point", keys: "." },

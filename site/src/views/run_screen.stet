@@ -6,6 +6,7 @@ import ../rules/wording { Units }
 import ../state/flights
 import ../state/pacing
 import ../state/preferences
+import ./briefing_choices { BriefingChoices }
 import ./briefing_sheet { BriefingSheet }
 import ./field_table { FieldTable }
 import ./north_dialog { NorthDialog }
@@ -81,6 +82,7 @@ view Results(flight: Flight) {
             "You can still add any that you read, under Keypad."
           </p>
         }
+        <BriefingChoices flight={flight}/>
         <BriefingSheet flight={flight}/>
       }
       :sheet => <FieldTable flight={flight}/>
