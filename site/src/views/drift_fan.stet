@@ -1,18 +1,26 @@
 // Where each row would carry a balloon that stayed in it, which shows pilots what they can reach.
-import ../rules/bands { bands_of }
+import ../rules/bands { Band, bands_of }
 import ../rules/choices { Choices }
 import ../rules/heights { in_meters }
-import ../rules/map_frame { Frame, round_step, with_room }
+import ../rules/map_frame { Frame, Spot, round_step }
 import ../rules/run { Run }
+import ../rules/spoke_labels { Spoke, labels_for }
 import ../rules/vector { Vector }
 import ../rules/winds { layers_of }
+import ../rules/wording { Units }
 import ../state/preferences
 import ./chart { Chart, hue_of_band }
-import ./map_parts { Leg, LegLabel, MapKey, RingMap }
+import ./map_parts { Leg, MapKey, RingMap, SpokeLabel }
 
 const flight_seconds = 30.0 * 60.0
 const least_extent = 5000.0  // In meters.
-const label_room = 44.0
+
+// An averaged spoke has first call on the room for a label.
+fn spoke_of(band: Band, end: Spot, units: Units) -> Spoke {
+  middle = units.length_figure(in_meters(band.air.bottom + band.air.top) / 2.0)
+  text = if band.is_averaged() { "{middle} avg" } else { middle }
+  Spoke { end, text, is_favored: band.is_averaged() }
+}
 
 pub view DriftFan(run: Run, choices: Choices) {
   live units = preferences.units
@@ -22,8 +30,8 @@ pub view DriftFan(run: Run, choices: Choices) {
   live frame = Frame.around(@ends, least_extent)
   live launch = @frame.spot(Vector {})
   live spots = @ends.map(end => @frame.spot(end))
-  live averaged = List.filled_by(@bands.size, i => i).filter(i => @bands[i].is_averaged())
-  live labeled = with_room(@spots, label_room, favored: @averaged)
+  live labels =
+    labels_for(@launch, List.filled_by(@bands.size, i => spoke_of(@bands[i], @spots[i], @units)))
   live ring_step = round_step(max(@frame.extent / 5.0 / @units.range.meters, 1.0))
   live zero = if choices.field_elevation is none { "" } else { " above sea level" }
 
@@ -45,12 +53,7 @@ pub view DriftFan(run: Run, choices: Choices) {
           is_averaged={band.is_averaged()}
         />
       }
-      for i, band in @bands key i {
-        if not @labeled.has(i) { continue }
-        middle = @units.length_figure(in_meters(band.air.bottom + band.air.top) / 2.0)
-        text = if band.is_averaged() { "{middle} avg" } else { middle }
-        <LegLabel from={@launch} to={@spots[i]} placing={:past_end} text={text}/>
-      }
+      for label in @labels { <SpokeLabel label={label}/> }
     </RingMap>
     <MapKey bands={@bands}/>
   </Chart>

@@ -1,6 +1,8 @@
 import test_tabs { css }
 import ../field { Silence, attributes, briefed, flown_with_gap, miss, released, showing, sight }
-import ../rules/flights { chosen, far_and_low, first_slip, release, run_a, run_with, seen }
+import ../rules/flights {
+  chosen, far_and_low, first_slip, release, run_a, run_with, seen, with_jet,
+}
 import ../state/speaker { Speaker }
 
 with test_tabs, Speaker = Silence {}
@@ -130,4 +132,28 @@ test "the track's key names a rough layer that's above the ceiling, or isn't in 
   tab = briefed(far_and_low(), each(chosen(ceiling: 1000), chosen(rows: :medium)))
   expect tab.texts(css("figure > p")) == ["Rough: 1,772–1,969 ft"]
   expect not tab.has_text(css(".paper"), "Rough")
+}
+
+test "as it's drawn, no spoke runs through a label" {
+  set_time_limit(120s)
+  (run, choices, count) = each(
+    (run_a(), chosen(), 7),
+    (run_a(), chosen(rows: :thin, field: 12_000), 7),
+    (with_jet(), chosen(), 3),
+  )
+  tab = briefed(run, choices)
+  tab.resize(375, 740)
+  (map, labels) = (tab.bounding_box(css(".fan")), tab.bounding_boxes(css(".fan .label")))
+  expect labels.size == count
+  for i in 1..=tab.count(css(".fan .leg")) {
+    // The rings and the north arrow are the first two groups.
+    ends = attributes(tab, ".fan > g:nth-of-type({i + 2}) .leg", ["x1", "y1", "x2", "y2"])
+      .map(figure => (figure.to_float() else panic("it's a number")) * map.width / 400.0)
+    for step in 0..=200 {
+      along = F64(step) / 200.0
+      x = map.x + ends[0] + (ends[2] - ends[0]) * along
+      y = map.y + ends[1] + (ends[3] - ends[1]) * along
+      expect not labels.any(it => it.x <= x <= it.x + it.width and it.y <= y <= it.y + it.height)
+    }
+  }
 }

@@ -3,6 +3,7 @@ import math { pi }
 import ../rules/bands { Band }
 import ../rules/map_frame { Spot, side }
 import ../rules/map_key { averaged_heights, labeled_heights, rough_heights }
+import ../rules/spoke_labels { Label }
 import ../rules/wording { doubt_label, neighbor_label, rough_label }
 import ../state/preferences
 
@@ -64,7 +65,6 @@ pub view BalloonMark(at: Spot) { <circle class="balloon" cx={at.x} cy={at.y} r="
 pub table Placing | along: F64 | turn: F64 {
   left_of_end     | 1.0        | -pi / 2.0
   right_of_middle | 0.5        | pi / 2.0
-  past_end        | 1.0        | 0.0
 }
 
 // A label that stands clear of its leg. Near the map's edge it's centered, so it isn't cut off.
@@ -81,4 +81,13 @@ pub view LegLabel(from: Spot, to: Spot, placing: Placing, text: Str) {
   } else {
     <text class="label" x={x} y={y + (13.0).copysign(dy)} text-anchor="middle">{text}</text>
   }
+}
+
+pub view SpokeLabel(label: Label) {
+  if label.leader is some(leader) {
+    <line class="leader" x1={leader.from.x} y1={leader.from.y} x2={leader.to.x} y2={leader.to.y}/>
+  }
+  <text class="label haloed" x={label.area.middle.x} y={label.area.middle.y} text-anchor="middle">
+    {label.text}
+  </text>
 }
