@@ -1,7 +1,8 @@
 // Choosing the briefing's rows, field elevation and ceiling on the page.
 import test_tabs { BrowserTab, css, open_tab, wait }
 import ./field { Silence, briefed, hurry_through_guide }
-import ./rules/flights { chosen, first_slip, run_a, with_jet }
+import ./rules/flights { chosen, first_slip, run_a, run_with, seen, with_jet }
+import ./rules/run { Plan }
 import ./state/speaker { Speaker }
 
 with test_tabs, Speaker = Silence {}
@@ -218,4 +219,24 @@ test "the printout has the rows and the notice, and none of the controls" {
   expect not controls.any(words => tab.screen().contains(words))
   expect tab.is_visible("Heights are above sea level. The field elevation is 1,250 ft.")
   expect tab.is_visible("2,500–3,219 ft")
+}
+
+test "the highest run has every one of its thinnest bands, and they fit a phone" {
+  set_time_limit(120s)
+  sightings = List.filled_by(90, i => if i % 7 == 3 { none } else { seen(i * 37, 500 - i * 3) })
+  highest = run_with(sightings, plan: Plan { interval: 60, climb_rate: 400 })
+  tab = briefed(highest, chosen(rows: :thin, field: 15_000))
+  tab.resize(375, 740)
+  expect tab.texts(css("tbody tr:first-child .band")) == ["133,000–133,110 ft"]
+  expect tab.bounding_boxes(css("th")).all(heading => heading.x + heading.width <= 355.0)
+  tab.type("Units", "m · m/s")
+  expect tab.count(css("tbody tr")) == 720 and tab.count(css(".fan .leg")) == 720
+  expect not tab.overflows_horizontally(css("html"))
+}
+
+test "pressing things at random on a briefing breaks nothing" {
+  set_time_limit(120s)
+  tab = briefed(first_slip(), chosen(rows: :medium, field: 1250))
+  if each(false, true) { tab.click(css(".level small", text: "Ceiling")) }
+  tab.run_random_steps(60)
 }
