@@ -54,8 +54,11 @@ pub fn briefed(flown: Run, choices: Choices = Choices()) -> BrowserTab {
   var book = Logbook()
   book.begin(flown, none)
   book.change_run(1, :finish, flown.moment_of(flown.sightings.size))
-  settings: [Setting; 3] =
-    [:rows(choices.thickness), :field_elevation(choices.field_elevation), :ceiling(choices.ceiling)]
+  settings: [Setting; 3] = [
+    :rows(choices.thickness),
+    :field_elevation(choices.field_elevation),
+    :ceiling(choices.ceiling),
+  ]
   for setting in settings { book.change_run(1, :choose(setting), flown.released_at) }
   tab = open_tab("/")
   tab.store(:unsent, "logbook", json.encode(book))

@@ -1,13 +1,17 @@
 // The winds that the briefing's rows give. As with layers, they're worked out on the theodolite's
 // own circle, and north comes in only as a last, exact turn.
+import ./angles { Bearing }
 import ./choices { Choices }
-import ./doubts { is_rough_over }
-import ./heights { Air, Height, climb_in_a_second }
-import ./run { Plan, Run }
-import ./slabs { Slab, slabs_of }
+import ./doubts { doubts_of, is_rough_over }
+import ./heights { Air, Height, a_stack_is_in_order, climb_in_a_second, climb_to, is_stacked }
+import ./run { North, Plan, Run }
+import ./slabs { Slab, air_of, slabs_of }
+import ./spans { Span, spans_of }
 import ./vector { Vector }
-import ./winds { Wind, from_north }
-import ./wording { Units, doubt_label, neighbor_label, rough_label }
+import ./winds { Wind, from_north, layers_of, wind_on_circle }
+import ./wording {
+  Units, doubt_label, gap_note, layer_notes, neighbor_label, rough_label, share_a_sighting,
+}
 
 // A layer is a peak if it's more than this many meters a second faster than its band.
 const peak_margin = 2.0
@@ -25,20 +29,91 @@ pub fn Band.strongest(self) -> Band {
 
 // From the ground up.
 pub fn bands_of(run: Run, choices: Choices, units: Units) -> List<Band> {
-  thickness = choices.thickness else return layers_as_bands(run, choices.field(), choices.ceiling)
-  slabs = slabs_of(run, choices.field())
-  highest = slabs.last() else return []
-  whole = Air { bottom: choices.field(), top: highest.air.top }.below(choices.ceiling)
-  stack = whole.divided(thickness.height(units))
-  stack.map(air => band_through(air, slabs, choices.ceiling, run.plan).counted_from_north(run))
+  claim result.is_empty() == spans_of(run).is_empty()
+
+  // The rows go from the field to the last sighting or the ceiling, with no hole or overlap.
+  claim is_stacked(result.map(band => band.air), choices.field())
+  claim if spans_of(run).last() is some(highest) {
+    measured_top = air_of(run, highest, choices.field()).top
+    result.last()?.air.top == min(measured_top, choices.ceiling else measured_top)
+  }
+
+  claim every band in result {
+    every span in spans_of(run) {
+      if air_of(run, span, choices.field()).overlap(band.air) > 0 {
+        passes_on(layer_notes(run, doubts_of(run), span), band.notes)
+      }
+    }
+  }
+
+  claim if choices.thickness is none {
+    every i, band in result { is_layer(band, run, i, choices.field(), choices.ceiling) }
+  }
+
+  on_circle = bands_on_circle(slabs_of(run, choices.field()), choices, units, run.plan)
+  on_circle.map(band => band.counted_from_north(run))
 }
 
 // A band for each layer that's below the ceiling, with the launch point at the height `field`.
 pub fn layers_as_bands(run: Run, field: Height, ceiling: Height?) -> List<Band> {
+  claim if ceiling is none { result.size == spans_of(run).size }
+  claim every i, band in result { is_layer(band, run, i, field, ceiling) }
+
   each_layer(slabs_of(run, field), ceiling).map(band => band.counted_from_north(run))
 }
 
+// It has the heights, the wind and the labels of the layer at this place from the ground.
+pub spec fn is_layer(band: Band, run: Run, at: Int, field: Height, ceiling: Height?) -> Bool {
+  span = spans_of(run).get(at) else return false
+  velocity = wind_on_circle(run, span)
+  band.air == air_of(run, span, field).below(ceiling)
+    and identical(band.wind.speed, velocity.length())
+    and (if velocity.bearing() returns on_circle { band.wind.toward == from_north(run, on_circle) })
+    and band.notes == layer_notes(run, doubts_of(run), span)
+    and band.peak is none
+}
+
+// A band has each of a layer's labels, but for the two that it may leave out.
+spec fn passes_on(of_layer: [Text], of_band: [Text]) -> Bool {
+  every note in of_layer {
+    of_band.has(note) or note == "Rough" or (note == "Next to a doubt" and of_band.has("In doubt"))
+  }
+}
+
+spec fn has_labels_of(band: Band, slabs: [Slab]) -> Bool {
+  every slab in slabs {
+    if slab.air.overlap(band.air) > 0 { passes_on(slab.notes, band.notes) }
+  }
+}
+
+fn bands_on_circle(slabs: [Slab], choices: Choices, units: Units, plan: Plan) -> List<Band> {
+  proved require is_stacked(slabs.map(slab => slab.air), choices.field())
+
+  claim result.is_empty() == slabs.is_empty()
+  claim is_stacked(result.map(band => band.air), choices.field())
+  claim result.last()?.air.top == slabs.last()?.air.below(choices.ceiling).top
+  claim every band in result { has_labels_of(band, slabs) }
+  claim if choices.thickness is none {
+    result.size <= slabs.size
+      and every i, band in result { is_slab(band, slabs[i], choices.ceiling) }
+  }
+
+  proof a_stack_is_in_order(slabs.map(slab => slab.air), choices.field())
+  thickness = choices.thickness else return each_layer(slabs, choices.ceiling)
+  highest = slabs.last() else return []
+  whole = Air { bottom: choices.field(), top: highest.air.top }.below(choices.ceiling)
+  stack = whole.divided(thickness.height(units))
+  stack.map(air => band_through(air, slabs, choices.ceiling, plan))
+}
+
 fn each_layer(slabs: [Slab], ceiling: Height?) -> List<Band> {
+  claim result.size <= slabs.size
+  claim every i, band in result {
+    is_slab(band, slabs[i], ceiling) and band.air.bottom < band.air.top
+  }
+
+  claim if slabs.get(result.size) is some(next) { next.air.below(ceiling).thickness() <= 0 }
+
   var bands = List<Band>()
   for slab in slabs {
     air = slab.air.below(ceiling)
@@ -49,7 +124,24 @@ fn each_layer(slabs: [Slab], ceiling: Height?) -> List<Band> {
   bands
 }
 
+spec fn is_slab(band: Band, slab: Slab, ceiling: Height?) -> Bool {
+  band.air == slab.air.below(ceiling)
+    and identical(band.wind.speed, slab.velocity.length())
+    and (if slab.velocity.bearing() returns on_circle { band.wind.toward == on_circle })
+    and band.notes == slab.notes
+    and band.peak is none
+}
+
 fn band_through(air: Air, slabs: [Slab], ceiling: Height?, plan: Plan) -> Band {
+  claim result.air == air and has_labels_of(result, slabs)
+
+  // It has no label from a layer that it doesn't overlap, and none twice.
+  claim every note in result.notes {
+    any slab in slabs { slab.air.overlap(air) > 0 and slab.notes.has(note) }
+  }
+
+  claim has_no_repeat(result.notes)
+
   overlapped = slabs.filter(slab => slab.air.overlap(air) > 0)
   var notes = shared_notes(overlapped)
   if is_rough_band(air, overlapped, plan) { notes.push(rough_label) }
@@ -80,15 +172,37 @@ fn mean_velocity(air: Air, overlapped: [Slab]) -> Vector {
 
 // The labels that a band takes from its layers, which are all but "Rough".
 fn shared_notes(overlapped: [Slab]) -> List<Text> {
+  claim every slab in overlapped { passes_on(slab.notes, result) }
+  claim every note in result {
+    note != "Rough" and any slab in overlapped { slab.notes.has(note) }
+  }
+
+  claim has_no_repeat(result) and not (result.has("In doubt") and result.has("Next to a doubt"))
+
   given = overlapped.flat_map(slab => slab.notes)
   is_in_doubt = given.has(doubt_label(is_checked: false))
   var notes = List<Text>()
-  for note in given {
+  for at, note in given {
+    invariant has_no_repeat(notes)
+    invariant every kept in notes {
+      given.has(kept) and kept != "Rough" and not (kept == "Next to a doubt" and is_in_doubt)
+    }
+
+    invariant every passed in given[..at] {
+      notes.has(passed) or passed == "Rough" or (passed == "Next to a doubt" and is_in_doubt)
+    }
+
     is_left_out = note == rough_label or (note == neighbor_label and is_in_doubt)
     if not is_left_out and not notes.has(note) { notes.push(note) }
   }
 
   notes
+}
+
+spec fn has_no_repeat(notes: [Text]) -> Bool {
+  every later in 0..notes.size {
+    every earlier in 0..later { notes[earlier] != notes[later] }
+  }
 }
 
 // A band that takes longer to climb through than its layers spreads the same misreading thinner.
@@ -109,4 +223,115 @@ fn Band.counted_from_north(self, run: Run) -> Band {
 
 fn wind_from_north(run: Run, on_circle: Wind) -> Wind {
   Wind { ..on_circle, toward: from_north(run, on_circle.toward) }
+}
+
+// Pilots never take a wind that rests on a missed sighting for an ordinary reading.
+pub proof fn no_band_hides_a_gap(run: Run, choices: Choices, units: Units, at: Int, span: Span) {
+  require bands_of(run, choices, units) returns _, 0 <= at < bands_of(run, choices, units).size
+
+  spec band = bands_of(run, choices, units)[at]
+
+  require spans_of(run).has(span), air_of(run, span, choices.field()).overlap(band.air) > 0
+  require doubts_of(run) returns _, layer_notes(run, doubts_of(run), span) returns _
+  require gap_note(run.plan, span) returns _
+
+  claim every number in (span.from + 1)..=span.to {
+    if run.sighting(number) is none { band.is_averaged() }
+  }
+
+  prove passes_on(layer_notes(run, doubts_of(run), span), band.notes)
+  if gap_note(run.plan, span) is some(note) {
+    prove band.notes.has(note)
+    prove band.is_averaged()
+  }
+}
+
+// Nor one that rests on a sighting that's still in doubt.
+pub proof fn no_band_hides_a_doubt(run: Run, choices: Choices, units: Units, at: Int, span: Span) {
+  require bands_of(run, choices, units) returns _, 0 <= at < bands_of(run, choices, units).size
+
+  spec band = bands_of(run, choices, units)[at]
+
+  require spans_of(run).has(span), air_of(run, span, choices.field()).overlap(band.air) > 0
+  require doubts_of(run) returns _, layer_notes(run, doubts_of(run), span) returns _
+
+  claim every doubt in doubts_of(run) {
+    if not doubt.is_checked() and doubt.layer.span == span { band.notes.has("In doubt") }
+  }
+
+  claim every doubt in doubts_of(run) {
+    if not doubt.is_checked() and share_a_sighting(span, doubt.layer.span) {
+      band.notes.has("In doubt") or band.notes.has("Next to a doubt")
+    }
+  }
+
+  notes = layer_notes(run, doubts_of(run), span)
+  prove passes_on(notes, band.notes)
+  wording.a_doubt_labels_each_wind_that_shares_a_sighting(run, span, notes)
+  prove every doubt in doubts_of(run) {
+    if not doubt.is_checked() and doubt.layer.span == span { notes.has("In doubt") }
+  }
+}
+
+// Correcting north turns every band and peak by the same angle, and changes nothing else in them.
+pub proof fn correcting_north_only_turns_bands(
+  run: Run,
+  north: North,
+  choices: Choices,
+  units: Units,
+) {
+  spec corrected = run.with_north(north)
+  spec turn = (north.correction - run.north.correction) * 10
+
+  require layers_of(run) returns _ and layers_of(corrected) returns _
+  require doubts_of(run) returns _ and doubts_of(corrected) returns _
+  require bands_of(run, choices, units) returns _ and bands_of(corrected, choices, units) returns _
+
+  spec before = bands_of(run, choices, units)
+  spec after = bands_of(corrected, choices, units)
+
+  claim after.size == before.size
+  claim every i, band in before { is_turned_band(band, after[i], turn) }
+
+  slabs.correcting_north_changes_no_slab(run, north, choices.field())
+  on_circle = bands_on_circle(slabs_of(run, choices.field()), choices, units, run.plan)
+  prove identical(
+    bands_on_circle(slabs_of(corrected, choices.field()), choices, units, corrected.plan),
+    on_circle,
+  )
+
+  prove every i, band in before { is_turned_band(band, after[i], turn) } by {
+    one_band_only_turns(run, north, on_circle[i])
+  }
+}
+
+proof fn one_band_only_turns(run: Run, north: North, band: Band) {
+  spec turn = (north.correction - run.north.correction) * 10
+
+  claim if band.counted_from_north(run) returns before
+      and band.counted_from_north(run.with_north(north)) returns after {
+    is_turned_band(before, after, turn)
+  }
+
+  prove every on_circle: Bearing {
+    from_north(run.with_north(north), on_circle)
+      == (from_north(run, on_circle) + turn).floor_mod(3600)
+  }
+}
+
+spec fn is_turned_band(before: Band, after: Band, turn: Int) -> Bool {
+  after.air == before.air
+    and after.notes == before.notes
+    and is_turned_wind(before.wind, after.wind, turn)
+    and if before.peak is some(peak) {
+      after.peak is some(other)
+        and other.air == peak.air
+        and is_turned_wind(peak.wind, other.wind, turn)
+    } else {
+      after.peak is none
+    }
+}
+
+spec fn is_turned_wind(before: Wind, after: Wind, turn: Int) -> Bool {
+  identical(after.speed, before.speed) and after.toward == (before.toward + turn).floor_mod(3600)
 }

@@ -27,11 +27,15 @@ pub fn run_a() -> Run {
 pub fn far_and_low() -> Run { run_with(List.filled(9, seen(900, 120)) + [seen(900, 115)]) }
 
 // The first bearing has two digits swapped, which puts the second sighting in doubt.
-pub fn first_slip() -> Run { run_with([seen(2130, 450)] + List.filled(7, seen(1230, 450))) }
+pub fn first_slip() -> Run {
+  run_with([seen(2130, 450)] + List.filled(7, seen(1230, 450)))
+}
 
 // A wind of 15 kt in its fourth layer, with 4 kt at the ground and aloft.
 pub fn with_jet() -> Run {
-  run_with([450, 450, 355, 266, 266, 286, 303, 316, 327, 337].map(elevation => seen(900, elevation)))
+  run_with(
+    [450, 450, 355, 266, 266, 286, 303, 316, 327, 337].map(elevation => seen(900, elevation))
+  )
 }
 
 pub fn feet(whole: Int) -> Height { whole * one_foot }

@@ -47,6 +47,16 @@ pub spec fn is_stacked(stack: [Air], bottom: Height) -> Bool {
   }
 }
 
+pub proof fn a_stack_is_in_order(stack: [Air], bottom: Height) {
+  require is_stacked(stack, bottom)
+
+  claim every later, air in stack {
+    bottom <= air.bottom and every earlier in 0..later { stack[earlier].top <= air.bottom }
+  }
+
+  if stack.size > 1 { a_stack_is_in_order(stack[..stack.size - 1], bottom) }
+}
+
 // Cuts it at the multiples of `thickness`, apart from any that would leave a sliver at either end.
 pub fn Air.divided(self, thickness: Height) -> List<Air> {
   require 0 <= @bottom < @top and thickness > 0

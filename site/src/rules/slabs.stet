@@ -1,14 +1,14 @@
 // The layers as the briefing's rows are made from them. Nothing here depends on north.
 import ./doubts { Doubt, doubts_of, misreading_shift }
 import ./heights { Air, Height, climb_to, is_stacked }
-import ./run { Run }
+import ./run { North, Run }
 import ./spans { Span, spans_of }
 import ./vector { Vector }
-import ./winds { wind_on_circle }
+import ./winds { layers_of, wind_on_circle }
 import ./wording { layer_notes }
 
-// `velocity` is on the theodolite's own circle. The shifts are the meters that a reading error moves
-// the sightings at its two ends.
+// `velocity` is on the theodolite's own circle. The shifts are the meters that a reading error
+// moves the sightings at its two ends.
 pub data Slab { air: Air, velocity: Vector, notes: List<Text>, bottom_shift: F64, top_shift: F64 }
 
 pub fn Slab.shift_at(self, height: Height) -> F64 {
@@ -23,6 +23,8 @@ pub fn slabs_of(run: Run, field: Height) -> List<Slab> {
     result[i].air == air_of(run, span, field)
       and identical(result[i].velocity, wind_on_circle(run, span))
       and result[i].notes == layer_notes(run, doubts_of(run), span)
+      and identical(result[i].bottom_shift, misreading_shift(run, span.from))
+      and identical(result[i].top_shift, misreading_shift(run, span.to))
   }
 
   claim is_stacked(result.map(slab => slab.air), field)
@@ -42,5 +44,23 @@ fn slab_of(run: Run, doubts: [Doubt], span: Span, field: Height) -> Slab {
     notes: layer_notes(run, doubts, span),
     bottom_shift: misreading_shift(run, span.from),
     top_shift: misreading_shift(run, span.to),
+  }
+}
+
+pub proof fn correcting_north_changes_no_slab(run: Run, north: North, field: Height) {
+  spec corrected = run.with_north(north)
+
+  require layers_of(run) returns _ and layers_of(corrected) returns _
+  require doubts_of(run) returns _ and doubts_of(corrected) returns _
+  require slabs_of(run, field) returns _ and slabs_of(corrected, field) returns _
+
+  claim identical(slabs_of(corrected, field), slabs_of(run, field))
+
+  winds.correcting_north_only_turns(run, north)
+  prove spans_of(corrected) == spans_of(run)
+  prove every i, span in spans_of(run) {
+    identical(slabs_of(corrected, field)[i], slabs_of(run, field)[i])
+  } by {
+    wording.correcting_north_changes_no_label(run, north, span)
   }
 }

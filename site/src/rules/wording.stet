@@ -164,7 +164,7 @@ pub proof fn a_doubt_labels_each_wind_that_shares_a_sighting(run: Run, span: Spa
   }
 }
 
-spec fn share_a_sighting(one: Span, other: Span) -> Bool {
+pub spec fn share_a_sighting(one: Span, other: Span) -> Bool {
   any end in [one.from, one.to] { end == other.from or end == other.to }
 }
 

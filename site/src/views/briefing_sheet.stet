@@ -21,7 +21,9 @@ const columns = [
 ]
 
 // One page holds every row, and its columns then take just the room that they need.
-pub fn one_page(row_count: Int) -> data_table.Query { data_table.Query { page_size: max(row_count, 1) } }
+pub fn one_page(row_count: Int) -> data_table.Query {
+  data_table.Query { page_size: max(row_count, 1) }
+}
 
 action copy_text(text: Text) {
   skip if running
@@ -81,7 +83,11 @@ view Findings(findings: List<Finding>) {
 view Rows(flight: Flight, rows: List<Row>) {
   live table = data_table.table(rows, row => "{row.band.air.bottom}", columns, one_page(rows.size))
   live layers = layers_of(flight.run)
-  live label = if flight.choices.thickness is none { "Wind in each layer" } else { "Wind in each band" }
+  live label = if flight.choices.thickness is none {
+    "Wind in each layer"
+  } else {
+    "Wind in each band"
+  }
 
   <data_table.Table table={@table} label={@label} cards={false}>
     view cell(row, field) {
