@@ -73,6 +73,19 @@ pub spec fn is_layer(band: Band, run: Run, at: Int, field: Height, ceiling: Heig
     and band.peak is none
 }
 
+// So a row for a layer has just the wind that tracking and the field sheet give it.
+pub proof fn a_layers_row_has_its_wind(
+  band: Band,
+  run: Run,
+  at: Int,
+  field: Height,
+  ceiling: Height?,
+) {
+  require is_layer(band, run, at, field, ceiling)
+
+  claim if layers_of(run) returns layers { identical(band.wind, layers[at].wind()) }
+}
+
 // A band has each of a layer's labels, but for the two that it may leave out.
 spec fn passes_on(of_layer: [Text], of_band: [Text]) -> Bool {
   every note in of_layer {

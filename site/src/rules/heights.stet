@@ -63,9 +63,27 @@ pub fn Air.divided(self, thickness: Height) -> List<Air> {
 
   claim is_stacked(result, @bottom) and result.last()?.top == @top
 
+  // The edges between them are round, and none is nearer than half a thickness to either end.
+  claim every i in 1..result.size { is_edge(result[i].bottom, self, thickness) }
+
+  // No such edge is left out.
+  claim every height: Int {
+    if is_edge(height, self, thickness) {
+      any air in result { air.top == height }
+    }
+  }
+
   var stack = List<Air>(), bottom = @bottom
   var edge = (@bottom / thickness + 1) * thickness
   while 2 * (@top - edge) >= thickness {
+    invariant edge % thickness == 0 and edge > bottom
+    invariant every air in stack { is_edge(air.top, self, thickness) }
+    invariant every height: Int {
+      if height < edge and is_edge(height, self, thickness) {
+        any air in stack { air.top == height }
+      }
+    }
+
     if 2 * (edge - @bottom) >= thickness {
       stack.push(Air { bottom, top: edge })
       bottom = edge
@@ -76,6 +94,12 @@ pub fn Air.divided(self, thickness: Height) -> List<Air> {
 
   stack.push(Air { bottom, top: @top })
   stack
+}
+
+spec fn is_edge(height: Int, whole: Air, thickness: Height) -> Bool {
+  height % thickness == 0
+    and 2 * (height - whole.bottom) >= thickness
+    and 2 * (whole.top - height) >= thickness
 }
 
 // Makes one of each series that follow on from one another.
