@@ -196,7 +196,6 @@ fn shared_notes(overlapped: [Slab]) -> List<Text> {
   is_in_doubt = given.has(doubt_label(is_checked: false))
   var notes = List<Text>()
   for at, note in given {
-    invariant has_no_repeat(notes)
     invariant every kept in notes {
       given.has(kept) and kept != "Rough" and not (kept == "Next to a doubt" and is_in_doubt)
     }
@@ -253,10 +252,7 @@ pub proof fn no_band_hides_a_gap(run: Run, choices: Choices, units: Units, at: I
   }
 
   prove passes_on(layer_notes(run, doubts_of(run), span), band.notes)
-  if gap_note(run.plan, span) is some(note) {
-    prove band.notes.has(note)
-    prove band.is_averaged()
-  }
+  if gap_note(run.plan, span) is some(note) { prove band.notes.has(note) }
 }
 
 // Nor one that rests on a sighting that's still in doubt.
@@ -281,9 +277,6 @@ pub proof fn no_band_hides_a_doubt(run: Run, choices: Choices, units: Units, at:
   notes = layer_notes(run, doubts_of(run), span)
   prove passes_on(notes, band.notes)
   wording.a_doubt_labels_each_wind_that_shares_a_sighting(run, span, notes)
-  prove every doubt in doubts_of(run) {
-    if not doubt.is_checked() and doubt.layer.span == span { notes.has("In doubt") }
-  }
 }
 
 // Correcting north turns every band and peak by the same angle, and changes nothing else in them.

@@ -77,7 +77,6 @@ pub fn Air.divided(self, thickness: Height) -> List<Air> {
   var edge = (@bottom / thickness + 1) * thickness
   while 2 * (@top - edge) >= thickness {
     invariant edge % thickness == 0 and edge > bottom
-    invariant every air in stack { is_edge(air.top, self, thickness) }
     invariant every height: Int {
       if height < edge and is_edge(height, self, thickness) {
         any air in stack { air.top == height }

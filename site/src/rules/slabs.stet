@@ -56,8 +56,6 @@ pub proof fn correcting_north_changes_no_slab(run: Run, north: North, field: Hei
 
   claim identical(slabs_of(corrected, field), slabs_of(run, field))
 
-  winds.correcting_north_only_turns(run, north)
-  prove spans_of(corrected) == spans_of(run)
   prove every i, span in spans_of(run) {
     identical(slabs_of(corrected, field)[i], slabs_of(run, field)[i])
   } by {
