@@ -21,7 +21,7 @@ pub data Band { air: Air, wind: Wind, notes: List<Text>, peak: Peak? = none }
 
 pub fn Band.is_averaged(self) -> Bool { @notes.any(note => note.starts_with("Averaged: ")) }
 
-// Its peak with its own labels, or else itself.
+// Its fastest wind, which is its peak if it has one, under the band's labels.
 pub fn Band.strongest(self) -> Band {
   peak = @peak else return self
   Band { air: peak.air, wind: peak.wind, notes: @notes }

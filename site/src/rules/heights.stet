@@ -28,6 +28,10 @@ pub fn Air.thickness(self) -> Height { @top - @bottom }
 
 // How thick the air is that the two share. It's 0 if they only touch.
 pub fn Air.overlap(self, other: Air) -> Height {
+  claim if @bottom < @top and other.bottom < other.top {
+    (result > 0) == (@bottom < other.top and other.bottom < @top)
+  }
+
   max(min(@top, other.top) - max(@bottom, other.bottom), 0)
 }
 

@@ -1,6 +1,6 @@
 // The layers as the briefing's rows are made from them. Nothing here depends on north.
 import ./doubts { Doubt, doubts_of, misreading_shift }
-import ./heights { Air, Height, climb_to, is_stacked }
+import ./heights { Air, Height, climb_to, is_stacked, one_meter }
 import ./run { North, Run }
 import ./spans { Span, spans_of }
 import ./vector { Vector }
@@ -34,6 +34,11 @@ pub fn slabs_of(run: Run, field: Height) -> List<Slab> {
 }
 
 pub fn air_of(run: Run, span: Span, field: Height) -> Air {
+  spec per_minute = run.plan.climb_rate * one_meter
+
+  claim (result.bottom - field) * 60 == span.from * run.plan.interval * per_minute
+  claim (result.top - field) * 60 == span.to * run.plan.interval * per_minute
+
   Air { bottom: field + climb_to(run.plan, span.from), top: field + climb_to(run.plan, span.to) }
 }
 
