@@ -1,5 +1,7 @@
 import ./doubts { doubts_of }
-import ./flights { chosen, far_and_low, first_slip, gap_labels, release, run_a, run_with, seen }
+import ./flights {
+  chosen, far_and_low, first_slip, gap_labels, release, run_a, run_with, seen, with_jet,
+}
 import ./run { North, Plan, Sighting }
 import ./winds { wind_on_circle }
 
@@ -197,4 +199,14 @@ test "a peak is in its row, and can be the strongest wind, with that row's label
   expect lines.has(
     "0–500 ft: 4 kt from 303°, toward 123° (In doubt). Peak: 276° at 9 kt at 197–394 ft"
   )
+}
+
+test "a jet is the strongest wind, even if another band is faster than its own" {
+  expect in_feet(with_jet(), chosen(rows: :thick))[3] == "Strongest: 270° at 15 kt. 591–787 ft"
+
+  // The second layer's 12 kt is in a band of 4 kt, and the next band is steady at 6 kt.
+  run = run_with([450, 266, 450, 450, 450, 427, 412, 401, 393, 387].map(it => seen(900, it)))
+  lines = in_feet(run, chosen(rows: :thick))
+  expect lines.has("1,000–1,969 ft: 6 kt from 270°, toward 090°")
+  expect lines[3].starts_with("Strongest: 270° at 12 kt. 197–394 ft")
 }
