@@ -49,17 +49,18 @@ pub fn briefing_of(run: Run, choices: Choices, units: Units) -> Briefing? {
   measured_top = air_of(run, try spans_of(run).last(), choices.field()).top
   lowest = layers_as_bands(run, choices.field(), choices.ceiling)[0]
   rows = bands_of(run, choices, units).map(band => row_of(band, units))
-  strongest = try rows.max_by(row => row.band.strongest().wind.speed)
-  findings = [
-    some(one_wind("Lowest layer", lowest, units)),
-    some(one_wind("Strongest", strongest.band.strongest(), units)),
-    steering(rows),
-    largest_shear(rows, units),
-  ]
+  fastest = try rows.max_by(row => row.band.strongest().wind.speed)
+  strongest = one_wind("Strongest", fastest.band.strongest(), units)
+  prove rests_on(strongest, fastest, fastest, units)  // The row is the one that it rests on.
+  from_rows = [some(strongest), steering(rows), largest_shear(rows, units)].filter_map(it => it)
+
+  // Stating this before the rows are reversed keeps the proof quick.
+  prove every finding in from_rows { is_founded(finding, rows, units) }
+  prove every finding in from_rows { is_founded(finding, rows.reversed(), units) }
 
   Briefing {
     notices: notices(choices, measured_top, units),
-    findings: findings.filter_map(finding => finding),
+    findings: [one_wind("Lowest layer", lowest, units)] + from_rows,
     basis: meaning_of_rough(rows, lowest, units) + basis(run, choices, measured_top, units),
     rows: rows.reversed(),
   }
