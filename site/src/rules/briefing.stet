@@ -36,8 +36,9 @@ pub fn briefing_of(run: Run, choices: Choices, units: Units) -> Briefing? {
   }
 
   claim if result is some(briefing) {
-    briefing.findings.size >= 2
-      and every finding in briefing.findings[1..] { is_founded(finding, briefing.rows, units) }
+    briefing.findings.size >= 2 and every finding in briefing.findings[1..] {
+      is_founded(finding, briefing.rows, choices, units)
+    }
   }
 
   // The wind that pilots take off and land in is the one at the ground.
@@ -51,12 +52,13 @@ pub fn briefing_of(run: Run, choices: Choices, units: Units) -> Briefing? {
   rows = bands_of(run, choices, units).map(band => row_of(band, units))
   fastest = try rows.max_by(row => row.band.strongest().wind.speed)
   strongest = one_wind("Strongest", fastest.band.strongest(), units)
-  prove rests_on(strongest, fastest, fastest, units)  // The row is the one that it rests on.
-  from_rows = [some(strongest), steering(rows), largest_shear(rows, units)].filter_map(it => it)
+  prove rests_on(strongest, fastest, fastest, choices, units)  // It rests on that one row.
+  from_rows =
+    [some(strongest), steering(rows), largest_shear(rows, choices, units)].filter_map(it => it)
 
   // Stating this before the rows are reversed keeps the proof quick.
-  prove every finding in from_rows { is_founded(finding, rows, units) }
-  prove every finding in from_rows { is_founded(finding, rows.reversed(), units) }
+  prove every finding in from_rows { is_founded(finding, rows, choices, units) }
+  prove every finding in from_rows { is_founded(finding, rows.reversed(), choices, units) }
 
   Briefing {
     notices: notices(choices, measured_top, units),
@@ -83,15 +85,16 @@ spec fn states_its_band(row: Row, units: Units) -> Bool {
 }
 
 // A finding quotes one row or two, and has all of their notes.
-spec fn is_founded(finding: Finding, rows: [Row], units: Units) -> Bool {
+spec fn is_founded(finding: Finding, rows: [Row], choices: Choices, units: Units) -> Bool {
   any one in rows {
-    any other in rows { rests_on(finding, one, other, units) }
+    any other in rows { rests_on(finding, one, other, choices, units) }
   }
 }
 
-spec fn rests_on(finding: Finding, one: Row, other: Row, units: Units) -> Bool {
+spec fn rests_on(finding: Finding, one: Row, other: Row, choices: Choices, units: Units) -> Bool {
   opaque
 
+  noun = if choices.thickness is none { "layers" } else { "bands" }
   is_quoted = if finding.title == "Steering" {
     finding.detail
       == "Leftmost toward {one.toward} at {one.heights}, "
@@ -99,7 +102,7 @@ spec fn rests_on(finding: Finding, one: Row, other: Row, units: Units) -> Bool {
   } else if finding.title == "Largest shear" {
     finding.figure == units.speed(one.band.wind.shear_to(other.band.wind))
       and finding.detail
-        == "Between the layers that meet at {units.length(in_meters(one.band.air.top))}"
+        == "Between the {noun} that meet at {units.length(in_meters(one.band.air.top))}"
   } else {
     quotes(finding, one.band.strongest(), units)
   }
@@ -139,7 +142,9 @@ fn one_wind(title: Str, band: Band, units: Units) -> Finding {
 
 fn steering(rows: [Row]) -> Finding? {
   claim if result is some(finding) {
-    every units: Units { is_founded(finding, rows, units) }
+    every choices: Choices {
+      every units: Units { is_founded(finding, rows, choices, units) }
+    }
   }
 
   moving = rows.filter(row => not row.band.wind.is_calm())
@@ -157,18 +162,19 @@ fn steering(rows: [Row]) -> Finding? {
   }
 }
 
-fn largest_shear(rows: [Row], units: Units) -> Finding? {
-  claim if result is some(finding) { is_founded(finding, rows, units) }
+fn largest_shear(rows: [Row], choices: Choices, units: Units) -> Finding? {
+  claim if result is some(finding) { is_founded(finding, rows, choices, units) }
 
   changes = List.filled_by(
     max(rows.size - 1, 0),
     i => (i, rows[i].band.wind.shear_to(rows[i + 1].band.wind)),
   )
   (below, change) = try changes.max_by(((_, size)) => size)
+  noun = if choices.thickness is none { "layers" } else { "bands" }
   Finding {
     title: "Largest shear",
     figure: units.speed(change),
-    detail: "Between the layers that meet at {units.length(in_meters(rows[below].band.air.top))}",
+    detail: "Between the {noun} that meet at {units.length(in_meters(rows[below].band.air.top))}",
     notes: notes_of(rows[below].band, rows[below + 1].band),
   }
 }

@@ -172,7 +172,7 @@ test "the lowest layer stays a layer, and the other findings go by the bands" {
     "Strongest: 325° at 13 kt. 1,500–1,969 ft",
     "Steering: 46° of spread. Leftmost toward 099° at 0–500 ft, "
       + "rightmost toward 145° at 1,500–1,969 ft",
-    "Largest shear: 4 kt. Between the layers that meet at 500 ft",
+    "Largest shear: 4 kt. Between the bands that meet at 500 ft",
   ]
 
   expect in_feet(run_a(), chosen(rows: :medium, field: 1250, ceiling: 2600))[4..6]
