@@ -8,7 +8,7 @@ import ./run { North, Plan, Run }
 import ./slabs { Slab, air_of, slabs_of }
 import ./spans { Span, spans_of }
 import ./vector { Vector }
-import ./winds { Wind, from_north, layers_of, wind_on_circle }
+import ./winds { Wind, from_north, layer_wind_on_circle, layers_of }
 import ./wording {
   Units, doubt_label, gap_note, layer_notes, neighbor_label, rough_label, share_a_sighting,
 }
@@ -65,10 +65,10 @@ pub fn layers_as_bands(run: Run, field: Height, ceiling: Height?) -> List<Band> 
 // It has the heights, the wind and the labels of the layer at this place from the ground.
 pub spec fn is_layer(band: Band, run: Run, at: Int, field: Height, ceiling: Height?) -> Bool {
   span = spans_of(run).get(at) else return false
-  velocity = wind_on_circle(run, span)
   band.air == air_of(run, span, field).below(ceiling)
-    and identical(band.wind.speed, velocity.length())
-    and (if velocity.bearing() returns on_circle { band.wind.toward == from_north(run, on_circle) })
+    and (if layer_wind_on_circle(run, span) returns on_circle {
+      identical(band.wind, Wind { ..on_circle, toward: from_north(run, on_circle.toward) })
+    })
     and band.notes == layer_notes(run, doubts_of(run), span)
     and band.peak is none
 }
@@ -131,7 +131,7 @@ fn each_layer(slabs: [Slab], ceiling: Height?) -> List<Band> {
   for slab in slabs {
     air = slab.air.below(ceiling)
     if air.top <= air.bottom { break }
-    bands.push(Band { air, wind: wind_of(slab.velocity), notes: slab.notes })
+    bands.push(Band { air, wind: slab.wind, notes: slab.notes })
   }
 
   bands
@@ -139,8 +139,7 @@ fn each_layer(slabs: [Slab], ceiling: Height?) -> List<Band> {
 
 spec fn is_slab(band: Band, slab: Slab, ceiling: Height?) -> Bool {
   band.air == slab.air.below(ceiling)
-    and identical(band.wind.speed, slab.velocity.length())
-    and (if slab.velocity.bearing() returns on_circle { band.wind.toward == on_circle })
+    and identical(band.wind, slab.wind)
     and band.notes == slab.notes
     and band.peak is none
 }
@@ -168,9 +167,9 @@ fn peak_in(air: Air, band_speed: F64, overlapped: [Slab], ceiling: Height?) -> P
     not slab.notes.has(rough_label) and air.has_middle_of(slab.air.below(ceiling))
   })
 
-  fastest = try candidates.max_by(slab => slab.velocity.length())
-  if fastest.velocity.length() <= band_speed + peak_margin { return none }
-  Peak { air: fastest.air.below(ceiling), wind: wind_of(fastest.velocity) }
+  fastest = try candidates.max_by(slab => slab.wind.speed)
+  if fastest.wind.speed <= band_speed + peak_margin { return none }
+  Peak { air: fastest.air.below(ceiling), wind: fastest.wind }
 }
 
 // The climb is steady, so a layer's share of the band's time is its share of the band's air.

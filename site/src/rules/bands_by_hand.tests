@@ -7,7 +7,7 @@ import ./choices { Choices, Thickness }
 import ./doubts { doubts_of }
 import ./flights { release, run_with, seen }
 import ./heights { Air, one_foot, one_meter }
-import ./run { North, Plan, Run, Sighting }
+import ./run { ClimbRate, North, Plan, Run, Sighting }
 import ./vector { Vector }
 import ./winds { Layer, Wind, layers_of, position_on_circle }
 import ./wording { Units, layer_notes }
@@ -26,6 +26,7 @@ data Morning {
   elevation: Low,
   plan: Plan?,
   north: North,
+  corrected_climb: ClimbRate?,
   thickness: Thickness?,
   field: Entry?,
   ceiling: Entry?,
@@ -52,7 +53,7 @@ fn Morning.run(self) -> Run {
     _ = flown.record(doubt.number(), doubt.kept(), release + 24h)
   }
 
-  flown.with_north(@north)
+  flown.with_north(@north).with_climb(@corrected_climb else flown.plan.climb_rate)
 }
 
 fn Entry.height(self) -> Int {

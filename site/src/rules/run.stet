@@ -11,8 +11,8 @@ pub type ClimbRate = Int where 30 <= it <= 400  // In meters a minute.
 pub type ScheduleLength = Int where 1 <= it <= longest_schedule
 pub type Correction = Int where -180 <= it <= 180  // In whole degrees, clockwise.
 
-// What's settled before the release. `circle_at_north` is what the theodolite read when it was
-// pointed north.
+// What's settled before the release, of which only the climb rate can be corrected later.
+// `circle_at_north` is what the theodolite read when it was pointed north.
 pub data Plan is Json {
   interval: Interval,
   climb_rate: ClimbRate,
@@ -49,15 +49,18 @@ pub data Sighting { bearing: Bearing, elevation: Elevation, kept_over: Footing? 
 // Earlier versions saved that a sighting was kept, but not for which wind, so she's asked again.
 pub Sighting is Json { removed = ["is_confirmed"] }
 
-// `sightings` begins with number 1, and has none for each that was missed.
+// `sightings` begins with number 1, and has none for each that was missed. While the plan has a
+// corrected climb rate, `corrected_from` is the one that it had at the release.
 pub type Run {
   pub readonly plan: Plan,
   pub readonly released_at: Moment,
   pub readonly ended_at: Moment? = none,
   pub readonly sightings: List<Sighting?> = [],
   pub readonly north: North,
+  pub readonly corrected_from: ClimbRate? = none,
 }
   claim @sightings.size <= @plan.length
+  claim @corrected_from != @plan.climb_rate
 
 pub Run is Json
 
@@ -172,6 +175,17 @@ pub fn Run.with_north(take self, north: North) -> Run {
   claim identical(result, Run { ..self, north })
 
   Run { ..self, north }
+}
+
+pub fn Run.rate_at_release(self) -> ClimbRate { @corrected_from else @plan.climb_rate }
+
+pub fn Run.with_climb(take self, climb_rate: ClimbRate) -> Run {
+  claim result.plan == Plan { ..@plan, climb_rate }
+  claim result.rate_at_release() == @rate_at_release()
+  claim identical(result, Run { ..self, plan: result.plan, corrected_from: result.corrected_from })
+
+  corrected_from = if climb_rate == @rate_at_release() { none } else { some(@rate_at_release()) }
+  Run { ..self, plan: Plan { ..@plan, climb_rate }, corrected_from }
 }
 
 // Moves the release back, so that the next sighting is called now. Only a made-up balloon can be

@@ -56,3 +56,10 @@ test "a correction goes on round the circle" {
   north = North { correction: 170 }
   expect [10, 20, -170].map(degrees => north.turned_by(degrees).correction) == [180, -170, 0]
 }
+
+test "a corrected run is saved with its first rate, and forgets the correction when it's undone" {
+  corrected = new_run().with_climb(175).with_climb(150)
+  expect corrected.plan.height_at(3) == 225.0 and corrected.corrected_from == 120
+  expect json.try_decode<Run>(json.encode(corrected)) == corrected
+  expect corrected.with_climb(120) == new_run()
+}

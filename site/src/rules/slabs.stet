@@ -4,12 +4,19 @@ import ./heights { Air, Height, climb_to, is_stacked, one_meter }
 import ./run { North, Run }
 import ./spans { Span, spans_of }
 import ./vector { Vector }
-import ./winds { layers_of, wind_on_circle }
+import ./winds { Wind, layer_wind_on_circle, layers_of, wind_on_circle }
 import ./wording { layer_notes }
 
-// `velocity` is on the theodolite's own circle. The shifts are the meters that a reading error
-// moves the sightings at its two ends.
-pub data Slab { air: Air, velocity: Vector, notes: List<Text>, bottom_shift: F64, top_shift: F64 }
+// `wind` is for quoting and `velocity` for averaging, and both are on the theodolite's own circle.
+// The shifts are the meters that a reading error moves the sightings at its two ends.
+pub data Slab {
+  air: Air,
+  wind: Wind,
+  velocity: Vector,
+  notes: List<Text>,
+  bottom_shift: F64,
+  top_shift: F64,
+}
 
 pub fn Slab.shift_at(self, height: Height) -> F64 {
   share = F64(height - @air.bottom) / F64(@air.thickness())
@@ -21,6 +28,7 @@ pub fn slabs_of(run: Run, field: Height) -> List<Slab> {
   claim result.size == spans_of(run).size
   claim every i, span in spans_of(run) {
     result[i].air == air_of(run, span, field)
+      and identical(result[i].wind, layer_wind_on_circle(run, span))
       and identical(result[i].velocity, wind_on_circle(run, span))
       and result[i].notes == layer_notes(run, doubts_of(run), span)
       and identical(result[i].bottom_shift, misreading_shift(run, span.from))
@@ -45,6 +53,7 @@ pub fn air_of(run: Run, span: Span, field: Height) -> Air {
 fn slab_of(run: Run, doubts: [Doubt], span: Span, field: Height) -> Slab {
   Slab {
     air: air_of(run, span, field),
+    wind: layer_wind_on_circle(run, span),
     velocity: wind_on_circle(run, span),
     notes: layer_notes(run, doubts, span),
     bottom_shift: misreading_shift(run, span.from),

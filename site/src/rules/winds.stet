@@ -3,6 +3,9 @@
 //
 // All of that is done on the theodolite's own circle. North comes in only as a last, exact turn of
 // each direction, which is why correcting it can't change anything else.
+//
+// In the same way it's done at the climb rate of the release. A corrected climb comes in only as a
+// last factor on each length, so not even rounding lets it turn a wind.
 import ./angles { Bearing, turned }
 import ./run { North, Plan, Run, Sighting }
 import ./spans { Span, spans_of }
@@ -41,12 +44,19 @@ pub fn Layer.wind(self) -> Wind { Wind { speed: @speed, toward: @toward } }
 
 pub fn Layer.position(self) -> Vector { Vector.toward(@bearing, @distance) }
 
+// It's 1 unless the climb has been corrected.
+fn climb_factor(run: Run) -> F64 { F64(run.plan.climb_rate) / F64(run.rate_at_release()) }
+
 // Where the balloon was over the ground. The span's bottom may be the release, at the theodolite.
 pub fn position_on_circle(run: Run, number: Int) -> Vector {
+  uncorrected_position(run, number).times(climb_factor(run))
+}
+
+fn uncorrected_position(run: Run, number: Int) -> Vector {
   if number == 0 { return Vector {} }
   sighting = run.sighting(number) else panic("a span ends at a sighting")
-  distance = run.plan.height_at(number) / angles.to_radians(sighting.elevation).tan()
-  Vector.toward(sighting.bearing, distance)
+  height = Plan { ..run.plan, climb_rate: run.rate_at_release() }.height_at(number)
+  Vector.toward(sighting.bearing, height / angles.to_radians(sighting.elevation).tan())
 }
 
 // What the theodolite would read if the balloon were over this position.
@@ -57,8 +67,18 @@ pub fn sighting_over(plan: Plan, number: Int, position: Vector) -> Sighting {
 
 // The drift is divided by the span's whole time, so across a gap this is the average wind.
 pub fn wind_on_circle(run: Run, span: Span) -> Vector {
-  drift = position_on_circle(run, span.to).minus(position_on_circle(run, span.from))
+  uncorrected_wind(run, span).times(climb_factor(run))
+}
+
+fn uncorrected_wind(run: Run, span: Span) -> Vector {
+  drift = uncorrected_position(run, span.to).minus(uncorrected_position(run, span.from))
   drift.times(1.0 / F64(run.plan.seconds_at(span.to - span.from)))
+}
+
+// That wind as a speed and a direction, which is how its layer gives it.
+pub fn layer_wind_on_circle(run: Run, span: Span) -> Wind {
+  uncorrected = uncorrected_wind(run, span)
+  Wind { speed: uncorrected.length() * climb_factor(run), toward: uncorrected.bearing() }
 }
 
 pub fn from_north(run: Run, on_circle: Bearing) -> Bearing {
@@ -75,15 +95,15 @@ pub proof fn directions_count_from_north(run: Run, clockwise: Bearing) {
 fn layer_of(run: Run, span: Span) -> Layer {
   claim if 0 <= span.from < span.to <= run.plan.length { result.bottom < result.top }
 
-  (wind, position) = (wind_on_circle(run, span), position_on_circle(run, span.to))
+  (wind, position) = (layer_wind_on_circle(run, span), uncorrected_position(run, span.to))
   Layer {
     span,
     bottom: run.plan.height_at(span.from),
     top: run.plan.height_at(span.to),
-    speed: wind.length(),
-    toward: from_north(run, wind.bearing()),
+    speed: wind.speed,
+    toward: from_north(run, wind.toward),
     bearing: from_north(run, position.bearing()),
-    distance: position.length(),
+    distance: position.length() * climb_factor(run),
   }
 }
 

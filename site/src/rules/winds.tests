@@ -1,4 +1,5 @@
 import ./flights { run_with, seen, usual_plan }
+import ./run { ClimbRate }
 
 fn described(run: Run) -> List<Text> {
   layers_of(run).map(layer => {
@@ -53,4 +54,47 @@ test "the winds that carried a balloon are found again from its angles" (legs: [
     // At the farthest, rounding the angles to a tenth moves each end of a span by 8 m.
     expect error.length() < 16.0 / 30.0
   }
+}
+
+test "a corrected climb multiplies each speed, height and distance, and turns nothing" (
+  sightings: List<Sighting?>,
+  plan: Plan,
+  rates: [ClimbRate; 2],
+) {
+  earlier = run_with(sightings, plan: plan).with_climb(rates[0])
+  (before, after) = (layers_of(earlier), layers_of(earlier.with_climb(rates[1])))
+  factor = F64(rates[1]) / F64(rates[0])
+  expect after.size == before.size
+  for i, was in before {
+    now = after[i]
+    expect (now.span, now.toward, now.bearing) == (was.span, was.toward, was.bearing)
+    for (figure, corrected) in [
+      (was.speed, now.speed),
+      (was.bottom, now.bottom),
+      (was.top, now.top),
+      (was.distance, now.distance),
+    ] {
+      expect (corrected - figure * factor).abs() <= corrected * 1e-12
+    }
+  }
+}
+
+test "a corrected run has the track and the winds of one that was released at that rate" (
+  sightings: List<Sighting?>,
+  plan: Plan,
+  climb_rate: ClimbRate,
+) {
+  corrected = run_with(sightings, plan: plan).with_climb(climb_rate)
+  right = run_with(sightings, plan: Plan { ..plan, climb_rate })
+  for span in spans_of(right) {
+    (place, wind) = (position_on_circle(right, span.to), wind_on_circle(right, span))
+    expect position_on_circle(corrected, span.to).minus(place).length() < 1e-6
+    expect wind_on_circle(corrected, span).minus(wind).length() < 1e-6
+  }
+}
+
+test "no climb turns a wind that's just halfway between two tenths of a degree" {
+  // The two sightings are equally far out, so the drift between them is toward 211.45°.
+  run = run_with([seen(900, 300), none, seen(1529, 600)])
+  expect layers_of(run.with_climb(ClimbRate(each(30..=400))))[1].toward == 2114
 }
