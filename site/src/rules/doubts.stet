@@ -1,7 +1,7 @@
 // Picks out the sightings that imply an unlikely wind. A doubt never changes or drops a sighting,
 // since a sharp change at dawn may be real, and is just what pilots need to hear about.
 import ./angles
-import ./run { Footing, North, Run, Sighting, recorded }
+import ./run { ClimbRate, Footing, North, Plan, Run, Sighting, recorded }
 import ./spans { Span, bridges_only_gaps, spans_of }
 import ./winds { Layer, layers_of, position_on_circle, sighting_over, wind_on_circle }
 
@@ -19,19 +19,27 @@ const reading_error = 1
 pub type Reason = too_fast | jump(expected: Sighting)
 
 // The sighting in doubt is the one at the top of `layer`.
-pub data Doubt { layer: Layer, reason: Reason, sighting: Sighting, footing: Footing }
+pub data Doubt {
+  layer: Layer,
+  reason: Reason,
+  sighting: Sighting,
+  footing: Footing,
+  corrected_rate: ClimbRate?,
+}
 
 pub fn Doubt.number(self) -> Int { @layer.span.to }
 
 // Whether she has stood by this very wind.
-pub fn Doubt.is_checked(self) -> Bool { @sighting.kept_over == @footing }
+pub fn Doubt.is_checked(self) -> Bool {
+  @sighting.kept_over == @footing and @sighting.kept_at == @corrected_rate
+}
 
 // What's saved when she stands by it.
 pub fn Doubt.kept(self) -> Sighting {
   claim have_same_angles(result, @sighting)
   claim Doubt { ..self, sighting: result }.is_checked()
 
-  Sighting { ..@sighting, kept_over: @footing }
+  Sighting { ..@sighting, kept_over: @footing, kept_at: @corrected_rate }
 }
 
 // Typing the same angles again stands by them. Any others are judged afresh.
@@ -67,7 +75,8 @@ pub fn doubts_of(run: Run) -> List<Doubt> {
 
     if reason_to_doubt(run, layer, layers.get(i - 1)) is some(reason) {
       sighting = run.sighting(layer.span.to) else panic("a span ends at a sighting")
-      doubts.push(Doubt { layer, reason, sighting, footing: footing_of(run, layer.span) })
+      footing = footing_of(run, layer.span)
+      doubts.push(Doubt { layer, reason, sighting, footing, corrected_rate: run.corrected_rate() })
     }
   }
 
@@ -99,12 +108,13 @@ spec fn is_deserved(run: Run, layers: [Layer], doubt: Doubt) -> Bool {
   }
 }
 
-// A doubt holds the angles that the run has at the top and the bottom of its layer.
+// A doubt holds the angles that the run has at the top and the bottom of its layer, and its rate.
 spec fn is_about(run: Run, doubt: Doubt) -> Bool {
   span = doubt.layer.span
   0 <= span.from
     and bridges_only_gaps(run, span)
     and run.sighting(span.to) == doubt.sighting
+    and doubt.corrected_rate == run.corrected_rate()
     and match doubt.footing {
       :release => span.from == 0
       :seen(number, bearing, elevation) => number == span.from
@@ -120,10 +130,12 @@ spec fn is_ascending(doubts: [Doubt]) -> Bool {
   }
 }
 
-// Whatever is typed, struck out or undone after she keeps a sighting, it counts as checked only
-// while it gives the wind that she was asked about.
+// Whatever is typed, struck out, corrected or undone after she keeps a sighting, it counts as
+// checked only while it gives the wind that she was asked about.
 pub proof fn only_the_kept_wind_is_checked(earlier: Run, asked: Doubt, later: Run, shown: Doubt) {
-  require is_about(earlier, asked) and is_about(later, shown) and later.plan == earlier.plan
+  require is_about(earlier, asked) and is_about(later, shown)
+  require later.plan == Plan { ..earlier.plan, climb_rate: later.plan.climb_rate }
+  require later.rate_at_release() == earlier.rate_at_release()
   require shown.number() == asked.number() and shown.sighting == asked.kept()
 
   claim if shown.is_checked() {
@@ -184,7 +196,10 @@ pub proof fn correcting_north_keeps_each_doubt(run: Run, north: North) {
 
 // The doubts that she hasn't answered by keeping the sighting.
 pub fn open_doubts_of(run: Run) -> List<Doubt> {
-  claim identical(result, doubts_of(run).filter(doubt => doubt.sighting.kept_over != doubt.footing))
+  claim identical(result, doubts_of(run).filter(doubt => {
+    doubt.sighting.kept_over != doubt.footing or doubt.sighting.kept_at != doubt.corrected_rate
+  }))
+
   claim is_ascending(result)
 
   doubts_of(run).filter(doubt => not doubt.is_checked())

@@ -83,3 +83,20 @@ test "a layer is rough above 1.5 m/s, with nothing for the release" {
   expect not is_rough(run_with([seen(0, 28)]), Span { from: 0, to: 1 })
   expect is_rough(run_with([seen(0, 27)]), Span { from: 0, to: 1 })
 }
+
+test "a corrected climb can raise a doubt, or clear one" {
+  // At 120 m a minute, these give 9.9 and 10.1 m/s.
+  expect doubted(run_with([seen(0, 114)]).with_climb(122)) == [1]
+  expect doubted(run_with([seen(0, 112)]).with_climb(118)) == []
+}
+
+test "a kept sighting is checked only at the climb rate at which she kept it" {
+  rates: [ClimbRate; 3] = [120, 150, 400]
+  kept_at = rates[each(0..3)]
+  var run = run_with([seen(0, 100)]).with_climb(kept_at)
+  expect run.record(1, doubts_of(run)[0].kept(), release + 1h)
+  for rate in rates[..] + rates {
+    run = run.with_climb(rate)
+    expect doubted(run) == [1] and open_doubts_of(run).is_empty() == (rate == kept_at)
+  }
+}

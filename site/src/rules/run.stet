@@ -43,8 +43,14 @@ pub type Footing = release | seen(number: Int, bearing: Bearing, elevation: Elev
 pub Footing is Json
 
 // The angles as they were read. If she was asked about them and kept them, `kept_over` is the
-// footing that they had then. On any other they give a wind that she hasn't checked.
-pub data Sighting { bearing: Bearing, elevation: Elevation, kept_over: Footing? = none }
+// footing that they had then, and `kept_at` is the climb rate, if that was a corrected one. On any
+// other footing, or at any other rate, they give a wind that she hasn't checked.
+pub data Sighting {
+  bearing: Bearing,
+  elevation: Elevation,
+  kept_over: Footing? = none,
+  kept_at: ClimbRate? = none,
+}
 
 // Earlier versions saved that a sighting was kept, but not for which wind, so she's asked again.
 pub Sighting is Json { removed = ["is_confirmed"] }
@@ -178,6 +184,10 @@ pub fn Run.with_north(take self, north: North) -> Run {
 }
 
 pub fn Run.rate_at_release(self) -> ClimbRate { @corrected_from else @plan.climb_rate }
+
+pub fn Run.corrected_rate(self) -> ClimbRate? {
+  if @corrected_from is none { none } else { @plan.climb_rate }
+}
 
 pub fn Run.with_climb(take self, climb_rate: ClimbRate) -> Run {
   claim result.plan == Plan { ..@plan, climb_rate }
