@@ -216,9 +216,9 @@ fn basis(run: Run, choices: Choices, measured_top: Height, units: Units) -> Text
   corrected = if turn == 0 { "" } else { ", corrected by {signed_degrees(turn)}" }
   zero = if choices.field_elevation is none { "the launch point" } else { "sea level" }
   "Directions are from {north_name(run.north.reference)}{corrected}. "
-    + "Heights are above {zero}, and assume a climb of "
-    + "{units.length(F64(run.plan.climb_rate))} a minute. Rising or sinking air would put them, "
-    + "and the winds, out. Nothing was measured above {units.length(in_meters(measured_top))}."
+    + "Heights are above {zero}, and assume a climb of {units.climb(run)}. "
+    + "Rising or sinking air would put them, and the winds, out. "
+    + "Nothing was measured above {units.length(in_meters(measured_top))}."
 }
 
 // For a message to the pilots.

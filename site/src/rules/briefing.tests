@@ -210,3 +210,49 @@ test "a jet is the strongest wind, even if another band is faster than its own" 
   expect lines.has("1,000–1,969 ft: 6 kt from 270°, toward 090°")
   expect lines[3].starts_with("Strongest: 270° at 12 kt. 197–394 ft")
 }
+
+test "a corrected climb moves the findings, and the closing paragraph gives both rates" {
+  expect in_feet(run_a(), Choices())[2..4]
+    == ["Lowest layer: 270° at 4 kt. 0–197 ft", "Strongest: 327° at 14 kt. 1,772–1,969 ft"]
+  lines = in_feet(run_a().with_climb(150), Choices())
+  expect lines[2..4]
+    == ["Lowest layer: 270° at 5 kt. 0–246 ft", "Strongest: 327° at 17 kt. 2,215–2,461 ft"]
+  expect lines.last()
+    == "Directions are from magnetic north. Heights are above the launch point, and assume a climb "
+      + "of 492 ft a minute, corrected from 394. Rising or sinking air would put them, and the "
+      + "winds, out. Nothing was measured above 2,461 ft."
+  expect text_of(run_a().with_climb(150)).contains(" of 150 m a minute, corrected from 120. ")
+}
+
+test "a corrected climb gives new bands, between the same field and ceiling" {
+  choices = chosen(rows: :medium, field: 1250, ceiling: 3000)
+  faster = in_feet(run_a().with_climb(150), choices)
+  expect faster[1..3] == [
+    "Heights are above sea level. The field elevation is 1,250 ft.",
+    "Air above the ceiling of 3,000 ft is left out. Winds were measured to 3,711 ft.",
+  ]
+
+  expect faster[7..14] == [
+    "Largest shear: 4 kt. Between the bands that meet at 2,000 ft",
+    "",
+    "2,500–3,000 ft: 12 kt from 316°, toward 136°",
+    "2,000–2,500 ft: 10 kt from 304°, toward 124°",
+    "1,500–2,000 ft: 6 kt from 286°, toward 106°",
+    "1,250–1,500 ft: 5 kt from 270°, toward 090°",
+    "",
+  ]
+
+  slower = in_feet(run_a().with_climb(100), choices)
+  expect slower[8] == "2,500–2,890 ft: 11 kt from 325°, toward 145°"
+  expect not slower.join("").contains("left out")
+  expect in_feet(run_a().with_climb(150), choices.with_setting(:rows(none)))[7]
+    .contains("Between the layers that meet at")
+}
+
+test "a slower climb brings a far balloon nearer, so its wind is no longer rough" {
+  expect in_feet(far_and_low(), Choices())[7]
+    == "1,772–1,969 ft: 26 kt from 270°, toward 090° (Rough)"
+  lines = in_feet(far_and_low().with_climb(100), Choices())
+  expect lines[7] == "1,476–1,640 ft: 22 kt from 270°, toward 090°"
+  expect not lines.join("").contains("Rough")
+}

@@ -71,9 +71,16 @@ fn line_of(run: Run, number: Int, layers: [Layer], doubts: [Doubt], units: Units
 }
 
 pub fn footnote(run: Run) -> Text {
+  climb = if run.corrected_from is none {
+    ""
+  } else {
+    " Heights assume a climb of {Units.metric.climb(run)}."
+  }
+
   "Bearings are as they were read, on a circle that had north at "
     + "{degrees(run.plan.circle_at_north)}°. Winds are counted from "
     + "{north_name(run.north.reference)}, corrected by {signed_degrees(run.north.correction)}."
+    + climb
 }
 
 const csv_headings: List<Text> = [

@@ -24,3 +24,12 @@ test "correcting north changes only the download's wind direction" {
   run = run_with([seen(900, 45)]).with_north(North { correction: 100 })
   expect cells_of(run)[0] == ["30", "60", "90.0", "4.5", "762", "10.0", "25.41", "In doubt"]
 }
+
+test "the note gives both climb rates, just while they differ" {
+  run = run_with([seen(900, 450)])
+  usual = "Bearings are as they were read, on a circle that had north at 0.0°. Winds are counted "
+    + "from magnetic north, corrected by 0°."
+  expect footnote(run) == usual and footnote(run.with_climb(150).with_climb(120)) == usual
+  expect footnote(run.with_climb(175).with_climb(150))
+    == "{usual} Heights assume a climb of 150 m a minute, corrected from 120."
+}

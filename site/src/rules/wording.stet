@@ -52,6 +52,12 @@ pub fn signed_degrees(whole: Int) -> Text {
   if whole > 0 { "+{whole}°" } else if whole < 0 { "−{-whole}°" } else { "0°" }
 }
 
+// It also gives the rate at the release, while that differs.
+pub fn Units.climb(self, run: Run) -> Text {
+  earlier = run.corrected_from.map(rate => ", corrected from {@length_figure(F64(rate))}")
+  "{@length(F64(run.plan.climb_rate))} a minute{earlier else ""}"
+}
+
 pub fn reading(sighting: Sighting) -> Text {
   "{degrees(sighting.bearing)}°, {degrees(sighting.elevation)}°"
 }
