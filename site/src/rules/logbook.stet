@@ -1,7 +1,7 @@
 // Every run that this device has kept, and which of them is on the screen.
 import json { Json }
 import ./choices { Choices, Setting }
-import ./run { North, Reference, Run, Sighting, recorded }
+import ./run { North, Plan, Reference, Run, Sighting, recorded }
 
 pub data Flight is Json {
   key id: Int,
@@ -11,6 +11,8 @@ pub data Flight is Json {
 }
 
 pub fn Flight.is_practice(self) -> Bool { @practice_seed is not none }
+
+pub fn Flight.can_correct_climb(self) -> Bool { not @is_practice() and @run.ended_at is not none }
 
 // This goes with made-up winds wherever they leave the screen.
 pub const practice_warning = "Practice winds, not for flight"
@@ -24,6 +26,7 @@ pub type Change =
   | record(number: Int, sighting: Sighting?)
   | turn_north(degrees: Int)
   | name_north(Reference)
+  | add_climb(meters_a_minute: Int)
   | finish
   | resume
   | skip_wait
@@ -33,10 +36,18 @@ fn Flight.apply(edit self, change: Change, now: Moment) {
   spec before = old @run
   claim identical(self, Flight { ..old self, run: @run, choices: @choices })
 
-  // Nothing moves a real run's moments, or any run's heights.
-  claim @run.plan == before.plan
+  // Nothing moves a real run's moments.
+  claim @run.plan == Plan { ..before.plan, climb_rate: @run.plan.climb_rate }
   claim @run.released_at == before.released_at
     or (change is :skip_wait and @practice_seed is not none)
+
+  // Only a correction moves its heights, and the rate at its release is never lost.
+  claim @run.rate_at_release() == before.rate_at_release()
+  claim @run.plan.climb_rate == match change {
+    :add_climb(step) if @practice_seed is none and before.ended_at is not none =>
+      max(30, min(before.plan.climb_rate + step, 400))
+    else => before.plan.climb_rate
+  }
 
   claim @run.sightings == match change {
     :record(number, sighting) => recorded(before, number, sighting, now).sightings
@@ -65,6 +76,9 @@ fn Flight.apply(edit self, change: Change, now: Moment) {
     :record(number, sighting) => _ = @run.record(number, sighting, now)
     :turn_north(degrees) => @run = @run.with_north(@run.north.turned_by(degrees))
     :name_north(reference) => @run = @run.with_north(North { ..@run.north, reference })
+    :add_climb(step) => if @can_correct_climb() {
+      @run = @run.with_climb(@run.plan.climb_plus(step))
+    }
     :finish => @run.finish(now)
     :resume => @run.resume()
     :skip_wait => if @is_practice() { @run.hurry(now) }

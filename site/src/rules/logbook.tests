@@ -48,3 +48,12 @@ test "any choices can be saved and read back" (settings: List<Setting>) {
   for setting in settings { book.change_run(1, :choose(setting), release) }
   expect json.decode_saved<Logbook>(json.encode(book)) == book
 }
+
+test "only a finished real run's climb is corrected, and the next run doesn't inherit it" {
+  var book = Logbook()
+  for seed in [none, some(7), none, none] { book.begin(run_with([]), seed) }
+  for id in [1, 2, 4] { book.change_run(id, :finish, release) }
+  for id in [2, 3, 4] { book.change_run(id, :add_climb(10), release) }
+  book.begin(run_with([]), none)
+  expect book.flights.map(flight => flight.run.plan.climb_rate) == [120, 130, 120, 120, 120]
+}

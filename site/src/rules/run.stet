@@ -25,6 +25,9 @@ pub fn Plan.seconds_at(self, number: Int) -> Int { number * @interval }
 // In meters above the theodolite.
 pub fn Plan.height_at(self, number: Int) -> F64 { F64(@seconds_at(number) * @climb_rate) / 60.0 }
 
+// A step past either end of the range stops there.
+pub fn Plan.climb_plus(self, step: Int) -> ClimbRate { (@climb_rate + step).clamp(30, 400) }
+
 pub type Reference = magnetic | geographic
 pub Reference is Json
 
