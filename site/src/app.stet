@@ -15,9 +15,11 @@ const config = site.Config { base: "./", offline: site.Offline { files: ["icon.s
 
 with Speaker = Chimes {}
 
-// No handler changes a run's sightings, north or moments except as the logbook's claims allow.
+// No handler changes a run's sightings, north, climb or moments except as the logbook's claims
+// allow.
 claim never uses Run.record except [flights.change_run]
 claim never uses Run.with_north except [flights.change_run]
+claim never uses Run.with_climb except [flights.change_run]
 claim never uses Run.hurry except [flights.change_run]
 
 live saved_progress = storage.slot<Progress?>("progress", none, area: :session)

@@ -1,6 +1,6 @@
 // Choosing the briefing's rows, field elevation and ceiling on the page.
 import test_tabs { BrowserTab, css, open_tab, wait }
-import ./field { Silence, briefed, hurry_through_guide }
+import ./field { Silence, briefed, copied, hurry_through_guide, rows_on }
 import ./rules/flights { chosen, first_slip, run_a, run_with, seen, with_jet }
 import ./rules/run { Plan }
 import ./state/speaker { Speaker }
@@ -11,22 +11,12 @@ fn choices_on(tab: BrowserTab) -> List<Text> {
   tab.texts(css(".choices :is([aria-pressed=true], b)"))
 }
 
-// From the ground up.
-fn rows_on(tab: BrowserTab) -> List<Text> {
-  tab.texts(css("tbody td:not(:last-child)")).chunks(3).list().map(it => it.join(" | ")).reversed()
-}
-
 fn open_dialog(tab: BrowserTab, level: Str) { tab.click(css(".level small", text: level)) }
 
 fn set_height(tab: BrowserTab, level: Str, figure: Str) {
   open_dialog(tab, level)
   for key in figure.chars { tab.click(css(".digits button", text: "{key}")) }
   tab.click("Set")
-}
-
-fn copied(tab: BrowserTab) -> Text {
-  tab.click("Copy")
-  tab.copied() else ""
 }
 
 test "she chooses bands and a field elevation, and the sheet and its copy follow" {

@@ -94,6 +94,16 @@ pub fn readouts(tab: BrowserTab) -> List<Text> { tab.texts(css(".readout b")) }
 // The wind in each layer, from the top down.
 pub fn winds(tab: BrowserTab) -> List<Text> { tab.texts(css(".profile .wind")) }
 
+// The briefing's rows, from the ground up.
+pub fn rows_on(tab: BrowserTab) -> List<Text> {
+  tab.texts(css("tbody td:not(:last-child)")).chunks(3).list().map(it => it.join(" | ")).reversed()
+}
+
+pub fn copied(tab: BrowserTab) -> Text {
+  tab.click("Copy")
+  tab.copied() else ""
+}
+
 // The balloon is 60 m east at 0:30, is missed at 1:00, and is 180 m southeast at 1:30.
 pub fn flown_with_gap() -> BrowserTab {
   tab = released()

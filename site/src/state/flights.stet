@@ -51,6 +51,8 @@ pub fn turn_north(id: Int, degrees: Int) { change_run(id, :turn_north(degrees)) 
 
 pub fn name_north(id: Int, reference: Reference) { change_run(id, :name_north(reference)) }
 
+pub fn add_climb(id: Int, step: Int) { change_run(id, :add_climb(step)) }
+
 pub fn finish(id: Int) { change_run(id, :finish) }
 
 pub fn resume(id: Int) {

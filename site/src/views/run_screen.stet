@@ -8,6 +8,7 @@ import ../state/pacing
 import ../state/preferences
 import ./briefing_choices { BriefingChoices }
 import ./briefing_sheet { BriefingSheet }
+import ./climb_correction { ClimbCorrection }
 import ./field_table { FieldTable }
 import ./north_dialog { NorthDialog }
 import ./tracking { Tracking }
@@ -82,6 +83,8 @@ view Results(flight: Flight) {
             "You can still add any that you read, under Keypad."
           </p>
         }
+        // This high up, a glove's bounce can't land on a key of its dialog.
+        if flight.can_correct_climb() { <ClimbCorrection flight={flight}/> }
         <BriefingChoices flight={flight}/>
         <BriefingSheet flight={flight}/>
       }
