@@ -148,6 +148,13 @@ spec fn applied(before: Flight, change: Change, now: Moment) -> Flight {
   after
 }
 
+// A press that she takes back leaves no trace, so she has the briefing that she had.
+pub proof fn a_step_back_restores_the_flight(flight: Flight, step: Int, now: Moment) {
+  require 30 <= flight.run.plan.climb_rate + step <= 400
+
+  claim identical(applied(applied(flight, :add_climb(step), now), :add_climb(-step), now), flight)
+}
+
 pub fn Logbook.remove(edit self, id: Int) {
   claim @flights == old @flights.filter(flight => flight.id != id)
   claim @open_id == if old @open_id == id { none } else { old @open_id }

@@ -201,6 +201,14 @@ pub fn Run.with_climb(take self, climb_rate: ClimbRate) -> Run {
   Run { ..self, plan: Plan { ..@plan, climb_rate }, corrected_from }
 }
 
+// Everything that the page shows of a run comes from the run, so it's all as it was too.
+pub proof fn going_back_undoes_a_correction(run: Run, one: ClimbRate, another: ClimbRate) {
+  claim identical(run.with_climb(run.plan.climb_rate), run)
+
+  // Only the last of several corrections counts.
+  claim identical(run.with_climb(one).with_climb(another), run.with_climb(another))
+}
+
 // Moves the release back, so that the next sighting is called now. Only a made-up balloon can be
 // hurried like this.
 pub fn Run.hurry(edit self, now: Moment) {

@@ -1,7 +1,7 @@
 // The layers as the briefing's rows are made from them. Nothing here depends on north.
 import ./doubts { Doubt, doubts_of, misreading_shift }
 import ./heights { Air, Height, climb_to, is_stacked, one_meter }
-import ./run { North, Run }
+import ./run { ClimbRate, North, Run }
 import ./spans { Span, spans_of }
 import ./vector { Vector }
 import ./winds { Wind, layer_wind_on_circle, layers_of, wind_on_circle }
@@ -74,5 +74,19 @@ pub proof fn correcting_north_changes_no_slab(run: Run, north: North, field: Hei
     identical(slabs_of(corrected, field)[i], slabs_of(run, field)[i])
   } by {
     wording.correcting_north_changes_no_label(run, north, span)
+  }
+}
+
+// Correcting the climb multiplies each height above the field by exactly the ratio of the rates.
+pub proof fn correcting_the_climb_scales_heights(
+  run: Run,
+  rate: ClimbRate,
+  span: Span,
+  field: Height,
+) {
+  claim if air_of(run, span, field) returns before
+      and air_of(run.with_climb(rate), span, field) returns after {
+    (after.bottom - field) * run.plan.climb_rate == (before.bottom - field) * rate
+      and (after.top - field) * run.plan.climb_rate == (before.top - field) * rate
   }
 }

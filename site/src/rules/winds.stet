@@ -7,7 +7,7 @@
 // In the same way it's done at the climb rate of the release. A corrected climb comes in only as a
 // last factor on each length, so not even rounding lets it turn a wind.
 import ./angles { Bearing, turned }
-import ./run { North, Plan, Run, Sighting }
+import ./run { ClimbRate, North, Plan, Run, Sighting }
 import ./spans { Span, spans_of }
 import ./vector { Vector }
 
@@ -44,8 +44,10 @@ pub fn Layer.wind(self) -> Wind { Wind { speed: @speed, toward: @toward } }
 
 pub fn Layer.position(self) -> Vector { Vector.toward(@bearing, @distance) }
 
-// It's 1 unless the climb has been corrected.
-fn climb_factor(run: Run) -> F64 { F64(run.plan.climb_rate) / F64(run.rate_at_release()) }
+fn climb_factor(run: Run) -> F64 {
+  at_release = run.corrected_from else return 1.0
+  F64(run.plan.climb_rate) / F64(at_release)
+}
 
 // Where the balloon was over the ground. The span's bottom may be the release, at the theodolite.
 pub fn position_on_circle(run: Run, number: Int) -> Vector {
@@ -173,4 +175,63 @@ pub proof fn rounded_directions_turn_equally(bearing: Bearing, degrees: Int) {
 
   claim angles.whole_degrees(after) == (angles.whole_degrees(bearing) + degrees).floor_mod(360)
   claim angles.opposite(after) == turned(angles.opposite(bearing), degrees * 10)
+}
+
+// At any corrected rate, each layer is the one that the release's rate gives, with its speed and
+// its distance multiplied by the ratio of the two rates. It spans the same sightings, and isn't
+// turned.
+pub proof fn correcting_the_climb_only_scales(run: Run, rate: ClimbRate) {
+  spec factor = F64(rate) / F64(run.plan.climb_rate)
+
+  require run.corrected_from is none and rate != run.plan.climb_rate
+
+  claim if layers_of(run) returns before and layers_of(run.with_climb(rate)) returns after {
+    after.size == before.size and every i, layer in before { is_scaled(layer, after[i], factor) }
+  }
+
+  if layers_of(run) returns before and layers_of(run.with_climb(rate)) returns after {
+    prove after.size == before.size
+    prove every i, layer in before { is_scaled(layer, after[i], factor) } by {
+      prove after[i].span == layer.span
+      one_layer_only_scales(run, rate, layer.span)
+    }
+  }
+}
+
+proof fn one_layer_only_scales(run: Run, rate: ClimbRate, span: Span) {
+  require run.corrected_from is none and rate != run.plan.climb_rate
+
+  claim if layer_of(run, span) returns before
+      and layer_of(run.with_climb(rate), span) returns after {
+    is_scaled(before, after, F64(rate) / F64(run.plan.climb_rate))
+  }
+
+  corrected = run.with_climb(rate)
+  prove identical(climb_factor(run), 1.0)
+  prove identical(climb_factor(corrected), F64(rate) / F64(run.plan.climb_rate))
+  prove every number: Int {
+    if uncorrected_position(run, number) returns before
+        and uncorrected_position(corrected, number) returns after {
+      identical(after, before)
+    }
+  }
+
+  if layer_of(run, span) returns before and layer_of(corrected, span) returns after {
+    prove after.toward == before.toward
+    prove after.bearing == before.bearing
+    a_factor_of_one_changes_nothing(uncorrected_wind(run, span).length())
+    a_factor_of_one_changes_nothing(uncorrected_position(run, span.to).length())
+    prove identical(before.speed, uncorrected_wind(run, span).length())
+    prove identical(after.speed, before.speed * climb_factor(corrected))
+    prove identical(before.distance, uncorrected_position(run, span.to).length())
+    prove identical(after.distance, before.distance * climb_factor(corrected))
+  }
+}
+
+proof fn a_factor_of_one_changes_nothing(length: F64) { claim identical(length * 1.0, length) }
+
+spec fn is_scaled(before: Layer, after: Layer, factor: F64) -> Bool {
+  (after.span, after.toward, after.bearing) == (before.span, before.toward, before.bearing)
+    and identical(after.speed, before.speed * factor)
+    and identical(after.distance, before.distance * factor)
 }
