@@ -95,6 +95,9 @@ pub proof fn directions_count_from_north(run: Run, clockwise: Bearing) {
 }
 
 fn layer_of(run: Run, span: Span) -> Layer {
+  claim result.span == span
+  claim identical(result.bottom, scheduled_height(run.plan, span.from))
+  claim identical(result.top, scheduled_height(run.plan, span.to))
   claim if 0 <= span.from < span.to <= run.plan.length { result.bottom < result.top }
 
   (wind, position) = (layer_wind_on_circle(run, span), uncorrected_position(run, span.to))
@@ -122,7 +125,13 @@ pub fn layers_of(run: Run) -> List<Layer> {
   claim every i in 1..result.size { identical(result[i].bottom, result[i - 1].top) }
   claim every layer in result { layer.bottom < layer.top }
 
-  spans_of(run).map(span => layer_of(run, span))
+  layers = spans_of(run).map(span => layer_of(run, span))
+
+  // Stating these about the spans first keeps the proof quick.
+  prove every i, layer in layers { layer.span == spans_of(run)[i] }
+  prove every i in 1..layers.size { layers[i].span.from == layers[i - 1].span.to }
+  prove every layer in layers { 0 <= layer.span.from < layer.span.to <= run.plan.length }
+  layers
 }
 
 // The meters that the balloon is assumed to climb in this many intervals.
