@@ -67,3 +67,68 @@ These follow README.md as it's written, but could hurt. The worst is first.
 
 Two other limits in README.md are as it says. Presses in two tabs at the same instant lose one of the
 two. A "197–197 ft" row, which the owner has accepted, can also be "Strongest" and set "Largest shear".
+
+## 2027-01-08, second review, at 2eac0ac
+
+One small bug, in printing. I found no wrong wind from angles that were filed where they belong.
+
+I looked where the review above didn't, driving the release build in headless Chromium, mostly by
+touch. I didn't retry its findings, and the code hasn't changed since. Apart from what's listed
+below, these all held:
+
+- **Sound.** With the page in front, each note was started within 0.01 s of its moment. None was
+  made up after the page had been frozen. The screen's wake lock was taken and let go.
+- **Offline,** after one visit and a restart of the browser, with the server gone, hung or failing,
+  and from a subfolder. A tab of the version before "Correct climb" didn't undo a new tab's correction.
+- **200 generated runs** (3,464 rows) against my own model, for a band's "Rough", "Steering",
+  "Largest shear", and each spoke and leg of both maps, measured against its rings.
+- **Presses.** Double taps on Finish, Resume, Undo and Delete. Deleting three runs and getting them
+  back. 4,200 random presses with reloads, a whole practice flight, and a French keyboard's digits.
+- **Also** 16 screen sizes, three locales and time zones, blocked storage, heights in other scripts'
+  digits, and a printed field sheet of 90 lines.
+
+I didn't try a real phone, another browser or a screen reader, and I couldn't listen to the tones.
+
+### Bug: printing with "Correct north" open loses the briefing and the practice warning
+
+**Input.** Try a practice flight. Press Skip the wait, Type it for me, Save and Finish. Open
+**Correct north**, and print from the browser, as Ctrl+P does.
+
+**Right answer.** The page says "Practice winds, not for flight", since README.md says that whatever
+you print from a practice flight does. With "Correct climb" open, a run prints its briefing.
+
+**What it did.** It printed only the dialog, with the made-up "The lowest wind is now 021° at 3 kt."
+and no word of practice. A real run also prints that dialog in place of its briefing.
+
+### For the owner to decide
+
+None of these is plainly ruled out, but each could hurt. The worst is first. Runs are at 30 s and
+121 m/min unless it says otherwise.
+
+1. **One answer to "When did you read…?" also covers a call that it never named.** Save 90/45 and
+   95/43. Read 101/40 at 1:30, and lose the balloon at 2:00. Begin typing at 2:20, and save after the
+   2:30 call. It offers 1:30 or 2:00, so answer 1:30. Now type 2:30's 113/34. The prompt says "Still on
+   2:00", but Save doesn't ask, and files it there as 310° at 10 kt for 595–794 ft, with no label. The
+   truth is 304° at 8 kt for 595–992 ft, "Averaged". Should Save ask again about such a call?
+2. **At 60 s, a hidden page's tones stop altogether.** README.md says only that they may be delayed.
+   With another tab in front from just after the release, 1:00 sounded, and nothing did from 2:00 to
+   6:00. It was the same on a second try. At 30 s all twelve calls were on time. No screen says to
+   keep the page in front. Should the setup say so?
+3. **A double press on Next saves half of a correction.** Save 90/45, and 59/34 for 1:00. After the
+   1:30 call, pick 1:00, type 95, press Next twice in 0.2 s, and type 43. 1:00 is saved as 95/34, with
+   an Undo, and the 43 becomes the bearing at 1:30. Likewise, when two calls are waiting, a double
+   press on Missed marks both. Should those keys wait 0.6 s, as the setup's buttons do?
+4. **In bands, "Strongest" can be slower than "Lowest layer", right beside it.** At 120 m/min, with
+   bearing 90.0, type the elevations 18.2, 21.6, 23.1, 23.8 and 24.4. In 1,000 ft bands, "Lowest layer"
+   is 12 kt and "Strongest" is 9 kt. That's within README.md's 2 m/s, but it understates the wind that
+   pilots land in. Should "Strongest" count the lowest layer too?
+5. **The warning of full storage covers the 0 and the point, so it has to be dismissed.** I saw that
+   at 375 px wide and 553 to 760 high. After that, the next sighting was shown as "seen" with no
+   warning, and a reload lost both that hadn't been stored. Should a warning stay, clear of the keys?
+6. **Some sheets don't say which run they're from.** The field sheet's printout and the CSV have no
+   date or time of release. Ten layers put the briefing's maps on a second page, which has no date
+   and, for a practice flight, no warning. Should each carry the briefing's heading?
+7. **Turning the tones off lasts into the next run,** until a reload. The setup still says "Let go on
+   the first long note", and none comes. Only the speaker button shows it, once the count has begun.
+8. **On a finished run, the Keypad tab needs scrolling on taller phones.** At 375×553 it fits. At 600
+   to 760 px high, 35 to 55 px of the bottom row is off the screen, so at 375×629 there's no 0 in view.
