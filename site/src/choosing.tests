@@ -1,7 +1,9 @@
 // Choosing the briefing's rows, field elevation and ceiling on the page.
 import test_tabs { BrowserTab, css, open_tab, wait }
 import ./field { Silence, briefed, copied, hurry_through_guide, rows_on }
-import ./rules/flights { chosen, first_slip, run_a, run_with, seen, with_jet }
+import ./rules/flights {
+  chosen, far_and_low, first_slip, run_a, run_with, seen, with_jet, with_rough_jet,
+}
 import ./rules/run { Plan }
 import ./state/speaker { Speaker }
 
@@ -47,6 +49,18 @@ test "a peak is shown in its row" {
     "0–1,000 ft Peak: 270° at 15 kt at 591–787 ft | 270° | 8 kt",
     "1,000–1,969 ft | 270° | 4 kt",
   ]
+}
+
+test "a rough peak says so in its row and under “Strongest”, and the word is explained" {
+  (run, band, speed, wind, heights) = each(
+    (with_rough_jet(), "2,000–2,500 ft", "25 kt", "270° at 33 kt", "2,362–2,559 ft"),
+    (far_and_low(), "1,500–1,969 ft", "22 kt", "270° at 26 kt", "1,772–1,969 ft"),
+  )
+  tab = briefed(run, chosen(rows: :medium))
+  expect rows_on(tab).has("{band} Peak: {wind} at {heights} (Rough) | 270° | {speed}")
+  expect tab.texts(css(".findings > :nth-child(2) > *")) == ["Strongest", wind, heights, "Rough"]
+  expect tab.has_text(css(".basis"), "“Rough” means") and copied(tab).contains("“Rough” means")
+  expect copied(tab).lines().has("Strongest: {wind}. {heights} (Rough)")
 }
 
 test "a refused entry says why, and changes nothing" {

@@ -82,7 +82,8 @@ test "a band that's in doubt isn't also next to one, and keeping the sighting le
 }
 
 test "a band over a rough layer is rough only if it's rough over its own time" {
-  expect described(far_and_low(), chosen(rows: :medium))[3] == "1,500–1,969 ft 270° at 22 kt"
+  expect described(far_and_low(), chosen(rows: :medium))[3]
+    == "1,500–1,969 ft 270° at 22 kt, peak 270° at 26 kt at 1,772–1,969 ft"
 
   thin = described(far_and_low(), chosen(rows: :thin))
   expect thin[8..] == ["1,600–1,800 ft 270° at 19 kt", "1,800–1,969 ft 270° at 26 kt (Rough)"]

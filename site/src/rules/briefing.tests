@@ -1,6 +1,7 @@
 import ./doubts { doubts_of }
 import ./flights {
-  chosen, far_and_low, first_slip, gap_labels, release, run_a, run_with, seen, with_jet,
+  chosen, due_east, far_and_low, first_slip, gap_labels, release, run_a, run_with, seen, with_jet,
+  with_rough_jet,
 }
 import ./run { North, Plan, Sighting }
 import ./winds { wind_on_circle }
@@ -179,14 +180,62 @@ test "the lowest layer stays a layer, and the other findings go by the bands" {
     == ["Lowest layer: 270° at 4 kt. 1,250–1,447 ft", "Strongest: 312° at 9 kt. 2,000–2,600 ft"]
 }
 
-test "“Rough” is explained just if a row or the lowest layer says it" {
-  expect not in_feet(far_and_low(), chosen(rows: :medium)).join("").contains("Rough")
-  expect in_feet(far_and_low(), chosen(rows: :thin)).join("").contains("“Rough” means")
+test "“Rough” is explained if a row, a peak or the lowest layer says it" {
+  expect in_feet(far_and_low(), chosen(rows: each(:thin, :medium)))
+    .join("")
+    .contains("“Rough” means")
 
-  lines = in_feet(run_with([seen(900, 20), seen(900, 450), seen(900, 450)]), chosen(rows: :thick))
-  expect lines[2] == "Lowest layer: 270° at 111 kt. 0–197 ft (In doubt; Rough)"
-  expect lines.has("0–591 ft: 4 kt from 270°, toward 090° (In doubt)")
+  lines = in_feet(due_east([27, 28]), chosen(rows: :thick))
+  expect lines[2] == "Lowest layer: 270° at 82 kt. 0–197 ft (In doubt; Rough)"
+  expect lines.has("0–394 ft: 79 kt from 270°, toward 090° (In doubt)")
   expect lines.join("").contains("“Rough” means")
+}
+
+test "a rough jet is its band's peak and the strongest wind, and both say that it's rough" {
+  peak = "Peak: 270° at 33 kt at 2,362–2,559 ft (Rough)"
+  lines = in_feet(with_rough_jet(), chosen(rows: :medium))
+  expect lines[3] == "Strongest: 270° at 33 kt. 2,362–2,559 ft (Rough)"
+  expect lines[7..9] == [
+    "2,500–2,953 ft: 24 kt from 270°, toward 090°",
+    "2,000–2,500 ft: 25 kt from 270°, toward 090°. {peak}",
+  ]
+
+  expect lines[12].starts_with("0–500 ft: ")
+  expect lines[12].ends_with(". Peak: 270° at 16 kt at 394–591 ft")
+  expect lines[14].starts_with("“Rough” means")
+
+  thick = in_feet(with_rough_jet(), chosen(rows: :thick))
+  expect thick[3] == lines[3] and thick[7].starts_with("2,000–2,953 ft: ")
+  expect thick[7].ends_with(peak)
+
+  thin = in_feet(with_rough_jet(), chosen(rows: :thin))
+  expect thin[3] == "Strongest: 270° at 31 kt. 2,400–2,600 ft (Rough)"
+  expect not thin.join("").contains("Peak")
+}
+
+test "a rough layer is a peak only if it beats its band by more than a misreading could" {
+  row = "3,000–3,937 ft: 20 kt from 270°, toward 090°"
+  within = in_feet(due_east(List.filled(19, 120) + [118]), chosen(rows: :thick))
+  expect within[3] == "Strongest: 270° at 20 kt. 3,000–3,937 ft" and within[7] == row
+  expect not within.join("").contains("Rough")
+
+  beyond = in_feet(due_east(List.filled(19, 120) + [117]), chosen(rows: :thick))
+  expect beyond[3] == "Strongest: 270° at 28 kt. 3,740–3,937 ft (Rough)"
+  expect beyond[7] == "{row}. Peak: 270° at 28 kt at 3,740–3,937 ft (Rough)"
+}
+
+test "“Strongest” says “Rough” once, after the labels of its peak's row" {
+  lines = in_feet(due_east([20, 450, 450]), chosen(rows: :thick))
+  expect lines[2..6] == [
+    "Lowest layer: 270° at 111 kt. 0–197 ft (In doubt; Rough)",
+    "Strongest: 270° at 111 kt. 0–197 ft (In doubt; Rough)",
+    "",
+    "0–591 ft: 4 kt from 270°, toward 090° (In doubt). Peak: 270° at 111 kt at 0–197 ft (Rough)",
+  ]
+
+  in_rough_row = in_feet(due_east([30, 20]), chosen(rows: :thick))
+  expect in_rough_row[3] == "Strongest: 270° at 148 kt. 197–394 ft (In doubt; Rough)"
+  expect in_rough_row[5].ends_with("(In doubt; Rough). Peak: 270° at 148 kt at 197–394 ft (Rough)")
 }
 
 test "a peak is in its row, and can be the strongest wind, with that row's labels" {

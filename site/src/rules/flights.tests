@@ -38,6 +38,14 @@ pub fn with_jet() -> Run {
   )
 }
 
+// Every bearing is 90.0°.
+pub fn due_east(elevations: [Elevation]) -> Run { run_with(elevations.map(it => seen(900, it))) }
+
+// A wind of 33 kt in its thirteenth layer, which is rough.
+pub fn with_rough_jet() -> Run {
+  due_east([266, 218, 184, 159, 147, 140, 136, 132, 130, 128, 127, 122, 115, 112, 112])
+}
+
 pub fn feet(whole: Int) -> Height { whole * one_foot }
 
 // The heights are in feet.

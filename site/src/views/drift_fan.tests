@@ -129,9 +129,10 @@ test "the spokes' key names bands, and the track's names layers, both above sea 
 }
 
 test "the track's key names a rough layer that's above the ceiling, or isn't in a rough band" {
-  tab = briefed(far_and_low(), each(chosen(ceiling: 1000), chosen(rows: :medium)))
+  (choices, is_peak) = each((chosen(ceiling: 1000), false), (chosen(rows: :medium), true))
+  tab = briefed(far_and_low(), choices)
   expect tab.texts(css("figure > p")) == ["Rough: 1,772–1,969 ft"]
-  expect not tab.has_text(css(".paper"), "Rough")
+  expect tab.has_text(css(".paper"), "Rough") == is_peak and tab.count(css("tbody .note")) == 0
 }
 
 test "as it's drawn, no spoke runs through a label" {
