@@ -139,6 +139,14 @@ fn misreading_at(run: Run, height: Int) -> F64 {
 
 fn labels_of(run: Run, layer: Layer) -> List<Text> { layer_notes(run, doubts_of(run), layer.span) }
 
+// How much faster than it's reported a layer may be.
+fn leeway_of(run: Run, layer: Layer) -> F64 {
+  if not labels_of(run, layer).has("Rough") { return 2.0 }
+  (from, to) = (layer.span.from, layer.span.to)
+  seconds = F64((to - from) * run.plan.interval)
+  max(2.0, (misreading_of(run, from) + misreading_of(run, to)) / seconds)
+}
+
 fn velocity(wind: Wind) -> Vector { Vector.toward(wind.toward, wind.speed) }
 
 // A direction is kept to the nearest 0.1°, which moves a drift by under 0.09% of its length.
@@ -204,8 +212,8 @@ test "each row has the peak that she'd give it" (morning: Morning) {
     for layer in layers_of(run) {
       (low, high) =
         (level(run, layer.span.from), min(level(run, layer.span.to), top_of(run, choices)))
-      if low >= high or labels_of(run, layer).has("Rough") { continue }
-      if bottom < (low + high) / 2 <= top and layer.speed > band.wind.speed + 2.0 {
+      if low >= high or not (bottom < (low + high) / 2 <= top) { continue }
+      if layer.speed > band.wind.speed + leeway_of(run, layer) {
         jets.push((layer.wind(), (low, high)))
       }
     }
@@ -217,16 +225,39 @@ test "each row has the peak that she'd give it" (morning: Morning) {
   }
 }
 
-test "no sound layer below the ceiling is over 2 m/s faster than “Strongest”" (morning: Morning) {
+test "no layer below the ceiling beats “Strongest” by more than its leeway" (morning: Morning) {
   (run, choices) = (morning.run(), morning.choices())
   briefing = briefing_of(run, choices, :scientific) else return
   said = briefing.findings[1].figure.split(' ').list().get(2)?.to_float() else 0.26
   for layer in layers_of(run) {
-    if level(run, layer.span.from) < top_of(run, choices)
-        and not labels_of(run, layer).has("Rough") {
-      expect layer.speed <= said + 2.05  // The figure is rounded to 0.1 m/s.
+    if level(run, layer.span.from) < top_of(run, choices) {
+      expect layer.speed <= said + leeway_of(run, layer) + 0.05  // It's rounded to 0.1 m/s.
     }
   }
+}
+
+test "a peak says “Rough” just if its layer does, and the word is explained just if it's used" (
+  morning: Morning,
+) {
+  (run, choices, units) = (morning.run(), morning.choices(), morning.units)
+  briefing = briefing_of(run, choices, units) else return
+  strongest = briefing.findings[1]
+  for row in briefing.rows {
+    peak = row.band.peak else continue
+    bottom = above_field(peak.air, choices).0
+    is_rough = layers_of(run).any(layer => {
+      level(run, layer.span.from) == bottom and labels_of(run, layer).has("Rough")
+    })
+
+    heights = units.heights(peak.air)
+    expect (row.peak else "").ends_with(if is_rough { "{heights} (Rough)" } else { heights })
+    if is_rough and strongest.detail == heights {
+      expect strongest.notes.count(note => note == "Rough") == 1
+    }
+  }
+
+  winds = briefing.as_text("Winds").replace(briefing.basis, "")
+  expect briefing.basis.contains("“Rough” means") == winds.contains("Rough")
 }
 
 fn turned_band(band: Band, tenths: Int) -> Band {
