@@ -13,18 +13,23 @@ import ./wording {
   Units, doubt_label, gap_note, layer_notes, neighbor_label, rough_label, share_a_sighting,
 }
 
-// A layer is a peak if it's more than this many meters a second faster than its band.
+// A peak is more than this many meters a second faster than its band.
 const peak_margin = 2.0
 
-pub data Peak { air: Air, wind: Wind }
+pub data Peak { air: Air, wind: Wind, is_rough: Bool }
 pub data Band { air: Air, wind: Wind, notes: List<Text>, peak: Peak? = none }
 
 pub fn Band.is_averaged(self) -> Bool { @notes.any(note => note.starts_with("Averaged: ")) }
 
-// Its fastest wind, which is its peak if it has one, under the band's labels.
+// Its fastest wind, which is its peak if it has one, under the band's labels and the peak's.
 pub fn Band.strongest(self) -> Band {
+  spec adds_rough = @peak?.is_rough == true and not @notes.has("Rough")
+  claim result.notes == if adds_rough { @notes + ["Rough"] } else { @notes }
+
   peak = @peak else return self
-  Band { air: peak.air, wind: peak.wind, notes: @notes }
+  var notes = @notes
+  if peak.is_rough and not notes.has(rough_label) { notes.push(rough_label) }
+  Band { air: peak.air, wind: peak.wind, notes }
 }
 
 // From the ground up.
@@ -158,18 +163,25 @@ fn band_through(air: Air, slabs: [Slab], ceiling: Height?, plan: Plan) -> Band {
   var notes = shared_notes(overlapped)
   if is_rough_band(air, overlapped, plan) { notes.push(rough_label) }
   wind = wind_of(mean_velocity(air, overlapped))
-  Band { air, wind, notes, peak: peak_in(air, wind.speed, overlapped, ceiling) }
+  Band { air, wind, notes, peak: peak_in(air, wind.speed, overlapped, ceiling, plan) }
 }
 
-// A rough layer's speed may be only a misreading, so it's never a peak.
-fn peak_in(air: Air, band_speed: F64, overlapped: [Slab], ceiling: Height?) -> Peak? {
-  candidates = overlapped.filter(slab => {
-    not slab.notes.has(rough_label) and air.has_middle_of(slab.air.below(ceiling))
+// A layer also has to beat its band by more than a misreading could explain. That's over the
+// margin only if it's rough.
+fn peak_in(air: Air, band_speed: F64, overlapped: [Slab], ceiling: Height?, plan: Plan) -> Peak? {
+  jets = overlapped.filter(slab => {
+    misreading = (slab.bottom_shift + slab.top_shift) / seconds_through(slab.air, plan)
+    air.has_middle_of(slab.air.below(ceiling))
+      and slab.wind.speed > band_speed + max(peak_margin, misreading)
   })
 
-  fastest = try candidates.max_by(slab => slab.wind.speed)
-  if fastest.wind.speed <= band_speed + peak_margin { return none }
-  Peak { air: fastest.air.below(ceiling), wind: fastest.wind }
+  fastest = try jets.max_by(slab => slab.wind.speed)
+  is_rough = fastest.notes.has(rough_label)
+  Peak { air: fastest.air.below(ceiling), wind: fastest.wind, is_rough }
+}
+
+fn seconds_through(air: Air, plan: Plan) -> F64 {
+  F64(air.thickness()) / F64(climb_in_a_second(plan))
 }
 
 // The climb is steady, so a layer's share of the band's time is its share of the band's air.
@@ -220,7 +232,7 @@ spec fn has_no_repeat(notes: [Text]) -> Bool {
 fn is_rough_band(air: Air, overlapped: [Slab], plan: Plan) -> Bool {
   if not overlapped.any(slab => slab.notes.has(rough_label)) { return false }
   meters = overlapped[0].shift_at(air.bottom) + overlapped[overlapped.size - 1].shift_at(air.top)
-  is_rough_over(meters, F64(air.thickness()) / F64(climb_in_a_second(plan)))
+  is_rough_over(meters, seconds_through(air, plan))
 }
 
 fn wind_of(velocity: Vector) -> Wind {
@@ -331,6 +343,7 @@ spec fn is_turned_band(before: Band, after: Band, turn: Int) -> Bool {
     and if before.peak is some(peak) {
       after.peak is some(other)
         and other.air == peak.air
+        and other.is_rough == peak.is_rough
         and is_turned_wind(peak.wind, other.wind, turn)
     } else {
       after.peak is none

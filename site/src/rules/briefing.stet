@@ -73,8 +73,10 @@ spec fn states_its_band(row: Row, units: Units) -> Bool {
 
   wind = row.band.wind
   row.heights == units.heights(row.band.air)
-    and row.peak
-      == row.band.peak.map(peak => "Peak: {units.wind(peak.wind)} at {units.heights(peak.air)}")
+    and row.peak == row.band.peak.map(peak => {
+      label = if peak.is_rough { " (Rough)" } else { "" }
+      "Peak: {units.wind(peak.wind)} at {units.heights(peak.air)}{label}"
+    })
     and if wind.is_calm() {
       row.speed == "calm"
     } else {
@@ -120,7 +122,11 @@ fn row_of(band: Band, units: Units) -> Row {
   claim identical(result.band, band) and states_its_band(result, units)
 
   (heights, wind) = (units.heights(band.air), band.wind)
-  peak = band.peak.map(it => "Peak: {units.wind(it.wind)} at {units.heights(it.air)}")
+  peak = band.peak.map(it => {
+    line = "Peak: {units.wind(it.wind)} at {units.heights(it.air)}"
+    if it.is_rough { "{line} ({rough_label})" } else { line }
+  })
+
   if wind.is_calm() {
     return Row { band, heights, from: "–", toward: "–", speed: "calm", peak }
   }
@@ -203,9 +209,10 @@ fn notices(choices: Choices, measured_top: Height, units: Units) -> List<Text> {
   lines
 }
 
-// The lowest layer may be rough even if the band that it's in isn't.
+// The lowest layer or a peak may be rough even if the band that it's in isn't.
 fn meaning_of_rough(rows: [Row], lowest: Band, units: Units) -> Text {
-  is_used = lowest.notes.has(rough_label) or rows.any(row => row.band.notes.has(rough_label))
+  is_used =
+    lowest.notes.has(rough_label) or rows.any(row => row.band.strongest().notes.has(rough_label))
   if not is_used { return "" }
   "“{rough_label}” means that the balloon was so far and low that misreading it by 0.1° could put "
     + "the wind out by about {units.speed(rough_error)} or more. "
