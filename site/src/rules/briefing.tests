@@ -260,6 +260,36 @@ test "a jet is the strongest wind, even if another band is faster than its own" 
   expect lines[3].starts_with("Strongest: 270° at 12 kt. 197–394 ft")
 }
 
+test "a lowest layer that's faster than every row is the strongest, with its own labels" {
+  var run = due_east([182, 216, 231, 238, 244])
+  lowest: List<Text> = [
+    "Lowest layer: 270° at 12 kt. 0–197 ft",
+    "Strongest: 270° at 12 kt. 0–197 ft",
+  ]
+  row = "0–984 ft: 9 kt from 270°, toward 090°"
+  lines = in_feet(run, chosen(rows: :thick))
+  expect lines[2..4] == lowest and lines[5] == row
+  expect in_feet(run, chosen(rows: :medium, field: 1250))[4]
+    == "Strongest: 270° at 12 kt. 1,250–1,447 ft"
+
+  expect run.record(4, none, release + 1h)
+  with_gap = in_feet(run, chosen(rows: :thick))
+  expect with_gap[2..4] == lowest and with_gap[5] == "{row} (Averaged: 2:00 missed)"
+}
+
+test "a lowest layer that only ties with a row or a peak leaves “Strongest” to that" {
+  // In a steady wind, only the arithmetic's rounding tells the layer from its band.
+  steady = seen(each(0, 900, 1234), each(120, 300, 450))
+  tied = in_feet(run_with([steady, steady, none, steady, steady]), chosen(rows: :thick))
+  expect tied[3].ends_with(" kt. 0–984 ft (Averaged: 1:30 missed)")
+
+  as_peak = in_feet(run_with([seen(900, 182), none, seen(900, 300)]), chosen(rows: :thick))
+  expect as_peak[2..4] == [
+    "Lowest layer: 270° at 12 kt. 0–197 ft",
+    "Strongest: 270° at 12 kt. 0–197 ft (Averaged: 1:00 missed)",
+  ]
+}
+
 test "a corrected climb moves the findings, and the closing paragraph gives both rates" {
   expect in_feet(run_a(), Choices())[2..4]
     == ["Lowest layer: 270° at 4 kt. 0–197 ft", "Strongest: 327° at 14 kt. 1,772–1,969 ft"]
