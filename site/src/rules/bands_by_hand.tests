@@ -2,7 +2,7 @@
 // shares no code with the bands, and counts its heights in its own way: a meter is 600,000.
 import ./angles { Bearing }
 import ./bands { Band, bands_of }
-import ./briefing { briefing_of }
+import ./briefing { Finding, briefing_of }
 import ./choices { Choices, Thickness }
 import ./doubts { doubts_of }
 import ./flights { release, run_with, seen }
@@ -222,6 +222,36 @@ test "each row has the peak that she'd give it" (morning: Morning) {
     peak = band.peak else continue
     expect jets.has((peak.wind, above_field(peak.air, choices)))
     expect jets.all(jet => jet.0.speed <= peak.wind.speed)
+  }
+}
+
+// The speed that pilots read, which is 0 if it says "calm".
+fn speed_in(finding: Finding) -> F64 {
+  finding.figure.split(' ').list().get(2)?.to_float() else 0.0
+}
+
+test "“Strongest” is never slower than “Lowest layer”, and is that layer if it's the fastest" (
+  morning: Morning,
+) {
+  (run, choices) = (morning.run(), morning.choices())
+  briefing = briefing_of(run, choices, morning.units) else return
+  (lowest, strongest) = (briefing.findings[0], briefing.findings[1])
+  expect speed_in(strongest) >= speed_in(lowest)
+
+  winds = briefing.rows.map(row => row.band.peak?.wind else row.band.wind)
+  if winds.all(wind => layers_of(run)[0].speed > wind.speed + 1e-6) {
+    expect strongest == Finding { ..lowest, title: "Strongest" }
+  }
+}
+
+// At 45° the wind is the climb, so many rates put it just halfway between two figures.
+test "nor is it slower in a steady wind, whichever way each figure is rounded" {
+  for climb_rate in 30..=400 {
+    run = run_with(List.filled(7, seen(1234, 450)), plan: Plan { interval: 30, climb_rate })
+    for units in Units.all {
+      findings = briefing_of(run, flights.chosen(rows: :thick), units)?.findings else []
+      expect speed_in(findings[1]) >= speed_in(findings[0])
+    }
   }
 }
 
