@@ -10,7 +10,11 @@ import ./run { Run }
 import ./slabs { air_of }
 import ./spans { spans_of }
 import ./steering { narrowest_arc }
+import ./winds { Wind }
 import ./wording { Units, direction, north_name, rough_label, signed_degrees, with_notes }
+
+// Two speeds that are within this many meters a second differ only by the arithmetic's rounding.
+const tie_margin = 1e-9
 
 pub data Row { band: Band, heights: Text, from: Text, toward: Text, speed: Text, peak: Text? }
 pub Row is Fields
@@ -36,9 +40,17 @@ pub fn briefing_of(run: Run, choices: Choices, units: Units) -> Briefing? {
   }
 
   claim if result is some(briefing) {
-    briefing.findings.size >= 2 and every finding in briefing.findings[1..] {
+    briefing.findings.size >= 2 and every finding in briefing.findings[2..] {
       is_founded(finding, briefing.rows, choices, units)
     }
+  }
+
+  // "Strongest" goes by the rows too, unless the lowest layer is faster than every row and peak.
+  claim if result is some(briefing) {
+    is_founded(briefing.findings[1], briefing.rows, choices, units)
+      or (quotes(briefing.findings[1], lowest_layer, units) and every row in briefing.rows {
+        lowest_layer.wind.speed > row.band.strongest().wind.speed
+      })
   }
 
   // The wind that pilots take off and land in is the one at the ground.
@@ -51,10 +63,11 @@ pub fn briefing_of(run: Run, choices: Choices, units: Units) -> Briefing? {
   lowest = layers_as_bands(run, choices.field(), choices.ceiling)[0]
   rows = bands_of(run, choices, units).map(band => row_of(band, units))
   fastest = try rows.max_by(row => row.band.strongest().wind.speed)
-  strongest = one_wind("Strongest", fastest.band.strongest(), units)
-  prove rests_on(strongest, fastest, fastest, choices, units)  // It rests on that one row.
-  from_rows =
-    [some(strongest), steering(rows), largest_shear(rows, choices, units)].filter_map(it => it)
+  is_lowest = rows.all(row => is_faster(lowest.wind, row.band.strongest().wind, units))
+  strongest =
+    one_wind("Strongest", if is_lowest { lowest } else { fastest.band.strongest() }, units)
+  prove is_lowest or rests_on(strongest, fastest, fastest, choices, units)  // That's one row.
+  from_rows = [steering(rows), largest_shear(rows, choices, units)].filter_map(it => it)
 
   // Stating this before the rows are reversed keeps the proof quick.
   prove every finding in from_rows { is_founded(finding, rows, choices, units) }
@@ -62,10 +75,16 @@ pub fn briefing_of(run: Run, choices: Choices, units: Units) -> Briefing? {
 
   Briefing {
     notices: notices(choices, measured_top, units),
-    findings: [one_wind("Lowest layer", lowest, units)] + from_rows,
+    findings: [one_wind("Lowest layer", lowest, units), strongest] + from_rows,
     basis: meaning_of_rough(rows, lowest, units) + basis(run, choices, measured_top, units),
     rows: rows.reversed(),
   }
+}
+
+// Two winds that tie may still be rounded to different figures, and pilots go by those.
+fn is_faster(one: Wind, other: Wind, units: Units) -> Bool {
+  one.speed > other.speed
+    and (one.speed > other.speed + tie_margin or units.speed(one.speed) != units.speed(other.speed))
 }
 
 spec fn states_its_band(row: Row, units: Units) -> Bool {
