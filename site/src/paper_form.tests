@@ -12,10 +12,26 @@ with test_tabs, Speaker = Silence {}
 
 type Degrees = Int where 1 <= it <= 89
 
-// If she's behind, `is_latest` says that she read these at the latest call, and forgot Missed.
-data Entry { bearing: Degrees, elevation: Degrees, is_latest: Bool, is_slow: Bool }
+type Interruption = reload | finish_and_resume
 
-type Step = dawdle | pick(u8) | brush_keypad | sight(Entry) | miss | keep | turn_north | reload
+// If she's behind, `is_latest` says that she read these at the latest call, and forgot Missed.
+data Entry {
+  bearing: Degrees,
+  elevation: Degrees,
+  is_latest: Bool,
+  is_slow: Bool,
+  midway: Interruption?,
+}
+
+type Step =
+  | dawdle
+  | pick(u8)
+  | brush_keypad
+  | sight(Entry)
+  | miss
+  | keep
+  | turn_north
+  | interrupt(Interruption)
 
 // What she'd have on a paper form, with her pencil on the line `picked`. `caught_up_at` is when she
 // last said that she was typing an earlier line.
@@ -42,6 +58,13 @@ fn wait_for_call(edit form: Form) {
   form.seconds += seconds
 }
 
+// Nothing moves her pencil, unless she finishes while it's on a line that hasn't been called.
+fn interrupt(tab: BrowserTab, edit form: Form, interruption: Interruption) {
+  if interruption is :reload { return tab.reload() }
+  for button in ["Finish", "Resume"] { tab.click(button) }
+  if form.number() * 30 > form.seconds { form.picked = none }
+}
+
 fn type_entry(tab: BrowserTab, edit form: Form, entry: Entry) {
   latest = form.seconds / 30
   is_unclear = form.picked is none and latest > form.number() and latest * 30 > form.caught_up_at
@@ -51,6 +74,7 @@ fn type_entry(tab: BrowserTab, edit form: Form, entry: Entry) {
     form.seconds += 20
   }
 
+  if entry.midway is some(interruption) { interrupt(tab, edit form, interruption) }
   field.enter(tab, "", "{entry.elevation}")
   answers = [form.number(), latest].map(line => "It was {clock(line * 30)}")
   offered = tab.texts(css(".question button")).filter(label => label.starts_with("It was"))
@@ -99,10 +123,7 @@ fn take_step(tab: BrowserTab, edit form: Form, step: Step) {
       for button in ["Correct north", "Turn clockwise by −10", "Done"] { tab.click(button) }
       form.turn -= 10
     }
-    :reload => {
-      tab.reload()
-      form.picked = none
-    }
+    :interrupt(interruption) => interrupt(tab, edit form, interruption)
   }
 }
 
@@ -116,6 +137,7 @@ test "what's saved and labeled agrees with a paper form" (steps: [Step; 12]) {
     saved = json.decode_saved<Logbook>(tab.stored(:unsent, "logbook") else "").flights[0].run
     expect saved.sightings.map(it => it.map(reading)) == form.lines.map(it => it.map(reading))
     expect saved.north.correction == form.turn
+    expect tab.is_visible("Bearing at {clock(form.number() * 30)}")
 
     labels = gap_labels(run_with(form.lines)).filter(label => label != "")
     notes = tab.texts(css(".profile small"))
