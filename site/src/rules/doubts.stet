@@ -43,14 +43,16 @@ pub fn Doubt.kept(self) -> Sighting {
 }
 
 // Typing the same angles again stands by them. Any others are judged afresh.
-pub fn Doubt.retyped(self, typed: Sighting) -> Sighting {
+pub fn retyped(kept: Sighting, typed: Sighting) -> Sighting {
   claim have_same_angles(result, typed)
-  claim if typed.kept_over is none {
-    Doubt { ..self, sighting: result }.is_checked() == have_same_angles(typed, @sighting)
+  claim every doubt: Doubt {
+    if kept == doubt.kept() and typed.kept_over is none {
+      Doubt { ..doubt, sighting: result }.is_checked() == have_same_angles(typed, doubt.sighting)
+    }
   }
 
-  is_same = typed.bearing == @sighting.bearing and typed.elevation == @sighting.elevation
-  if is_same { @kept() } else { typed }
+  is_same = typed.bearing == kept.bearing and typed.elevation == kept.elevation
+  if is_same { kept } else { typed }
 }
 
 spec fn have_same_angles(one: Sighting, other: Sighting) -> Bool {

@@ -3,7 +3,7 @@
 import json { Json }
 import storage
 import widgets/toasts
-import ../rules/doubts { Doubt, doubts_of, next_question, open_doubts_of }
+import ../rules/doubts { Doubt, doubts_of, next_question, open_doubts_of, retyped }
 import ../rules/draft { Draft, Field, Key }
 import ../rules/lateness { other_moment }
 import ../rules/logbook { Flight }
@@ -22,18 +22,21 @@ data Answers is Json { called: Map<Int, Int> = Map() }
 
 live answers = storage.slot("answers", Answers {}, area: :session)
 
-// Typing sets `picked` too, but doesn't say that she knows which moment the keypad is on.
-var picked: Int? = none
-var is_own_pick = false
+// Typing makes a pick too, but only her own says that she knows which moment the keypad is on.
+// `if_kept` is the answer to any doubt that it was in then. A retype answers that doubt, even if
+// its wind changes while she types.
+data Pick is Json { number: Int, is_own: Bool = false, if_kept: Sighting? = none }
+
+// Each run's pick lasts as long as its drafts, or she'd lose sight of what she had typed.
+live picks = storage.slot("picks", Map<Int, Pick>(), area: :session)
+live picked = @picks.value.get(flights.open_id else 0)
+
 var last_settled = 0
 pub var advice: Text? = none
 
-// A retype answers the doubt that she picked, even if its wind changes while she types.
-var picked_doubt: Doubt? = none
-
 live ended_at = flights.open?.run.ended_at
 live next_number = flights.open?.run.next_number() else 1
-pub live number = @picked else @next_number
+pub live number = @picked?.number else @next_number
 pub live typing = @drafts.value.get(@draft_key) else Draft {}
 pub live earlier = flights.open?.run.sighting(@number)
 pub live is_ready = @number <= (flights.open?.run.called(flights.now) else 0)
@@ -63,32 +66,40 @@ task start_afresh {
   restart on flights.open_id
 
   @last_settled = 0
-  return_to_next()
+  @advice = none
 }
 
 // She may have picked the coming sighting, which now won't be called.
 task follow_finish {
   restart on @ended_at
 
-  return_to_next()
+  @advice = none
+  run = flights.open?.run else return
+  if run.ended_at is not none and @number > run.called(Clock.now()) { return_to_next() }
 }
 
 // Picking a moment says which she means, so it takes the place of being asked.
 pub fn pick(chosen: Int) {
   if @typing.held is not none { set_draft(Draft { ..@typing, held: none }) }
   stay_on(chosen)
-  @is_own_pick = true
+  set_pick(@picked.map(it => Pick { ..it, is_own: true }))
   if not @typing.is_empty() { set_draft(Draft { ..@typing, called_at_start: none }) }
 }
 
 fn stay_on(chosen: Int) {
   speaker.wake()
-  if @picked != chosen {
-    @picked_doubt = @doubts.first_where(doubt => doubt.number() == chosen)
+  if @picked?.number != chosen {
+    doubt = @doubts.first_where(it => it.number() == chosen)
+    set_pick(Pick { number: chosen, if_kept: doubt?.kept() })
   }
 
-  @picked = chosen
   @advice = none
+}
+
+fn set_pick(chosen: Pick?) {
+  id = flights.open_id else return
+  if chosen == @picked { return }
+  @picks.change(all => if chosen is some(it) { all[id] = it } else { _ = all.swap_remove(id) })
 }
 
 pub fn choose_field(field: Field) {
@@ -104,7 +115,7 @@ pub fn press(key: Key) {
   stay_on(@number)
   var pressed = Draft { ..@typing, held: none }
   if pressed.is_empty() {
-    pressed.called_at_start = if @is_own_pick { none } else { run.called(Clock.now()) }
+    pressed.called_at_start = if @picked?.is_own == true { none } else { run.called(Clock.now()) }
   }
 
   pressed.press(key)
@@ -141,7 +152,7 @@ pub fn enter() {
     } else {
       typed = @typing.read(@earlier)
       if @latest_offered is none {
-        settle(@picked_doubt?.retyped(typed) else typed)
+        settle(if @picked?.if_kept is some(kept) { retyped(kept, typed) } else { typed })
       } else {
         stay_on(@number)
         set_draft(Draft { ..@typing, held: typed })
@@ -210,8 +221,6 @@ pub fn leave_unchanged() {
 }
 
 fn return_to_next() {
-  @picked = none
-  @is_own_pick = false
-  @picked_doubt = none
+  set_pick(none)
   @advice = none
 }
