@@ -1,4 +1,4 @@
-import test_tabs { css, open_tab, wait }
+import test_tabs { BrowserTab, css, open_tab, wait }
 import ../field { Silence, enter, miss, press_keys, readouts, released, schedule, sight }
 import ../state/speaker { Speaker }
 
@@ -56,6 +56,76 @@ test "pressing Save twice doesn't spend the next sighting" {
   sight(tab, "0", "45")
   tab.click(css("#enter-key"))
   expect schedule(tab) == ["0:30 seen", "1:00 to type", "1:30 next"]
+}
+
+// It's 1:30, and she has gone back to 1:00, which has 59/34.
+fn correcting() -> BrowserTab {
+  tab = released()
+  sight(tab, "90", "45")
+  sight(tab, "59", "34")
+  wait(30s)
+  tab.click("1:00 seen")
+  tab
+}
+
+fn press_big_key(tab: BrowserTab, is_keyboard: Bool) {
+  if is_keyboard { tab.press("enter") } else { tab.click(css("#enter-key")) }
+}
+
+test "a bounce on Next doesn't save half of a correction" {
+  (tab, is_keyboard) = (correcting(), each(false, true))
+  if is_keyboard {
+    for key in ["9", "5"] { tab.press(key) }
+  } else {
+    press_keys(tab, "95")
+  }
+
+  press_big_key(tab, is_keyboard)
+  wait(200ms)
+  press_big_key(tab, is_keyboard)
+  expect tab.texts(css(".readout[aria-pressed=true] > *")) == ["Elevation at 1:00", "34.0°"]
+  expect not tab.is_visible("Undo")
+
+  if is_keyboard {
+    for key in ["4", "3"] { tab.press(key) }
+  } else {
+    press_keys(tab, "43")
+  }
+
+  press_big_key(tab, is_keyboard)
+  expect tab.is_visible("1:00 is now 95.0°, 43.0°.")
+  expect tab.is_visible("Bearing at 1:30") and readouts(tab) == ["–", "–"]
+}
+
+test "a second press of the big key counts after a pause" {
+  tab = correcting()
+  press_keys(tab, "95")
+  tab.click("Next")
+  wait(each(600ms, 700ms))
+  tab.click("Save")
+  expect tab.is_visible("1:00 is now 95.0°, 34.0°.") and tab.is_visible("Undo")
+}
+
+test "a bounce on Missed marks no second moment, and doesn't make her wait longer" {
+  tab = released()
+  sight(tab, "90", "45")
+  wait(60s)
+  tab.click("Missed")
+  wait(200ms)
+  tab.click("Missed")
+  expect schedule(tab) == ["0:30 seen", "1:00 missed", "1:30 to type", "2:00 next"]
+  wait(500ms)
+  tab.click("Missed")
+  expect schedule(tab) == ["0:30 seen", "1:00 missed", "1:30 missed", "2:00 next"]
+}
+
+test "a touch between the keys doesn't make a bounce count" {
+  tab = released()
+  wait(60s)
+  tab.click("Missed")
+  tab.fire_event(css(".keys"), "click")
+  tab.click("Missed")
+  expect schedule(tab) == ["0:30 missed", "1:00 to type", "1:30 next"]
 }
 
 test "one angle can be corrected alone" {
