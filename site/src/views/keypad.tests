@@ -1,5 +1,8 @@
+import json
 import test_tabs { BrowserTab, css, open_tab, wait }
 import ../field { Silence, enter, miss, press_keys, readouts, released, schedule, sight }
+import ../rules/logbook { Logbook }
+import ../rules/run { Plan, Run, Sighting }
 import ../state/speaker { Speaker }
 
 with test_tabs, Speaker = Silence {}
@@ -126,6 +129,73 @@ test "a touch between the keys doesn't make a bounce count" {
   tab.fire_event(css(".keys"), "click")
   tab.click("Missed")
   expect schedule(tab) == ["0:30 missed", "1:00 to type", "1:30 next"]
+}
+
+table Button | selector: Str {
+  big_key    | "#enter-key"
+  missed     | ".missed"
+  zero       | ".zero"
+  point      | "[aria-label=Point]"
+  erase      | ".erase"
+  bearing    | ".readout:first-child"
+  first_call | ".schedule li:first-child button"
+  own_tab    | "[role=tab][aria-selected=true]"
+}
+
+table Gap    | length: Duration {
+  instant    | 0ms
+  brief      | 250ms
+  borderline | 599ms
+  deliberate | 600ms
+}
+
+// She presses `button` once after each of these gaps.
+data Burst { button: Button, gaps: (Gap, Gap?, Gap?) }
+
+// Only 0:30 is typed, and there are 19 more to type. It's finished, so time changes nothing.
+fn with_calls_waiting() -> BrowserTab {
+  var flown = Run(Plan { interval: 30, climb_rate: 120 }, Moment.epoch()), book = Logbook()
+  flown.finish(flown.moment_of(20))
+  _ = flown.record(1, Sighting { bearing: 900, elevation: 450 }, flown.moment_of(1))
+  book.begin(flown, none)
+  tab = open_tab("/")
+  tab.store(:unsent, "logbook", json.encode(book))
+  for button in ["Keypad", "0:30 seen"] { tab.click(button) }
+  tab
+}
+
+fn keypad_on(tab: BrowserTab) -> List<Text> {
+  tab.texts(css(".message, .readout, #enter-key")) + [tab.stored(:unsent, "logbook") else ""]
+}
+
+test "hurried presses do just what slow ones would, without the bounces" (bursts: [Burst; 5]) {
+  set_time_limit(120s)
+  hurried = with_calls_waiting()
+  var meant = List<(Button, List<Text>)>(), since_meant = 0ms
+  for burst in bursts {
+    for gap in [some(burst.gaps.0), burst.gaps.1, burst.gaps.2].filter_map(it => it) {
+      wait(gap.length)
+      since_meant += gap.length
+      hurried.click(css(burst.button.selector))
+      if meant.last() is some((last, before))
+          and last == burst.button
+          and last is :big_key | :missed
+          and since_meant < 600ms {
+        expect keypad_on(hurried) == before
+      } else {
+        meant.push((burst.button, keypad_on(hurried)))
+        since_meant = 0ms
+      }
+    }
+  }
+
+  hurried.close()
+  slow = with_calls_waiting()
+  for (button, after) in meant {
+    wait(1s)
+    slow.click(css(button.selector))
+    expect keypad_on(slow) == after
+  }
 }
 
 test "one angle can be corrected alone" {
