@@ -69,10 +69,11 @@ pub fn press_keys(tab: BrowserTab, keys: Str) {
   for key in keys.chars { tab.click(css(".keys button", text: "{key}")) }
 }
 
+// With no elevation to type, it pauses so that Save isn't taken for a bounce.
 pub fn enter(tab: BrowserTab, bearing: Str, elevation: Str) {
   press_keys(tab, bearing)
   tab.click("Next")
-  press_keys(tab, elevation)
+  if elevation.is_empty() { wait(600ms) } else { press_keys(tab, elevation) }
   tab.click("Save")
 }
 

@@ -19,7 +19,7 @@ fn after_forgetting() -> BrowserTab {
 test "after a forgotten Missed, Save asks which moment is meant, and a second press doesn't say" {
   tab = after_forgetting()
   enter(tab, "100", "40")
-  wait(150ms)
+  wait(each(150ms, 700ms))
   tab.click("Save")
   expect schedule(tab) == ["0:30 seen", "1:00 to type", "1:30 to type", "2:00 next"]
   expect offered(tab) == ["It was 1:00", "It was 1:30"]

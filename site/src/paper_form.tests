@@ -111,7 +111,8 @@ fn take_step(tab: BrowserTab, edit form: Form, step: Step) {
     }
     :miss => {
       wait_for_call(edit form)
-      tab.click("Missed")
+      field.press_and_pause(tab, "Missed")
+      form.seconds += 1
       form.write(none)
     }
     :keep => if tab.is_visible("Yes, keep it") {

@@ -98,7 +98,7 @@ test "whatever replaces a saved sighting of any kind can be undone, and so can t
   before = first_saved(tab)
   tab.click(css(".schedule li:first-child button"))
   for key in each("Missed", "7 Next Save", "Next 3 Save", "7 Next 3 0 Save").split(' ') {
-    tab.click(key)
+    field.press_and_pause(tab, key)
   }
 
   after = first_saved(tab)

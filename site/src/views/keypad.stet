@@ -5,6 +5,7 @@ import widgets/shortcuts { Command }
 import ../rules/draft { Digit, Field, Key }
 import ../rules/wording { degrees }
 import ../state/pad
+import ./controls { bounce_time }
 
 pub const digits: List<Digit> = [7, 8, 9, 4, 5, 6, 1, 2, 3, 0]
 
@@ -16,11 +17,35 @@ const commands = digits.map(n => Command { id: Key.digit(n), label: "{n}", keys:
 
 var listener = shortcuts.Listener()
 
+// A second press of either of these would act on the next angle or moment.
+type Guarded = enter | missed
+
+// The latest press that counted, if it was of one of those.
+var last_counted: (Guarded, MonotonicTime)? = none
+
+// After a press of anything else, the next can't be a bounce.
+pub fn hear_other_press() { @last_counted = none }
+
+fn press_guarded(key: Guarded) {
+  now = Clock.monotonic()
+  if @last_counted is some((last, at)) and last == key and now - at < bounce_time { return }
+  @last_counted = (key, now)
+  match key {
+    :enter => pad.enter()
+    :missed => pad.mark_missed()
+  }
+}
+
+fn press(key: Key) {
+  hear_other_press()
+  pad.press(key)
+}
+
 // A keyboard works the keypad too. Typing takes the focus to the big key, so Enter presses that
 // and not whichever button was clicked last.
 pub fn hear(event: KeyEvent) {
   if not (pad.is_ready and page.exists("#enter-key")) { return }
-  pad.press(@listener.press(event, commands) else return)
+  press(@listener.press(event, commands) else return)
   Window.focus("enter-key")
 }
 
@@ -29,16 +54,17 @@ pub view Keypad(time: Str) {
     <div class="fields">
       for field in Field.all { <Readout field={field} time={time}/> }
     </div>
-    <div class="keys">
+    // The page takes any click that reaches it for a press of something else.
+    <div class="keys" on.click={event.stop_propagation()}>
       for digit in digits {
-        <button class.zero={digit == 0} on.click={pad.press(:digit(digit))}>{digit}</button>
+        <button class.zero={digit == 0} on.click={press(:digit(digit))}>{digit}</button>
       }
-      <button aria-label="Point" on.click={pad.press(:point)}>"."</button>
-      <button class="erase" aria-label="Erase" on.click={pad.press(:erase)}>
+      <button aria-label="Point" on.click={press(:point)}>"."</button>
+      <button class="erase" aria-label="Erase" on.click={press(:erase)}>
         <Icon name={icons.delete}/>
       </button>
-      <button class="missed" on.click={pad.mark_missed()}>"Missed"</button>
-      <button id="enter-key" class="enter primary" on.click={pad.enter()}>
+      <button class="missed" on.click={press_guarded(:missed)}>"Missed"</button>
+      <button id="enter-key" class="enter primary" on.click={press_guarded(:enter)}>
         if pad.typing.field is :bearing { "Next" } else { "Save" }
       </button>
     </div>

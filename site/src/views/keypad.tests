@@ -57,6 +57,7 @@ test "pressing Save twice doesn't spend the next sighting" {
   wait(30s)
   press_keys(tab, "9")
   sight(tab, "0", "45")
+  wait(each(0ms, 700ms))
   tab.click(css("#enter-key"))
   expect schedule(tab) == ["0:30 seen", "1:00 to type", "1:30 next"]
 }

@@ -156,6 +156,7 @@ test "a second press of Save doesn't hide the question" {
   wait(30s)
   tab.click("9")
   sight(tab, "0", "4.5")
+  wait(each(0ms, 700ms))
   tab.click(css("#enter-key"))
   expect tab.is_visible("Was 0:30 really 90.0°, 4.5°?")
 }
