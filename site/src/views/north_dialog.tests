@@ -1,5 +1,6 @@
 import test_tabs { css, open_tab }
 import ../field { Silence, attributes, flown_with_gap, miss, readouts, released, sight, winds }
+import ../rules/flights as examples { due_east }
 import ../state/speaker { Speaker }
 
 with test_tabs, Speaker = Silence {}
@@ -49,4 +50,27 @@ test "presses in two tabs add up, and naming north turns nothing" {
   other.click("Turn clockwise by −10")
   tab.click("Done")
   expect winds(tab) == ["333° at 2.4 m/s", "271° at 2.0 m/s"]
+}
+
+test "printing while it's open gives a practice flight's briefing, with its warning" {
+  set_time_limit(120s)
+  tab = field.practicing()
+  for button in ["Skip the wait", "Type it for me", "Save", "Finish", "Correct north"] {
+    tab.click(button)
+  }
+
+  expect tab.screen().contains("Turn clockwise by")
+  tab.set_printing(true)
+  expect not tab.screen().contains("Turn clockwise by")
+  expect tab.is_visible("Practice winds, not for flight") and tab.is_visible("Lowest layer")
+}
+
+test "the printout has a correction that she has just made" {
+  set_time_limit(120s)
+  tab = field.briefed(due_east([182, 216, 231, 238, 244]))
+  for button in ["Correct north", "Turn clockwise by +10"] { tab.click(button) }
+  tab.set_printing(true)
+  expect not tab.screen().contains("Turn clockwise by")
+  expect tab.texts(css(".findings > :first-child > *"))
+    == ["Lowest layer", "280° at 12 kt", "0–197 ft"]
 }
