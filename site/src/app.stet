@@ -1,5 +1,6 @@
 import site
 import storage
+import widgets/dialog
 import widgets/toasts
 import ./rules/run { Run }
 import ./state/flights
@@ -8,6 +9,7 @@ import ./state/speaker { Chimes, Speaker }
 import ./views/guide { Guide, Progress }
 import ./views/home { Home }
 import ./views/keypad
+import ./views/modal
 import ./views/run_screen { RunScreen }
 
 // A launch field often has no signal, so the page keeps a copy of itself.
@@ -21,6 +23,12 @@ claim never uses Run.record except [flights.change_run]
 claim never uses Run.with_north except [flights.change_run]
 claim never uses Run.with_climb except [flights.change_run]
 claim never uses Run.hurry except [flights.change_run]
+
+// Every dialog closes for printing, so none takes the place of the briefing or the practice warning.
+claim never uses dialog.Dialog except [modal.Modal]
+claim never uses dialog.AlertDialog except [modal.Modal]
+claim never uses dialog.Sheet
+claim never uses dialog.ConfirmDialog
 
 live saved_progress = storage.slot<Progress?>("progress", none, area: :session)
 var progress: Progress? = @saved_progress.value

@@ -1,6 +1,5 @@
 // The briefing's rows, field elevation and ceiling, on buttons that are big enough for gloves.
 import icons { Icon }
-import widgets/dialog
 import ../rules/choices { Choices, Refusal, Setting, Thickness, read_height, rows_name }
 import ../rules/heights { Height, in_meters }
 import ../rules/logbook { Flight }
@@ -8,6 +7,7 @@ import ../state/flights
 import ../state/preferences
 import ./controls { Choice }
 import ./keypad { digits }
+import ./modal { Modal }
 
 const row_options: List<Thickness?> = [none, :thin, :medium, :thick]
 
@@ -27,14 +27,6 @@ fn Level.shown(self, choices: Choices) -> Text {
 
 pub view BriefingChoices(flight: Flight) {
   var typing: Level? = none
-
-  // An open dialog would be printed in place of the briefing.
-  task close_for_printing {
-    run while @typing is not none
-
-    await Window.wait_for(["beforeprint"])
-    @typing = none
-  }
 
   <div class="choices">
     <Choice
@@ -89,7 +81,7 @@ view HeightDialog(flight: Flight, level: Level, on.close) {
     settle(height)
   }
 
-  <dialog.AlertDialog aria-label={level.label} on.close={on.close()}>
+  <Modal label={level.label} needs_answer={true} on.close={on.close()}>
     <form on.submit={settle_typed()}>
       <header>
         <h2>{level.label}</h2>
@@ -126,5 +118,5 @@ view HeightDialog(flight: Flight, level: Level, on.close) {
         <button class="set primary">"Set"</button>
       </div>
     </form>
-  </dialog.AlertDialog>
+  </Modal>
 }

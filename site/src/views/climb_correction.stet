@@ -1,20 +1,12 @@
 // Corrects a finished run's climb rate. Each press takes effect at once.
-import widgets/dialog
 import ../rules/logbook { Flight }
 import ../state/flights
 import ../state/preferences
 import ./controls { Stepper }
+import ./modal { Modal }
 
 pub view ClimbCorrection(flight: Flight) {
   var is_open = false
-
-  // An open dialog would be printed in place of the briefing.
-  task close_for_printing {
-    run while @is_open
-
-    await Window.wait_for(["beforeprint"])
-    @is_open = false
-  }
 
   <button class="correct-climb" aria-haspopup="dialog" on.click={@is_open = true}>
     "Correct climb"
@@ -28,7 +20,7 @@ pub view ClimbCorrection(flight: Flight) {
 view ClimbDialog(flight: Flight, on.close) {
   live rate = flight.run.plan.climb_rate
 
-  <dialog.AlertDialog aria-label="Correcting the climb" on.close={on.close()}>
+  <Modal label="Correcting the climb" needs_answer={true} on.close={on.close()}>
     <div class="stack">
       <h2>"Correct climb"</h2>
       <p class="muted">
@@ -46,5 +38,5 @@ view ClimbDialog(flight: Flight, on.close) {
       }
       <button class="primary" style.width="100%" autofocus on.click={on.close()}>"Done"</button>
     </div>
-  </dialog.AlertDialog>
+  </Modal>
 }
