@@ -1,5 +1,4 @@
 // Corrects north, during a run or long after it. Each press takes effect at once.
-import widgets/dialog
 import ../rules/doubts { doubts_of }
 import ../rules/logbook { Flight }
 import ../rules/run { Reference }
@@ -8,11 +7,12 @@ import ../rules/wording { layer_notes, north_name, signed_degrees, with_notes }
 import ../state/flights
 import ../state/preferences
 import ./controls { Choice, Stepper }
+import ./modal { Modal }
 
 pub view NorthDialog(flight: Flight, on.close) {
   live north = flight.run.north
 
-  <dialog.Dialog aria-label="Correcting north" on.close={on.close()}>
+  <Modal label="Correcting north" on.close={on.close()}>
     <div class="stack">
       <h2>"Correct north"</h2>
       <p class="muted">
@@ -39,5 +39,5 @@ pub view NorthDialog(flight: Flight, on.close) {
       }
       <button class="primary" style.width="100%" autofocus on.click={on.close()}>"Done"</button>
     </div>
-  </dialog.Dialog>
+  </Modal>
 }

@@ -1,4 +1,4 @@
-import test_tabs { css, open_tab, wait }
+import test_tabs { BrowserTab, css, open_tab, wait }
 import ../field {
   Silence, enter, flown_with_gap, practicing, press_keys, readouts, released, schedule,
   take_practice_angles,
@@ -92,15 +92,23 @@ test "a practice flight's download says that it's practice" {
   expect tab.downloads()[0].text().contains("Practice winds, not for flight")
 }
 
-test "whichever screen of a practice flight is printed, it says that it's practice" {
+fn printed(tab: BrowserTab) -> Text {
+  tab.set_printing(true)
+  paper = tab.screen()
+  tab.set_printing(false)
+  paper
+}
+
+test "whichever screen of a practice flight is printed, even under a dialog, it says it's practice" {
   set_time_limit(120s)
   tab = practicing()
   tab.click("Skip the wait")
   tab.click("Type it for me")
   for button in ["Save", "Finish", "Field sheet", "Keypad"] {
     tab.click(button)
-    tab.set_printing(true)
-    expect tab.screen().contains("Practice")
-    tab.set_printing(false)
+    closed = printed(tab)
+    expect closed.contains("Practice winds, not for flight")
+    tab.click("Correct north")
+    expect printed(tab) == closed
   }
 }
