@@ -100,3 +100,13 @@ test "a pick is for its own run and tab alone, and is there when she opens that 
   for button in ["Finish", "All runs", css("li:last-child .open"), "Keypad"] { tab.click(button) }
   expect tab.is_visible("Bearing at 1:00")
 }
+
+test "a pick holds, and is let go of, even if the browser's storage is full" {
+  tab = after_two_sightings()
+  tab.click("0:30 seen")
+  tab.set_storage_full(true)
+  go_through(tab, "1:00 seen,9,5,Next,Finish,Resume")
+  expect tab.is_visible("Bearing at 1:00") and readouts(tab) == ["95°", "40.0°"]
+  go_through(tab, "4,3,Save")
+  expect tab.is_visible("1:00 is now 95.0°, 43.0°.") and tab.is_visible("Bearing at 1:30")
+}
