@@ -24,7 +24,8 @@ claim never uses Run.with_north except [flights.change_run]
 claim never uses Run.with_climb except [flights.change_run]
 claim never uses Run.hurry except [flights.change_run]
 
-// Every dialog closes for printing, so none takes the place of the briefing or the practice warning.
+// Every dialog closes for printing, so none takes the place of the briefing or the practice
+// warning.
 claim never uses dialog.Dialog except [modal.Modal]
 claim never uses dialog.AlertDialog except [modal.Modal]
 claim never uses dialog.Sheet

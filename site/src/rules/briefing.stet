@@ -46,6 +46,7 @@ pub fn briefing_of(run: Run, choices: Choices, units: Units) -> Briefing? {
   }
 
   // "Strongest" goes by the rows too, unless the lowest layer is faster than every row and peak.
+  claim if result is some(briefing) { briefing.findings[1].title == "Strongest" }
   claim if result is some(briefing) {
     is_founded(briefing.findings[1], briefing.rows, choices, units)
       or (quotes(briefing.findings[1], lowest_layer, units) and every row in briefing.rows {
