@@ -1,8 +1,8 @@
 import json
 import test_tabs { css, open_tab, wait }
-import ./field { Silence, flown_with_gap, released, sight, winds }
 import ./rules/logbook { Logbook }
 import ./rules/run { Plan, Run, Sighting }
+import ./steps { Silence, flown_with_gap, released, sight, winds }
 
 with test_tabs, Speaker = Silence {}
 

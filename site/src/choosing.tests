@@ -1,11 +1,11 @@
 // Choosing the briefing's rows, field elevation and ceiling on the page.
 import test_tabs { BrowserTab, css, open_tab, wait }
-import ./field { Silence, briefed, copied, hurry_through_guide, rows_on }
-import ./rules/flights {
-  chosen, far_and_low, first_slip, run_a, run_with, seen, with_jet, with_rough_jet,
-}
 import ./rules/run { Plan }
+import ./rules/sample_runs {
+  chosen, far_and_low, first_slip, run_with, seen, veering_wind, with_jet, with_rough_jet,
+}
 import ./state/speaker { Speaker }
+import ./steps { Silence, briefed, copied, hurry_through_guide, rows_on }
 
 with test_tabs, Speaker = Silence {}
 
@@ -22,7 +22,7 @@ fn set_height(tab: BrowserTab, level: Str, figure: Str) {
 }
 
 test "she chooses bands and a field elevation, and the sheet and its copy follow" {
-  tab = briefed(run_a())
+  tab = briefed(veering_wind())
   expect choices_on(tab) == ["Each layer", "None", "None"] and rows_on(tab).size == 10
   tab.click("500 ft")
   set_height(tab, "Field elevation", "1250")
@@ -64,7 +64,7 @@ test "a rough peak says so in its row and under “Strongest”, and the word is
 }
 
 test "a refused entry says why, and changes nothing" {
-  tab = briefed(run_a(), chosen(field: 1250, ceiling: 1750))
+  tab = briefed(veering_wind(), chosen(field: 1250, ceiling: 1750))
   saved = tab.stored(:unsent, "logbook")
   not_whole = "Type a whole number of feet, with no sign or point."
   for (level, typed, reason) in [
@@ -92,7 +92,7 @@ test "a refused entry says why, and changes nothing" {
 }
 
 test "the heights outlast a reload, and keep their true height in other units" {
-  tab = briefed(run_a())
+  tab = briefed(veering_wind())
   tab.click("500 ft")
   set_height(tab, "Field elevation", "1250")
   tab.reload()
@@ -107,7 +107,7 @@ test "the heights outlast a reload, and keep their true height in other units" {
 }
 
 test "the field sheet, the CSV and tracking take no notice of the choices" {
-  tab = briefed(run_a())
+  tab = briefed(veering_wind())
   var screens = List<Text>()
   for _ in 0..2 {
     for button in ["Field sheet", "Download CSV", "Keypad"] {
@@ -124,7 +124,7 @@ test "the field sheet, the CSV and tracking take no notice of the choices" {
 }
 
 test "the bands follow a later correction" {
-  tab = briefed(run_a(), chosen(rows: :medium))
+  tab = briefed(veering_wind(), chosen(rows: :medium))
   for button in ["Keypad", "3:00 seen", "Missed", "Briefing"] { tab.click(button) }
   for button in ["Correct north", "Turn clockwise by +10", "Done"] { tab.click(button) }
   expect rows_on(tab)[0] == "0–500 ft | 289° | 4 kt"
@@ -133,7 +133,7 @@ test "the bands follow a later correction" {
 }
 
 test "the next real run starts with the same choices, and a practice flight with none" {
-  tab = briefed(run_a(), chosen(rows: :medium, field: 1250))
+  tab = briefed(veering_wind(), chosen(rows: :medium, field: 1250))
   for button in ["All runs", "Try a practice flight"] { tab.click(button) }
   hurry_through_guide(tab)
   wait(6s)
@@ -183,7 +183,7 @@ test "a run that was saved before there were choices has none, and copies as it 
 }
 
 test "an entry is judged against what another tab has chosen meanwhile" {
-  tab = briefed(run_a())
+  tab = briefed(veering_wind())
   other = open_tab("/")
   open_dialog(tab, "Ceiling")
   tab.type(css("#height"), "1000")
@@ -215,7 +215,7 @@ test "on a small phone the choices and their keys are big and in view, and a ref
 
 test "the printout has the rows and the notice, and none of the controls" {
   set_time_limit(120s)
-  tab = briefed(run_a(), chosen(rows: :medium, field: 1250))
+  tab = briefed(veering_wind(), chosen(rows: :medium, field: 1250))
   if each(false, true) { open_dialog(tab, "Ceiling") }
   controls: [Str; 3] = ["Each layer", "Ceiling", "None"]
   expect controls.all(words => tab.screen().contains(words))

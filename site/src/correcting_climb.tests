@@ -1,13 +1,13 @@
 // Correcting the climb on the page.
 import test_tabs { BrowserTab, css, open_tab, wait }
-import ./field {
-  Silence, attributes, briefed, copied, enter, flown_with_gap, hurry_through_guide, practicing,
-  released, rows_on, schedule, sight, winds,
-}
-import ./rules/flights { run_a, run_with }
 import ./rules/run { ClimbRate, Plan }
+import ./rules/sample_runs { run_with, veering_wind }
 import ./rules/wording { degrees }
 import ./state/speaker { Speaker }
+import ./steps {
+  Silence, attributes, briefed, copied, flown_with_gap, hurry_through_guide, key_in, practicing,
+  released, rows_on, schedule, sight, winds,
+}
 
 with test_tabs, Speaker = Silence {}
 
@@ -30,7 +30,7 @@ fn sent_out(tab: BrowserTab) -> (Text, Text) {
 }
 
 test "each press reaches the briefing at once, and the rate shows in feet too if she works in them" {
-  tab = briefed(run_a())
+  tab = briefed(veering_wind())
   expect findings_on(tab) == ["270° at 4 kt", "0–197 ft", "327° at 14 kt", "1,772–1,969 ft"]
   tab.click("Correct climb")
   for step in up_thirty + ["+1", "−1"] { tab.click("Assumed climb {step}") }
@@ -46,7 +46,7 @@ test "each press reaches the briefing at once, and the rate shows in feet too if
 }
 
 test "the field sheet and the CSV follow, it outlasts a reload, and going back undoes it all" {
-  tab = briefed(run_a())
+  tab = briefed(veering_wind())
   (before, saved) = (sent_out(tab), tab.stored(:unsent, "logbook"))
   correct(tab, up_thirty)
   corrected = sent_out(tab)
@@ -62,7 +62,7 @@ test "the field sheet and the CSV follow, it outlasts a reload, and going back u
 }
 
 test "a gap stays a gap, at its new height" {
-  tab = briefed(run_a())
+  tab = briefed(veering_wind())
   for button in ["Keypad", "3:00 seen", "Missed", "Briefing"] { tab.click(button) }
   tab.type("Units", "m · m/s")
   correct(tab, up_thirty)
@@ -83,9 +83,12 @@ fn drawn_on(tab: BrowserTab) -> List<List<Text>> {
 }
 
 test "both maps and the profile are those of a run that was released at the corrected rate" {
-  right =
-    drawn_on(briefed(run_with(run_a().sightings, plan: Plan { interval: 30, climb_rate: 150 })))
-  tab = briefed(run_a())
+  right = drawn_on(briefed(run_with(veering_wind().sightings, plan: Plan {
+    interval: 30,
+    climb_rate: 150,
+  })))
+
+  tab = briefed(veering_wind())
   for i, drawn in drawn_on(tab) { expect drawn != right[i] }
   correct(tab, up_thirty)
   expect drawn_on(tab) == right
@@ -96,7 +99,7 @@ test "a step past either end stops there" {
     (395, "+10", "400 m/min", "5,906–6,562 ft | 327° | 46 kt"),
     (35, "−10", "30 m/min", "443–492 ft | 327° | 3 kt"),
   )
-  tab = briefed(run_a().with_climb(ClimbRate(rate)))
+  tab = briefed(veering_wind().with_climb(ClimbRate(rate)))
   tab.click("Correct climb")
   tab.click("Assumed climb {step}")
   expect tab.texts(css("output")) == [shown] and rows_on(tab).last() == top_row
@@ -105,7 +108,7 @@ test "a step past either end stops there" {
 test "a resumed run keeps its schedule and its corrected climb, and the setup keeps its own" {
   set_time_limit(120s)
   tab = released()
-  for sighting in run_a().sightings.filter_map(it => it) {
+  for sighting in veering_wind().sightings.filter_map(it => it) {
     sight(tab, degrees(sighting.bearing), degrees(sighting.elevation))
   }
 
@@ -116,7 +119,7 @@ test "a resumed run keeps its schedule and its corrected climb, and the setup ke
   wait(24s)
   expect schedule(tab).last() == "5:30 next" and tab.is_disabled("Next")
   wait(1s)
-  enter(tab, "134.0", "24.0")
+  key_in(tab, "134.0", "24.0")
   expect winds(tab)[0] == "327° at 8.4 m/s"
   expect tab.texts(css(".profile .height"))[..2] == ["825 m", "750 m"]
 
@@ -126,7 +129,7 @@ test "a resumed run keeps its schedule and its corrected climb, and the setup ke
 
 test "correcting one run leaves an earlier one as it was" {
   set_time_limit(120s)
-  tab = briefed(run_a())
+  tab = briefed(veering_wind())
   before = sent_out(tab)
   for button in ["All runs", "Start a wind run"] { tab.click(button) }
   hurry_through_guide(tab)
@@ -190,7 +193,7 @@ test "presses in two tabs add up, and resuming in one closes it in the other" {
 
 test "on a small phone its keys are big and in view, stay put, and aren't under a bounce" {
   set_time_limit(120s)
-  tab = briefed(run_a().with_climb(300))
+  tab = briefed(veering_wind().with_climb(300))
   tab.resize(375, 553)
   opener = tab.bounding_box("Correct climb")
   tab.click("Correct climb")
@@ -207,7 +210,7 @@ test "on a small phone its keys are big and in view, stay put, and aren't under 
 
 test "the printout gives both rates, and has no way to correct them" {
   set_time_limit(120s)
-  tab = briefed(run_a().with_climb(150))
+  tab = briefed(veering_wind().with_climb(150))
   if each(false, true) { tab.click("Correct climb") }
   expect tab.screen().contains("Correct climb")
   tab.set_printing(true)

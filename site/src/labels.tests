@@ -1,9 +1,9 @@
 // A wind that may be wrong says so, wherever it's shown.
 import csv
 import test_tabs { BrowserTab, css }
-import ./field { Silence, enter, released, showing, sight }
-import ./rules/flights { run_with, seen }
+import ./rules/sample_runs { run_with, seen }
 import ./state/speaker { Speaker }
+import ./steps { Silence, key_in, released, showing, sight }
 
 with test_tabs, Speaker = Silence {}
 
@@ -58,7 +58,7 @@ test "a doubt's neighbors are labeled in the briefing, both maps, the field shee
 test "correcting the first sighting clears every label" {
   tab = with_first_slip()
   tab.click("0:30 seen")
-  enter(tab, "123", "45")
+  key_in(tab, "123", "45")
   expect profile(tab) == "303° at 4 kt, 303° at 4 kt, 303° at 4 kt, 303° at 4 kt"
 }
 

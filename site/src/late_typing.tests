@@ -1,7 +1,9 @@
 // Angles that she begins after a later call go under the moment that she says they were read.
 import test_tabs { BrowserTab, css, open_tab, wait }
-import ./field { Silence, enter, practicing, press_keys, readouts, released, schedule, sight }
 import ./state/speaker { Speaker }
+import ./steps {
+  Silence, key_in, practicing, press_keys, readouts, released, schedule, sight, winds,
+}
 
 with test_tabs, Speaker = Silence {}
 
@@ -18,7 +20,7 @@ fn after_forgetting() -> BrowserTab {
 
 test "after a forgotten Missed, Save asks which moment is meant, and a second press doesn't say" {
   tab = after_forgetting()
-  enter(tab, "100", "40")
+  key_in(tab, "100", "40")
   wait(each(150ms, 700ms))
   tab.click("Save")
   expect schedule(tab) == ["0:30 seen", "1:00 to type", "1:30 to type", "2:00 next"]
@@ -31,18 +33,18 @@ test "after a forgotten Missed, Save asks which moment is meant, and a second pr
 
 test "choosing the keypad's moment files the angles there, and the next go in without asking" {
   tab = after_forgetting()
-  enter(tab, "100", "40")
+  key_in(tab, "100", "40")
   tab.click("It was 1:00")
-  expect field.winds(tab) == ["287° at 5 kt", "270° at 4 kt"]
+  expect winds(tab) == ["287° at 5 kt", "270° at 4 kt"]
   wait(12s)
-  enter(tab, "100", "40")
+  key_in(tab, "100", "40")
   expect schedule(tab) == ["0:30 seen", "1:00 seen", "1:30 seen", "2:00 next"]
 }
 
 test "catching up, she's asked again only if there's another call before she begins" {
   tab = released()
   wait(125s)
-  enter(tab, "90", "45")
+  key_in(tab, "90", "45")
   expect tab.texts(css(".question strong, .question p")) == [
     "When did you read 90.0°, 45.0°?",
     "The keypad is on 0:30, but 2:00 had been called when you began. "
@@ -54,7 +56,7 @@ test "catching up, she's asked again only if there's another call before she beg
   press_keys(tab, "9")
   sight(tab, "0", "45")
   expect offered(tab) == []
-  enter(tab, "90", "45")
+  key_in(tab, "90", "45")
   expect offered(tab) == ["It was 1:30", "It was 3:00"]
 }
 
@@ -62,7 +64,7 @@ test "the countdown goes on while she's asked, and the question outlasts a call 
   tab = after_forgetting()
   press_keys(tab, "10")
   tab.reload()
-  enter(tab, "0", "40")
+  key_in(tab, "0", "40")
   wait(30s)
   tab.reload()
   expect tab.texts(css("[role=timer]")) == ["27"] and readouts(tab) == ["100°", "40°"]
@@ -81,7 +83,7 @@ test "she isn't asked about a moment that she picked, a correction or the fillin
   )
   tab = after_forgetting()
   for button in presses.split(',') { tab.click(button) }
-  enter(tab, "", "44")
+  key_in(tab, "", "44")
   expect offered(tab) == []
   tab.click(filed)
   expect readouts(tab) == ["91.0°", "44.0°"]
@@ -90,7 +92,7 @@ test "she isn't asked about a moment that she picked, a correction or the fillin
 test "she isn't asked in a practice flight" {
   tab = practicing()
   wait(70s)
-  enter(tab, "90", "45")
+  key_in(tab, "90", "45")
   expect schedule(tab) == ["0:30 seen", "1:00 to type", "1:30 next"]
 }
 
@@ -104,7 +106,7 @@ test "a stray press before the later call is neither a pick nor the start of her
 
 test "changing the angles or picking another moment withdraws the question, and files nothing" {
   tab = after_forgetting()
-  enter(tab, "100", "40")
+  key_in(tab, "100", "40")
   tab.click("5")
   expect offered(tab) == []
   tab.click("Save")
@@ -117,7 +119,7 @@ test "changing the angles or picking another moment withdraws the question, and 
 
 test "a double press of either moment doesn't answer the doubt that follows" {
   tab = after_forgetting()
-  enter(tab, "270", "20")
+  key_in(tab, "270", "20")
   tab.click(each("It was 1:00", "It was 1:30"))
   wait(150ms)
   for button in ["Retype it", "Yes, keep it"] { tab.click(button) }
@@ -130,8 +132,8 @@ test "a double press of either moment doesn't answer the doubt that follows" {
 test "a moment that a second tab fills meanwhile is no longer offered" {
   tab = after_forgetting()
   other = open_tab("/")
-  enter(tab, "100", "40")
-  enter(other, "95", "44")
+  key_in(tab, "100", "40")
+  key_in(other, "95", "44")
   other.click("It was 1:30")
   expect offered(tab) == [] and readouts(tab) == ["100°", "40°"]
   expect tab.is_visible("1:00 was missed")
@@ -142,5 +144,5 @@ test "angles that the last version left unsaved still open, and are filed as it 
   tab.store(:session, "drafts", `{"1/2":{"bearing":"100","elevation":"40","field":"elevation"}}`)
   tab.reload()
   tab.click("Save")
-  expect field.winds(tab) == ["287° at 5 kt", "270° at 4 kt"]
+  expect winds(tab) == ["287° at 5 kt", "270° at 4 kt"]
 }

@@ -1,12 +1,12 @@
 // Works the page by generated steps, beside a plain model of where each sighting belongs.
 import json
 import test_tabs { BrowserTab, css, wait }
-import ./field { Silence, released }
-import ./rules/flights { gap_labels, run_with, seen }
 import ./rules/logbook { Logbook }
 import ./rules/run { Sighting }
+import ./rules/sample_runs { gap_labels, run_with, seen }
 import ./rules/wording { clock, reading }
 import ./state/speaker { Speaker }
+import ./steps { Silence, key_in, press_and_pause, press_keys, released, sight }
 
 with test_tabs, Speaker = Silence {}
 
@@ -68,14 +68,14 @@ fn interrupt(tab: BrowserTab, edit form: Form, interruption: Interruption) {
 fn type_entry(tab: BrowserTab, edit form: Form, entry: Entry) {
   latest = form.seconds / 30
   is_unclear = form.picked is none and latest > form.number() and latest * 30 > form.caught_up_at
-  field.press_keys(tab, "{entry.bearing}")
+  press_keys(tab, "{entry.bearing}")
   if entry.is_slow {
     wait(20s)
     form.seconds += 20
   }
 
   if entry.midway is some(interruption) { interrupt(tab, edit form, interruption) }
-  field.enter(tab, "", "{entry.elevation}")
+  key_in(tab, "", "{entry.elevation}")
   answers = [form.number(), latest].map(line => "It was {clock(line * 30)}")
   offered = tab.texts(css(".question button")).filter(label => label.starts_with("It was"))
   expect offered == if is_unclear { answers } else { [] }
@@ -111,7 +111,7 @@ fn take_step(tab: BrowserTab, edit form: Form, step: Step) {
     }
     :miss => {
       wait_for_call(edit form)
-      field.press_and_pause(tab, "Missed")
+      press_and_pause(tab, "Missed")
       form.seconds += 1
       form.write(none)
     }

@@ -1,8 +1,8 @@
 // She can't scroll in gloves between calls, so all that she needs then is in view at once.
 import test_tabs { BrowserTab, css, open_tab, wait }
-import ./field { Silence, enter, hurry_through_guide, released, showing, sight }
-import ./rules/flights { run_with, seen }
+import ./rules/sample_runs { run_with, seen }
 import ./state/speaker { Speaker }
+import ./steps { Silence, hurry_through_guide, key_in, released, showing, sight }
 
 with test_tabs, Speaker = Silence {}
 
@@ -45,7 +45,7 @@ test "at any height from 553 px, each kind of question is in view too, and moves
   expect tab.bounding_boxes(css(".keys button")) == keys
 
   wait(63s)
-  enter(tab, "100", "40")
+  key_in(tab, "100", "40")
   expect tab.is_visible("It was 3:00")
   expect_all_in_view(tab, height)
   expect tab.bounding_boxes(css(".keys button")) == keys
@@ -62,7 +62,7 @@ test "the longest questions are in view with the keys, also once the run is fini
 
   expect tab.is_visible("Retype it")
   expect_all_in_view(tab, 553)
-  enter(tab, "359.9", "88.8")
+  key_in(tab, "359.9", "88.8")
   expect tab.is_visible("It was 45:00")
   expect_all_in_view(tab, 553)
 }
@@ -73,7 +73,7 @@ test "a correction's notice doesn't cover the countdown" {
   tab.resize(375, 553)
   sight(tab, "90", "4.5")
   tab.click("Retype it")
-  enter(tab, "190", "45")
+  key_in(tab, "190", "45")
   wait(1s)
   expect_all_in_view(tab, 553)
   expect not tab.bounding_box(css(".toast")).overlaps(tab.bounding_box(css(".countdown")))

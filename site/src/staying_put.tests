@@ -1,7 +1,9 @@
 // Finishing, resuming and reloading leave the keypad on the moment that she picked.
 import test_tabs { BrowserTab, css, open_tab, wait }
-import ./field { Silence, enter, press_keys, readouts, released, schedule, sight, winds }
 import ./state/speaker { Speaker }
+import ./steps {
+  Silence, hurry_through_guide, key_in, press_keys, readouts, released, schedule, sight, winds,
+}
 
 with test_tabs, Speaker = Silence {}
 
@@ -44,7 +46,7 @@ test "a pick stays with nothing typed, and still counts as her own" {
   wait(60s)
   tab.click("2:00 to type")
   go_through(tab, each("Finish,Keypad", "reload", "Finish,Resume"))
-  enter(tab, "101", "40")
+  key_in(tab, "101", "40")
   expect schedule(tab)[2..5] == ["1:30 missed", "2:00 seen", "2:30 to type"]
 }
 
@@ -67,7 +69,7 @@ test "finishing leaves a moment that hasn't been called, and resuming doesn't pi
   expect tab.is_visible("Nothing left to type")
   wait(60s)
   tab.click("Resume")
-  enter(tab, "101", "40")
+  key_in(tab, "101", "40")
   expect tab.texts(css(".question button")) == ["It was 1:00", "It was 1:30"]
 }
 
@@ -76,14 +78,14 @@ test "retyping a doubted sighting's own angles still stands by them" {
   sight(tab, "90", "4.5")
   tab.click("Retype it")
   go_through(tab, each("Finish,Keypad", "reload"))
-  enter(tab, "90", "4.5")
+  key_in(tab, "90", "4.5")
   expect tab.texts(css(".profile small")) == ["Unusual, but checked"]
 }
 
 test "half-typed angles stay on a moment that a second tab has saved" {
   tab = after_two_sightings()
   press_keys(tab, "101")
-  enter(open_tab("/"), "100", "40")
+  key_in(open_tab("/"), "100", "40")
   go_through(tab, each("Finish,Keypad", "reload"))
   expect tab.is_visible("Bearing at 1:30") and readouts(tab) == ["101°", "40.0°"]
 }
@@ -94,7 +96,7 @@ test "a pick is for its own run and tab alone, and is there when she opens that 
   expect open_tab("/").is_visible("Bearing at 1:30")
   tab.click("1:00 seen")
   go_through(tab, "Finish,All runs,Start a wind run")
-  field.hurry_through_guide(tab)
+  hurry_through_guide(tab)
   wait(70s)
   expect tab.is_visible("Bearing at 0:30")
   for button in ["Finish", "All runs", css("li:last-child .open"), "Keypad"] { tab.click(button) }

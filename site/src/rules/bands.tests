@@ -1,6 +1,8 @@
 import ./doubts { doubts_of }
-import ./flights { chosen, far_and_low, first_slip, release, run_a, run_with, seen, with_jet }
 import ./run { North }
+import ./sample_runs {
+  chosen, far_and_low, first_slip, release, run_with, seen, veering_wind, with_jet,
+}
 import ./wording { with_notes }
 
 fn described(run: Run, choices: Choices, units: Units = :aviation) -> List<Text> {
@@ -11,14 +13,14 @@ fn described(run: Run, choices: Choices, units: Units = :aviation) -> List<Text>
 }
 
 test "a band has the balloon's drift through it, and turns with north" {
-  expect described(run_a(), chosen(rows: :medium)) == [
+  expect described(veering_wind(), chosen(rows: :medium)) == [
     "0–500 ft 279° at 4 kt",
     "500–1,000 ft 302° at 7 kt",
     "1,000–1,500 ft 317° at 10 kt",
     "1,500–1,969 ft 325° at 13 kt",
   ]
 
-  expect described(run_a().with_north(North { correction: 10 }), chosen(rows: :medium)) == [
+  expect described(veering_wind().with_north(North { correction: 10 }), chosen(rows: :medium)) == [
     "0–500 ft 289° at 4 kt",
     "500–1,000 ft 312° at 7 kt",
     "1,000–1,500 ft 327° at 10 kt",
@@ -27,19 +29,19 @@ test "a band has the balloon's drift through it, and turns with north" {
 }
 
 test "an edge stays if it's just half a thickness above the field, and goes if it's any nearer" {
-  expect described(run_a(), chosen(rows: :medium, field: 1250)) == [
+  expect described(veering_wind(), chosen(rows: :medium, field: 1250)) == [
     "1,250–1,500 ft 272° at 4 kt",
     "1,500–2,000 ft 291° at 6 kt",
     "2,000–2,500 ft 311° at 9 kt",
     "2,500–3,219 ft 323° at 12 kt",
   ]
 
-  higher = described(run_a(), chosen(rows: :medium, field: 1251))
+  higher = described(veering_wind(), chosen(rows: :medium, field: 1251))
   expect higher.size == 3 and higher[0] == "1,251–2,000 ft 286° at 5 kt"
 }
 
 test "the top band ends at the ceiling" {
-  bands = described(run_a(), chosen(rows: :medium, field: 1250, ceiling: 2600))
+  bands = described(veering_wind(), chosen(rows: :medium, field: 1250, ceiling: 2600))
   expect bands.size == 3 and bands[2] == "2,000–2,600 ft 312° at 9 kt"
 }
 
@@ -48,7 +50,7 @@ test "there are no bands if nothing was seen" {
 }
 
 test "a gap labels the bands that overlap it, and not one that only touches it" {
-  var run = run_a()
+  var run = veering_wind()
   expect run.record(6, none, release + 1h)
   expect bands_of(run, chosen(rows: :medium), :aviation).map(band => band.notes.join("; "))
     == ["", "Averaged: 3:00 missed", "Averaged: 3:00 missed", ""]

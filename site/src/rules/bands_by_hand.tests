@@ -5,9 +5,9 @@ import ./bands { Band, bands_of }
 import ./briefing { Finding, briefing_of }
 import ./choices { Choices, Thickness }
 import ./doubts { doubts_of }
-import ./flights { release, run_with, seen }
 import ./heights { Air, one_foot, one_meter }
 import ./run { ClimbRate, North, Plan, Run, Sighting }
+import ./sample_runs { chosen, release, run_with, seen, usual_plan }
 import ./vector { Vector }
 import ./winds { Layer, Wind, layers_of, position_on_circle }
 import ./wording { Units, layer_notes }
@@ -48,7 +48,7 @@ fn Morning.run(self) -> Run {
     })
   }
 
-  var flown = run_with(sightings, plan: @plan else flights.usual_plan)
+  var flown = run_with(sightings, plan: @plan else usual_plan)
   for doubt in doubts_of(flown).filter(it => @looks[it.number() - 1] is :kept_slip(..)) {
     _ = flown.record(doubt.number(), doubt.kept(), release + 24h)
   }
@@ -249,7 +249,7 @@ test "nor is it slower in a steady wind, whichever way each figure is rounded" {
   for climb_rate in 30..=400 {
     run = run_with(List.filled(7, seen(1234, 450)), plan: Plan { interval: 30, climb_rate })
     for units in Units.all {
-      findings = briefing_of(run, flights.chosen(rows: :thick), units)?.findings else []
+      findings = briefing_of(run, chosen(rows: :thick), units)?.findings else []
       expect speed_in(findings[1]) >= speed_in(findings[0])
     }
   }

@@ -1,9 +1,9 @@
 import ./doubts { doubts_of }
-import ./flights {
-  chosen, due_east, far_and_low, first_slip, gap_labels, release, run_a, run_with, seen, with_jet,
-  with_rough_jet,
-}
 import ./run { North, Plan, Sighting }
+import ./sample_runs {
+  chosen, due_east, far_and_low, first_slip, gap_labels, release, run_with, seen, veering_wind,
+  with_jet, with_rough_jet,
+}
 import ./winds { wind_on_circle }
 
 fn text_of(run: Run) -> Text {
@@ -129,7 +129,7 @@ fn in_feet(run: Run, choices: Choices) -> List<Text> {
 }
 
 test "with a field elevation and a ceiling, the layers are raised and cut, and it says so" {
-  expect in_feet(run_a(), chosen(field: 1250, ceiling: 1750)) == [
+  expect in_feet(veering_wind(), chosen(field: 1250, ceiling: 1750)) == [
     "Winds",
     "Heights are above sea level. The field elevation is 1,250 ft.",
     "Air above the ceiling of 1,750 ft is left out. Winds were measured to 3,219 ft.",
@@ -151,24 +151,25 @@ test "with a field elevation and a ceiling, the layers are raised and cut, and i
 }
 
 test "a field at sea level isn't the same as none" {
-  expect in_feet(run_a(), chosen(field: 0))[1]
+  expect in_feet(veering_wind(), chosen(field: 0))[1]
     == "Heights are above sea level. The field elevation is 0 ft."
 }
 
 test "a ceiling that leaves out no air changes nothing" {
   ceiling = each(600 * heights.one_meter, 601 * heights.one_meter, Int.max_value())
-  expect in_feet(run_a(), Choices().with_setting(:ceiling(ceiling))) == in_feet(run_a(), Choices())
+  expect in_feet(veering_wind(), Choices().with_setting(:ceiling(ceiling)))
+    == in_feet(veering_wind(), Choices())
 }
 
 test "a ceiling cuts even the lowest layer, and leaves no row for one that it only touches" {
-  expect in_feet(run_a(), chosen(ceiling: 100)).has("Lowest layer: 270° at 4 kt. 0–100 ft")
+  expect in_feet(veering_wind(), chosen(ceiling: 100)).has("Lowest layer: 270° at 4 kt. 0–100 ft")
   at_second_sighting = Choices().with_setting(:ceiling(120 * heights.one_meter))
-  expect briefing_of(run_a(), at_second_sighting, :metric)?.rows.map(row => row.heights)
+  expect briefing_of(veering_wind(), at_second_sighting, :metric)?.rows.map(row => row.heights)
     == ["60–120 m", "0–60 m"]
 }
 
 test "the lowest layer stays a layer, and the other findings go by the bands" {
-  expect in_feet(run_a(), chosen(rows: :medium))[2..6] == [
+  expect in_feet(veering_wind(), chosen(rows: :medium))[2..6] == [
     "Lowest layer: 270° at 4 kt. 0–197 ft",
     "Strongest: 325° at 13 kt. 1,500–1,969 ft",
     "Steering: 46° of spread. Leftmost toward 099° at 0–500 ft, "
@@ -176,7 +177,7 @@ test "the lowest layer stays a layer, and the other findings go by the bands" {
     "Largest shear: 4 kt. Between the bands that meet at 500 ft",
   ]
 
-  expect in_feet(run_a(), chosen(rows: :medium, field: 1250, ceiling: 2600))[4..6]
+  expect in_feet(veering_wind(), chosen(rows: :medium, field: 1250, ceiling: 2600))[4..6]
     == ["Lowest layer: 270° at 4 kt. 1,250–1,447 ft", "Strongest: 312° at 9 kt. 2,000–2,600 ft"]
 }
 
@@ -291,21 +292,22 @@ test "a lowest layer that only ties with a row or a peak leaves “Strongest” 
 }
 
 test "a corrected climb moves the findings, and the closing paragraph gives both rates" {
-  expect in_feet(run_a(), Choices())[2..4]
+  expect in_feet(veering_wind(), Choices())[2..4]
     == ["Lowest layer: 270° at 4 kt. 0–197 ft", "Strongest: 327° at 14 kt. 1,772–1,969 ft"]
-  lines = in_feet(run_a().with_climb(150), Choices())
+  lines = in_feet(veering_wind().with_climb(150), Choices())
   expect lines[2..4]
     == ["Lowest layer: 270° at 5 kt. 0–246 ft", "Strongest: 327° at 17 kt. 2,215–2,461 ft"]
   expect lines.last()
     == "Directions are from magnetic north. Heights are above the launch point, and assume a climb "
       + "of 492 ft a minute, corrected from 394. Rising or sinking air would put them, and the "
       + "winds, out. Nothing was measured above 2,461 ft."
-  expect text_of(run_a().with_climb(150)).contains(" of 150 m a minute, corrected from 120. ")
+  expect text_of(veering_wind().with_climb(150))
+    .contains(" of 150 m a minute, corrected from 120. ")
 }
 
 test "a corrected climb gives new bands, between the same field and ceiling" {
   choices = chosen(rows: :medium, field: 1250, ceiling: 3000)
-  faster = in_feet(run_a().with_climb(150), choices)
+  faster = in_feet(veering_wind().with_climb(150), choices)
   expect faster[1..3] == [
     "Heights are above sea level. The field elevation is 1,250 ft.",
     "Air above the ceiling of 3,000 ft is left out. Winds were measured to 3,711 ft.",
@@ -321,10 +323,10 @@ test "a corrected climb gives new bands, between the same field and ceiling" {
     "",
   ]
 
-  slower = in_feet(run_a().with_climb(100), choices)
+  slower = in_feet(veering_wind().with_climb(100), choices)
   expect slower[8] == "2,500–2,890 ft: 11 kt from 325°, toward 145°"
   expect not slower.join("").contains("left out")
-  expect in_feet(run_a().with_climb(150), choices.with_setting(:rows(none)))[7]
+  expect in_feet(veering_wind().with_climb(150), choices.with_setting(:rows(none)))[7]
     .contains("Between the layers that meet at")
 }
 

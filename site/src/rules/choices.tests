@@ -1,4 +1,4 @@
-import ./flights { chosen, feet }
+import ./sample_runs { chosen, feet }
 
 test "a height is typed as whole feet or meters" {
   expect read_height(each("1250", "1,250", " 1250 ", "01250"), :aviation) == feet(1250)

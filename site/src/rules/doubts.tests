@@ -1,6 +1,6 @@
 import ./angles { Bearing }
-import ./flights { release, run_with, seen }
 import ./run { North }
+import ./sample_runs { release, run_with, seen }
 
 // At this elevation the balloon is twice as far out as it's high, in a wind of 4 m/s.
 const steady = seen(1230, 266)

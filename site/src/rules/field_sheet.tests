@@ -1,6 +1,6 @@
 import csv
-import ./flights { gap_labels, run_with, seen }
 import ./run { North, Plan, Sighting }
+import ./sample_runs { gap_labels, run_with, seen }
 
 fn cells_of(run: Run) -> List<List<Text>> {
   csv.rows(as_csv(Flight { id: 1, run }), ',')[1..run.sightings.size + 1]

@@ -1,5 +1,5 @@
 import ./doubts { open_doubts_of }
-import ./flights { chosen, feet, release, run_with, seen }
+import ./sample_runs { chosen, feet, release, run_with, seen }
 
 test "a logbook from the first version keeps its angles, and a kept one is asked about again" {
   book = json.decode_saved<Logbook>(

@@ -1,5 +1,5 @@
 import ./doubts { doubts_of }
-import ./flights { run_with, usual_plan }
+import ./sample_runs { run_with, usual_plan }
 import ./winds { layers_of }
 
 test "only the misreading is doubted, whatever the setup" (seed: u32, any_plan: Plan) {

@@ -1,5 +1,5 @@
-import ./flights { run_with, seen, usual_plan }
 import ./run { ClimbRate }
+import ./sample_runs { run_with, seen, usual_plan }
 
 fn described(run: Run) -> List<Text> {
   layers_of(run).map(layer => {

@@ -1,7 +1,7 @@
 import json
 import test_tabs { css, open_tab }
-import ../field { Silence, hurry_through_guide, released, schedule, sight }
-import ../rules/flights { run_with, seen }
+import ../rules/sample_runs { run_with, seen }
+import ../steps { Silence, hurry_through_guide, released, schedule, sight }
 import ./speaker { Speaker }
 
 with test_tabs, Speaker = Silence {}

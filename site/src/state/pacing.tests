@@ -1,5 +1,5 @@
 import test_tabs { wait }
-import ../field { Silence, enter, miss, released, sight }
+import ../steps { Silence, key_in, miss, released, sight }
 
 fn heard() -> Text { Speaker.play.calls.map(call => call.args.cue.name).join(" ") }
 
@@ -9,7 +9,7 @@ test "the mark sounds at the release and as the keys open" with test_tabs, Speak
   wait(29s)
   expect heard() == "three two one mark stand_by three two one"
   wait(1s)
-  enter(tab, "90", "45")
+  key_in(tab, "90", "45")
   expect heard() == "three two one mark stand_by three two one mark"
 }
 
@@ -28,7 +28,7 @@ test "after a reload the page says that it's silent, until a key is pressed" wit
   tab.reload()
   wait(30s)
   expect tab.is_visible("Tones are off")
-  enter(tab, "90", "45")
+  key_in(tab, "90", "45")
   wait(30s)
   expect tab.is_visible("Tones are on") and tab.browser_messages() == []
 }

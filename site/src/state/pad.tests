@@ -1,9 +1,9 @@
 // Nothing that she has typed is lost, whether or not she has saved it.
 import json
 import test_tabs { BrowserTab, css, open_tab, wait }
-import ../field { Silence, press_keys, readouts, released, sight }
 import ../rules/draft { Digit }
 import ../rules/logbook { Logbook }
+import ../steps { Silence, key_in, press_and_pause, press_keys, readouts, released, sight }
 import ./speaker { Speaker }
 
 with test_tabs, Speaker = Silence {}
@@ -78,7 +78,7 @@ test "an Undo that replaces a later correction can be undone too" {
   tab.click("0:30 seen")
   tab.click("Missed")
   other.click("0:30 missed")
-  field.enter(other, "92", "44")
+  key_in(other, "92", "44")
   tab.click("Undo")
   tab.click("Undo")
   tab.click("0:30 seen")
@@ -98,7 +98,7 @@ test "whatever replaces a saved sighting of any kind can be undone, and so can t
   before = first_saved(tab)
   tab.click(css(".schedule li:first-child button"))
   for key in each("Missed", "7 Next Save", "Next 3 Save", "7 Next 3 0 Save").split(' ') {
-    field.press_and_pause(tab, key)
+    press_and_pause(tab, key)
   }
 
   after = first_saved(tab)

@@ -1,6 +1,6 @@
 import test_tabs { BrowserTab, css, open_tab, wait }
-import ../field { Silence, hurry_through_guide, released }
 import ../state/speaker { Speaker }
+import ../steps { Silence, hurry_through_guide, released }
 
 with test_tabs, Speaker = Silence {}
 

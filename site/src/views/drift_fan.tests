@@ -1,9 +1,9 @@
 import test_tabs { css }
-import ../field { Silence, attributes, briefed, flown_with_gap, miss, released, showing, sight }
-import ../rules/flights {
-  chosen, far_and_low, first_slip, release, run_a, run_with, seen, with_jet,
+import ../rules/sample_runs {
+  chosen, far_and_low, first_slip, release, run_with, seen, veering_wind, with_jet,
 }
 import ../state/speaker { Speaker }
+import ../steps { Silence, attributes, briefed, flown_with_gap, miss, released, showing, sight }
 
 with test_tabs, Speaker = Silence {}
 
@@ -92,20 +92,20 @@ test "both maps name just the layers that the briefing's table labels" {
 }
 
 test "there's a spoke for each band, and the ground track keeps every layer" {
-  tab = briefed(run_a(), chosen(rows: :medium))
+  tab = briefed(veering_wind(), chosen(rows: :medium))
   expect tab.count(css(".fan .leg")) == 4 and tab.count(css(".track .leg")) == 10
   expect tab.texts(css(".fan .label")) == ["250", "750", "1,250", "1,734"]
 }
 
 test "the spokes count from the field, and stop at the ceiling" {
-  tab = briefed(run_a(), chosen(rows: :medium, field: 1250, ceiling: 2600))
+  tab = briefed(veering_wind(), chosen(rows: :medium, field: 1250, ceiling: 2600))
   expect tab.texts(css(".fan .label")) == ["1,375", "1,750", "2,300"]
   expect tab.is_visible("Heights in ft above sea level · rings every 1 NM")
   expect tab.count(css(".fan .leg")) == 3 and tab.count(css(".track .leg")) == 10
 }
 
 test "just the bands that overlap a gap are dotted" {
-  var run = run_a()
+  var run = veering_wind()
   expect run.record(6, none, release + 1h)
   tab = briefed(run, chosen(rows: :medium))
   tab.type("Units", "m · m/s")
@@ -138,8 +138,8 @@ test "the track's key names a rough layer that's above the ceiling, or isn't in 
 test "as it's drawn, no spoke runs through a label" {
   set_time_limit(120s)
   (run, choices, count) = each(
-    (run_a(), chosen(), 7),
-    (run_a(), chosen(rows: :thin, field: 12_000), 7),
+    (veering_wind(), chosen(), 7),
+    (veering_wind(), chosen(rows: :thin, field: 12_000), 7),
     (with_jet(), chosen(), 3),
   )
   tab = briefed(run, choices)

@@ -1,6 +1,6 @@
 import test_tabs { css }
-import ../field { Silence, flown_with_gap, sight }
 import ../state/speaker { Speaker }
+import ../steps { Silence, flown_with_gap, sight }
 
 test "the sheet and its download have a line for each moment" with test_tabs, Speaker = Silence {} {
   lines = [

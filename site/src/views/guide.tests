@@ -1,6 +1,6 @@
 import test_tabs { css, open_tab, wait }
-import ../field { Silence, enter, hurry_through_guide, press_and_pause, winds }
 import ../state/speaker { Speaker }
+import ../steps { Silence, hurry_through_guide, key_in, press_and_pause, winds }
 
 with test_tabs, Speaker = Silence {}
 
@@ -21,7 +21,7 @@ test "what's set in each step goes into the winds" {
     == ["Climbing 584 ft a minute, the balloon gives you a wind for every 195 ft."]
   tab.click("Count down to release")
   wait(25s)
-  enter(tab, "70.1", "45")
+  key_in(tab, "70.1", "45")
   expect winds(tab) == ["270° at 6 kt"] and tab.texts(css(".profile .height")) == ["195 ft"]
 }
 

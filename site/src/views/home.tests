@@ -1,6 +1,6 @@
 import test_tabs { BrowserTab, css, open_tab }
-import ../field { Silence, flown_with_gap, hurry_through_guide, practicing, readouts }
 import ../state/speaker { Speaker }
+import ../steps { Silence, flown_with_gap, hurry_through_guide, practicing, readouts }
 
 with test_tabs, Speaker = Silence {}
 

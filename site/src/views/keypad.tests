@@ -1,9 +1,9 @@
 import json
 import test_tabs { BrowserTab, css, open_tab, wait }
-import ../field { Silence, enter, miss, press_keys, readouts, released, schedule, sight }
 import ../rules/logbook { Logbook }
 import ../rules/run { Plan, Run, Sighting }
 import ../state/speaker { Speaker }
+import ../steps { Silence, key_in, miss, press_keys, readouts, released, schedule, sight }
 
 with test_tabs, Speaker = Silence {}
 
@@ -22,7 +22,7 @@ test "a sighting that's typed across two more calls keeps its own moment" {
   press_keys(tab, "12")
   wait(40s)
   expect tab.is_visible("Still on 0:30")
-  enter(tab, "34", "45")
+  key_in(tab, "34", "45")
   expect schedule(tab) == ["0:30 seen", "1:00 to type", "1:30 to type", "2:00 next"]
   tab.reload()
   tab.click("0:30 seen")
@@ -35,11 +35,11 @@ test "going on to a later sighting leaves a gap, whose half-typed angle stays wi
   press_keys(tab, "8")
   tab.click("1:00 to type")
   expect readouts(tab) == ["–", "–"]
-  enter(tab, "90", "45")
+  key_in(tab, "90", "45")
   expect schedule(tab) == ["0:30 missed", "1:00 seen", "1:30 next"]
   tab.click("0:30 missed")
   expect readouts(tab) == ["8°", "–"]
-  enter(tab, "9", "45")
+  key_in(tab, "9", "45")
   expect schedule(tab) == ["0:30 seen", "1:00 seen", "1:30 next"]
 }
 
@@ -251,10 +251,10 @@ test "a save from a second tab doesn't move angles that are half typed in the fi
   other = open_tab("/")
   wait(60s)
   press_keys(tab, "9")
-  enter(other, "90", "45")
+  key_in(other, "90", "45")
   other.click("It was 0:30")
-  enter(other, "92", "44")
-  enter(tab, "1", "45")
+  key_in(other, "92", "44")
+  key_in(tab, "1", "45")
   other.click("0:30 seen")
   tab.click("1:00 seen")
   expect readouts(other) == ["91.0°", "45.0°"] and readouts(tab) == ["92.0°", "44.0°"]

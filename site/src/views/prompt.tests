@@ -1,8 +1,8 @@
 import test_tabs { BrowserTab, css, wait }
-import ../field {
-  Silence, enter, practicing, readouts, released, schedule, take_practice_angles, winds,
-}
 import ../state/speaker { Speaker }
+import ../steps {
+  Silence, key_in, practicing, readouts, released, schedule, take_practice_angles, winds,
+}
 
 with test_tabs, Speaker = Silence {}
 
@@ -15,7 +15,7 @@ test "practice angles stay with their moment, and can be typed by hand" {
   wait(30s)
   expect offered(tab) == first
   (bearing, elevation) = first.replace("°", "").cut_text(", ")
-  enter(tab, bearing, elevation else "")
+  key_in(tab, bearing, elevation else "")
   expect offered(tab) != first
   tab.click("0:30 seen")
   expect readouts(tab).join(", ") == first

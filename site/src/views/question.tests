@@ -1,9 +1,9 @@
 import test_tabs { BrowserTab, css, open_tab, wait }
-import ../field { Silence, enter, miss, released, schedule, showing, sight, winds }
-import ../rules/flights { run_with, seen }
 import ../rules/run { Sighting }
+import ../rules/sample_runs { run_with, seen }
 import ../rules/wording { Units }
 import ../state/speaker { Speaker }
+import ../steps { Silence, key_in, miss, released, schedule, showing, sight, winds }
 
 with test_tabs, Speaker = Silence {}
 
@@ -27,7 +27,7 @@ test "a slip is questioned at once, and retyping it settles the question" {
   expect schedule(tab) == ["0:30 seen", "1:00 in doubt", "1:30 next"]
   expect tab.texts(css(".profile small")) == ["In doubt", "Next to a doubt"]
   tab.click("Retype it")
-  enter(tab, "123", "")
+  key_in(tab, "123", "")
   expect tab.is_visible("1:00 is now 123.0°, 45.0°.")
   expect asked(tab) == [] and winds(tab) == ["303° at 2.0 m/s", "303° at 2.0 m/s"]
 }
@@ -90,7 +90,7 @@ test "a kept sighting is in doubt again while a change below it gives it another
   top_layer = css(".profile li:first-child div > *")
   expect tab.texts(top_layer) == ["270° at 14 kt", "Unusual, but checked"]
   tab.click("1:00 seen")
-  enter(tab, "270", "20")
+  key_in(tab, "270", "20")
   expect tab.texts(top_layer) == ["270° at 43 kt", "In doubt"]
   tab.click("Yes, keep it")
   expect asked(tab)[0] == "Was 1:30 really 90.0°, 28.0°?" and asked(tab)[1].contains("43 kt")
@@ -108,7 +108,7 @@ test "retyping the same angles keeps them, and other unlikely ones or none at al
   )
   tab = with_slip()
   tab.click("Retype it")
-  enter(tab, bearing, elevation)
+  key_in(tab, bearing, elevation)
   below: List<Text> = if note == "In doubt" { ["Next to a doubt"] } else { [] }
   expect tab.texts(css(".profile small")) == [Text(note)] + below
   expect tab.is_visible("Retype it") == (note == "In doubt")
@@ -118,7 +118,7 @@ test "saving a kept sighting unchanged leaves it checked" {
   tab = with_slip()
   tab.click("Yes, keep it")
   tab.click("1:00 seen")
-  enter(tab, each("", "213"), "")
+  key_in(tab, each("", "213"), "")
   expect asked(tab) == [] and tab.texts(css(".profile small")) == ["Unusual, but checked"]
 }
 
@@ -127,8 +127,8 @@ test "a retype doesn't vouch for a wind that a second tab has changed meanwhile"
   other = open_tab("/")
   tab.click("Retype it")
   other.click("0:30 seen")
-  enter(other, "33", "")
-  enter(tab, "213", "45")
+  key_in(other, "33", "")
+  key_in(tab, "213", "45")
   expect asked(tab)[1].starts_with("The wind would jump to 033° at 6.0 m/s.")
 }
 

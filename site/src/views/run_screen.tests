@@ -1,9 +1,9 @@
 import test_tabs { BrowserTab, css, open_tab, wait }
-import ../field {
-  Silence, enter, flown_with_gap, practicing, press_keys, readouts, released, schedule,
+import ../state/speaker { Speaker }
+import ../steps {
+  Silence, flown_with_gap, key_in, practicing, press_keys, readouts, released, schedule,
   take_practice_angles,
 }
-import ../state/speaker { Speaker }
 
 with test_tabs, Speaker = Silence {}
 
@@ -36,7 +36,7 @@ test "a sighting that's half typed at the finish can be completed an hour later"
   wait(1h)
   tab.click("Keypad")
   expect schedule(tab) == ["0:30 to type"] and readouts(tab) == ["9°", "–"]
-  enter(tab, "0", "45")
+  key_in(tab, "0", "45")
   tab.click("Briefing")
   expect tab.texts(css(".figure"))[0] == "270° at 2.0 m/s" and tab.count(css(".reminder")) == 0
 }

@@ -1,6 +1,6 @@
 import test_tabs { css, wait }
-import ../field { Silence, attributes, enter, flown_with_gap, miss, released, winds }
 import ../state/speaker { Speaker }
+import ../steps { Silence, attributes, flown_with_gap, key_in, miss, released, winds }
 
 with test_tabs, Speaker = Silence {}
 
@@ -42,10 +42,10 @@ test "the track is to scale with north up, and has no dot for a missed sighting"
 test "typing everything ten minutes late gives the same winds" {
   tab = released()
   wait(10m)
-  enter(tab, "90", "45")
+  key_in(tab, "90", "45")
   tab.click("It was 0:30")
   tab.click("Missed")
-  enter(tab, "135", "45")
+  key_in(tab, "135", "45")
   expect winds(tab) == ["332° at 2.4 m/s", "270° at 2.0 m/s"]
   expect tab.texts(css(".profile .height")) == ["180 m", "60 m"]
 }
@@ -53,7 +53,7 @@ test "typing everything ten minutes late gives the same winds" {
 test "filling a gap splits its layer, and takes the label away" {
   tab = flown_with_gap()
   tab.click("1:00 missed")
-  enter(tab, "120", "45")
+  key_in(tab, "120", "45")
   expect winds(tab) == ["341° at 2.4 m/s", "324° at 2.5 m/s", "270° at 2.0 m/s"]
   expect tab.count(css(".averaged, .profile small, .gap-key")) == 0
 }

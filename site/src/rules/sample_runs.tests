@@ -15,8 +15,8 @@ pub fn run_with(sightings: [Sighting?], plan: Plan = usual_plan) -> Run {
   flown
 }
 
-// A wind that strengthens and turns, in ten layers up to 1,969 ft.
-pub fn run_a() -> Run {
+// A wind that strengthens and turns clockwise, in ten layers up to 1,969 ft.
+pub fn veering_wind() -> Run {
   run_with([
     seen(900, 450), seen(950, 430), seen(1010, 400), seen(1070, 370), seen(1130, 340),
     seen(1180, 320), seen(1220, 300), seen(1260, 280), seen(1290, 265), seen(1320, 250),

@@ -70,7 +70,7 @@ pub fn press_keys(tab: BrowserTab, keys: Str) {
 }
 
 // With no elevation to type, it pauses so that Save isn't taken for a bounce.
-pub fn enter(tab: BrowserTab, bearing: Str, elevation: Str) {
+pub fn key_in(tab: BrowserTab, bearing: Str, elevation: Str) {
   press_keys(tab, bearing)
   tab.click("Next")
   if elevation.is_empty() { wait(600ms) } else { press_keys(tab, elevation) }
@@ -80,7 +80,7 @@ pub fn enter(tab: BrowserTab, bearing: Str, elevation: Str) {
 // Waits for the next call, and types these angles.
 pub fn sight(tab: BrowserTab, bearing: Str, elevation: Str) {
   wait(30s)
-  enter(tab, bearing, elevation)
+  key_in(tab, bearing, elevation)
 }
 
 pub fn miss(tab: BrowserTab) {
