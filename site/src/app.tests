@@ -1,8 +1,7 @@
-import json
-import test_tabs { css, open_tab, wait }
-import ./rules/logbook { Logbook }
-import ./rules/run { Plan, Run, Sighting }
-import ./steps { Silence, flown_with_gap, released, sight, winds }
+import test_tabs { css, wait }
+import ./rules/run { Plan }
+import ./rules/sample_runs { run_with, seen }
+import ./steps { Silence, flown_with_gap, opened, released, sight, winds }
 
 with test_tabs, Speaker = Silence {}
 
@@ -20,15 +19,9 @@ test "on a phone the keys are big and in view, and a question doesn't move them"
 
 test "the longest run has every layer in its briefing, and that fits a phone" {
   set_time_limit(120s)
-  var longest = Run(Plan { interval: 60, climb_rate: 180 }, Moment.epoch()), book = Logbook()
-  for number in 3..=90 {
-    _ = longest.record(number, Sighting { bearing: 900, elevation: 450 }, Moment.epoch() + 2h)
-  }
-
-  book.begin(longest, none)
-  tab = open_tab("/")
+  sightings = [none, none] + List.filled(88, seen(900, 450))
+  tab = opened(run_with(sightings, plan: Plan { interval: 60, climb_rate: 180 }))
   tab.resize(375, 740)
-  tab.store(:unsent, "logbook", json.encode(book))
   expect winds(tab) == List.filled(88, "270° at 6 kt")
   tab.click("See the briefing")
   expect tab.count(css("tbody tr")) == 88 and tab.texts(css(".band"))[0] == "52,559–53,150 ft"

@@ -5,7 +5,9 @@ import ./rules/sample_runs {
   chosen, far_and_low, first_slip, run_with, seen, veering_wind, with_jet, with_rough_jet,
 }
 import ./state/speaker { Speaker }
-import ./steps { Silence, briefed, copied, hurry_through_guide, rows_on }
+import ./steps {
+  Silence, briefed, copied, go_through, hurry_through_guide, rows_on, stored_logbook, with_logbook,
+}
 
 with test_tabs, Speaker = Silence {}
 
@@ -65,7 +67,7 @@ test "a rough peak says so in its row and under “Strongest”, and the word is
 
 test "a refused entry says why, and changes nothing" {
   tab = briefed(veering_wind(), chosen(field: 1250, ceiling: 1750))
-  saved = tab.stored(:unsent, "logbook")
+  saved = stored_logbook(tab)
   not_whole = "Type a whole number of feet, with no sign or point."
   for (level, typed, reason) in [
     ("Ceiling", "1250", "The ceiling has to be above the field, which is at 1,250 ft."),
@@ -80,14 +82,14 @@ test "a refused entry says why, and changes nothing" {
     tab.click("Set")
     expect tab.texts(css(".refusal")) == [reason]
     tab.click("Cancel")
-    expect tab.stored(:unsent, "logbook") == saved
+    expect stored_logbook(tab) == saved
   }
 
   open_dialog(tab, "Ceiling")
   tab.click(css(".none"))
   set_height(tab, "Field elevation", "15001")
   expect tab.is_visible("A field elevation is 0 to 15,000 ft.")
-  for button in ["Erase", "0", "Set"] { tab.click(button) }
+  go_through(tab, ["Erase", "0", "Set"])
   expect choices_on(tab) == ["Each layer", "15,000 ft", "None"]
 }
 
@@ -115,7 +117,7 @@ test "the field sheet, the CSV and tracking take no notice of the choices" {
       screens.push(tab.screen())
     }
 
-    for button in ["Briefing", "500 ft"] { tab.click(button) }
+    go_through(tab, ["Briefing", "500 ft"])
     set_height(tab, "Field elevation", "1250")
     set_height(tab, "Ceiling", "2600")
   }
@@ -125,8 +127,8 @@ test "the field sheet, the CSV and tracking take no notice of the choices" {
 
 test "the bands follow a later correction" {
   tab = briefed(veering_wind(), chosen(rows: :medium))
-  for button in ["Keypad", "3:00 seen", "Missed", "Briefing"] { tab.click(button) }
-  for button in ["Correct north", "Turn clockwise by +10", "Done"] { tab.click(button) }
+  go_through(tab, ["Keypad", "3:00 seen", "Missed", "Briefing"])
+  go_through(tab, ["Correct north", "Turn clockwise by +10", "Done"])
   expect rows_on(tab)[0] == "0–500 ft | 289° | 4 kt"
   expect rows_on(tab).map(row => row.contains("Averaged: 3:00 missed"))
     == [false, true, true, false]
@@ -134,13 +136,13 @@ test "the bands follow a later correction" {
 
 test "the next real run starts with the same choices, and a practice flight with none" {
   tab = briefed(veering_wind(), chosen(rows: :medium, field: 1250))
-  for button in ["All runs", "Try a practice flight"] { tab.click(button) }
+  go_through(tab, ["All runs", "Try a practice flight"])
   hurry_through_guide(tab)
   wait(6s)
   tab.click("Finish")
   expect choices_on(tab) == ["Each layer", "None", "None"]
 
-  for button in ["200 ft", "All runs", "Start a wind run"] { tab.click(button) }
+  go_through(tab, ["200 ft", "All runs", "Start a wind run"])
   hurry_through_guide(tab)
   wait(6s)
   tab.click("Finish")
@@ -154,15 +156,12 @@ test "the next real run starts with the same choices, and a practice flight with
 }
 
 test "a run that was saved before there were choices has none, and copies as it did" {
-  tab = open_tab("/")
-  tab.store(
-    :unsent,
-    "logbook",
+  tab = with_logbook(
     `{"flights":[{"id":1,"run":{"plan":{"interval":30,"climb_rate":120,"circle_at_north":0,`
       + `"length":90},"released_at":"2027-01-05T08:00:00.000Z",`
       + `"ended_at":"2027-01-05T08:01:40.000Z",`
       + `"sightings":[{"bearing":900,"elevation":450},null,{"bearing":1350,"elevation":450}],`
-      + `"north":{"reference":"magnetic","correction":0}}}],"open_id":1,"next_id":2}`,
+      + `"north":{"reference":"magnetic","correction":0}}}],"open_id":1,"next_id":2}`
   )
   expect choices_on(tab) == ["Each layer", "None", "None"]
   expect copied(tab).lines()[2..] == [

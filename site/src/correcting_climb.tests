@@ -2,11 +2,10 @@
 import test_tabs { BrowserTab, css, open_tab, wait }
 import ./rules/run { ClimbRate, Plan }
 import ./rules/sample_runs { run_with, veering_wind }
-import ./rules/wording { degrees }
 import ./state/speaker { Speaker }
 import ./steps {
-  Silence, attributes, briefed, copied, flown_with_gap, hurry_through_guide, key_in, practicing,
-  released, rows_on, schedule, sight, winds,
+  Silence, attributes, briefed, copied, flown_with_gap, go_through, hurry_through_guide, key_in,
+  practicing, released, rows_on, schedule, sight, stored_logbook, typed_in, winds, with_logbook,
 }
 
 with test_tabs, Speaker = Silence {}
@@ -25,7 +24,7 @@ fn findings_on(tab: BrowserTab) -> List<Text> { tab.texts(css(".findings dd"))[.
 
 // The copied briefing, and the CSV.
 fn sent_out(tab: BrowserTab) -> (Text, Text) {
-  for button in ["Field sheet", "Download CSV", "Briefing"] { tab.click(button) }
+  go_through(tab, ["Field sheet", "Download CSV", "Briefing"])
   (copied(tab), tab.downloads().last()?.text() else "")
 }
 
@@ -47,7 +46,7 @@ test "each press reaches the briefing at once, and the rate shows in feet too if
 
 test "the field sheet and the CSV follow, it outlasts a reload, and going back undoes it all" {
   tab = briefed(veering_wind())
-  (before, saved) = (sent_out(tab), tab.stored(:unsent, "logbook"))
+  (before, saved) = (sent_out(tab), stored_logbook(tab))
   correct(tab, up_thirty)
   corrected = sent_out(tab)
   note = "Heights assume a climb of 150 m a minute, corrected from 120."
@@ -58,12 +57,12 @@ test "the field sheet and the CSV follow, it outlasts a reload, and going back u
   tab.reload()
   expect sent_out(tab) == corrected
   correct(tab, down_thirty)
-  expect sent_out(tab) == before and tab.stored(:unsent, "logbook") == saved
+  expect sent_out(tab) == before and stored_logbook(tab) == saved
 }
 
 test "a gap stays a gap, at its new height" {
   tab = briefed(veering_wind())
-  for button in ["Keypad", "3:00 seen", "Missed", "Briefing"] { tab.click(button) }
+  go_through(tab, ["Keypad", "3:00 seen", "Missed", "Briefing"])
   tab.type("Units", "m · m/s")
   correct(tab, up_thirty)
   expect rows_on(tab)[5] == "375–525 m Averaged: 3:00 missed | 316° | 6.2 m/s"
@@ -107,11 +106,7 @@ test "a step past either end stops there" {
 
 test "a resumed run keeps its schedule and its corrected climb, and the setup keeps its own" {
   set_time_limit(120s)
-  tab = released()
-  for sighting in veering_wind().sightings.filter_map(it => it) {
-    sight(tab, degrees(sighting.bearing), degrees(sighting.elevation))
-  }
-
+  tab = typed_in(veering_wind(), units: "m · m/s")
   wait(5s)
   tab.click("Finish")
   correct(tab, up_thirty)
@@ -123,7 +118,7 @@ test "a resumed run keeps its schedule and its corrected climb, and the setup ke
   expect winds(tab)[0] == "327° at 8.4 m/s"
   expect tab.texts(css(".profile .height"))[..2] == ["825 m", "750 m"]
 
-  for button in ["Finish", "All runs", "Start a wind run", "3 Lift"] { tab.click(button) }
+  go_through(tab, ["Finish", "All runs", "Start a wind run", "3 Lift"])
   expect tab.is_visible("120 m/min")
 }
 
@@ -131,7 +126,7 @@ test "correcting one run leaves an earlier one as it was" {
   set_time_limit(120s)
   tab = briefed(veering_wind())
   before = sent_out(tab)
-  for button in ["All runs", "Start a wind run"] { tab.click(button) }
+  go_through(tab, ["All runs", "Start a wind run"])
   hurry_through_guide(tab)
   wait(5s)
   sight(tab, "90", "45")
@@ -144,15 +139,12 @@ test "correcting one run leaves an earlier one as it was" {
 }
 
 test "a run from an earlier version can be corrected, and its kept wind is asked about meanwhile" {
-  tab = open_tab("/")
-  tab.store(
-    :unsent,
-    "logbook",
+  tab = with_logbook(
     `{"flights":[{"id":1,"run":{"plan":{"interval":30,"climb_rate":120,"circle_at_north":0,`
       + `"length":90},"released_at":"2027-01-05T08:00:00.000Z",`
       + `"ended_at":"2027-01-05T08:00:40.000Z",`
       + `"sightings":[{"bearing":900,"elevation":100,"kept_over":"release"}],`
-      + `"north":{"reference":"magnetic","correction":0}}}],"open_id":1,"next_id":2}`,
+      + `"north":{"reference":"magnetic","correction":0}}}],"open_id":1,"next_id":2}`
   )
   before = sent_out(tab)
   expect before.0.contains("a climb of 394 ft a minute. ") and not before.1.contains("climb")
@@ -163,7 +155,7 @@ test "a run from an earlier version can be corrected, and its kept wind is asked
   expect sent_out(tab) == before
 
   correct(tab, up_thirty)
-  for button in ["Keypad", "Yes, keep it", "Briefing"] { tab.click(button) }
+  go_through(tab, ["Keypad", "Yes, keep it", "Briefing"])
   tab.reload()
   expect rows_on(tab) == ["0–246 ft Unusual, but checked | 270° | 28 kt"]
 }
@@ -187,7 +179,7 @@ test "presses in two tabs add up, and resuming in one closes it in the other" {
   other.click("Assumed climb +10")
   tab.click("Assumed climb −1")
   expect other.texts(css("output")) == ["139 m/min"]
-  for button in ["Done", "Resume"] { other.click(button) }
+  go_through(other, ["Done", "Resume"])
   expect tab.count(css("dialog")) == 0
 }
 

@@ -1,9 +1,9 @@
 // A wind that may be wrong says so, wherever it's shown.
 import csv
 import test_tabs { BrowserTab, css }
-import ./rules/sample_runs { run_with, seen }
+import ./rules/sample_runs { far_and_low, run_with, seen }
 import ./state/speaker { Speaker }
-import ./steps { Silence, key_in, released, showing, sight }
+import ./steps { Silence, copied, go_through, key_in, released, showing, sight, typed_in }
 
 with test_tabs, Speaker = Silence {}
 
@@ -44,13 +44,12 @@ test "a doubt's neighbors are labeled in the briefing, both maps, the field shee
     "0–197 ft Next to a doubt",
   ]
 
-  tab.click("Copy")
-  copied = tab.copied() else ""
-  expect copied.lines().has("Lowest layer: 033° at 4 kt. 0–197 ft (Next to a doubt)")
-  expect copied.lines().has("394–591 ft: 4 kt from 303°, toward 123° (Next to a doubt)")
+  text = copied(tab)
+  expect text.lines().has("Lowest layer: 033° at 4 kt. 0–197 ft (Next to a doubt)")
+  expect text.lines().has("394–591 ft: 4 kt from 303°, toward 123° (Next to a doubt)")
 
   notes: List<Text> = ["Next to a doubt", "In doubt", "Next to a doubt", ""]
-  for button in ["Field sheet", "Download CSV"] { tab.click(button) }
+  go_through(tab, ["Field sheet", "Download CSV"])
   expect tab.texts(css("tbody td:last-child")) == notes
   expect csv.rows(tab.downloads()[0].text(), ',')[1..5].map(cells => cells[7]) == notes
 }
@@ -69,28 +68,19 @@ test "keeping the doubted sighting clears its neighbors' labels" {
     == "303° at 4 kt, 303° at 4 kt, 276° at 9 kt, Unusual, but checked, 033° at 4 kt"
 }
 
-// Only the last layer's two ends move by more than 1.5 m/s for a misreading of 0.1°.
-fn far_and_low() -> BrowserTab {
-  tab = released()
-  tab.type("Units", "ft · kt")
-  for _ in 0..9 { sight(tab, "90", "12") }
-  sight(tab, "90", "11.5")
-  tab
-}
-
 test "a far, low balloon's wind is labeled as rough, and isn't questioned" {
   set_time_limit(120s)
-  tab = far_and_low()
+  tab = typed_in(far_and_low())
   expect profile(tab) == "270° at 26 kt, Rough" + ", 270° at 18 kt".repeat(9)
   expect tab.count(css(".question")) == 0
 }
 
 test "a rough layer is labeled everywhere, wherever north is, and the briefing explains it" {
   set_time_limit(120s)
-  tab = far_and_low()
+  tab = typed_in(far_and_low())
   from = each("270°", "280°")
   if from == "280°" {
-    for button in ["Correct north", "Turn clockwise by +10", "Done"] { tab.click(button) }
+    go_through(tab, ["Correct north", "Turn clockwise by +10", "Done"])
   }
 
   expect tab.texts(css(".latest")) == ["1,772–1,969 ft: {from} at 26 kt · Rough"]
@@ -104,21 +94,20 @@ test "a rough layer is labeled everywhere, wherever north is, and the briefing e
   meaning = "“Rough” means that the balloon was so far and low that misreading it by 0.1° could "
     + "put the wind out by about 3 kt or more."
   expect tab.has_text(css(".basis"), meaning)
-  tab.click("Copy")
-  copied = tab.copied() else ""
-  expect copied.lines().has("Strongest: {from} at 26 kt. 1,772–1,969 ft (Rough)")
-  expect copied.contains(meaning)
+  text = copied(tab)
+  expect text.lines().has("Strongest: {from} at 26 kt. 1,772–1,969 ft (Rough)")
+  expect text.contains(meaning)
 
   notes = List.filled(9, Text("")) + ["Rough"]
-  for button in ["Field sheet", "Download CSV"] { tab.click(button) }
+  go_through(tab, ["Field sheet", "Download CSV"])
   expect tab.texts(css("tbody td:last-child")) == notes
   expect csv.rows(tab.downloads()[0].text(), ',')[1..11].map(cells => cells[7]) == notes
 }
 
 test "a layer that's averaged over twice the time is no longer rough" {
   set_time_limit(120s)
-  tab = far_and_low()
-  for button in ["4:30 seen", "Missed"] { tab.click(button) }
+  tab = typed_in(far_and_low())
+  go_through(tab, ["4:30 seen", "Missed"])
   expect tab.texts(css(".latest")) == ["1,575–1,969 ft: 270° at 22 kt · Averaged: 4:30 missed"]
   tab.click("Finish")
   expect not tab.screen().contains("Rough")

@@ -2,7 +2,7 @@
 import test_tabs { BrowserTab, css, open_tab, wait }
 import ./state/speaker { Speaker }
 import ./steps {
-  Silence, key_in, practicing, press_keys, readouts, released, schedule, sight, winds,
+  Silence, go_through, key_in, practicing, press_keys, readouts, released, schedule, sight, winds,
 }
 
 with test_tabs, Speaker = Silence {}
@@ -75,14 +75,14 @@ test "the countdown goes on while she's asked, and the question outlasts a call 
 }
 
 test "she isn't asked about a moment that she picked, a correction or the filling of a gap" {
-  (presses, filed) = each(
-    ("1:00 to type,9,1", "1:00 seen"),
-    ("9,1:00 to type,1", "1:00 seen"),
-    ("0:30 seen,9,1", "0:30 seen"),
-    ("Missed,1:00 missed,9,1", "1:00 seen"),
+  (presses, filed) = each<(List<Text>, Str)>(
+    (["1:00 to type", "9", "1"], "1:00 seen"),
+    (["9", "1:00 to type", "1"], "1:00 seen"),
+    (["0:30 seen", "9", "1"], "0:30 seen"),
+    (["Missed", "1:00 missed", "9", "1"], "1:00 seen"),
   )
   tab = after_forgetting()
-  for button in presses.split(',') { tab.click(button) }
+  go_through(tab, presses)
   key_in(tab, "", "44")
   expect offered(tab) == []
   tab.click(filed)
@@ -99,7 +99,7 @@ test "she isn't asked in a practice flight" {
 test "a stray press before the later call is neither a pick nor the start of her typing" {
   tab = released()
   wait(30s)
-  for button in each("Next", "Erase", "7 Erase").split(' ') { tab.click(button) }
+  go_through(tab, each<List<Text>>(["Next"], ["Erase"], ["7", "Erase"]))
   sight(tab, "90", "45")
   expect offered(tab) == ["It was 0:30", "It was 1:00"]
 }
@@ -111,7 +111,7 @@ test "changing the angles or picking another moment withdraws the question, and 
   expect offered(tab) == []
   tab.click("Save")
   expect tab.is_visible("When did you read 100.0°, 40.5°?")
-  for button in ["0:30 seen", "Leave it as it is"] { tab.click(button) }
+  go_through(tab, ["0:30 seen", "Leave it as it is"])
   expect offered(tab) == [] and readouts(tab) == ["100°", "40.5°"]
   tab.click("Save")
   expect offered(tab) == ["It was 1:00", "It was 1:30"]
@@ -122,7 +122,7 @@ test "a double press of either moment doesn't answer the doubt that follows" {
   key_in(tab, "270", "20")
   tab.click(each("It was 1:00", "It was 1:30"))
   wait(150ms)
-  for button in ["Retype it", "Yes, keep it"] { tab.click(button) }
+  go_through(tab, ["Retype it", "Yes, keep it"])
   expect offered(tab) == ["Retype it", "Yes, keep it"]
   wait(450ms)
   tab.click("Yes, keep it")

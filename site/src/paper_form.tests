@@ -1,12 +1,12 @@
 // Works the page by generated steps, beside a plain model of where each sighting belongs.
-import json
 import test_tabs { BrowserTab, css, wait }
-import ./rules/logbook { Logbook }
 import ./rules/run { Sighting }
 import ./rules/sample_runs { gap_labels, run_with, seen }
 import ./rules/wording { clock, reading }
 import ./state/speaker { Speaker }
-import ./steps { Silence, key_in, press_and_pause, press_keys, released, sight }
+import ./steps {
+  Silence, go_through, key_in, press_and_pause, press_keys, released, sight, stored_run,
+}
 
 with test_tabs, Speaker = Silence {}
 
@@ -61,7 +61,7 @@ fn wait_for_call(edit form: Form) {
 // Nothing moves her pencil, unless she finishes while it's on a line that hasn't been called.
 fn interrupt(tab: BrowserTab, edit form: Form, interruption: Interruption) {
   if interruption is :reload { return tab.reload() }
-  for button in ["Finish", "Resume"] { tab.click(button) }
+  go_through(tab, ["Finish", "Resume"])
   if form.number() * 30 > form.seconds { form.picked = none }
 }
 
@@ -121,7 +121,7 @@ fn take_step(tab: BrowserTab, edit form: Form, step: Step) {
       tab.click("Yes, keep it")
     }
     :turn_north => {
-      for button in ["Correct north", "Turn clockwise by −10", "Done"] { tab.click(button) }
+      go_through(tab, ["Correct north", "Turn clockwise by −10", "Done"])
       form.turn -= 10
     }
     :interrupt(interruption) => interrupt(tab, edit form, interruption)
@@ -135,7 +135,7 @@ test "what's saved and labeled agrees with a paper form" (steps: [Step; 12]) {
   var form = Form { seconds: 65 }
   for step in steps {
     take_step(tab, edit form, step)
-    saved = json.decode_saved<Logbook>(tab.stored(:unsent, "logbook") else "").flights[0].run
+    saved = stored_run(tab)
     expect saved.sightings.map(it => it.map(reading)) == form.lines.map(it => it.map(reading))
     expect saved.north.correction == form.turn
     expect tab.is_visible("Bearing at {clock(form.number() * 30)}")

@@ -2,7 +2,7 @@
 import test_tabs { BrowserTab, css, open_tab, wait }
 import ./rules/sample_runs { run_with, seen }
 import ./state/speaker { Speaker }
-import ./steps { Silence, hurry_through_guide, key_in, released, showing, sight }
+import ./steps { Silence, go_through, hurry_through_guide, key_in, released, showing, sight }
 
 with test_tabs, Speaker = Silence {}
 
@@ -56,9 +56,7 @@ test "the longest questions are in view with the keys, also once the run is fini
   tab = showing(run_with(List.filled(19, none) + [seen(1230, 450), none, seen(2130, 100)]))
   tab.resize(375, 553)
   tab.type("Units", "m · km/h")
-  if each(false, true) {
-    for button in ["Finish", "Keypad"] { tab.click(button) }
-  }
+  if each(false, true) { go_through(tab, ["Finish", "Keypad"]) }
 
   expect tab.is_visible("Retype it")
   expect_all_in_view(tab, 553)

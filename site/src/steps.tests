@@ -5,6 +5,7 @@ import ./rules/choices { Choices, Setting }
 import ./rules/cues { Cue }
 import ./rules/logbook { Logbook }
 import ./rules/run { Run }
+import ./rules/wording { degrees }
 import ./state/speaker { Speaker }
 
 // With this for a speaker, a test runs in the simulated browser, which is much quicker.
@@ -13,6 +14,13 @@ pub data Silence {}
 pub Silence is Speaker {
   fn wake(self) {}
   fn play(self, _cue: Cue) {}
+}
+
+// Presses each of these buttons in turn, with no pause. "reload" reloads the tab.
+pub fn go_through(tab: BrowserTab, buttons: [Text]) {
+  for button in buttons {
+    if button == "reload" { tab.reload() } else { tab.click(button) }
+  }
 }
 
 // For a button after which the next press would otherwise be taken for a bounce.
@@ -39,30 +47,57 @@ pub fn released() -> BrowserTab {
   tab
 }
 
-// Returns a tab that has this run open, for one that would take too long to type.
-pub fn showing(flown: Run) -> BrowserTab {
-  var book = Logbook()
-  book.begin(flown, none)
-  tab = open_tab("/")
-  tab.store(:unsent, "logbook", json.encode(book))
-  tab.type("Units", "m · m/s")
+// Returns a tab in which every one of this run's sightings has been typed as it was called.
+pub fn typed_in(flown: Run, units: Str = "ft · kt") -> BrowserTab {
+  tab = released()
+  tab.type("Units", units)
+  for line in flown.sightings {
+    sighting = line else panic("the run has no gap")
+    sight(tab, degrees(sighting.bearing), degrees(sighting.elevation))
+  }
+
   tab
 }
 
-// Returns a tab that has this run's briefing open, in feet and knots.
-pub fn briefed(flown: Run, choices: Choices = Choices()) -> BrowserTab {
+// Returns a tab that finds this text where the logbook is saved.
+pub fn with_logbook(text: Str) -> BrowserTab {
+  tab = open_tab("/")
+  tab.store(:unsent, "logbook", text)
+  tab
+}
+
+// Returns a tab that has this run open, in feet and knots, without the wait to type it.
+pub fn opened(flown: Run, choices: Choices = Choices()) -> BrowserTab {
   var book = Logbook()
   book.begin(flown, none)
-  book.change_run(1, :finish, flown.moment_of(flown.sightings.size))
   settings: [Setting; 3] = [
     :rows(choices.thickness),
     :field_elevation(choices.field_elevation),
     :ceiling(choices.ceiling),
   ]
   for setting in settings { book.change_run(1, :choose(setting), flown.released_at) }
-  tab = open_tab("/")
-  tab.store(:unsent, "logbook", json.encode(book))
+  with_logbook(json.encode(book))
+}
+
+// The same, in meters a second.
+pub fn showing(flown: Run) -> BrowserTab {
+  tab = opened(flown)
+  tab.type("Units", "m · m/s")
   tab
+}
+
+// Returns a tab that has this run's briefing open, in feet and knots.
+pub fn briefed(flown: Run, choices: Choices = Choices()) -> BrowserTab {
+  var finished = flown
+  finished.finish(flown.moment_of(flown.sightings.size))
+  opened(finished, choices)
+}
+
+pub fn stored_logbook(tab: BrowserTab) -> Text { tab.stored(:unsent, "logbook") else "" }
+
+// The newest run, as it's saved.
+pub fn stored_run(tab: BrowserTab) -> Run {
+  json.decode_saved<Logbook>(stored_logbook(tab)).flights[0].run
 }
 
 pub fn press_keys(tab: BrowserTab, keys: Str) {

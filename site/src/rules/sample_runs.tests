@@ -23,7 +23,7 @@ pub fn veering_wind() -> Run {
   ])
 }
 
-// Only the last of its ten layers is rough.
+// Only the last of its ten layers is rough, since a misreading of 0.1° there is over 1.5 m/s.
 pub fn far_and_low() -> Run { run_with(List.filled(9, seen(900, 120)) + [seen(900, 115)]) }
 
 // The first bearing has two digits swapped, which puts the second sighting in doubt.

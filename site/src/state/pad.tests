@@ -1,9 +1,9 @@
 // Nothing that she has typed is lost, whether or not she has saved it.
-import json
-import test_tabs { BrowserTab, css, open_tab, wait }
+import test_tabs { css, open_tab, wait }
 import ../rules/draft { Digit }
-import ../rules/logbook { Logbook }
-import ../steps { Silence, key_in, press_and_pause, press_keys, readouts, released, sight }
+import ../steps {
+  Silence, go_through, key_in, press_and_pause, press_keys, readouts, released, sight, stored_run,
+}
 import ./speaker { Speaker }
 
 with test_tabs, Speaker = Silence {}
@@ -11,14 +11,14 @@ with test_tabs, Speaker = Silence {}
 test "angles outlast a press of Missed that was meant for Save" {
   tab = released()
   wait(30s)
-  for key in ["9", "0", "Next", "4", "5", "Missed", "0:30 missed"] { tab.click(key) }
+  go_through(tab, ["9", "0", "Next", "4", "5", "Missed", "0:30 missed"])
   expect readouts(tab) == ["90°", "45°"]
 }
 
 test "angles that aren't saved yet outlast a reload" {
   tab = released()
   wait(30s)
-  for key in ["9", "0", "Next", "4", "5"] { tab.click(key) }
+  go_through(tab, ["9", "0", "Next", "4", "5"])
   tab.reload()
   expect readouts(tab) == ["90°", "45°"]
 }
@@ -27,7 +27,7 @@ test "angles that aren't saved yet outlast a look at the other runs" {
   tab = released()
   wait(30s)
   press_keys(tab, "90")
-  for button in ["Finish", "All runs", css(".open"), "Keypad"] { tab.click(button) }
+  go_through(tab, ["Finish", "All runs", css(".open"), "Keypad"])
   expect readouts(tab) == ["90°", "–"]
 }
 
@@ -49,9 +49,9 @@ test "each sighting keeps its own digits, whatever comes between" (
     match interruption {
       :miss => tab.click("Missed")
       :reload => tab.reload()
-      :finish_and_resume => for button in ["Finish", "Resume"] { tab.click(button) }
+      :finish_and_resume => go_through(tab, ["Finish", "Resume"])
       :leave_and_return => {
-        for button in ["Finish", "All runs", css(".open"), "Resume"] { tab.click(button) }
+        go_through(tab, ["Finish", "All runs", css(".open"), "Resume"])
       }
     }
   }
@@ -85,27 +85,23 @@ test "an Undo that replaces a later correction can be undone too" {
   expect readouts(tab) == ["92.0°", "44.0°"]
 }
 
-fn first_saved(tab: BrowserTab) -> Sighting? {
-  json.decode_saved<Logbook>(tab.stored(:unsent, "logbook") else "").flights[0].run.sighting(1)
-}
-
 test "whatever replaces a saved sighting of any kind can be undone, and so can that" {
   set_time_limit(120s)
   tab = released()
   (elevation, is_kept) = each(("45", false), ("4.5", false), ("4.5", true))
   sight(tab, "90", elevation)
   if is_kept { tab.click("Yes, keep it") }
-  before = first_saved(tab)
+  before = stored_run(tab).sighting(1)
   tab.click(css(".schedule li:first-child button"))
   for key in each("Missed", "7 Next Save", "Next 3 Save", "7 Next 3 0 Save").split(' ') {
     press_and_pause(tab, key)
   }
 
-  after = first_saved(tab)
+  after = stored_run(tab).sighting(1)
   expect after != before
   tab.click("Undo")
-  expect first_saved(tab) == before and tab.is_visible("Undo") == (after is not none)
+  expect stored_run(tab).sighting(1) == before and tab.is_visible("Undo") == (after is not none)
   if after is none { return }
   tab.click("Undo")
-  expect first_saved(tab) == after
+  expect stored_run(tab).sighting(1) == after
 }

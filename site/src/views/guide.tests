@@ -1,6 +1,6 @@
 import test_tabs { css, open_tab, wait }
 import ../state/speaker { Speaker }
-import ../steps { Silence, hurry_through_guide, key_in, press_and_pause, winds }
+import ../steps { Silence, go_through, hurry_through_guide, key_in, press_and_pause, winds }
 
 with test_tabs, Speaker = Silence {}
 
@@ -44,9 +44,7 @@ test "calling off the release, and going back, lose nothing" {
 
 test "the field sheet says which north was sighted, and where" {
   tab = open_tab("/")
-  for step in ["Start a wind run", "2 North", "true north", "The circle reads +10"] {
-    tab.click(step)
-  }
+  go_through(tab, ["Start a wind run", "2 North", "true north", "The circle reads +10"])
 
   hurry_through_guide(tab)
   wait(5s)
@@ -60,9 +58,7 @@ test "the field sheet says which north was sighted, and where" {
 
 test "the setup outlasts a reload, and is forgotten once she leaves the guide" {
   tab = open_tab("/")
-  for step in ["Start a wind run", leveling[0], "It's level", "The circle reads +10"] {
-    tab.click(step)
-  }
+  go_through(tab, ["Start a wind run", leveling[0], "It's level", "The circle reads +10"])
 
   tab.reload()
   expect tab.is_visible("North reads 10.0°")
@@ -76,7 +72,7 @@ test "the setup outlasts a reload, and is forgotten once she leaves the guide" {
 test "a double press neither skips sighting north nor starts the countdown" {
   (step, title) = each(("1 Level", "Sight north"), ("3 Lift", "Ready to let go"))
   tab = open_tab("/")
-  for button in ["Start a wind run", step, forward] { tab.click(button) }
+  go_through(tab, ["Start a wind run", step, forward])
   wait(150ms)
   tab.click(forward)
   expect tab.texts(css("h1")) == [title] and tab.count(css(".countdown")) == 0
@@ -87,9 +83,7 @@ test "on every step, either button ignores a press for 0.6 s after either was ta
   (from, first) = each((0, 1), (1, 1), (2, 1), (1, -1), (2, -1), (3, -1))
   second = each(1, -1)
   tab = open_tab("/")
-  for button in ["Start a wind run", css("nav :nth-child({from + 1})"), button_for(first)] {
-    tab.click(button)
-  }
+  go_through(tab, ["Start a wind run", css("nav :nth-child({from + 1})"), button_for(first)])
 
   // The presses that are ignored don't make the wait longer.
   for pause in [0ms, 150ms, 440ms] {
@@ -114,7 +108,7 @@ fn title_at(place: Int) -> Text {
 
 test "the numbered steps neither wait nor make the buttons wait" {
   tab = open_tab("/")
-  for button in ["Start a wind run", "2 North", forward] { tab.click(button) }
+  go_through(tab, ["Start a wind run", "2 North", forward])
   expect tab.is_visible("Check the lift")
   tab.click("1 Level")
   expect tab.is_visible("Level the theodolite")

@@ -1,6 +1,6 @@
 import test_tabs { BrowserTab, css, open_tab }
 import ../state/speaker { Speaker }
-import ../steps { Silence, flown_with_gap, hurry_through_guide, practicing, readouts }
+import ../steps { Silence, flown_with_gap, go_through, hurry_through_guide, practicing, readouts }
 
 with test_tabs, Speaker = Silence {}
 
@@ -31,7 +31,7 @@ test "earlier runs are kept, newest first, and a deleted one can be put back" {
 test "a real run's setup is offered next time, and a practice flight's isn't" {
   (start, lift) = each(("Start a wind run", "30 g"), ("Try a practice flight", "20 g"))
   tab = open_tab("/")
-  for step in [start, "3 Lift", "Free lift +10", "4 Let go"] { tab.click(step) }
+  go_through(tab, [start, "3 Lift", "Free lift +10", "4 Let go"])
   tab.click("Count down to release")
   tab.click("Not yet")
   next_visit = open_tab("/")

@@ -1,9 +1,10 @@
-import json
 import test_tabs { BrowserTab, css, open_tab, wait }
-import ../rules/logbook { Logbook }
-import ../rules/run { Plan, Run, Sighting }
+import ../rules/sample_runs { run_with, seen }
 import ../state/speaker { Speaker }
-import ../steps { Silence, key_in, miss, press_keys, readouts, released, schedule, sight }
+import ../steps {
+  Silence, go_through, key_in, miss, opened, press_keys, readouts, released, schedule, sight,
+  stored_logbook,
+}
 
 with test_tabs, Speaker = Silence {}
 
@@ -155,18 +156,15 @@ data Burst { button: Button, gaps: (Gap, Gap?, Gap?) }
 
 // Only 0:30 is typed, and there are 19 more to type. It's finished, so time changes nothing.
 fn with_calls_waiting() -> BrowserTab {
-  var flown = Run(Plan { interval: 30, climb_rate: 120 }, Moment.epoch()), book = Logbook()
+  var flown = run_with([seen(900, 450)])
   flown.finish(flown.moment_of(20))
-  _ = flown.record(1, Sighting { bearing: 900, elevation: 450 }, flown.moment_of(1))
-  book.begin(flown, none)
-  tab = open_tab("/")
-  tab.store(:unsent, "logbook", json.encode(book))
-  for button in ["Keypad", "0:30 seen"] { tab.click(button) }
+  tab = opened(flown)
+  go_through(tab, ["Keypad", "0:30 seen"])
   tab
 }
 
 fn keypad_on(tab: BrowserTab) -> List<Text> {
-  tab.texts(css(".message, .readout, #enter-key")) + [tab.stored(:unsent, "logbook") else ""]
+  tab.texts(css(".message, .readout, #enter-key")) + [stored_logbook(tab)]
 }
 
 test "hurried presses do just what slow ones would, without the bounces" (bursts: [Burst; 5]) {

@@ -2,7 +2,8 @@ import test_tabs { css, open_tab }
 import ../rules/sample_runs { due_east }
 import ../state/speaker { Speaker }
 import ../steps {
-  Silence, attributes, briefed, flown_with_gap, miss, practicing, readouts, released, sight, winds,
+  Silence, attributes, briefed, flown_with_gap, go_through, miss, practicing, readouts, released,
+  sight, winds,
 }
 
 with test_tabs, Speaker = Silence {}
@@ -57,9 +58,7 @@ test "presses in two tabs add up, and naming north turns nothing" {
 test "printing while it's open gives a practice flight's briefing, with its warning" {
   set_time_limit(120s)
   tab = practicing()
-  for button in ["Skip the wait", "Type it for me", "Save", "Finish", "Correct north"] {
-    tab.click(button)
-  }
+  go_through(tab, ["Skip the wait", "Type it for me", "Save", "Finish", "Correct north"])
 
   expect tab.screen().contains("Turn clockwise by")
   tab.set_printing(true)
@@ -70,7 +69,7 @@ test "printing while it's open gives a practice flight's briefing, with its warn
 test "the printout has a correction that she has just made" {
   set_time_limit(120s)
   tab = briefed(due_east([182, 216, 231, 238, 244]))
-  for button in ["Correct north", "Turn clockwise by +10"] { tab.click(button) }
+  go_through(tab, ["Correct north", "Turn clockwise by +10"])
   tab.set_printing(true)
   expect not tab.screen().contains("Turn clockwise by")
   expect tab.texts(css(".findings > :first-child > *"))

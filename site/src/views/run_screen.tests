@@ -1,8 +1,8 @@
 import test_tabs { BrowserTab, css, open_tab, wait }
 import ../state/speaker { Speaker }
 import ../steps {
-  Silence, flown_with_gap, key_in, practicing, press_keys, readouts, released, schedule,
-  take_practice_angles,
+  Silence, copied, flown_with_gap, go_through, key_in, practicing, press_keys, readouts, released,
+  schedule, take_practice_angles,
 }
 
 with test_tabs, Speaker = Silence {}
@@ -20,8 +20,7 @@ test "finishing gives the briefing, which follows a later correction of north" {
   expect tab.texts(css("tbody td")).join("|")
     == "60–180 m Averaged: 1:00 missed|342°|2.4 m/s|162°|0–60 m|280°|2.0 m/s|100°"
   expect tab.has_text(css(".basis"), "from true north, corrected by +10°.")
-  tab.click("Copy")
-  expect (tab.copied() else "").contains("60–180 m: 2.4 m/s from 342°, toward 162° (Averaged: 1:00")
+  expect copied(tab).contains("60–180 m: 2.4 m/s from 342°, toward 162° (Averaged: 1:00")
 }
 
 test "a sighting that's half typed at the finish can be completed an hour later" {
@@ -58,9 +57,8 @@ test "practice winds can't be mistaken for real ones, even when they're copied" 
   tab.click("Skip the wait")
   take_practice_angles(tab)
   tab.click("Finish")
-  tab.click("Copy")
+  expect copied(tab).starts_with("Practice winds, not for flight\n")
   expect tab.is_visible("Practice winds, not for flight")
-  expect (tab.copied() else "").starts_with("Practice winds, not for flight\n")
 }
 
 test "a finished run that's left open can be resumed only until its schedule ends" {
@@ -79,7 +77,7 @@ test "a page that's left open shows what a new one would" {
   tab.click("Tones are on")
   wait(40s)
   take_practice_angles(tab)
-  for button in ["Finish", "Resume"][..each(0..=2)] { tab.click(button) }
+  go_through(tab, each<List<Text>>([], ["Finish"], ["Finish", "Resume"]))
   wait(each(10s, 264s, 265s, 1h))
   expect tab.screen() == open_tab("/").screen()
 }
@@ -88,7 +86,7 @@ test "a practice flight's download says that it's practice" {
   tab = practicing()
   tab.click("Skip the wait")
   take_practice_angles(tab)
-  for button in ["Finish", "Field sheet", "Download CSV"] { tab.click(button) }
+  go_through(tab, ["Finish", "Field sheet", "Download CSV"])
   expect tab.downloads()[0].text().contains("Practice winds, not for flight")
 }
 
