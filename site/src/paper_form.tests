@@ -5,7 +5,8 @@ import ./rules/sample_runs { gap_labels, run_with, seen }
 import ./rules/wording { clock, reading }
 import ./state/speaker { Speaker }
 import ./steps {
-  Silence, go_through, key_in, press_and_pause, press_keys, released, sight, stored_run,
+  Silence, answers_offered, go_through, key_in, press_and_pause, press_keys, released, sight,
+  stored_run,
 }
 
 with test_tabs, Speaker = Silence {}
@@ -77,7 +78,7 @@ fn type_entry(tab: BrowserTab, edit form: Form, entry: Entry) {
   if entry.midway is some(interruption) { interrupt(tab, edit form, interruption) }
   key_in(tab, "", "{entry.elevation}")
   answers = [form.number(), latest].map(line => "It was {clock(line * 30)}")
-  offered = tab.texts(css(".question button")).filter(label => label.starts_with("It was"))
+  offered = answers_offered(tab).filter(label => label.starts_with("It was"))
   expect offered == if is_unclear { answers } else { [] }
   if is_unclear and entry.is_latest {
     tab.click(answers[1])

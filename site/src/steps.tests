@@ -127,6 +127,9 @@ pub fn schedule(tab: BrowserTab) -> List<Text> { tab.texts(css(".schedule button
 
 pub fn readouts(tab: BrowserTab) -> List<Text> { tab.texts(css(".readout b")) }
 
+// The answers that a question offers.
+pub fn answers_offered(tab: BrowserTab) -> List<Text> { tab.texts(css(".question button")) }
+
 // The wind in each layer, from the top down.
 pub fn winds(tab: BrowserTab) -> List<Text> { tab.texts(css(".profile .wind")) }
 
@@ -146,6 +149,23 @@ pub fn flown_with_gap() -> BrowserTab {
   sight(tab, "90", "45")
   miss(tab)
   sight(tab, "135", "45")
+  tab
+}
+
+// It's 1:33. She lost the balloon at 1:00, and didn't press Missed.
+pub fn after_forgetting() -> BrowserTab {
+  tab = released()
+  tab.type("Units", "ft · kt")
+  sight(tab, "90", "45")
+  wait(63s)
+  tab
+}
+
+// The second bearing has two digits swapped, which puts it a right angle from the first.
+pub fn with_slip() -> BrowserTab {
+  tab = released()
+  sight(tab, "123", "45")
+  sight(tab, "213", "45")
   tab
 }
 

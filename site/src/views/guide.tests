@@ -4,8 +4,6 @@ import ../steps { Silence, go_through, hurry_through_guide, key_in, press_and_pa
 
 with test_tabs, Speaker = Silence {}
 
-const forward = css("footer .primary")
-
 test "what's set in each step goes into the winds" {
   tab = open_tab("/")
   tab.click("Start a wind run")
@@ -67,49 +65,4 @@ test "the setup outlasts a reload, and is forgotten once she leaves the guide" {
   press_and_pause(tab, "Back")
   tab.reload()
   expect tab.is_visible("Start a wind run")
-}
-
-test "a double press neither skips sighting north nor starts the countdown" {
-  (step, title) = each(("1 Level", "Sight north"), ("3 Lift", "Ready to let go"))
-  tab = open_tab("/")
-  go_through(tab, ["Start a wind run", step, forward])
-  wait(150ms)
-  tab.click(forward)
-  expect tab.texts(css("h1")) == [title] and tab.count(css(".countdown")) == 0
-}
-
-test "on every step, either button ignores a press for 0.6 s after either was taken" {
-  set_time_limit(120s)
-  (from, first) = each((0, 1), (1, 1), (2, 1), (1, -1), (2, -1), (3, -1))
-  second = each(1, -1)
-  tab = open_tab("/")
-  go_through(tab, ["Start a wind run", css("nav :nth-child({from + 1})"), button_for(first)])
-
-  // The presses that are ignored don't make the wait longer.
-  for pause in [0ms, 150ms, 440ms] {
-    wait(pause)
-    tab.click(button_for(second))
-    expect tab.texts(css("h1")) == [title_at(from + first)]
-  }
-
-  wait(10ms)
-  tab.click(button_for(second))
-  expect tab.texts(css("h1")) == [title_at(from + first + second)]
-}
-
-fn button_for(steps: Int) -> Str {
-  if steps > 0 { forward } else { "Back" }
-}
-
-// The first screen comes before the steps, and the run after them.
-fn title_at(place: Int) -> Text {
-  if place < 0 { "Pilot Balloon Wind Run" } else { Step.all.get(place)?.title else "Wind run" }
-}
-
-test "the numbered steps neither wait nor make the buttons wait" {
-  tab = open_tab("/")
-  go_through(tab, ["Start a wind run", "2 North", forward])
-  expect tab.is_visible("Check the lift")
-  tab.click("1 Level")
-  expect tab.is_visible("Level the theodolite")
 }

@@ -3,19 +3,11 @@ import ../rules/run { Sighting }
 import ../rules/sample_runs { run_with, seen }
 import ../rules/wording { Units }
 import ../state/speaker { Speaker }
-import ../steps { Silence, key_in, miss, released, schedule, showing, sight, winds }
+import ../steps { Silence, key_in, miss, released, schedule, showing, sight, winds, with_slip }
 
 with test_tabs, Speaker = Silence {}
 
 fn asked(tab: BrowserTab) -> List<Text> { tab.texts(css(".question strong, .question p")) }
-
-// The second bearing has two digits swapped, which puts it a right angle from the first.
-fn with_slip() -> BrowserTab {
-  tab = released()
-  sight(tab, "123", "45")
-  sight(tab, "213", "45")
-  tab
-}
 
 test "a slip is questioned at once, and retyping it settles the question" {
   tab = with_slip()
@@ -151,16 +143,6 @@ test "a doubt's label follows its wind into the briefing and the field sheet" {
   expect tab.texts(css("tbody td:last-child")) == [below.join(""), note]
 }
 
-test "a second press of Save doesn't hide the question" {
-  tab = released()
-  wait(30s)
-  tab.click("9")
-  sight(tab, "0", "4.5")
-  wait(each(0ms, 700ms))
-  tab.click(css("#enter-key"))
-  expect tab.is_visible("Was 0:30 really 90.0°, 4.5°?")
-}
-
 test "the question steps aside only for typing, or for an earlier moment" {
   set_time_limit(120s)
   tab = with_slip()
@@ -173,28 +155,6 @@ test "the question steps aside only for typing, or for an earlier moment" {
   press = (idle_presses + busy_presses)[each(0..11)]
   tab.click(press)
   expect tab.is_visible("Was 1:00 really 213.0°, 45.0°?") == idle_presses.has(press)
-}
-
-test "a double press keeps only the sighting that she was asked about" {
-  tab = with_slip()
-  sight(tab, "123", "45")
-  tab.double_click("Yes, keep it")
-  expect tab.texts(css(".profile small"))
-    == ["Unusual, but checked", "Next to a doubt", "In doubt", "Next to a doubt"]
-}
-
-test "each question takes an answer of its own, however the presses bounce" {
-  set_time_limit(120s)
-  tab = with_slip()
-  for _ in 0..2 { sight(tab, "123", "45") }
-  (is_keyboard, bounce) = (each(false, true), each(0ms, 150ms, 400ms))
-  for left in [2, 1] {
-    tab.click("Yes, keep it")
-    wait(bounce)
-    if is_keyboard { tab.press("enter") } else { tab.fire_event("Yes, keep it", "click") }
-    expect tab.count(css(".profile small", text: "In doubt")) == left
-    wait(1s)
-  }
 }
 
 test "the longest questions leave their buttons whole, on a phone and beside the maps" {

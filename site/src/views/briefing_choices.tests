@@ -1,11 +1,11 @@
 // Choosing the briefing's rows, field elevation and ceiling on the page.
 import test_tabs { BrowserTab, css, open_tab, wait }
-import ./rules/run { Plan }
-import ./rules/sample_runs {
+import ../rules/run { Plan }
+import ../rules/sample_runs {
   chosen, far_and_low, first_slip, run_with, seen, veering_wind, with_jet, with_rough_jet,
 }
-import ./state/speaker { Speaker }
-import ./steps {
+import ../state/speaker { Speaker }
+import ../steps {
   Silence, briefed, copied, go_through, hurry_through_guide, rows_on, stored_logbook, with_logbook,
 }
 

@@ -1,9 +1,9 @@
 // Correcting the climb on the page.
 import test_tabs { BrowserTab, css, open_tab, wait }
-import ./rules/run { ClimbRate, Plan }
-import ./rules/sample_runs { run_with, veering_wind }
-import ./state/speaker { Speaker }
-import ./steps {
+import ../rules/run { ClimbRate, Plan }
+import ../rules/sample_runs { run_with, veering_wind }
+import ../state/speaker { Speaker }
+import ../steps {
   Silence, attributes, briefed, copied, flown_with_gap, go_through, hurry_through_guide, key_in,
   practicing, released, rows_on, schedule, sight, stored_logbook, typed_in, winds, with_logbook,
 }
