@@ -54,6 +54,25 @@ test "a doubt's neighbors are labeled in the briefing, both maps, the field shee
   expect csv.rows(tab.downloads()[0].text(), ',')[1..5].map(cells => cells[7]) == notes
 }
 
+test "a finding on two layers has the lower one's labels first, and a band has them as it climbs" {
+  tab = typed_in(run_with([
+    seen(1230, 450), seen(2130, 450), seen(2130, 450), none, seen(2130, 450),
+  ]))
+  tab.click("Finish")
+  for title in ["Steering", "Largest shear"] {
+    line = copied(tab).lines().first_where(it => it.starts_with(title)).map(it => Text(it)) else ""
+    expect line.ends_with("(Next to a doubt; In doubt)")
+  }
+
+  tab.click("1,000 ft")
+  expect copied(tab).lines()[4..7] == [
+    "Strongest: 060° at 9 kt. 197–394 ft (In doubt; Averaged: 2:00 missed)",
+    "",
+    "0–984 ft: 4 kt from 033°, toward 213° (In doubt; Averaged: 2:00 missed). "
+      + "Peak: 060° at 9 kt at 197–394 ft",
+  ]
+}
+
 test "correcting the first sighting clears every label" {
   tab = with_first_slip()
   tab.click("0:30 seen")

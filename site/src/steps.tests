@@ -47,13 +47,16 @@ pub fn released() -> BrowserTab {
   tab
 }
 
-// Returns a tab in which every one of this run's sightings has been typed as it was called.
+// Returns a tab in which every one of this run's sightings has been typed or missed on time.
 pub fn typed_in(flown: Run, units: Str = "ft · kt") -> BrowserTab {
   tab = released()
   tab.type("Units", units)
   for line in flown.sightings {
-    sighting = line else panic("the run has no gap")
-    sight(tab, degrees(sighting.bearing), degrees(sighting.elevation))
+    if line is some(sighting) {
+      sight(tab, degrees(sighting.bearing), degrees(sighting.elevation))
+    } else {
+      miss(tab)
+    }
   }
 
   tab

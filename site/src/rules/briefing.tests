@@ -210,6 +210,13 @@ test "a rough jet is its band's peak and the strongest wind, and both say that i
   expect not thin.join("").contains("Peak")
 }
 
+test "a rough jet that the ceiling cuts is still a rough peak, and the strongest wind" {
+  lines = copy_of(with_rough_jet(), chosen(rows: :medium, ceiling: 2400))
+  expect lines[4] == "Strongest: 270° at 33 kt. 2,362–2,400 ft (Rough)"
+  expect lines[8]
+    == "2,000–2,400 ft: 24 kt from 270°, toward 090°. Peak: 270° at 33 kt at 2,362–2,400 ft (Rough)"
+}
+
 test "a rough layer is a peak only if it beats its band by more than a misreading could" {
   row = "3,000–3,937 ft: 20 kt from 270°, toward 090°"
   within = copy_of(due_east(List.filled(19, 120) + [118]), chosen(rows: :thick))

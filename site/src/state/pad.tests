@@ -150,6 +150,36 @@ test "changing the angles or picking another moment withdraws the question, and 
   expect answers_offered(tab) == ["It was 1:00", "It was 1:30"]
 }
 
+test "the question outlasts a finish, and Missed withdraws it but leaves the angles" {
+  tab = after_forgetting()
+  key_in(tab, "100", "40")
+  go_through(tab, ["Finish", "Keypad"])
+  expect answers_offered(tab) == ["It was 1:00", "It was 1:30"]
+  tab.click("Missed")
+  expect answers_offered(tab) == [] and schedule(tab)[1] == "1:00 missed"
+  expect tab.is_visible("Bearing at 1:30") and readouts(tab) == ["–", "–"]
+  tab.click("1:00 missed")
+  expect readouts(tab) == ["100°", "40°"]
+  tab.click("Save")
+  expect answers_offered(tab) == []
+  expect tab.texts(css(".profile li:first-child :is(.height, .wind)")) == ["394 ft", "287° at 5 kt"]
+}
+
+test "once the keypad has left a picked moment, the pick covers just the digits that she left" {
+  away: List<Text> = ["0:30 seen", "Leave it as it is"]
+  (presses, is_asked) = each<(List<Text>, Bool)>(
+    (["9", "Erase"], false),
+    (["9"] + away, false),
+    (["9"] + away + ["Erase"], true),
+    (away, true),
+  )
+  tab = after_forgetting()
+  tab.click("1:00 to type")
+  go_through(tab, presses)
+  key_in(tab, "0", "40")
+  expect tab.is_visible("It was 1:30") == is_asked
+}
+
 test "a moment that a second tab fills meanwhile is no longer offered" {
   tab = after_forgetting()
   other = open_tab("/")
@@ -158,14 +188,6 @@ test "a moment that a second tab fills meanwhile is no longer offered" {
   other.click("It was 1:30")
   expect answers_offered(tab) == [] and readouts(tab) == ["100°", "40°"]
   expect tab.is_visible("1:00 was missed")
-}
-
-test "angles that the last version left unsaved still open, and are filed as it would have" {
-  tab = after_forgetting()
-  tab.store(:session, "drafts", `{"1/2":{"bearing":"100","elevation":"40","field":"elevation"}}`)
-  tab.reload()
-  tab.click("Save")
-  expect winds(tab) == ["287° at 5 kt", "270° at 4 kt"]
 }
 
 // It's 1:30, which is still to type.

@@ -57,6 +57,37 @@ test "the numbered steps neither wait nor make the buttons wait" {
   expect tab.is_visible("Level the theodolite")
 }
 
+test "a numbered step in between doesn't end the setup's wait" {
+  tab = open_tab("/")
+  tab.click("Start a wind run")
+  for button in ["It's level", "3 Lift", "The lift is right"] {
+    wait(100ms)
+    tab.click(button)
+  }
+
+  expect tab.texts(css("h1")) == ["Check the lift"]
+  wait(500ms)
+  tab.click("The lift is right")
+  expect tab.texts(css("h1")) == ["Ready to let go"]
+}
+
+test "after “Yes, keep it”, that button waits and shows it, but “Retype it” doesn't wait" {
+  tab = with_slip()
+  sight(tab, "123", "45")
+  expect tab.is_visible("Was 1:30 really 123.0°, 45.0°?")
+  tab.click("Yes, keep it")
+  wait(200ms)
+  tab.fire_event("Yes, keep it", "click")
+  expect tab.is_visible("Was 1:00 really 213.0°, 45.0°?")
+  expect tab.texts(css("[aria-busy=true]")) == ["Yes, keep it"]
+  tab.click("Retype it")
+  expect tab.is_visible("Correcting 1:00")
+
+  // The wait went with the question.
+  go_through(tab, ["Leave it as it is", "Yes, keep it"])
+  expect answers_offered(tab) == []
+}
+
 test "a double press keeps only the sighting that she was asked about" {
   tab = with_slip()
   sight(tab, "123", "45")
@@ -170,6 +201,17 @@ test "a bounce on Missed marks no second moment, and doesn't make her wait longe
   wait(500ms)
   tab.click("Missed")
   expect schedule(tab) == ["0:30 seen", "1:00 missed", "1:30 missed", "2:00 next"]
+}
+
+test "on the keypad, a press of anything else in between ends the wait" {
+  tab = released()
+  wait(60s)
+  for button in ["Missed", each("1:00 to type", "Tones are on", "Erase", "Next"), "Missed"] {
+    tab.click(button)
+    wait(100ms)
+  }
+
+  expect schedule(tab) == ["0:30 missed", "1:00 missed", "1:30 next"]
 }
 
 test "a touch between the keys doesn't make a bounce count" {

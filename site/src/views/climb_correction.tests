@@ -1,7 +1,7 @@
 // Correcting the climb on the page.
 import test_tabs { BrowserTab, css, open_tab, wait }
 import ../rules/run { ClimbRate, Plan }
-import ../rules/sample_runs { run_with, veering_wind }
+import ../rules/sample_runs { due_east, run_with, veering_wind }
 import ../state/speaker { Speaker }
 import ../steps {
   Silence, attributes, briefed, copied, flown_with_gap, go_through, hurry_through_guide, key_in,
@@ -158,6 +158,21 @@ test "a run from an earlier version can be corrected, and its kept wind is asked
   go_through(tab, ["Keypad", "Yes, keep it", "Briefing"])
   tab.reload()
   expect rows_on(tab) == ["0–246 ft Unusual, but checked | 270° | 28 kt"]
+}
+
+test "a sighting that's retyped at a corrected climb is checked at just that climb" {
+  tab = typed_in(due_east([100]))
+  tab.click("Finish")
+  correct(tab, up_thirty)
+  go_through(tab, ["Keypad", "Retype it", "reload", "Keypad"])
+  key_in(tab, "90", "10")
+  tab.click("Briefing")
+  checked: List<Text> = ["0–246 ft Unusual, but checked | 270° | 28 kt"]
+  expect rows_on(tab) == checked
+  correct(tab, down_thirty)
+  expect rows_on(tab) == ["0–197 ft In doubt | 270° | 22 kt"]
+  correct(tab, up_thirty)
+  expect rows_on(tab) == checked
 }
 
 test "only a finished real run offers it" {
