@@ -2,6 +2,7 @@
 import json { Json }
 import ./angles { Bearing, Elevation, full_circle }
 import ./run { Sighting }
+import ./wording { degrees }
 
 pub table Field | label: Str  | whole_digits: Int {
   bearing       | "Bearing"   | 3
@@ -13,14 +14,15 @@ pub Field is Json
 pub type Digit = Int where 0 <= it <= 9
 pub type Key = digit(Digit) | point | erase
 
-// `called_at_start` is how many sightings had been called when she began typing, or none if she
-// picked its moment herself. `held` has its angles while Save is asking when they were read.
-pub data Draft is Json {
-  bearing: Text = "",
-  elevation: Text = "",
-  field: Field = :bearing,
-  called_at_start: Int? = none,
-  held: Sighting? = none,
+pub data Draft is Json { bearing: Text = "", elevation: Text = "", field: Field = :bearing }
+
+// A draft that's ready to save as these angles.
+pub fn Draft.of(sighting: Sighting) -> Draft {
+  Draft {
+    bearing: degrees(sighting.bearing),
+    elevation: degrees(sighting.elevation),
+    field: :elevation,
+  }
 }
 
 // What stops a draft from being a sighting.

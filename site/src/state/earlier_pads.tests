@@ -24,9 +24,9 @@ test "angles that were left with no note of when she began are filed without ask
 
 test "an open question is still asked, and doesn't come back once it's answered" {
   tab = after_forgetting()
-  drafts = `{"1/2":{"bearing":"100","elevation":"40","field":"elevation","called_at_start":3,`
+  typed = `{"1/2":{"bearing":"100","elevation":"40","field":"elevation","called_at_start":3,`
     + `"held":{"bearing":1000,"elevation":400}}}`
-  left_with(tab, [("drafts", drafts), ("picks", each("[]", `[[1,{"number":2,"is_own":false}]]`))])
+  left_with(tab, [("drafts", typed), ("picks", each("[]", `[[1,{"number":2,"is_own":false}]]`))])
   expect tab.is_visible("When did you read 100.0°, 40.0°?") and readouts(tab) == ["100°", "40°"]
   go_through(tab, ["It was 1:30", "reload"])
   expect schedule(tab) == ["0:30 seen", "1:00 missed", "1:30 seen", "2:00 next"]
@@ -50,10 +50,10 @@ test "a retype still stands by its sighting, and each draft stays with its own m
   tab = released()
   sight(tab, "90", "4.5")
   wait(30s)
-  drafts = `{"1/1":{"bearing":"9"},"1/2":{"bearing":"7"},"2/2":{"bearing":"8"}}`
-  picks = `[[1,{"number":1,"is_own":true,`
+  typed = `{"1/1":{"bearing":"9"},"1/2":{"bearing":"7"},"2/2":{"bearing":"8"}}`
+  picked = `[[1,{"number":1,"is_own":true,`
     + `"if_kept":{"bearing":900,"elevation":45,"kept_over":"release"}}]]`
-  left_with(tab, [("drafts", drafts), ("picks", picks)])
+  left_with(tab, [("drafts", typed), ("picks", picked)])
   expect tab.is_visible("Correcting 0:30") and readouts(tab) == ["9°", "4.5°"]
   key_in(tab, "0", "4.5")
   expect tab.texts(css(".profile small")) == ["Unusual, but checked"]

@@ -1,10 +1,11 @@
 // Asks about a sighting as soon as it's saved. The countdown and the keys carry on meanwhile, so
 // the question never costs her the next sighting.
 import ../rules/doubts { Doubt }
+import ../rules/filing { MomentQuestion }
 import ../rules/run { Run }
 import ../rules/spans { Span }
 import ../rules/wording { clock, missed_times, reading }
-import ../state/pad { Held }
+import ../state/pad
 import ../state/preferences
 import ./controls { bounce_time }
 
@@ -21,13 +22,13 @@ action wait_out_bounce() {
   await sleep(bounce_time)
 }
 
-pub view WhichMoment(run: Run, held: Held) {
-  on_keypad = clock(run.plan.seconds_at(held.on_keypad))
-  latest = clock(run.plan.seconds_at(held.latest))
-  skipped = missed_times(run.plan, Span { from: held.on_keypad - 1, to: held.latest })
+pub view WhichMoment(run: Run, asked: MomentQuestion) {
+  on_keypad = clock(run.plan.seconds_at(asked.on_keypad))
+  latest = clock(run.plan.seconds_at(asked.latest))
+  skipped = missed_times(run.plan, Span { from: asked.on_keypad - 1, to: asked.latest })
 
   <div class="question">
-    <strong>"When did you read {reading(held.sighting)}?"</strong>
+    <strong>"When did you read {reading(asked.sighting)}?"</strong>
     <p>
       "The keypad is on {on_keypad}, but {latest} had been called when you began. "
       "Choosing {latest} leaves {skipped} as missed."
@@ -35,7 +36,7 @@ pub view WhichMoment(run: Run, held: Held) {
     <button
       on.click={
         wait_out_bounce()
-        pad.file_on_keypad(held)
+        pad.answer(asked, asked.on_keypad)
       }
     >
       "It was {on_keypad}"
@@ -43,7 +44,7 @@ pub view WhichMoment(run: Run, held: Held) {
     <button
       on.click={
         wait_out_bounce()
-        pad.file_at_latest(held)
+        pad.answer(asked, asked.latest)
       }
     >
       "It was {latest}"

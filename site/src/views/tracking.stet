@@ -15,9 +15,9 @@ pub view Tracking(flight: Flight) {
     <div class="console">
       <Countdown run={flight.run}/>
       <div class="message" role="status">
-        if pad.held is some(held) {
-          <WhichMoment run={flight.run} held={held}/>
-        } else if pad.question is some(doubt) {
+        if pad.moment_question is some(asked) {
+          <WhichMoment run={flight.run} asked={asked}/>
+        } else if pad.doubt_question is some(doubt) {
           <Question run={flight.run} doubt={doubt}/>
         } else {
           <Prompt flight={flight}/>
