@@ -56,8 +56,7 @@ fn go_home() {
 }
 
 view Page() {
-  // allow(a11y): It only overhears the buttons inside it, which a keyboard clicks too.
-  <main class="dark" on.keydown={keypad.hear(event)} on.click={keypad.hear_other_press()}>
+  <main class="dark" on.keydown={keypad.hear(event)}>
     if flights.open is some(flight) {
       <RunScreen key={flight.id} flight={flight} on.close={go_home()}/>
     } else if @progress is some(progress) {

@@ -214,6 +214,13 @@ test "on the keypad, a press of anything else in between ends the wait" {
   expect schedule(tab) == ["0:30 missed", "1:00 missed", "1:30 next"]
 }
 
+test "leaving the keypad and coming back ends the wait too" {
+  tab = released()
+  wait(90s)
+  go_through(tab, ["Missed", "Finish", "Keypad", "Missed", "Briefing", "Keypad", "Missed"])
+  expect schedule(tab) == ["0:30 missed", "1:00 missed", "1:30 missed"]
+}
+
 test "a touch between the keys doesn't make a bounce count" {
   tab = released()
   wait(60s)

@@ -1,8 +1,5 @@
 // Ways to choose and to set a number without a keyboard, for gloved hands.
 
-// A second press that comes within this time is taken for a glove's bounce.
-pub const bounce_time = 600ms
-
 pub view Choice<T: Equal + Owned + Copy>(
   label: Str,
   options: [T],

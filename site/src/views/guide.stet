@@ -5,7 +5,8 @@ import ../rules/run { Reference }
 import ../rules/setup { Balloon, Setup, intervals }
 import ../rules/wording { degrees, north_name }
 import ../state/preferences
-import ./controls { Choice, Nudge, Stepper, bounce_time }
+import ./bounce { bounce_guard }
+import ./controls { Choice, Nudge, Stepper }
 import ./sketches
 
 pub table Step | label: Str | title: Str {
@@ -42,14 +43,10 @@ pub view Guide(edit progress: Progress, on.leave, on.release) {
   live step = @progress.step
 
   // The next step's buttons appear under her finger, where a second tap would skip that step.
-  action press(steps: Int) {
-    skip if running
-
-    go(steps)
-    await sleep(bounce_time)
-  }
+  live guard = bounce_guard()
 
   fn go(steps: Int) {
+    if not @guard.admits() { return }
     if @step is :let_go and steps > 0 { return on.release() }
     @progress.step = Step.all.get(Int(@step) + steps) else return on.leave()
     Window.focus("step-title")
@@ -76,8 +73,8 @@ pub view Guide(edit progress: Progress, on.leave, on.release) {
         :let_go => <LetGo setup={edit @progress.setup}/>
       }
       <footer>
-        <button on.click={press(-1)}>"Back"</button>
-        <button class="primary" on.click={press(1)}>
+        <button on.click={go(-1)}>"Back"</button>
+        <button class="primary" on.click={go(1)}>
           match @step {
             :level => "It's level"
             :north => "North reads {degrees(@progress.setup.circle_at_north)}°"

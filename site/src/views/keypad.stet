@@ -1,11 +1,12 @@
 // The two angles, and keys that are big enough for gloves.
+import browser
 import icons { Icon }
 import page
 import widgets/shortcuts { Command }
 import ../rules/draft { Digit, Field, Key }
 import ../rules/wording { degrees }
 import ../state/pad
-import ./controls { bounce_time }
+import ./bounce { bounce_guard }
 
 pub const digits: List<Digit> = [7, 8, 9, 4, 5, 6, 1, 2, 3, 0]
 
@@ -17,27 +18,28 @@ const commands = digits.map(n => Command { id: Key.digit(n), label: "{n}", keys:
 
 var listener = shortcuts.Listener()
 
-// A second press of either of these would act on the next angle or moment.
-type Guarded = enter | missed
+// A second press of the big key would act on the next angle, and one of Missed on the next moment.
+live enter_guard = bounce_guard()
+live missed_guard = bounce_guard()
 
-// The latest press that counted, if it was of one of those.
-var last_counted: (Guarded, MonotonicTime)? = none
+fn press_enter() {
+  @missed_guard.drop()
+  if @enter_guard.admits() { pad.enter() }
+}
+
+fn press_missed() {
+  @enter_guard.drop()
+  if @missed_guard.admits() { pad.mark_missed() }
+}
 
 // After a press of anything else, the next can't be a bounce.
-pub fn hear_other_press() { @last_counted = none }
-
-fn press_guarded(key: Guarded) {
-  now = Clock.monotonic()
-  if @last_counted is some((last, at)) and last == key and now - at < bounce_time { return }
-  @last_counted = (key, now)
-  match key {
-    :enter => pad.enter()
-    :missed => pad.mark_missed()
-  }
+fn drop_guards() {
+  @enter_guard.drop()
+  @missed_guard.drop()
 }
 
 fn press(key: Key) {
-  hear_other_press()
+  drop_guards()
   pad.press(key)
 }
 
@@ -50,12 +52,20 @@ pub fn hear(event: KeyEvent) {
 }
 
 pub view Keypad(time: Str) {
+  // A press anywhere else on the page drops the guards too, and so does the one that brought the
+  // keypad back. A touch between the keys doesn't.
+  task hear_other_presses {
+    drop_guards()
+    document.query_selector("main")?.on_click(click => {
+      if click.target?.as<Element>()?.closest(".keys") is none { drop_guards() }
+    })
+  }
+
   <fieldset disabled={not pad.is_ready} aria-label="Angles at {time}">
     <div class="fields">
       for field in Field.all { <Readout field={field} time={time}/> }
     </div>
-    // The page takes any click that reaches it for a press of something else.
-    <div class="keys" on.click={event.stop_propagation()}>
+    <div class="keys">
       for digit in digits {
         <button class.zero={digit == 0} on.click={press(:digit(digit))}>{digit}</button>
       }
@@ -63,8 +73,8 @@ pub view Keypad(time: Str) {
       <button class="erase" aria-label="Erase" on.click={press(:erase)}>
         <Icon name={icons.delete}/>
       </button>
-      <button class="missed" on.click={press_guarded(:missed)}>"Missed"</button>
-      <button id="enter-key" class="enter primary" on.click={press_guarded(:enter)}>
+      <button class="missed" on.click={press_missed()}>"Missed"</button>
+      <button id="enter-key" class="enter primary" on.click={press_enter()}>
         if pad.typing.field is :bearing { "Next" } else { "Save" }
       </button>
     </div>

@@ -3,3 +3,6 @@ strong, p { grid-column: span 2 }
 strong { font: 600 1.2rem/1.2 var(--font-heading); color: var(--doubt) }
 p { font-size: 0.9rem; line-height: 1.2 }
 button { border: 1px solid var(--muted-foreground); background: var(--night) }
+
+/* It's dimmed while its guard is up. */
+button[aria-busy="true"] { opacity: 0.6 }

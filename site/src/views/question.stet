@@ -7,19 +7,15 @@ import ../rules/spans { Span }
 import ../rules/wording { clock, missed_times, reading }
 import ../state/pad
 import ../state/preferences
-import ./controls { bounce_time }
+import ./bounce { bounce_guard }
 
-// The next question appears under her finger, where a glove's second tap would answer it unread.
-fn keep(doubt: Doubt) {
-  pad.keep(doubt)
-  await sleep(bounce_time)
-}
+// A doubt about the angles whose moment she has just chosen appears under her finger, where a
+// second tap would answer it unread. This guard has to outlast the question that raises it.
+live after_moment = bounce_guard()
 
-// So does a doubt about the angles whose moment she has just chosen.
-action wait_out_bounce() {
-  restart if running
-
-  await sleep(bounce_time)
+fn choose_moment(asked: MomentQuestion, chosen: Int) {
+  @after_moment.raise()
+  pad.answer(asked, chosen)
 }
 
 pub view WhichMoment(run: Run, asked: MomentQuestion) {
@@ -33,26 +29,15 @@ pub view WhichMoment(run: Run, asked: MomentQuestion) {
       "The keypad is on {on_keypad}, but {latest} had been called when you began. "
       "Choosing {latest} leaves {skipped} as missed."
     </p>
-    <button
-      on.click={
-        wait_out_bounce()
-        pad.answer(asked, asked.on_keypad)
-      }
-    >
-      "It was {on_keypad}"
-    </button>
-    <button
-      on.click={
-        wait_out_bounce()
-        pad.answer(asked, asked.latest)
-      }
-    >
-      "It was {latest}"
-    </button>
+    <button on.click={choose_moment(asked, asked.on_keypad)}>"It was {on_keypad}"</button>
+    <button on.click={choose_moment(asked, asked.latest)}>"It was {latest}"</button>
   </div>
 }
 
 pub view Question(run: Run, doubt: Doubt) {
+  // Keeping one doubt brings up the next. "Retype it" vouches for nothing, so it needn't wait.
+  live after_keep = bounce_guard()
+
   sighting = run.sighting(doubt.number()) else return
   wind = preferences.units.wind(doubt.layer.wind())
   noun = if doubt.layer.span.is_averaged() { "averaged wind" } else { "wind" }
@@ -70,10 +55,13 @@ pub view Question(run: Run, doubt: Doubt) {
         " The slip may be at {clock(run.plan.seconds_at(number))}, which has {reading(first)}."
       }
     </p>
-    <button on.click={if not wait_out_bounce.running { pad.pick(doubt.number()) }}>
+    <button on.click={if not @after_moment.is_up { pad.pick(doubt.number()) }}>
       "Retype it"
     </button>
-    <button on.click={if not wait_out_bounce.running { await keep(doubt) }}>
+    <button
+      aria-busy={@after_keep.is_up}
+      on.click={if not @after_moment.is_up and @after_keep.admits() { pad.keep(doubt) }}
+    >
       "Yes, keep it"
     </button>
   </div>
