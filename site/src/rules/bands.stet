@@ -4,32 +4,31 @@ import ./angles { Bearing }
 import ./choices { Choices }
 import ./doubts { doubts_of, is_rough_over }
 import ./heights { Air, Height, a_stack_is_in_order, climb_in_a_second, climb_to, is_stacked }
+import ./labels { Label, gap_label, layer_labels, merged, share_a_sighting }
 import ./run { North, Plan, Run }
 import ./slabs { Slab, air_of, slabs_of }
 import ./spans { Span, spans_of }
 import ./vector { Vector }
 import ./winds { Wind, from_north, layer_wind_on_circle, layers_of }
-import ./wording {
-  Units, doubt_label, gap_note, layer_notes, neighbor_label, rough_label, share_a_sighting,
-}
+import ./wording { Units }
 
 // A peak is more than this many meters a second faster than its band.
 const peak_margin = 2.0
 
-pub data Peak { air: Air, wind: Wind, is_rough: Bool }
-pub data Band { air: Air, wind: Wind, notes: List<Text>, peak: Peak? = none }
+// The only label that a peak can have is "Rough", since its band has its layer's others.
+pub data Peak { air: Air, wind: Wind, labels: List<Label> } where labels == [] or labels == [:rough]
 
-pub fn Band.is_averaged(self) -> Bool { @notes.any(note => note.starts_with("Averaged: ")) }
+pub data Band { air: Air, wind: Wind, labels: List<Label>, peak: Peak? = none }
+
+pub fn Band.is_averaged(self) -> Bool { @labels.any(label => label is :averaged(..)) }
 
 // Its fastest wind, which is its peak if it has one, under the band's labels and the peak's.
 pub fn Band.strongest(self) -> Band {
-  spec adds_rough = @peak?.is_rough == true and not @notes.has("Rough")
-  claim result.notes == if adds_rough { @notes + ["Rough"] } else { @notes }
+  spec adds_rough = @peak?.labels.has(:rough) == true and not @labels.has(:rough)
+  claim result.labels == if adds_rough { @labels + [:rough] } else { @labels }
 
   peak = @peak else return self
-  var notes = @notes
-  if peak.is_rough and not notes.has(rough_label) { notes.push(rough_label) }
-  Band { air: peak.air, wind: peak.wind, notes }
+  Band { air: peak.air, wind: peak.wind, labels: merged(@labels, peak.labels) }
 }
 
 // From the ground up.
@@ -46,7 +45,7 @@ pub fn bands_of(run: Run, choices: Choices, units: Units) -> List<Band> {
   claim every band in result {
     every span in spans_of(run) {
       if air_of(run, span, choices.field()).overlap(band.air) > 0 {
-        passes_on(layer_notes(run, doubts_of(run), span), band.notes)
+        passes_on(layer_labels(run, doubts_of(run), span), band.labels)
       }
     }
   }
@@ -74,7 +73,7 @@ pub spec fn is_layer(band: Band, run: Run, at: Int, field: Height, ceiling: Heig
     and (if layer_wind_on_circle(run, span) returns on_circle {
       identical(band.wind, Wind { ..on_circle, toward: from_north(run, on_circle.toward) })
     })
-    and band.notes == layer_notes(run, doubts_of(run), span)
+    and band.labels == layer_labels(run, doubts_of(run), span)
     and band.peak is none
 }
 
@@ -92,15 +91,15 @@ pub proof fn a_layers_row_has_its_wind(
 }
 
 // A band has each of a layer's labels, but for the two that it may leave out.
-spec fn passes_on(of_layer: [Text], of_band: [Text]) -> Bool {
-  every note in of_layer {
-    of_band.has(note) or note == "Rough" or (note == "Next to a doubt" and of_band.has("In doubt"))
+spec fn passes_on(of_layer: [Label], of_band: [Label]) -> Bool {
+  every label in of_layer {
+    of_band.has(label) or label == :rough or (label == :next_to_doubt and of_band.has(:in_doubt))
   }
 }
 
 spec fn has_labels_of(band: Band, slabs: [Slab]) -> Bool {
   every slab in slabs {
-    if slab.air.overlap(band.air) > 0 { passes_on(slab.notes, band.notes) }
+    if slab.air.overlap(band.air) > 0 { passes_on(slab.labels, band.labels) }
   }
 }
 
@@ -136,7 +135,7 @@ fn each_layer(slabs: [Slab], ceiling: Height?) -> List<Band> {
   for slab in slabs {
     air = slab.air.below(ceiling)
     if air.top <= air.bottom { break }
-    bands.push(Band { air, wind: slab.wind, notes: slab.notes })
+    bands.push(Band { air, wind: slab.wind, labels: slab.labels })
   }
 
   bands
@@ -145,7 +144,7 @@ fn each_layer(slabs: [Slab], ceiling: Height?) -> List<Band> {
 spec fn is_slab(band: Band, slab: Slab, ceiling: Height?) -> Bool {
   band.air == slab.air.below(ceiling)
     and identical(band.wind, slab.wind)
-    and band.notes == slab.notes
+    and band.labels == slab.labels
     and band.peak is none
 }
 
@@ -153,17 +152,17 @@ fn band_through(air: Air, slabs: [Slab], ceiling: Height?, plan: Plan) -> Band {
   claim result.air == air and has_labels_of(result, slabs)
 
   // It has no label from a layer that it doesn't overlap, and none twice.
-  claim every note in result.notes {
-    any slab in slabs { slab.air.overlap(air) > 0 and slab.notes.has(note) }
+  claim every label in result.labels {
+    any slab in slabs { slab.air.overlap(air) > 0 and slab.labels.has(label) }
   }
 
-  claim has_no_repeat(result.notes)
+  claim has_no_repeat(result.labels)
 
   overlapped = slabs.filter(slab => slab.air.overlap(air) > 0)
-  var notes = shared_notes(overlapped)
-  if is_rough_band(air, overlapped, plan) { notes.push(rough_label) }
+  var labels = shared_labels(overlapped)
+  if is_rough_band(air, overlapped, plan) { labels.push(:rough) }
   wind = wind_of(mean_velocity(air, overlapped))
-  Band { air, wind, notes, peak: peak_in(air, wind.speed, overlapped, ceiling, plan) }
+  Band { air, wind, labels, peak: peak_in(air, wind.speed, overlapped, ceiling, plan) }
 }
 
 // A layer also has to beat its band by more than a misreading could explain. That's over the
@@ -176,8 +175,11 @@ fn peak_in(air: Air, band_speed: F64, overlapped: [Slab], ceiling: Height?, plan
   })
 
   fastest = try jets.max_by(slab => slab.wind.speed)
-  is_rough = fastest.notes.has(rough_label)
-  Peak { air: fastest.air.below(ceiling), wind: fastest.wind, is_rough }
+  Peak {
+    air: fastest.air.below(ceiling),
+    wind: fastest.wind,
+    labels: if fastest.labels.has(:rough) { [:rough] } else { [] },
+  }
 }
 
 fn seconds_through(air: Air, plan: Plan) -> F64 {
@@ -195,42 +197,42 @@ fn mean_velocity(air: Air, overlapped: [Slab]) -> Vector {
 }
 
 // The labels that a band takes from its layers, which are all but "Rough".
-fn shared_notes(overlapped: [Slab]) -> List<Text> {
-  claim every slab in overlapped { passes_on(slab.notes, result) }
-  claim every note in result {
-    note != "Rough" and any slab in overlapped { slab.notes.has(note) }
+fn shared_labels(overlapped: [Slab]) -> List<Label> {
+  claim every slab in overlapped { passes_on(slab.labels, result) }
+  claim every label in result {
+    label != :rough and any slab in overlapped { slab.labels.has(label) }
   }
 
-  claim has_no_repeat(result) and not (result.has("In doubt") and result.has("Next to a doubt"))
+  claim has_no_repeat(result) and not (result.has(:in_doubt) and result.has(:next_to_doubt))
 
-  given = overlapped.flat_map(slab => slab.notes)
-  is_in_doubt = given.has(doubt_label(is_checked: false))
-  var notes = List<Text>()
-  for at, note in given {
-    invariant every kept in notes {
-      given.has(kept) and kept != "Rough" and not (kept == "Next to a doubt" and is_in_doubt)
+  given = overlapped.flat_map(slab => slab.labels)
+  is_in_doubt = given.has(:in_doubt)
+  var labels = List<Label>()
+  for at, label in given {
+    invariant every kept in labels {
+      given.has(kept) and kept != :rough and not (kept == :next_to_doubt and is_in_doubt)
     }
 
     invariant every passed in given[..at] {
-      notes.has(passed) or passed == "Rough" or (passed == "Next to a doubt" and is_in_doubt)
+      labels.has(passed) or passed == :rough or (passed == :next_to_doubt and is_in_doubt)
     }
 
-    is_left_out = note == rough_label or (note == neighbor_label and is_in_doubt)
-    if not is_left_out and not notes.has(note) { notes.push(note) }
+    is_left_out = label == :rough or (label == :next_to_doubt and is_in_doubt)
+    if not is_left_out and not labels.has(label) { labels.push(label) }
   }
 
-  notes
+  labels
 }
 
-spec fn has_no_repeat(notes: [Text]) -> Bool {
-  every later in 0..notes.size {
-    every earlier in 0..later { notes[earlier] != notes[later] }
+spec fn has_no_repeat(labels: [Label]) -> Bool {
+  every later in 0..labels.size {
+    every earlier in 0..later { labels[earlier] != labels[later] }
   }
 }
 
 // A band that takes longer to climb through than its layers spreads the same misreading thinner.
 fn is_rough_band(air: Air, overlapped: [Slab], plan: Plan) -> Bool {
-  if not overlapped.any(slab => slab.notes.has(rough_label)) { return false }
+  if not overlapped.any(slab => slab.labels.has(:rough)) { return false }
   meters = overlapped[0].shift_at(air.bottom) + overlapped[overlapped.size - 1].shift_at(air.top)
   is_rough_over(meters, seconds_through(air, plan))
 }
@@ -255,15 +257,15 @@ pub proof fn no_band_hides_a_gap(run: Run, choices: Choices, units: Units, at: I
   spec band = bands_of(run, choices, units)[at]
 
   require spans_of(run).has(span), air_of(run, span, choices.field()).overlap(band.air) > 0
-  require doubts_of(run) returns _, layer_notes(run, doubts_of(run), span) returns _
-  require gap_note(run.plan, span) returns _
+  require doubts_of(run) returns _, layer_labels(run, doubts_of(run), span) returns _
+  require gap_label(run.plan, span) returns _
 
   claim every number in (span.from + 1)..=span.to {
     if run.sighting(number) is none { band.is_averaged() }
   }
 
-  prove passes_on(layer_notes(run, doubts_of(run), span), band.notes)
-  if gap_note(run.plan, span) is some(note) { prove band.notes.has(note) }
+  prove passes_on(layer_labels(run, doubts_of(run), span), band.labels)
+  if gap_label(run.plan, span) is some(label) { prove band.labels.has(label) }
 }
 
 // Nor one that rests on a sighting that's still in doubt.
@@ -273,21 +275,21 @@ pub proof fn no_band_hides_a_doubt(run: Run, choices: Choices, units: Units, at:
   spec band = bands_of(run, choices, units)[at]
 
   require spans_of(run).has(span), air_of(run, span, choices.field()).overlap(band.air) > 0
-  require doubts_of(run) returns _, layer_notes(run, doubts_of(run), span) returns _
+  require doubts_of(run) returns _, layer_labels(run, doubts_of(run), span) returns _
 
   claim every doubt in doubts_of(run) {
-    if not doubt.is_checked() and doubt.layer.span == span { band.notes.has("In doubt") }
+    if not doubt.is_checked() and doubt.layer.span == span { band.labels.has(:in_doubt) }
   }
 
   claim every doubt in doubts_of(run) {
     if not doubt.is_checked() and share_a_sighting(span, doubt.layer.span) {
-      band.notes.has("In doubt") or band.notes.has("Next to a doubt")
+      band.labels.has(:in_doubt) or band.labels.has(:next_to_doubt)
     }
   }
 
-  notes = layer_notes(run, doubts_of(run), span)
-  prove passes_on(notes, band.notes)
-  wording.a_doubt_labels_each_wind_that_shares_a_sighting(run, span, notes)
+  of_layer = layer_labels(run, doubts_of(run), span)
+  prove passes_on(of_layer, band.labels)
+  labels.a_doubt_labels_each_wind_that_shares_a_sighting(run, span, of_layer)
 }
 
 // Correcting north turns every band and peak by the same angle, and changes nothing else in them.
@@ -338,12 +340,12 @@ proof fn one_band_only_turns(run: Run, north: North, band: Band) {
 
 spec fn is_turned_band(before: Band, after: Band, turn: Int) -> Bool {
   after.air == before.air
-    and after.notes == before.notes
+    and after.labels == before.labels
     and is_turned_wind(before.wind, after.wind, turn)
     and if before.peak is some(peak) {
       after.peak is some(other)
         and other.air == peak.air
-        and other.is_rough == peak.is_rough
+        and other.labels == peak.labels
         and is_turned_wind(peak.wind, other.wind, turn)
     } else {
       after.peak is none

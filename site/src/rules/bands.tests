@@ -1,14 +1,14 @@
 import ./doubts { doubts_of }
+import ./labels { listed, with_labels }
 import ./run { North }
 import ./sample_runs {
   chosen, far_and_low, first_slip, release, run_with, seen, veering_wind, with_jet,
 }
-import ./wording { with_notes }
 
 fn described(run: Run, choices: Choices, units: Units = :aviation) -> List<Text> {
   bands_of(run, choices, units).map(band => {
     peak = band.peak.map(it => ", peak {units.wind(it.wind)} at {units.heights(it.air)}") else ""
-    with_notes("{units.heights(band.air)} {units.wind(band.wind)}{peak}", band.notes)
+    with_labels("{units.heights(band.air)} {units.wind(band.wind)}{peak}", band.labels)
   })
 }
 
@@ -52,7 +52,7 @@ test "there are no bands if nothing was seen" {
 test "a gap labels the bands that overlap it, and not one that only touches it" {
   var run = veering_wind()
   expect run.record(6, none, release + 1h)
-  expect bands_of(run, chosen(rows: :medium), :aviation).map(band => band.notes.join("; "))
+  expect bands_of(run, chosen(rows: :medium), :aviation).map(band => listed(band.labels))
     == ["", "Averaged: 3:00 missed", "Averaged: 3:00 missed", ""]
 
   metric = described(run, chosen(rows: :medium), :scientific)
@@ -79,7 +79,7 @@ test "a band that's in doubt isn't also next to one, and keeping the sighting le
   ]
 
   expect run.record(2, doubts_of(run)[0].kept(), release + 1h)
-  expect bands_of(run, chosen(rows: :medium), :aviation).map(band => band.notes.join("; "))
+  expect bands_of(run, chosen(rows: :medium), :aviation).map(band => listed(band.labels))
     == ["Unusual, but checked", "", ""]
 }
 

@@ -6,11 +6,12 @@ import ./briefing { Finding, briefing_of }
 import ./choices { Choices, Thickness }
 import ./doubts { doubts_of }
 import ./heights { Air, one_foot, one_meter }
+import ./labels { layer_labels }
 import ./run { ClimbRate, North, Plan, Run, Sighting }
 import ./sample_runs { chosen, release, run_with, seen, usual_plan }
 import ./vector { Vector }
 import ./winds { Layer, Wind, layers_of, position_on_circle }
-import ./wording { Units, layer_notes }
+import ./wording { Units }
 
 type Nudge = Int where -20 <= it <= 20
 type Low = Int where 40 <= it <= 500
@@ -137,7 +138,9 @@ fn misreading_at(run: Run, height: Int) -> F64 {
   misreading_of(run, from) + (misreading_of(run, to) - misreading_of(run, from)) * share
 }
 
-fn labels_of(run: Run, layer: Layer) -> List<Text> { layer_notes(run, doubts_of(run), layer.span) }
+fn labels_of(run: Run, layer: Layer) -> List<Text> {
+  layer_labels(run, doubts_of(run), layer.span).map(label => label.text())
+}
 
 // How much faster than it's reported a layer may be.
 fn leeway_of(run: Run, layer: Layer) -> F64 {
@@ -200,7 +203,7 @@ test "each row has the labels that she'd give it, once each" (morning: Morning) 
       _ = labels.swap_remove("Rough")
     }
 
-    expect band.notes.size == labels.size and band.notes.all(note => labels.has(note))
+    expect band.labels.size == labels.size and band.labels.all(it => labels.has(it.text()))
   }
 }
 
@@ -282,7 +285,7 @@ test "a peak says “Rough” just if its layer does, and the word is explained 
     heights = units.heights(peak.air)
     expect (row.peak else "").ends_with(if is_rough { "{heights} (Rough)" } else { heights })
     if is_rough and strongest.detail == heights {
-      expect strongest.notes.count(note => note == "Rough") == 1
+      expect strongest.labels.count(it => it.text() == "Rough") == 1
     }
   }
 

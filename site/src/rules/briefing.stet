@@ -6,12 +6,13 @@ import ./bands { Band, bands_of, layers_as_bands }
 import ./choices { Choices }
 import ./doubts { rough_error }
 import ./heights { Height, in_meters }
+import ./labels { Label, merged, with_labels }
 import ./run { Run }
 import ./slabs { air_of }
 import ./spans { spans_of }
 import ./steering { narrowest_arc }
 import ./winds { Wind }
-import ./wording { Units, direction, north_name, rough_label, signed_degrees, with_notes }
+import ./wording { Units, direction, north_name, signed_degrees }
 
 // Two speeds that are within this many meters a second differ only by the arithmetic's rounding.
 const tie_margin = 1e-9
@@ -19,8 +20,8 @@ const tie_margin = 1e-9
 pub data Row { band: Band, heights: Text, from: Text, toward: Text, speed: Text, peak: Text? }
 pub Row is Fields
 
-// A finding carries the notes of the layers that it rests on.
-pub data Finding { key title: Text, figure: Text, detail: Text, notes: List<Text> }
+// A finding carries the labels of the layers that it rests on.
+pub data Finding { key title: Text, figure: Text, detail: Text, labels: List<Label> }
 
 // The rows go from the top down, as the layers lie in the sky. Pilots have to see the notices
 // before they read any height.
@@ -94,7 +95,7 @@ spec fn states_its_band(row: Row, units: Units) -> Bool {
   wind = row.band.wind
   row.heights == units.heights(row.band.air)
     and row.peak == row.band.peak.map(peak => {
-      label = if peak.is_rough { " (Rough)" } else { "" }
+      label = if peak.labels.has(:rough) { " (Rough)" } else { "" }
       "Peak: {units.wind(peak.wind)} at {units.heights(peak.air)}{label}"
     })
     and if wind.is_calm() {
@@ -106,7 +107,7 @@ spec fn states_its_band(row: Row, units: Units) -> Bool {
     }
 }
 
-// A finding quotes one row or two, and has all of their notes.
+// A finding quotes one row or two, and has all of their labels.
 spec fn is_founded(finding: Finding, rows: [Row], choices: Choices, units: Units) -> Bool {
   any one in rows {
     any other in rows { rests_on(finding, one, other, choices, units) }
@@ -129,13 +130,13 @@ spec fn rests_on(finding: Finding, one: Row, other: Row, choices: Choices, units
     quotes(finding, one.band.strongest(), units)
   }
 
-  is_quoted and every note in one.band.notes + other.band.notes { finding.notes.has(note) }
+  is_quoted and every label in one.band.labels + other.band.labels { finding.labels.has(label) }
 }
 
 spec fn quotes(finding: Finding, band: Band, units: Units) -> Bool {
   finding.figure == units.wind(band.wind)
     and finding.detail == units.heights(band.air)
-    and finding.notes == band.notes
+    and finding.labels == band.labels
 }
 
 fn row_of(band: Band, units: Units) -> Row {
@@ -143,8 +144,7 @@ fn row_of(band: Band, units: Units) -> Row {
 
   (heights, wind) = (units.heights(band.air), band.wind)
   peak = band.peak.map(it => {
-    line = "Peak: {units.wind(it.wind)} at {units.heights(it.air)}"
-    if it.is_rough { "{line} ({rough_label})" } else { line }
+    with_labels("Peak: {units.wind(it.wind)} at {units.heights(it.air)}", it.labels)
   })
 
   if wind.is_calm() {
@@ -162,7 +162,7 @@ fn one_wind(title: Str, band: Band, units: Units) -> Finding {
     title,
     figure: units.wind(band.wind),
     detail: units.heights(band.air),
-    notes: band.notes,
+    labels: band.labels,
   }
 }
 
@@ -184,7 +184,7 @@ fn steering(rows: [Row]) -> Finding? {
     figure: "{spread}° of spread",
     detail: "Leftmost toward {left.toward} at {left.heights}, "
       + "rightmost toward {right.toward} at {right.heights}",
-    notes: notes_of(left.band, right.band),
+    labels: merged(left.band.labels, right.band.labels),
   }
 }
 
@@ -201,14 +201,8 @@ fn largest_shear(rows: [Row], choices: Choices, units: Units) -> Finding? {
     title: "Largest shear",
     figure: units.speed(change),
     detail: "Between the {noun} that meet at {units.length(in_meters(rows[below].band.air.top))}",
-    notes: notes_of(rows[below].band, rows[below + 1].band),
+    labels: merged(rows[below].band.labels, rows[below + 1].band.labels),
   }
-}
-
-fn notes_of(one: Band, other: Band) -> List<Text> {
-  claim every note in one.notes + other.notes { result.has(note) }
-
-  one.notes + other.notes.filter(note => not one.notes.has(note))
 }
 
 fn notices(choices: Choices, measured_top: Height, units: Units) -> List<Text> {
@@ -231,10 +225,9 @@ fn notices(choices: Choices, measured_top: Height, units: Units) -> List<Text> {
 
 // The lowest layer or a peak may be rough even if the band that it's in isn't.
 fn meaning_of_rough(rows: [Row], lowest: Band, units: Units) -> Text {
-  is_used =
-    lowest.notes.has(rough_label) or rows.any(row => row.band.strongest().notes.has(rough_label))
+  is_used = lowest.labels.has(:rough) or rows.any(row => row.band.strongest().labels.has(:rough))
   if not is_used { return "" }
-  "“{rough_label}” means that the balloon was so far and low that misreading it by 0.1° could put "
+  "“{Label.rough.text()}” means that the balloon was so far and low that misreading it by 0.1° could put "
     + "the wind out by about {units.speed(rough_error)} or more. "
 }
 
@@ -250,10 +243,10 @@ fn basis(run: Run, choices: Choices, measured_top: Height, units: Units) -> Text
 
 // For a message to the pilots.
 pub fn Briefing.as_text(self, heading: Str) -> Text {
-  findings = @findings.map(it => with_notes("{it.title}: {it.figure}. {it.detail}", it.notes))
+  findings = @findings.map(it => with_labels("{it.title}: {it.figure}. {it.detail}", it.labels))
   layers = @rows.map(row => {
     wind = if row.band.wind.is_calm() { "" } else { " from {row.from}, toward {row.toward}" }
-    line = with_notes("{row.heights}: {row.speed}{wind}", row.band.notes)
+    line = with_labels("{row.heights}: {row.speed}{wind}", row.band.labels)
     if row.peak is some(peak) { "{line}. {peak}" } else { line }
   })
 

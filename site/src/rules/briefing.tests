@@ -56,13 +56,13 @@ test "the copied text has every label" (sightings: List<Sighting?>, plan: Plan, 
   briefing = briefing_of(run, Choices(), units) else return
   parts = briefing.as_text("Winds").split_text("\n\n").list().map(part => Text(part))
   for i, finding in briefing.findings {
-    expect finding.notes.all(note => parts[1].lines()[i].contains(note))
+    expect finding.labels.all(it => parts[1].lines()[i].contains(it.text()))
   }
 
   for i, label in gap_labels(run).reversed() {
     line = parts[2].lines()[i]
     expect line.contains(label) and line.contains("Averaged") == (label != "")
-    expect briefing.rows[i].band.notes.all(note => line.contains(note))
+    expect briefing.rows[i].band.labels.all(it => line.contains(it.text()))
   }
 }
 
@@ -95,10 +95,10 @@ test "just the rows beside one in doubt say so, across gaps and checked layers" 
   }
 
   rows = briefing_of(run, Choices(), :aviation)?.rows else []
-  in_doubt = rows.map(row => row.band.notes.has("In doubt"))
+  in_doubt = rows.map(row => row.band.labels.has(:in_doubt))
   for i, row in rows {
     is_beside_one = in_doubt.get(i - 1) == true or in_doubt.get(i + 1) == true
-    expect row.band.notes.has("Next to a doubt") == (is_beside_one and not in_doubt[i])
+    expect row.band.labels.has(:next_to_doubt) == (is_beside_one and not in_doubt[i])
   }
 }
 
@@ -119,8 +119,8 @@ test "a wind is rough if misreading by 0.1° would change it much, and not other
     error = wind_on_circle(misread, span).minus(wind_on_circle(run, span)).length()
 
     // The rule goes by the slope at each reading, which is within 0.1 m/s of this at its 1.5.
-    if error > 1.6 { expect row.band.notes.has("Rough") }
-    if error < 1.4 { expect not row.band.notes.has("Rough") }
+    if error > 1.6 { expect row.band.labels.has(:rough) }
+    if error < 1.4 { expect not row.band.labels.has(:rough) }
   }
 }
 

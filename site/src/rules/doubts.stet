@@ -207,12 +207,6 @@ pub fn open_doubts_of(run: Run) -> List<Doubt> {
   doubts_of(run).filter(doubt => not doubt.is_checked())
 }
 
-// Either of a doubted layer's sightings may be the slip, and each feeds another layer's wind too.
-pub fn is_next_to_doubt(doubts: [Doubt], span: Span) -> Bool {
-  if doubts.any(it => not it.is_checked() and it.number() == span.to) { return false }
-  doubts.any(it => not it.is_checked() and it.layer.span.touches(span))
-}
-
 // The first layer has no wind below it to jump from, so a slip in its sighting shows as a jump in
 // the second. This is that sighting's number, for such a doubt.
 pub fn Doubt.other_suspect(self, run: Run) -> Int? {

@@ -2,10 +2,11 @@
 import csv
 import fields { Fields }
 import ./doubts { Doubt, doubts_of }
+import ./labels { layer_labels, listed }
 import ./logbook { Flight, practice_warning }
 import ./run { Run }
 import ./winds { Layer, layers_of, scheduled_height }
-import ./wording { Units, clock, degrees, layer_notes, north_name, signed_degrees }
+import ./wording { Units, clock, degrees, north_name, signed_degrees }
 
 pub data Line {
   time: Text,
@@ -49,7 +50,7 @@ spec fn is_line_for(
     and any layer in layers {
       layer.span.to == number
         and line.wind == units.wind(layer.wind())
-        and line.note == layer_notes(run, doubts, layer.span).join("; ")
+        and line.note == layer_labels(run, doubts, layer.span).map(it => it.text()).join("; ")
     }
 }
 
@@ -66,7 +67,7 @@ fn line_of(run: Run, number: Int, layers: [Layer], doubts: [Doubt], units: Units
     elevation: "{degrees(sighting.elevation)}°",
     distance: units.length(layer.distance),
     wind: units.wind(layer.wind()),
-    note: layer_notes(run, doubts, layer.span).join("; "),
+    note: listed(layer_labels(run, doubts, layer.span)),
   }
 }
 

@@ -1,11 +1,11 @@
 // The layers as the briefing's rows are made from them. Nothing here depends on north.
 import ./doubts { Doubt, doubts_of, misreading_shift }
 import ./heights { Air, Height, climb_to, is_stacked, one_meter }
+import ./labels { Label, layer_labels }
 import ./run { ClimbRate, North, Run }
 import ./spans { Span, spans_of }
 import ./vector { Vector }
 import ./winds { Wind, layer_wind_on_circle, layers_of, wind_on_circle }
-import ./wording { layer_notes }
 
 // `wind` is for quoting and `velocity` for averaging, and both are on the theodolite's own circle.
 // The shifts are the meters that a reading error moves the sightings at its two ends.
@@ -13,7 +13,7 @@ pub data Slab {
   air: Air,
   wind: Wind,
   velocity: Vector,
-  notes: List<Text>,
+  labels: List<Label>,
   bottom_shift: F64,
   top_shift: F64,
 }
@@ -30,7 +30,7 @@ pub fn slabs_of(run: Run, field: Height) -> List<Slab> {
     result[i].air == air_of(run, span, field)
       and identical(result[i].wind, layer_wind_on_circle(run, span))
       and identical(result[i].velocity, wind_on_circle(run, span))
-      and result[i].notes == layer_notes(run, doubts_of(run), span)
+      and result[i].labels == layer_labels(run, doubts_of(run), span)
       and identical(result[i].bottom_shift, misreading_shift(run, span.from))
       and identical(result[i].top_shift, misreading_shift(run, span.to))
   }
@@ -55,7 +55,7 @@ fn slab_of(run: Run, doubts: [Doubt], span: Span, field: Height) -> Slab {
     air: air_of(run, span, field),
     wind: layer_wind_on_circle(run, span),
     velocity: wind_on_circle(run, span),
-    notes: layer_notes(run, doubts, span),
+    labels: layer_labels(run, doubts, span),
     bottom_shift: misreading_shift(run, span.from),
     top_shift: misreading_shift(run, span.to),
   }
@@ -73,7 +73,7 @@ pub proof fn correcting_north_changes_no_slab(run: Run, north: North, field: Hei
   prove every i, span in spans_of(run) {
     identical(slabs_of(corrected, field)[i], slabs_of(run, field)[i])
   } by {
-    wording.correcting_north_changes_no_label(run, north, span)
+    labels.correcting_north_changes_no_label(run, north, span)
   }
 }
 

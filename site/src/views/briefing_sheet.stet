@@ -6,7 +6,6 @@ import widgets/toasts
 import ../rules/briefing { Finding, Row, briefing_of }
 import ../rules/logbook { Flight, practice_warning }
 import ../rules/winds { layers_of }
-import ../rules/wording { rough_label }
 import ../state/preferences
 import ./chart { hue_of_band }
 import ./drift_fan { DriftFan }
@@ -72,8 +71,8 @@ view Findings(findings: List<Finding>) {
         <dt>{finding.title}</dt>
         <dd class="figure">{finding.figure}</dd>
         <dd>{finding.detail}</dd>
-        for note in finding.notes {
-          <dd class="note" class.rough={note == rough_label}>{note}</dd>
+        for i, label in finding.labels key i {
+          <dd class="note" class.rough={label is :rough}>{label.text()}</dd>
         }
       </div>
     }
@@ -94,8 +93,8 @@ view Rows(flight: Flight, rows: List<Row>) {
       match field {
         "heights" => {
           <span class="band">{row.heights}</span>
-          for note in row.band.notes {
-            <small class="note" class.rough={note == rough_label}>" {note}"</small>
+          for i, label in row.band.labels key i {
+            <small class="note" class.rough={label is :rough}>" {label.text()}"</small>
           }
           if row.peak is some(peak) { <small class="peak">" {peak}"</small> }
         }

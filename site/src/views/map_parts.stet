@@ -1,10 +1,10 @@
 // The pieces of a drawing of the ground.
 import math { pi }
 import ../rules/bands { Band }
+import ../rules/labels { Label }
 import ../rules/map_frame { Spot, side }
 import ../rules/map_key { averaged_heights, labeled_heights, rough_heights }
-import ../rules/spoke_labels { Label }
-import ../rules/wording { doubt_label, neighbor_label, rough_label }
+import ../rules/spoke_labels
 import ../state/preferences
 
 // The rings run on past the square, to fill a box of any shape.
@@ -41,10 +41,10 @@ pub view MapKey(bands: List<Band>) {
     label="Dotted lines are averaged across a gap"
     bands={averaged_heights(bands, @units)}
   />
-  for label in [doubt_label(is_checked: false), doubt_label(is_checked: true), neighbor_label] {
-    <KeyLine class="doubt-key" label={label} bands={labeled_heights(bands, label, @units)}/>
+  for i, label in [Label.in_doubt, :checked, :next_to_doubt] key i {
+    <KeyLine class="doubt-key" label={label.text()} bands={labeled_heights(bands, label, @units)}/>
   }
-  <KeyLine class="rough-key" label={rough_label} bands={rough_heights(bands, @units)}/>
+  <KeyLine class="rough-key" label={Label.rough.text()} bands={rough_heights(bands, @units)}/>
 }
 
 view KeyLine(label: Str, bands: [Text], ...p) {
@@ -83,7 +83,7 @@ pub view LegLabel(from: Spot, to: Spot, placing: Placing, text: Str) {
   }
 }
 
-pub view SpokeLabel(label: Label) {
+pub view SpokeLabel(label: spoke_labels.Label) {
   if label.leader is some(leader) {
     <line class="leader" x1={leader.from.x} y1={leader.from.y} x2={leader.to.x} y2={leader.to.y}/>
   }

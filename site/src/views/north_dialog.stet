@@ -1,9 +1,10 @@
 // Corrects north, during a run or long after it. Each press takes effect at once.
 import ../rules/doubts { doubts_of }
+import ../rules/labels { layer_labels, with_labels }
 import ../rules/logbook { Flight }
 import ../rules/run { Reference }
 import ../rules/winds { layers_of }
-import ../rules/wording { layer_notes, north_name, signed_degrees, with_notes }
+import ../rules/wording { north_name, signed_degrees }
 import ../state/flights
 import ../state/preferences
 import ./controls { Choice, Stepper }
@@ -34,8 +35,10 @@ pub view NorthDialog(flight: Flight, on.close) {
         view name(reference) { {north_name(reference)} }
       </Choice>
       if layers_of(flight.run).first() is some(lowest) {
-        notes = layer_notes(flight.run, doubts_of(flight.run), lowest.span)
-        <p>"The lowest wind is now {with_notes(preferences.units.wind(lowest.wind()), notes)}."</p>
+        labels = layer_labels(flight.run, doubts_of(flight.run), lowest.span)
+        <p>
+          "The lowest wind is now {with_labels(preferences.units.wind(lowest.wind()), labels)}."
+        </p>
       }
       <button class="primary" style.width="100%" autofocus on.click={on.close()}>"Done"</button>
     </div>

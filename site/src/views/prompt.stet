@@ -1,10 +1,11 @@
 // A sentence or two on what the keypad is waiting for.
 import ../rules/doubts { doubts_of }
+import ../rules/labels { layer_labels }
 import ../rules/logbook { Flight }
 import ../rules/practice { careful_reading, first_reading }
 import ../rules/run { Run }
 import ../rules/winds { layers_of }
-import ../rules/wording { clock, layer_notes, reading }
+import ../rules/wording { clock, reading }
 import ../state/flights
 import ../state/pad
 import ../state/preferences
@@ -98,6 +99,6 @@ view LatestWind(run: Run) {
   <p class="latest">
     "{units.band(layer.bottom, layer.top)}: "
     <b>{units.wind(layer.wind())}</b>
-    for note in layer_notes(run, doubts_of(run), layer.span) { " · {note}" }
+    for i, label in layer_labels(run, doubts_of(run), layer.span) key i { " · {label.text()}" }
   </p>
 }

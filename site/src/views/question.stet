@@ -3,8 +3,7 @@
 import ../rules/doubts { Doubt }
 import ../rules/filing { MomentQuestion }
 import ../rules/run { Run }
-import ../rules/spans { Span }
-import ../rules/wording { clock, missed_times, reading }
+import ../rules/wording { clock, clock_range, reading }
 import ../state/pad
 import ../state/preferences
 import ./bounce { bounce_guard }
@@ -21,7 +20,7 @@ fn choose_moment(asked: MomentQuestion, chosen: Int) {
 pub view WhichMoment(run: Run, asked: MomentQuestion) {
   on_keypad = clock(run.plan.seconds_at(asked.on_keypad))
   latest = clock(run.plan.seconds_at(asked.latest))
-  skipped = missed_times(run.plan, Span { from: asked.on_keypad - 1, to: asked.latest })
+  skipped = clock_range(run.plan.seconds_at(asked.on_keypad), run.plan.seconds_at(asked.latest - 1))
 
   <div class="question">
     <strong>"When did you read {reading(asked.sighting)}?"</strong>

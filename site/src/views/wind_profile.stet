@@ -1,8 +1,8 @@
 // The layers stacked as they are in the sky, each as thick as the air that it stands for.
 import ../rules/doubts { doubts_of }
+import ../rules/labels { layer_labels }
 import ../rules/run { Run }
 import ../rules/winds { Wind, layers_of }
-import ../rules/wording { layer_notes, rough_label }
 import ../state/preferences
 import ./chart { Chart, hue_of }
 
@@ -31,8 +31,8 @@ pub view WindProfile(run: Run) {
             <WindArrow wind={layer.wind()}/>
             <div>
               <b class="wind">{preferences.units.wind(layer.wind())}</b>
-              for note in layer_notes(run, @doubts, layer.span) {
-                <small class.rough={note == rough_label}>{note}</small>
+              for i, label in layer_labels(run, @doubts, layer.span) key i {
+                <small class.rough={label is :rough}>{label.text()}</small>
               }
             </div>
             <span class="bar" style.width="{(100.0 * layer.speed / @full_speed).round()}%"></span>
