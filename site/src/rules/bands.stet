@@ -2,21 +2,17 @@
 // own circle, and north comes in only as a last, exact turn.
 import ./angles { Bearing }
 import ./choices { Choices }
-import ./doubts { doubts_of, is_rough_over }
-import ./heights { Air, Height, a_stack_is_in_order, climb_in_a_second, climb_to, is_stacked }
+import ./doubts { doubts_of }
+import ./heights { Air, Height, a_stack_is_in_order, climb_in_a_second, is_stacked }
 import ./labels { Label, gap_label, layer_labels, merged, share_a_sighting }
+import ./misreading { Misreading }
+import ./peaks { Peak, peak_in }
 import ./run { North, Plan, Run }
 import ./slabs { Slab, air_of, slabs_of }
 import ./spans { Span, spans_of }
 import ./vector { Vector }
 import ./winds { Wind, from_north, layer_wind_on_circle, layers_of }
 import ./wording { Units }
-
-// A peak is more than this many meters a second faster than its band.
-const peak_margin = 2.0
-
-// The only label that a peak can have is "Rough", since its band has its layer's others.
-pub data Peak { air: Air, wind: Wind, labels: List<Label> } where labels == [] or labels == [:rough]
 
 pub data Band { air: Air, wind: Wind, labels: List<Label>, peak: Peak? = none }
 
@@ -162,28 +158,7 @@ fn band_through(air: Air, slabs: [Slab], ceiling: Height?, plan: Plan) -> Band {
   var labels = shared_labels(overlapped)
   if is_rough_band(air, overlapped, plan) { labels.push(:rough) }
   wind = wind_of(mean_velocity(air, overlapped))
-  Band { air, wind, labels, peak: peak_in(air, wind.speed, overlapped, ceiling, plan) }
-}
-
-// A layer also has to beat its band by more than a misreading could explain. That's over the
-// margin only if it's rough.
-fn peak_in(air: Air, band_speed: F64, overlapped: [Slab], ceiling: Height?, plan: Plan) -> Peak? {
-  jets = overlapped.filter(slab => {
-    misreading = (slab.bottom_shift + slab.top_shift) / seconds_through(slab.air, plan)
-    air.has_middle_of(slab.air.below(ceiling))
-      and slab.wind.speed > band_speed + max(peak_margin, misreading)
-  })
-
-  fastest = try jets.max_by(slab => slab.wind.speed)
-  Peak {
-    air: fastest.air.below(ceiling),
-    wind: fastest.wind,
-    labels: if fastest.labels.has(:rough) { [:rough] } else { [] },
-  }
-}
-
-fn seconds_through(air: Air, plan: Plan) -> F64 {
-  F64(air.thickness()) / F64(climb_in_a_second(plan))
+  Band { air, wind, labels, peak: peak_in(air, wind.speed, overlapped, ceiling) }
 }
 
 // The climb is steady, so a layer's share of the band's time is its share of the band's air.
@@ -233,8 +208,13 @@ spec fn has_no_repeat(labels: [Label]) -> Bool {
 // A band that takes longer to climb through than its layers spreads the same misreading thinner.
 fn is_rough_band(air: Air, overlapped: [Slab], plan: Plan) -> Bool {
   if not overlapped.any(slab => slab.labels.has(:rough)) { return false }
-  meters = overlapped[0].shift_at(air.bottom) + overlapped[overlapped.size - 1].shift_at(air.top)
-  is_rough_over(meters, seconds_through(air, plan))
+  misreading = Misreading {
+    at_bottom: overlapped[0].shift_at(air.bottom),
+    at_top: overlapped[overlapped.size - 1].shift_at(air.top),
+    seconds: F64(air.thickness()) / F64(climb_in_a_second(plan)),
+  }
+
+  misreading.is_rough()
 }
 
 fn wind_of(velocity: Vector) -> Wind {

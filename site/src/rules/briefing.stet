@@ -4,9 +4,9 @@ import fields { Fields }
 import ./angles
 import ./bands { Band, bands_of, layers_as_bands }
 import ./choices { Choices }
-import ./doubts { rough_error }
 import ./heights { Height, in_meters }
 import ./labels { Label, merged, with_labels }
+import ./misreading { rough_error }
 import ./run { Run }
 import ./slabs { air_of }
 import ./spans { spans_of }
@@ -64,11 +64,6 @@ pub fn briefing_of(run: Run, choices: Choices, units: Units) -> Briefing? {
   measured_top = air_of(run, try spans_of(run).last(), choices.field()).top
   lowest = layers_as_bands(run, choices.field(), choices.ceiling)[0]
   rows = bands_of(run, choices, units).map(band => row_of(band, units))
-  fastest = try rows.max_by(row => row.band.strongest().wind.speed)
-  is_lowest = rows.all(row => is_faster(lowest.wind, row.band.strongest().wind, units))
-  strongest =
-    one_wind("Strongest", if is_lowest { lowest } else { fastest.band.strongest() }, units)
-  prove is_lowest or rests_on(strongest, fastest, fastest, choices, units)  // That's one row.
   from_rows = [steering(rows), largest_shear(rows, choices, units)].filter_map(it => it)
 
   // Stating this before the rows are reversed keeps the proof quick.
@@ -77,16 +72,10 @@ pub fn briefing_of(run: Run, choices: Choices, units: Units) -> Briefing? {
 
   Briefing {
     notices: notices(choices, measured_top, units),
-    findings: [one_wind("Lowest layer", lowest, units), strongest] + from_rows,
+    findings: [one_wind("Lowest layer", lowest, units), strongest(rows, lowest, units)] + from_rows,
     basis: meaning_of_rough(rows, lowest, units) + basis(run, choices, measured_top, units),
     rows: rows.reversed(),
   }
-}
-
-// Two winds that tie may still be rounded to different figures, and pilots go by those.
-fn is_faster(one: Wind, other: Wind, units: Units) -> Bool {
-  one.speed > other.speed
-    and (one.speed > other.speed + tie_margin or units.speed(one.speed) != units.speed(other.speed))
 }
 
 spec fn states_its_band(row: Row, units: Units) -> Bool {
@@ -164,6 +153,26 @@ fn one_wind(title: Str, band: Band, units: Units) -> Finding {
     detail: units.heights(band.air),
     labels: band.labels,
   }
+}
+
+// The fastest row or peak, unless the lowest layer is faster still.
+fn strongest(rows: [Row], lowest: Band, units: Units) -> Finding {
+  claim result.title == "Strongest"
+  claim every choices: Choices {
+    is_founded(result, rows, choices, units)
+      or (quotes(result, lowest, units)
+        and every row in rows { lowest.wind.speed > row.band.strongest().wind.speed })
+  }
+
+  rivals = rows.map(row => row.band.strongest())
+  unbeaten = rivals.filter(rival => not is_faster(lowest.wind, rival.wind, units))
+  one_wind("Strongest", unbeaten.max_by(rival => rival.wind.speed) else lowest, units)
+}
+
+// Two winds that tie may still be rounded to different figures, and pilots go by those.
+fn is_faster(one: Wind, other: Wind, units: Units) -> Bool {
+  one.speed > other.speed
+    and (one.speed > other.speed + tie_margin or units.speed(one.speed) != units.speed(other.speed))
 }
 
 fn steering(rows: [Row]) -> Finding? {

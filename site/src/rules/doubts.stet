@@ -1,6 +1,6 @@
 // Picks out the sightings that imply an unlikely wind. A doubt never changes or drops a sighting,
 // since a sharp change at dawn may be real, and is just what pilots need to hear about.
-import ./angles
+import ./misreading { misreading_of, shift_of }
 import ./run { ClimbRate, Footing, North, Plan, Run, Sighting, recorded }
 import ./spans { Span, bridges_only_gaps, spans_of }
 import ./winds { Layer, layers_of, position_on_circle, sighting_over, wind_on_circle }
@@ -10,10 +10,6 @@ const fastest_at_surface = 10.0
 const fastest_aloft = 25.0
 const usual_change = 3.0
 const change_per_meter_climbed = 0.01
-pub const rough_error = 1.5
-
-// How far off a careful reading may still be, in tenths of a degree.
-const reading_error = 1
 
 // A jump has what she'd have read if the wind below had held.
 pub type Reason = too_fast | jump(expected: Sighting)
@@ -92,7 +88,8 @@ spec fn is_unlikely(run: Run, layer: Layer, layer_below: Layer?) -> Bool {
   below = layer_below else return layer.speed > 10.0
   change = wind_on_circle(run, layer.span).minus(wind_on_circle(run, below.span)).length()
   between_middles = run.plan.height_at(layer.span.to - below.span.from) / 2.0
-  layer.speed > 25.0 or change > 3.0 + 0.01 * between_middles + blur(run, layer.span)
+  allowance = misreading_of(run, layer.span).allowance()
+  layer.speed > 25.0 or change > 3.0 + 0.01 * between_middles + allowance
 }
 
 // Each unlikely one among the lowest `count` layers has its doubt.
@@ -157,11 +154,11 @@ pub proof fn keeping_changes_no_wind(run: Run, doubt: Doubt, now: Moment, span: 
 
   claim bridges_only_gaps(answered, span)
   claim identical(wind_on_circle(answered, span), wind_on_circle(run, span))
-  claim is_rough(answered, span) == is_rough(run, span)
+  claim misreading_of(answered, span).is_rough() == misreading_of(run, span).is_rough()
 
   prove identical(answered.plan, run.plan)
-  prove identical(misreading_shift(answered, span.from), misreading_shift(run, span.from))
-  prove identical(misreading_shift(answered, span.to), misreading_shift(run, span.to))
+  prove identical(shift_of(answered, span.from), shift_of(run, span.from))
+  prove identical(shift_of(answered, span.to), shift_of(run, span.to))
 }
 
 // Correcting north clears no doubt, and reopens none. Since it can be turned back, it raises none.
@@ -248,32 +245,8 @@ fn reason_to_doubt(run: Run, layer: Layer, layer_below: Layer?) -> Reason? {
 fn is_jump(run: Run, below: Span, span: Span) -> Bool {
   change = wind_on_circle(run, span).minus(wind_on_circle(run, below)).length()
   between_middles = run.plan.height_at(span.to - below.from) / 2.0
-  change > usual_change + change_per_meter_climbed * between_middles + blur(run, span)
-}
-
-// How much of a change in the wind could come from reading errors alone, which grow quickly as the
-// balloon gets low and far. It goes by the span's bottom, so that a mistyped elevation can't excuse
-// itself.
-fn blur(run: Run, span: Span) -> F64 {
-  2.0 * misreading_shift(run, span.from) / F64(run.plan.seconds_at(span.to - span.from))
-}
-
-// Whether reading errors at a span's two ends could put its wind well out. That's no reason to
-// doubt either sighting, since reading it again wouldn't help.
-pub fn is_rough(run: Run, span: Span) -> Bool {
-  meters = misreading_shift(run, span.from) + misreading_shift(run, span.to)
-  is_rough_over(meters, F64(run.plan.seconds_at(span.to - span.from)))
-}
-
-pub fn is_rough_over(meters_misread: F64, seconds: F64) -> Bool {
-  meters_misread / seconds > rough_error
-}
-
-// The meters that a reading error in its elevation moves a sighting. The release isn't read.
-pub fn misreading_shift(run: Run, number: Int) -> F64 {
-  sighting = run.sighting(number) else return 0.0
-  sine = angles.to_radians(sighting.elevation).sin()
-  run.plan.height_at(number) * angles.to_radians(reading_error) / (sine * sine)
+  allowance = misreading_of(run, span).allowance()
+  change > usual_change + change_per_meter_climbed * between_middles + allowance
 }
 
 fn expected_sighting(run: Run, below: Span, span: Span) -> Sighting {

@@ -72,18 +72,6 @@ test "a kept sighting is asked about again only if the one that it's measured fr
   expect open_doubts_of(run).any(doubt => doubt.number() == 4) == is_asked
 }
 
-test "the allowance for misreading is twice what 0.1° moves the bottom, over the layer's time" {
-  // At 600 m, the balloon is 137.9 m farther out at 4.95° than at 5.05°.
-  run = run_with(List.filled(10, seen(0, 50)) + [none, seen(0, 450)])
-  expect blur(run, Span { from: 10, to: 12 }).is_near(2.0 * 137.9 / 60.0, 0.01)
-}
-
-test "a layer is rough above 1.5 m/s, with nothing for the release" {
-  // At 60 m, 0.1° moves the balloon by 43.9 m at 2.8°, and by 47.2 m at 2.7°.
-  expect not is_rough(run_with([seen(0, 28)]), Span { from: 0, to: 1 })
-  expect is_rough(run_with([seen(0, 27)]), Span { from: 0, to: 1 })
-}
-
 test "a corrected climb can raise a doubt, or clear one" {
   // At 120 m a minute, these give 9.9 and 10.1 m/s.
   expect doubted(run_with([seen(0, 114)]).with_climb(122)) == [1]

@@ -1,6 +1,7 @@
 // What has to be said beside a wind wherever it's shown, and which layers get which label. Rules go
 // by a label's case, and only `Label.text` has its words.
-import ./doubts { Doubt, doubts_of, is_rough }
+import ./doubts { Doubt, doubts_of }
+import ./misreading { misreading_of }
 import ./run { North, Plan, Run }
 import ./spans { Span, spans_of }
 import ./winds { layers_of }
@@ -52,12 +53,12 @@ pub fn layer_labels(run: Run, doubts: [Doubt], span: Span) -> List<Label> {
     gap_label(run.plan, span) == label
       or doubt_label(doubts, span.to) == label
       or (label == :next_to_doubt and is_next_to_doubt(doubts, span))
-      or (label == :rough and is_rough(run, span))
+      or (label == :rough and misreading_of(run, span).is_rough())
   }
 
   var labels = [gap_label(run.plan, span), doubt_label(doubts, span.to)].filter_map(it => it)
   if is_next_to_doubt(doubts, span) { labels.push(:next_to_doubt) }
-  if is_rough(run, span) { labels.push(:rough) }
+  if misreading_of(run, span).is_rough() { labels.push(:rough) }
   labels
 }
 
@@ -65,7 +66,7 @@ pub spec fn has_labels(run: Run, doubts: [Doubt], span: Span, labels: [Label]) -
   (if gap_label(run.plan, span) is some(label) { labels.has(label) })
     and (if doubt_label(doubts, span.to) is some(label) { labels.has(label) })
     and (if is_next_to_doubt(doubts, span) { labels.has(:next_to_doubt) })
-    and (if is_rough(run, span) { labels.has(:rough) })
+    and (if misreading_of(run, span).is_rough() { labels.has(:rough) })
 }
 
 pub fn gap_label(plan: Plan, span: Span) -> Label? {
@@ -150,5 +151,5 @@ pub proof fn correcting_north_changes_no_label(run: Run, north: North, span: Spa
   (before, after) = (doubts_of(run), doubts_of(corrected))
   prove doubt_label(after, span.to) == doubt_label(before, span.to)
   prove is_next_to_doubt(after, span) == is_next_to_doubt(before, span)
-  prove is_rough(corrected, span) == is_rough(run, span)
+  prove misreading_of(corrected, span).is_rough() == misreading_of(run, span).is_rough()
 }

@@ -1,8 +1,9 @@
 // The heights that a map's key lists beside each label.
 import ./bands { Band }
-import ./doubts { Doubt, is_rough }
+import ./doubts { Doubt }
 import ./heights { joined }
 import ./labels { Label, doubt_label, gap_label, is_next_to_doubt, layer_labels }
+import ./misreading { misreading_of }
 import ./run { Run }
 import ./spans { Span }
 import ./wording { Units }
@@ -40,5 +41,5 @@ pub proof fn a_key_finds_just_its_layers(band: Band, run: Run, doubts: [Doubt], 
   claim band.labels.has(:in_doubt) == (doubt_label(doubts, span.to) == :in_doubt)
   claim band.labels.has(:checked) == (doubt_label(doubts, span.to) == :checked)
   claim band.labels.has(:next_to_doubt) == is_next_to_doubt(doubts, span)
-  claim band.labels.has(:rough) == is_rough(run, span)
+  claim band.labels.has(:rough) == misreading_of(run, span).is_rough()
 }

@@ -1,26 +1,25 @@
 // The layers as the briefing's rows are made from them. Nothing here depends on north.
-import ./doubts { Doubt, doubts_of, misreading_shift }
+import ./doubts { Doubt, doubts_of }
 import ./heights { Air, Height, climb_to, is_stacked, one_meter }
 import ./labels { Label, layer_labels }
+import ./misreading { Misreading, misreading_of }
 import ./run { ClimbRate, North, Run }
 import ./spans { Span, spans_of }
 import ./vector { Vector }
 import ./winds { Wind, layer_wind_on_circle, layers_of, wind_on_circle }
 
 // `wind` is for quoting and `velocity` for averaging, and both are on the theodolite's own circle.
-// The shifts are the meters that a reading error moves the sightings at its two ends.
 pub data Slab {
   air: Air,
   wind: Wind,
   velocity: Vector,
   labels: List<Label>,
-  bottom_shift: F64,
-  top_shift: F64,
+  misreading: Misreading,
 }
 
+// The meters that a reading error moves the balloon at this height.
 pub fn Slab.shift_at(self, height: Height) -> F64 {
-  share = F64(height - @air.bottom) / F64(@air.thickness())
-  @bottom_shift * (1.0 - share) + @top_shift * share
+  @misreading.part_way(F64(height - @air.bottom) / F64(@air.thickness()))
 }
 
 // From the ground up, with the launch point at the height `field`.
@@ -31,8 +30,7 @@ pub fn slabs_of(run: Run, field: Height) -> List<Slab> {
       and identical(result[i].wind, layer_wind_on_circle(run, span))
       and identical(result[i].velocity, wind_on_circle(run, span))
       and result[i].labels == layer_labels(run, doubts_of(run), span)
-      and identical(result[i].bottom_shift, misreading_shift(run, span.from))
-      and identical(result[i].top_shift, misreading_shift(run, span.to))
+      and identical(result[i].misreading, misreading_of(run, span))
   }
 
   claim is_stacked(result.map(slab => slab.air), field)
@@ -56,8 +54,7 @@ fn slab_of(run: Run, doubts: [Doubt], span: Span, field: Height) -> Slab {
     wind: layer_wind_on_circle(run, span),
     velocity: wind_on_circle(run, span),
     labels: layer_labels(run, doubts, span),
-    bottom_shift: misreading_shift(run, span.from),
-    top_shift: misreading_shift(run, span.to),
+    misreading: misreading_of(run, span),
   }
 }
 
