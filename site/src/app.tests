@@ -54,7 +54,7 @@ test "the longest run has every layer in its briefing, and that fits a phone" {
   tab.resize(375, 740)
   expect winds(tab) == List.filled(88, "270° at 6 kt")
   tab.click("See the briefing")
-  expect tab.count(css("tbody tr")) == 88 and tab.texts(css(".band"))[0] == "52,559–53,150 ft"
+  expect tab.count(css("tbody tr")) == 88 and tab.texts(css(".heights"))[0] == "52,559–53,150 ft"
   expect tab.bounding_boxes(css("th")).all(heading => heading.x + heading.width <= 355.0)
   expect not tab.overflows_horizontally(css("html"))
 }

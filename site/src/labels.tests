@@ -140,7 +140,7 @@ test "keeping a sighting leaves its layer rough" {
   expect profile(tab) == "270° at 57.3 m/s, Unusual, but checked, Rough"
 }
 
-test "eighty rough layers take one band of a map's key, and crowd out no other label" {
+test "eighty rough layers take one range in a map's key, and crowd out no other label" {
   set_time_limit(120s)
   var sightings = List.filled(90, seen(900, 120))
   sightings[88] = seen(1000, 120)

@@ -1,12 +1,16 @@
+import ./choices { Choices }
 import ./doubts { doubts_of }
+import ./heights { one_meter }
 import ./labels { listed, with_labels }
-import ./run { North }
+import ./rows { rows_of }
+import ./run { North, Run }
 import ./sample_runs {
   chosen, far_and_low, first_slip, release, run_with, seen, veering_wind, with_jet,
 }
+import ./wording { Units }
 
 fn described(run: Run, choices: Choices, units: Units = :aviation) -> List<Text> {
-  bands_of(run, choices, units).map(band => {
+  rows_of(run, choices, units).map(band => {
     peak = band.peak.map(it => ", peak {units.wind(it.wind)} at {units.heights(it.air)}") else ""
     with_labels("{units.heights(band.air)} {units.wind(band.wind)}{peak}", band.labels)
   })
@@ -52,7 +56,7 @@ test "there are no bands if nothing was seen" {
 test "a gap labels the bands that overlap it, and not one that only touches it" {
   var run = veering_wind()
   expect run.record(6, none, release + 1h)
-  expect bands_of(run, chosen(rows: :medium), :aviation).map(band => listed(band.labels))
+  expect rows_of(run, chosen(rows: :medium), :aviation).map(band => listed(band.labels))
     == ["", "Averaged: 3:00 missed", "Averaged: 3:00 missed", ""]
 
   metric = described(run, chosen(rows: :medium), :scientific)
@@ -79,7 +83,7 @@ test "a band that's in doubt isn't also next to one, and keeping the sighting le
   ]
 
   expect run.record(2, doubts_of(run)[0].kept(), release + 1h)
-  expect bands_of(run, chosen(rows: :medium), :aviation).map(band => listed(band.labels))
+  expect rows_of(run, chosen(rows: :medium), :aviation).map(band => listed(band.labels))
     == ["Unusual, but checked", "", ""]
 }
 
@@ -105,8 +109,8 @@ test "a jet is its band's peak" {
 test "a layer whose middle is on an edge is the peak of the band below" {
   // The jet is at 180–240 m above the field, so from a field at 90 m its middle is at 300 m.
   meters = each(90, 91)
-  choices = chosen(rows: :thick).with_setting(:field_elevation(meters * heights.one_meter))
-  with_peak = bands_of(with_jet(), choices, :metric).filter(band => band.peak is not none)
+  choices = chosen(rows: :thick).with_setting(:field_elevation(meters * one_meter))
+  with_peak = rows_of(with_jet(), choices, :metric).filter(band => band.peak is not none)
   expect with_peak.map(band => Units.metric.heights(band.air))
     == [if meters == 90 { "90–300 m" } else { "300–691 m" }]
 }

@@ -1,12 +1,12 @@
 // Compares the briefing's rows with what she'd work out on paper, from the ground track. This
-// shares no code with the bands, and counts its heights in its own way: a meter is 600,000.
+// shares no code with the rows, and counts its heights in its own way: a meter is 600,000.
 import ./angles { Bearing }
-import ./bands { Band, bands_of }
 import ./briefing { Finding, briefing_of }
 import ./choices { Choices, Thickness }
 import ./doubts { doubts_of }
 import ./heights { Air, one_foot, one_meter }
 import ./labels { layer_labels }
+import ./rows { Row, rows_of }
 import ./run { ClimbRate, North, Plan, Run, Sighting }
 import ./sample_runs { chosen, release, run_with, seen, usual_plan }
 import ./vector { Vector }
@@ -157,30 +157,30 @@ fn rounding_of(length: F64) -> F64 { length * 0.0009 + 1e-6 }
 
 test "the rows have the edges and the winds that she'd work out" (morning: Morning) {
   (run, choices) = (morning.run(), morning.choices())
-  bands = bands_of(run, choices, morning.units)
+  rows = rows_of(run, choices, morning.units)
   if layers_of(run).is_empty() {
-    expect bands.is_empty()
+    expect rows.is_empty()
     return
   }
 
   edges = edges_of(run, choices, morning.units)
-  expect bands.size == edges.size - 1
-  for i, band in bands {
+  expect rows.size == edges.size - 1
+  for i, row in rows {
     (bottom, top) = (edges[i], edges[i + 1])
-    expect above_field(band.air, choices) == (bottom, top)
+    expect above_field(row.air, choices) == (bottom, top)
     drift = place_at(run, top).minus(place_at(run, bottom))
     wind = drift.times(1.0 / seconds_to_climb(run, top - bottom))
-    expect band.wind.speed.is_near(wind.length(), 1e-6)
-    expect velocity(band.wind).minus(wind).length() <= rounding_of(wind.length())
+    expect row.wind.speed.is_near(wind.length(), 1e-6)
+    expect velocity(row.wind).minus(wind).length() <= rounding_of(wind.length())
   }
 }
 
 test "a balloon that climbs through the rows goes just where this one did" (morning: Morning) {
   (run, choices) = (morning.run(), morning.choices())
   var place = Vector {}, flown = 0.0
-  for band in bands_of(run, choices, morning.units) {
-    (bottom, top) = above_field(band.air, choices)
-    drift = velocity(band.wind).times(seconds_to_climb(run, top - bottom))
+  for row in rows_of(run, choices, morning.units) {
+    (bottom, top) = above_field(row.air, choices)
+    drift = velocity(row.wind).times(seconds_to_climb(run, top - bottom))
     place = place.plus(drift)
     flown += drift.length()
     expect place.minus(place_at(run, top)).length() <= rounding_of(flown)
@@ -189,8 +189,8 @@ test "a balloon that climbs through the rows goes just where this one did" (morn
 
 test "each row has the labels that she'd give it, once each" (morning: Morning) {
   (run, choices) = (morning.run(), morning.choices())
-  for band in bands_of(run, choices, morning.units) {
-    (bottom, top) = above_field(band.air, choices)
+  for row in rows_of(run, choices, morning.units) {
+    (bottom, top) = above_field(row.air, choices)
     var labels = Set<Text>()
     for layer in layers_of(run) {
       if level(run, layer.span.to) <= bottom or level(run, layer.span.from) >= top { continue }
@@ -203,26 +203,26 @@ test "each row has the labels that she'd give it, once each" (morning: Morning) 
       _ = labels.swap_remove("Rough")
     }
 
-    expect band.labels.size == labels.size and band.labels.all(it => labels.has(it.text()))
+    expect row.labels.size == labels.size and row.labels.all(it => labels.has(it.text()))
   }
 }
 
 test "each row has the peak that she'd give it" (morning: Morning) {
   (run, choices) = (morning.run(), morning.choices())
-  for band in bands_of(run, choices, morning.units) {
-    (bottom, top) = above_field(band.air, choices)
+  for row in rows_of(run, choices, morning.units) {
+    (bottom, top) = above_field(row.air, choices)
     var jets = List<(Wind, (Int, Int))>()
     for layer in layers_of(run) {
       (low, high) =
         (level(run, layer.span.from), min(level(run, layer.span.to), top_of(run, choices)))
       if low >= high or not (bottom < (low + high) / 2 <= top) { continue }
-      if layer.speed > band.wind.speed + leeway_of(run, layer) {
+      if layer.speed > row.wind.speed + leeway_of(run, layer) {
         jets.push((layer.wind(), (low, high)))
       }
     }
 
-    expect (band.peak is none) == jets.is_empty()
-    peak = band.peak else continue
+    expect (row.peak is none) == jets.is_empty()
+    peak = row.peak else continue
     expect jets.has((peak.wind, above_field(peak.air, choices)))
     expect jets.all(jet => jet.0.speed <= peak.wind.speed)
   }
@@ -241,7 +241,7 @@ test "“Strongest” is never slower than “Lowest layer”, and is that layer
   (lowest, strongest) = (briefing.findings[0], briefing.findings[1])
   expect speed_in(strongest) >= speed_in(lowest)
 
-  winds = briefing.rows.map(row => row.band.peak?.wind else row.band.wind)
+  winds = briefing.lines.map(line => line.row.peak?.wind else line.row.wind)
   if winds.all(wind => layers_of(run)[0].speed > wind.speed + 1e-6) {
     expect strongest == Finding { ..lowest, title: "Strongest" }
   }
@@ -275,15 +275,15 @@ test "a peak says “Rough” just if its layer does, and the word is explained 
   (run, choices, units) = (morning.run(), morning.choices(), morning.units)
   briefing = briefing_of(run, choices, units) else return
   strongest = briefing.findings[1]
-  for row in briefing.rows {
-    peak = row.band.peak else continue
+  for line in briefing.lines {
+    peak = line.row.peak else continue
     bottom = above_field(peak.air, choices).0
     is_rough = layers_of(run).any(layer => {
       level(run, layer.span.from) == bottom and labels_of(run, layer).has("Rough")
     })
 
     heights = units.heights(peak.air)
-    expect (row.peak else "").ends_with(if is_rough { "{heights} (Rough)" } else { heights })
+    expect (line.peak else "").ends_with(if is_rough { "{heights} (Rough)" } else { heights })
     if is_rough and strongest.detail == heights {
       expect strongest.labels.count(it => it.text() == "Rough") == 1
     }
@@ -293,8 +293,8 @@ test "a peak says “Rough” just if its layer does, and the word is explained 
   expect briefing.basis.contains("“Rough” means") == winds.contains("Rough")
 }
 
-fn turned_band(band: Band, tenths: Int) -> Band {
-  var after = band
+fn turned_row(row: Row, tenths: Int) -> Row {
+  var after = row
   after.wind.toward = angles.turned(after.wind.toward, tenths)
   if edit after.peak is some(peak) { peak.wind.toward = angles.turned(peak.wind.toward, tenths) }
   after
@@ -303,6 +303,6 @@ fn turned_band(band: Band, tenths: Int) -> Band {
 test "correcting north only turns the rows" (morning: Morning, north: North) {
   (run, choices) = (morning.run(), morning.choices())
   tenths = (north.correction - run.north.correction) * 10
-  expect bands_of(run.with_north(north), choices, morning.units)
-    == bands_of(run, choices, morning.units).map(band => turned_band(band, tenths))
+  expect rows_of(run.with_north(north), choices, morning.units)
+    == rows_of(run, choices, morning.units).map(row => turned_row(row, tenths))
 }

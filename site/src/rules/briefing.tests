@@ -62,7 +62,7 @@ test "the copied text has every label" (sightings: List<Sighting?>, plan: Plan, 
   for i, label in gap_labels(run).reversed() {
     line = parts[2].lines()[i]
     expect line.contains(label) and line.contains("Averaged") == (label != "")
-    expect briefing.rows[i].band.labels.all(it => line.contains(it.text()))
+    expect briefing.lines[i].row.labels.all(it => line.contains(it.text()))
   }
 }
 
@@ -94,11 +94,11 @@ test "just the rows beside one in doubt say so, across gaps and checked layers" 
     expect run.record(doubt.number(), doubt.kept(), release + 1h)
   }
 
-  rows = briefing_of(run, Choices(), :aviation)?.rows else []
-  in_doubt = rows.map(row => row.band.labels.has(:in_doubt))
-  for i, row in rows {
+  lines = briefing_of(run, Choices(), :aviation)?.lines else []
+  in_doubt = lines.map(line => line.row.labels.has(:in_doubt))
+  for i, line in lines {
     is_beside_one = in_doubt.get(i - 1) == true or in_doubt.get(i + 1) == true
-    expect row.band.labels.has(:next_to_doubt) == (is_beside_one and not in_doubt[i])
+    expect line.row.labels.has(:next_to_doubt) == (is_beside_one and not in_doubt[i])
   }
 }
 
@@ -108,7 +108,7 @@ test "a wind is rough if misreading by 0.1° would change it much, and not other
   elevations: [Low?; 12],
 ) {
   run = run_with(elevations.map(elevation => seen(900, try elevation)))
-  for at, row in (briefing_of(run, Choices(), :aviation)?.rows else []).reversed() {
+  for at, line in (briefing_of(run, Choices(), :aviation)?.lines else []).reversed() {
     span = spans_of(run)[at]
 
     // At worst, one end is read too high and the other too low.
@@ -119,8 +119,8 @@ test "a wind is rough if misreading by 0.1° would change it much, and not other
     error = wind_on_circle(misread, span).minus(wind_on_circle(run, span)).length()
 
     // The rule goes by the slope at each reading, which is within 0.1 m/s of this at its 1.5.
-    if error > 1.6 { expect row.band.labels.has(:rough) }
-    if error < 1.4 { expect not row.band.labels.has(:rough) }
+    if error > 1.6 { expect line.row.labels.has(:rough) }
+    if error < 1.4 { expect not line.row.labels.has(:rough) }
   }
 }
 
@@ -160,7 +160,7 @@ test "a ceiling that leaves out no air changes nothing" {
 test "a ceiling cuts even the lowest layer, and leaves no row for one that it only touches" {
   expect copy_of(veering_wind(), chosen(ceiling: 100)).has("Lowest layer: 270° at 4 kt. 0–100 ft")
   at_second_sighting = Choices().with_setting(:ceiling(120 * heights.one_meter))
-  expect briefing_of(veering_wind(), at_second_sighting, :metric)?.rows.map(row => row.heights)
+  expect briefing_of(veering_wind(), at_second_sighting, :metric)?.lines.map(line => line.heights)
     == ["60–120 m", "0–60 m"]
 }
 

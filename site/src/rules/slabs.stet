@@ -1,4 +1,9 @@
-// The layers as the briefing's rows are made from them. Nothing here depends on north.
+// A layer has two forms, which are made from the same span and have the same wind.
+//
+// - Use a `Layer`, from winds.stet, to show or judge the flight as it was measured. Its heights are
+//   meters above the theodolite, and its directions count from north.
+// - Use a `Slab` to make the briefing's rows, which cut layers at a band's edge or the ceiling. Its
+//   heights are exact `Height`s, which include the field's elevation, and north doesn't turn it.
 import ./doubts { Doubt, doubts_of }
 import ./heights { Air, Height, climb_to, is_stacked, one_meter }
 import ./labels { Label, layer_labels }

@@ -30,6 +30,7 @@ pub fn Wind.is_calm(self) -> Bool { @speed < calm_speed }
 
 // The air that the balloon climbed through in one span. Heights are in meters, and `speed` is in
 // meters a second. `bearing` and `distance` are those of the ground below the balloon at the top.
+// slabs.stet says when to use a `Slab` in its place.
 pub data Layer {
   key span: Span,
   bottom: F64,

@@ -32,9 +32,12 @@ pub fn Units.length_figure(self, meters: F64) -> Text {
 
 pub fn Units.length(self, meters: F64) -> Text { "{@length_figure(meters)} {@height.symbol}" }
 
-pub fn Units.band(self, bottom: F64, top: F64) -> Text { "{@length_figure(bottom)}–{@length(top)}" }
+// The range of heights between two that are in meters.
+pub fn Units.between(self, bottom: F64, top: F64) -> Text {
+  "{@length_figure(bottom)}–{@length(top)}"
+}
 
-pub fn Units.heights(self, air: Air) -> Text { @band(in_meters(air.bottom), in_meters(air.top)) }
+pub fn Units.heights(self, air: Air) -> Text { @between(in_meters(air.bottom), in_meters(air.top)) }
 
 // A whole meter a second is too coarse for a dawn breeze, so that unit gets a decimal.
 pub fn Units.speed(self, meters_a_second: F64) -> Text {
@@ -83,7 +86,7 @@ pub fn Units.wind(self, wind: Wind) -> Text {
   if wind.is_calm() { "calm" } else { "{direction(wind.blows_from())} at {@speed(wind.speed)}" }
 }
 
-expect Units.aviation.band(60.0, 600.0) == "197–1,969 ft"
+expect Units.aviation.between(60.0, 600.0) == "197–1,969 ft"
 expect Units.all.map(units => units.speed(10.0)) == ["19 kt", "36 km/h", "10.0 m/s"]
 expect clock(5) == "0:05" and clock(630) == "10:30"
 expect direction(3) == "360°" and direction(3597) == "360°" and direction(454) == "045°"

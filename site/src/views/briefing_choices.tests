@@ -230,7 +230,7 @@ test "the highest run has every one of its thinnest bands, and they fit a phone"
   highest = run_with(sightings, plan: Plan { interval: 60, climb_rate: 400 })
   tab = briefed(highest, chosen(rows: :thin, field: 15_000))
   tab.resize(375, 740)
-  expect tab.texts(css("tbody tr:first-child .band")) == ["133,000–133,110 ft"]
+  expect tab.texts(css("tbody tr:first-child .heights")) == ["133,000–133,110 ft"]
   expect tab.bounding_boxes(css("th")).all(heading => heading.x + heading.width <= 355.0)
   tab.type("Units", "m · m/s")
   expect tab.count(css("tbody tr")) == 720 and tab.count(css(".fan .leg")) == 720

@@ -20,7 +20,7 @@ dt { font-weight: 600 }
 .paper :global(:is(th, td)) { padding-inline: 0.25rem }
 .paper :global(.wrap) { min-width: 0 }
 .paper :global(:is(table, tr, th, td)) { background: var(--background) }
-.band { white-space: nowrap }
+.heights { white-space: nowrap }
 .heading { display: inline-flex; align-items: center; gap: 0.4rem }
 .token { display: inline-flex; padding: 0.1rem; border-radius: 50%; background: var(--night); print-color-adjust: exact }
 .basis { font-size: 0.9rem; color: var(--muted-foreground) }

@@ -3,11 +3,11 @@ import icons { Icon }
 import locale
 import extra/data_table
 import widgets/toasts
-import ../rules/briefing { Finding, Row, briefing_of }
+import ../rules/briefing { Finding, Line, briefing_of }
 import ../rules/logbook { Flight, practice_warning }
 import ../rules/winds { layers_of }
 import ../state/preferences
-import ./chart { hue_of_band }
+import ./chart { hue_of_row }
 import ./drift_fan { DriftFan }
 import ./ground_track { GroundTrack }
 import ./wind_profile { WindArrow }
@@ -51,7 +51,7 @@ pub view BriefingSheet(flight: Flight) {
         </header>
         for notice in briefing.notices { <p class="notice">{notice}</p> }
         <Findings findings={briefing.findings}/>
-        <Rows flight={flight} rows={briefing.rows}/>
+        <Rows flight={flight} lines={briefing.lines}/>
         <p class="basis">{briefing.basis}</p>
       </article>
       <div class="drawings">
@@ -79,8 +79,8 @@ view Findings(findings: List<Finding>) {
   </dl>
 }
 
-view Rows(flight: Flight, rows: List<Row>) {
-  live table = data_table.table(rows, row => "{row.band.air.bottom}", columns, one_page(rows.size))
+view Rows(flight: Flight, lines: List<Line>) {
+  live table = data_table.table(lines, it => "{it.row.air.bottom}", columns, one_page(lines.size))
   live layers = layers_of(flight.run)
   live label = if flight.choices.thickness is none {
     "Wind in each layer"
@@ -89,25 +89,25 @@ view Rows(flight: Flight, rows: List<Row>) {
   }
 
   <data_table.Table table={@table} label={@label} cards={false}>
-    view cell(row, field) {
+    view cell(line, field) {
       match field {
         "heights" => {
-          <span class="band">{row.heights}</span>
-          for i, label in row.band.labels key i {
+          <span class="heights">{line.heights}</span>
+          for i, label in line.row.labels key i {
             <small class="note" class.rough={label is :rough}>" {label.text()}"</small>
           }
-          if row.peak is some(peak) { <small class="peak">" {peak}"</small> }
+          if line.peak is some(peak) { <small class="peak">" {peak}"</small> }
         }
         "toward" => {
-          hue = hue_of_band(row.band, flight.choices, @layers)
+          hue = hue_of_row(line.row, flight.choices, @layers)
           <span class="heading">
-            {row.toward}
+            {line.toward}
             <span class="token" style.color="hsl({hue} 80% 72%)">
-              <WindArrow wind={row.band.wind}/>
+              <WindArrow wind={line.row.wind}/>
             </span>
           </span>
         }
-        else => <b>{@table.cell_text(row, field)}</b>
+        else => <b>{@table.cell_text(line, field)}</b>
       }
     }
   </data_table.Table>

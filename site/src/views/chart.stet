@@ -1,7 +1,7 @@
 // What the drawings have in common.
-import ../rules/bands { Band }
 import ../rules/choices { Choices }
 import ../rules/heights { in_meters }
+import ../rules/rows { Row }
 import ../rules/winds { Layer }
 
 pub view Chart(title: Str, note: Str, children: view()) {
@@ -14,9 +14,9 @@ pub view Chart(title: Str, note: Str, children: view()) {
 // A layer has the same color in every drawing, from sunrise gold at the ground to blue at the top.
 pub fn hue_of(layer: Layer, layers: [Layer]) -> Int { hue_at(layer.bottom, layers) }
 
-// A band has the color of a layer that began where it does.
-pub fn hue_of_band(band: Band, choices: Choices, layers: [Layer]) -> Int {
-  hue_at(in_meters(band.air.bottom - choices.field()), layers)
+// A row has the color of a layer that began where it does.
+pub fn hue_of_row(row: Row, choices: Choices, layers: [Layer]) -> Int {
+  hue_at(in_meters(row.air.bottom - choices.field()), layers)
 }
 
 fn hue_at(meters: F64, layers: [Layer]) -> Int {

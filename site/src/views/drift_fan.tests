@@ -41,16 +41,16 @@ test "both maps name every averaged layer, even if 45 of them lie in one place" 
   tab = showing(run_with(sightings))
   tab.resize(375, 740)
   tab.click("Finish")
-  bands = List.filled_by(45, i => "{(i * 120).with_commas()}–{(i * 120 + 120).with_commas()} m")
-  expect tab.texts(css(".gap-key span")) == bands + bands
+  ranges = List.filled_by(45, i => "{(i * 120).with_commas()}–{(i * 120 + 120).with_commas()} m")
+  expect tab.texts(css(".gap-key span")) == ranges + ranges
   expect tab.texts(css(".fan .label")) == ["5,340 avg"]
 
   // A figure hides whatever runs past its edges.
   figures = tab.bounding_boxes(css(".drawings figure"))
-  for i, band in tab.bounding_boxes(css(".gap-key span")) {
+  for i, range in tab.bounding_boxes(css(".gap-key span")) {
     figure = figures[i / 45]
-    expect band.x + band.width <= figure.x + figure.width
-    expect band.y + band.height <= figure.y + figure.height
+    expect range.x + range.width <= figure.x + figure.width
+    expect range.y + range.height <= figure.y + figure.height
   }
 }
 
@@ -84,8 +84,8 @@ test "both maps name just the layers that the briefing's table labels" {
   rows = tab.texts(css("tbody td:first-child")).reversed()
   var keys = List<Text>()
   for label in ["In doubt", "Unusual, but checked", "Next to a doubt"] {
-    bands = rows.filter(row => row.contains(label)).map(row => "{row.cut(' ').0} m")
-    if not bands.is_empty() { keys.push("{label}: {bands.join(" · ")}") }
+    ranges = rows.filter(row => row.contains(label)).map(row => "{row.cut(' ').0} m")
+    if not ranges.is_empty() { keys.push("{label}: {ranges.join(" · ")}") }
   }
 
   expect not keys.is_empty() and tab.texts(css(".drawings .doubt-key")) == keys + keys

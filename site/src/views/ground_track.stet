@@ -1,8 +1,8 @@
 // The balloon's path as seen from above.
 import extra/zoomable { Zoomable }
-import ../rules/bands { layers_as_bands }
 import ../rules/heights { Height }
 import ../rules/map_frame { Frame, round_step, with_room }
+import ../rules/rows { layer_rows }
 import ../rules/run { Plan, Run }
 import ../rules/vector { Vector }
 import ../rules/winds { Layer, layers_of }
@@ -32,7 +32,7 @@ pub view GroundTrack(run: Run, field: Height = 0, can_zoom: Bool = false) {
     } else {
       <Track plan={run.plan} layers={@layers} frame={@frame} ring_step={@ring_step}/>
     }
-    <MapKey bands={layers_as_bands(run, field, none)}/>
+    <MapKey rows={layer_rows(run, field, none)}/>
   </Chart>
 }
 

@@ -1,9 +1,9 @@
 // The pieces of a drawing of the ground.
 import math { pi }
-import ../rules/bands { Band }
 import ../rules/labels { Label }
 import ../rules/map_frame { Spot, side }
 import ../rules/map_key { averaged_heights, labeled_heights, rough_heights }
+import ../rules/rows { Row }
 import ../rules/spoke_labels
 import ../state/preferences
 
@@ -33,28 +33,28 @@ pub view Leg(from: Spot, to: Spot, hue: Int, is_averaged: Bool) {
 }
 
 // Labels on a map can crowd each other out, so this names every labeled layer or band below it.
-pub view MapKey(bands: List<Band>) {
+pub view MapKey(rows: List<Row>) {
   live units = preferences.units
 
   <KeyLine
     class="gap-key"
     label="Dotted lines are averaged across a gap"
-    bands={averaged_heights(bands, @units)}
+    heights={averaged_heights(rows, @units)}
   />
   for i, label in [Label.in_doubt, :checked, :next_to_doubt] key i {
-    <KeyLine class="doubt-key" label={label.text()} bands={labeled_heights(bands, label, @units)}/>
+    <KeyLine class="doubt-key" label={label.text()} heights={labeled_heights(rows, label, @units)}/>
   }
-  <KeyLine class="rough-key" label={Label.rough.text()} bands={rough_heights(bands, @units)}/>
+  <KeyLine class="rough-key" label={Label.rough.text()} heights={rough_heights(rows, @units)}/>
 }
 
-view KeyLine(label: Str, bands: [Text], ...p) {
-  if bands.is_empty() { return }
+view KeyLine(label: Str, heights: [Text], ...p) {
+  if heights.is_empty() { return }
 
   <p ...>
     "{label}: "
-    for i, band in bands key i {
+    for i, range in heights key i {
       if i > 0 { " · " }
-      <span>{band}</span>
+      <span>{range}</span>
     }
   </p>
 }

@@ -97,7 +97,7 @@ view LatestWind(run: Run) {
   units = preferences.units
 
   <p class="latest">
-    "{units.band(layer.bottom, layer.top)}: "
+    "{units.between(layer.bottom, layer.top)}: "
     <b>{units.wind(layer.wind())}</b>
     for i, label in layer_labels(run, doubts_of(run), layer.span) key i { " · {label.text()}" }
   </p>
