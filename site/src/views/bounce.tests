@@ -206,7 +206,8 @@ test "a bounce on Missed marks no second moment, and doesn't make her wait longe
 test "on the keypad, a press of anything else in between ends the wait" {
   tab = released()
   wait(60s)
-  for button in ["Missed", each("1:00 to type", "Tones are on", "Erase", "Next"), "Missed"] {
+  go_through(tab, each<List<Text>>([], ["reload"], ["Finish", "Resume"]))
+  for button in ["Missed", each<Text>("1:00 to type", css("h1"), "Erase", "Next"), "Missed"] {
     tab.click(button)
     wait(100ms)
   }

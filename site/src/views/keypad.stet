@@ -38,6 +38,15 @@ fn drop_guards() {
   @missed_guard.drop()
 }
 
+// A press anywhere else on the page drops the guards, and so does the one that brought the keypad
+// back. A touch between the keys doesn't. The listener lasts as long as `keypad` does.
+fn hear_other_presses(keypad: HTMLElement) {
+  drop_guards()
+  keypad.closest("main")?.on_click(click => {
+    if click.target?.as<Element>()?.closest(".keys") is none { drop_guards() }
+  })
+}
+
 fn press(key: Key) {
   drop_guards()
   pad.press(key)
@@ -52,16 +61,7 @@ pub fn hear(event: KeyEvent) {
 }
 
 pub view Keypad(time: Str) {
-  // A press anywhere else on the page drops the guards too, and so does the one that brought the
-  // keypad back. A touch between the keys doesn't.
-  task hear_other_presses {
-    drop_guards()
-    document.query_selector("main")?.on_click(click => {
-      if click.target?.as<Element>()?.closest(".keys") is none { drop_guards() }
-    })
-  }
-
-  <fieldset disabled={not pad.is_ready} aria-label="Angles at {time}">
+  <fieldset disabled={not pad.is_ready} aria-label="Angles at {time}" on.mount={hear_other_presses(element)}>
     <div class="fields">
       for field in Field.all { <Readout field={field} time={time}/> }
     </div>
