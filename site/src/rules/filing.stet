@@ -5,7 +5,7 @@
 // 2. But if she began them after a later call, without picking their moment, she may have lost the
 //    balloon and forgotten Missed. Only she knows, so Save asks, and offers `Pad.other_moment` too.
 import json { Json }
-import ./doubts { doubts_of, retyped }
+import ./doubts { Doubt, retyped }
 import ./draft { Draft, Field, Key }
 import ./logbook { Flight }
 import ./run { Run, Sighting }
@@ -21,8 +21,8 @@ pub data Pad is Json {
 }
 
 // Picking or typing pins the keypad to a sighting, so that not even another tab's save moves it.
-// `if_kept` is the answer to any doubt that the sighting was in then. A retype answers that doubt,
-// even if its wind changes while she types.
+// `if_kept` is the answer to any doubt that the sighting was in when she picked it. A retype
+// answers that doubt, even if its wind changes while she types.
 pub data Pin is Json { number: Int, if_kept: Sighting? = none }
 
 // `unfiled` has the draft's angles while Save is asking when they were read.
@@ -110,12 +110,17 @@ pub fn Pad.answer(edit self, chosen: Int, run: Run, now: Moment) {
 }
 
 // Picking a moment says which she means, so it takes the place of being asked.
-pub fn Pad.pick(edit self, chosen: Int, run: Run) {
+pub fn Pad.pick(edit self, chosen: Int, run: Run, doubts: [Doubt]) {
   claim @number(run) == chosen and @entry(run).start is :picked
 
   left = @number(run)
   if edit @entries.get(left) is some(entry) { entry.unfiled = none }
-  @pin_to(chosen, run)
+  if @pin?.number != chosen {
+    @unpin()
+    doubt = doubts.first_where(it => it.number() == chosen)
+    @pin = Pin { number: chosen, if_kept: doubt?.kept() }
+  }
+
   @entries.get_or_insert(chosen, Entry {}).start = :picked
 }
 
@@ -155,15 +160,8 @@ pub fn Pad.unpin(edit self) {
   }
 }
 
-fn Pad.pin_to(edit self, number: Int, run: Run) {
-  if @pin?.number == number { return }
-  @unpin()
-  doubt = doubts_of(run).first_where(it => it.number() == number)
-  @pin = Pin { number, if_kept: doubt?.kept() }
-}
-
 fn Pad.set_entry(edit self, entry: Entry, run: Run) {
   number = @number(run)
-  @pin_to(number, run)
+  if @pin is none { @pin = Pin { number } }
   @entries[number] = entry
 }

@@ -2,7 +2,7 @@
 // moment they go under is decided in rules/filing.stet.
 import storage
 import widgets/toasts
-import ../rules/doubts { Doubt, next_question, open_doubts_of }
+import ../rules/doubts { Doubt, doubts_of, next_question, open_doubts_of }
 import ../rules/draft { Draft, Field, Key }
 import ../rules/filing { MomentQuestion, Pad }
 import ../rules/logbook { Flight }
@@ -28,6 +28,7 @@ pub live earlier = flights.open?.run.sighting(@number)
 pub live is_ready = @number <= (flights.open?.run.called(flights.now) else 0)
 
 pub live moment_question = if flights.open is some(flight) { @pad.question(flight) } else { none }
+live doubts = flights.open.map(flight => doubts_of(flight.run)) else []
 pub live open_doubts = flights.open.map(flight => open_doubts_of(flight.run)) else []
 
 // A doubt's question steps aside while she's typing or has gone back, but not for a stray press.
@@ -64,7 +65,7 @@ fn change_pad(change: fn(edit Pad, Run)) {
 
 pub fn pick(chosen: Int) {
   speaker.wake()
-  change_pad((pad, run) => pad.pick(chosen, run))
+  change_pad((pad, run) => pad.pick(chosen, run, @doubts))
 }
 
 pub fn choose_field(field: Field) {

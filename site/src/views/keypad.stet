@@ -61,7 +61,11 @@ pub fn hear(event: KeyEvent) {
 }
 
 pub view Keypad(time: Str) {
-  <fieldset disabled={not pad.is_ready} aria-label="Angles at {time}" on.mount={hear_other_presses(element)}>
+  <fieldset
+    disabled={not pad.is_ready}
+    aria-label="Angles at {time}"
+    on.mount={hear_other_presses(element)}
+  >
     <div class="fields">
       for field in Field.all { <Readout field={field} time={time}/> }
     </div>
